@@ -1,0 +1,23 @@
+# Notes
+
+## Open questions
+SPEC.md is silent on these. Each has the answer that the library gives today.
+- **Does an exclusion reach into a set that includes its set?** No. `include set B` brings in B's members, so a code that B excludes can still get into the outer set by another rule of that set.
+- **Does a code leave a set just by being retired?** No. While all of its replacements belong, so does it, and a comparison lists it as retired and not as having left.
+- **What if a rule names a retired code?** The rule applies to the replacements, so that an exclusion outlives a renaming. With no replacement it selects nothing, which can let codes in. The rule is reported as outdated and isn't refused, since a refusal would also stop the comparison that shows the damage.
+- **Does a retired code with no replacement belong anywhere?** No. If it's one replacement of an older code, and another replacement belongs, that older code needs review.
+
+## Rules that must always hold
+1. A code that my set excludes is never in it, whichever parent or other set also leads to it.
+2. An active code is in my set exactly when one of its rules includes the code and none excludes it.
+3. A retired code gets the answer that its replacements agree on. If they disagree, it's flagged for review, and never passed off as in or out.
+4. A comparison lists exactly the codes that entered or left each set.
+5. The reasons that I'm given are true: they cite my rules, and real paths through the vocabulary.
+6. A mistake in a file is refused with its line, and a misspelled code or set is never answered with "not a member".
+
+## Other rules
+- Only the first mistake in the files is reported, and the vocabulary is read first.
+- Files are UTF-8, with LF or CR LF line endings, and may begin with a byte order mark.
+- A code or a set's name can't begin with `#`, or hold an invisible character such as a no-break space.
+- A parent or a replacement that's given twice counts once.
+- A reason shows one of the shortest paths to the rule's code, and not every path.
