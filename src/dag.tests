@@ -1,0 +1,13 @@
+// 4 leads to 0 by way of 1, and also the longer way, by 3 and 2. Nothing links 5 to the rest.
+fn diamond() -> Dag { Dag([[], [0], [0], [2], [3, 1], []]) }
+
+expect diamond().reaching([0]).list() == [0, 1, 2, 3, 4]
+expect diamond().reaching([1, 5, 1]).list() == [1, 4, 5]
+expect diamond().reaching([]).is_empty()
+
+test "a walk visits each node once, and keeps a shortest path to it" {
+  walk = diamond().walk(4)
+  expect walk.nodes == [4, 3, 1, 2, 0]
+  expect walk.path_to(0) == [4, 1, 0]
+  expect walk.path_to(4) == [4]
+}
