@@ -1,0 +1,113 @@
+// What the two file formats share: lines of words, entries that refer to each other by name, and
+// the way that a mistake is reported.
+
+import graph { Graph }
+
+pub type File = vocabulary | definitions
+
+// Why a file was refused. Lines are counted from 1.
+pub data Mistake { file: File, line: Int, message: Text }
+
+pub Mistake is Shown {
+  fn text(self) -> Text { "{@file.name}, line {@line}: {@message}" }
+}
+
+// A line that's read a word at a time. `rest` is what's left, with no space around it.
+pub type Line { file: File, pub readonly number: Int, pub readonly rest: Str }
+
+// The lines that aren't blank or comments.
+pub fn lines(file: File, contents: [u8]) -> List<Line> {
+  var found = List<Line>(), number = 0
+  for bytes in (contents.strip_prefix("\u{feff}") else contents).split('\n') {
+    number += 1
+    text = bytes.utf8() else fail Mistake { file, line: number, message: "this isn't valid UTF-8" }
+    line = Line { file, number, rest: text.trim() }
+
+    // An editor may show two lines here, and the second would be lost in a title or a comment.
+    if line.rest.has('\r') { fail line.mistake("a line has to end with LF or CR LF") }
+    if not line.is_finished() { found.push(line) }
+  }
+
+  found
+}
+
+pub fn Line.mistake(self, message: Str) -> Mistake {
+  Mistake { file: @file, line: @number, message }
+}
+
+fn Line.is_finished(self) -> Bool { @rest.is_empty() or @rest.starts_with("#") }
+
+const blank = ascii_set(" \t")
+
+// Takes the next word. `wanted` describes it, in case it's missing.
+pub fn Line.word(edit self, wanted: Str) -> Str {
+  if @is_finished() { fail @mistake("expected {wanted}") }
+  end = @rest.find_in(blank) else @rest.size
+  word = @rest[..end]
+  @rest = @rest[end..].trim_start()
+
+  // Two codes that look the same must not be different ones.
+  for char in word.chars {
+    if is_invisible(char) {
+      fail @mistake("a word has the invisible character U+{Int(char).hex(4).upper_ascii()}")
+    }
+  }
+
+  word
+}
+
+fn is_invisible(char: Char) -> Bool {
+  char.is_space()
+    or char.is_unsafe_to_print()
+    or char is '\u{ad}' | '\u{200b}'..='\u{200d}' | '\u{2060}' | '\u{feff}'
+}
+
+// Refuses anything but a comment in the rest of the line.
+pub fn Line.finish(self) {
+  if not @is_finished() {
+    fail @mistake("expected the end of the line, not \"{@rest}\"")
+  }
+}
+
+// A code or a set's name, and the line that it's on.
+pub data Mention { name: Str, line: Int }
+
+pub fn Line.mention(edit self, wanted: Str) -> Mention {
+  Mention { name: @word(wanted), line: @number }
+}
+
+// A code or a set, and the others that it refers to.
+pub data Outline { heading: Mention, references: List<Mention> }
+
+// The entries' positions, with each one after those that it refers to. It refuses a repeated name,
+// an unknown one and a cycle. `noun` is what a message calls an entry.
+pub fn dependency_order(file: File, noun: Str, entries: [Outline]) -> List<u32> {
+  var positions = Map<Text, Size>()
+  for position, entry in entries {
+    Mention { name, line } = entry.heading
+    if positions.get(name) is some(first) {
+      message = "{noun} {name} is already defined on line {entries[first].heading.line}"
+      fail Mistake { file, line, message }
+    }
+
+    positions[name] = position
+  }
+
+  var references = Graph.new()
+  for entry in entries {
+    for Mention { name, line } in entry.references {
+      target = positions.get(name)
+        else fail Mistake { file, line, message: "unknown {noun} {name}" }
+      references.add(target)
+    }
+
+    references.end_node()
+  }
+
+  references.reverse_toposort() catch cycle {
+    first = entries[cycle.nodes[0]].heading
+    names = cycle.nodes.map(position => entries[position].heading.name).join(" -> ")
+    message = "{noun} {first.name} leads back to itself: {names} -> {first.name}"
+    fail Mistake { file, line: first.line, message }
+  }
+}

@@ -1,0 +1,118 @@
+// One release of a vocabulary, and the reader of its file. README.md describes the format.
+
+import ./dag { Dag }
+import ./source { Line, Mention, Mistake, Outline }
+
+pub data Code { id: Text, name: Text, is_retired: Bool }
+
+// Inside the library, a code goes by its number, which is its position in `codes` and its node in
+// both graphs. A number means nothing in another release.
+pub type Vocabulary {
+  pub readonly release: Text,
+  pub readonly codes: List<Code>,
+  pub readonly numbers: Map<Text, Size>,
+  pub readonly parents: Dag,
+  pub readonly replacements: Dag,
+}
+  claim @parents.targets.size == @codes.size, @replacements.targets.size == @codes.size
+  claim every number, code in @codes { @numbers.get(code.id) == number }
+  claim every id, number in @numbers { number < @codes.size and @codes[number].id == id }
+
+  // Only a retired code has replacements.
+  claim every number, code in @codes { code.is_retired or @replacements.targets[number].is_empty() }
+
+pub spec fn Vocabulary.is_active(self, code: Int) -> Bool {
+  0 <= code < @codes.size and not @codes[code].is_retired
+}
+
+// Whether `current` is an active code that is `code`, or that replaces it at any remove.
+pub spec fn Vocabulary.stands_for(self, current: Int, code: Int) -> Bool {
+  @is_active(current) and @replacements.reaches(code, current)
+}
+
+// An active code itself, or the active codes that a retired one's replacements lead to.
+pub fn Vocabulary.current_codes(self, code: Size) -> List<Size> {
+  claim every current: Size { result.has(current) == @stands_for(current, code) }
+
+  @replacements.walk(code).nodes.filter(found => not @codes[found].is_retired)
+}
+
+pub fn Vocabulary.ids(self, codes: [Size]) -> List<Text> { codes.map(code => @codes[code].id) }
+
+// A code as it's written. It refers to its replacements if it's retired, or else to its parents.
+type Entry { outline: Outline, name: Str, is_retired: Bool }
+
+pub fn read_vocabulary(contents: [u8]) -> Vocabulary {
+  lines = source.lines(:vocabulary, contents)
+  first = lines.first() else fail Mistake { file: :vocabulary, line: 1, message: no_release }
+  release = read_release(first)
+  entries = read_entries(lines[1..])
+  order = source.dependency_order(:vocabulary, "code", entries.map(entry => entry.outline))
+
+  var codes = List<Code>(), numbers = Map<Text, Size>()
+  var parents = List<List<Size>>(), replacements = List<List<Size>>()
+  for position in order {
+    invariant parents.size == codes.size and replacements.size == codes.size
+    invariant every number, code in codes { numbers.get(code.id) == number }
+    invariant every known, number in numbers { number < codes.size and codes[number].id == known }
+    invariant every number, code in codes { code.is_retired or replacements[number].is_empty() }
+
+    Entry { outline, name, is_retired } = entries[position]
+    links = Set.of(outline.references.map(reference => numbers[reference.name])).keys()
+
+    // A code under a retired parent would drop out of every branch without a word.
+    retired = outline.references.first_where(reference => codes[numbers[reference.name]].is_retired)
+    if not is_retired and retired is some(parent) {
+      message = "{parent.name} is retired, so it can't be a parent"
+      fail Mistake { file: :vocabulary, line: parent.line, message }
+    }
+
+    id = outline.heading.name
+    if numbers.has(id) { panic("dependency_order refuses a repeated code") }
+    numbers[id] = codes.size
+    codes.push(Code { id, name, is_retired })
+    parents.push(if is_retired { [] } else { links })
+    replacements.push(if is_retired { links } else { [] })
+  }
+
+  Vocabulary { release, codes, numbers, parents: Dag(parents), replacements: Dag(replacements) }
+}
+
+const no_release = "a vocabulary begins with \"release NAME\""
+
+fn read_release(take line: Line) -> Text {
+  if line.word("a keyword") != "release" { fail line.mistake(no_release) }
+  release = line.word("the release's name")
+  line.finish()
+  release
+}
+
+type Keyword = code | retired | parent | replacement
+
+fn read_entries(lines: [Line]) -> List<Entry> {
+  var entries = List<Entry>()
+  for unread in lines {
+    var line = unread
+    word = line.word("a keyword")
+    keyword = Keyword.from_name(word)
+      else fail line.mistake("expected code, retired, parent or replacement, not \"{word}\"")
+    code = line.mention("a code")
+    match keyword {
+      :code | :retired => {
+        outline = Outline { heading: code, references: [] }
+        entries.push(Entry { outline, name: line.rest, is_retired: keyword is :retired })
+      }
+      :parent | :replacement => {
+        line.finish()
+        owner = if keyword is :parent { Keyword.code } else { Keyword.retired }
+        if entries.last()?.is_retired != (owner is :retired) {
+          fail line.mistake("a {word} belongs under a \"{owner.name}\" line")
+        }
+
+        entries[entries.size - 1].outline.references.push(code)
+      }
+    }
+  }
+
+  entries
+}
