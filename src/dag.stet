@@ -5,7 +5,8 @@
 import bitset { BitSet }
 
 // Nodes are numbered so that every link leads to a lower number, which rules out cycles.
-pub type Dag { pub readonly targets: List<List<Size>>, sources: List<List<Size>> }
+// A node links to its targets, and its sources link to it.
+pub type Dag { pub readonly targets: List<List<Size>>, pub readonly sources: List<List<Size>> }
   claim @sources.size == @targets.size
   claim every node, targets in @targets {
     every target in targets { target < node and @sources[target].has(node) }
@@ -49,6 +50,7 @@ pub fn Dag.new(take targets: List<List<Size>>) -> Dag {
 
 // Whether any number of links, or none, lead from one node to the other.
 pub spec fn Dag.reaches(self, from: Int, to: Int) -> Bool {
+  claim if result { to <= from }
   decreases from
 
   from == to
@@ -167,13 +169,27 @@ pub fn Walk.path_to(self, end: Size) -> List<Size> {
   path.reversed()
 }
 
-pub proof fn reaches_is_transitive(dag: Dag, from: Int, via: Int, to: Int) {
+proof fn reaches_is_transitive(dag: Dag, from: Int, via: Int, to: Int) {
   require dag.reaches(from, via), dag.reaches(via, to)
   claim dag.reaches(from, to)
   decreases from
 
   if from != via and dag.targets[from].first_where(next => dag.reaches(next, via)) is some(next) {
     reaches_is_transitive(dag, next, via, to)
+  }
+}
+
+pub proof fn reaches_by_a_source(dag: Dag, from: Size, to: Size) {
+  require to < dag.sources.size
+  claim dag.reaches_any(from, dag.sources[to]) == (from != to and dag.reaches(from, to))
+  decreases from
+
+  if dag.sources[to].first_where(source => dag.reaches(from, source)) is some(source) {
+    reaches_is_transitive(dag, from, source, to)
+  } else if from != to
+      and dag.reaches(from, to)
+      and dag.targets[from].first_where(next => dag.reaches(next, to)) is some(next) {
+    reaches_by_a_source(dag, next, to)
   }
 }
 

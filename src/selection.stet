@@ -1,0 +1,130 @@
+// Which active codes a set's rules choose.
+
+import bitset { BitSet }
+import ./dag { Dag }
+import ./definitions { Effect, Rule, Scope, Selector }
+import ./vocabulary { Vocabulary }
+
+// Whether `code` is within the scope that starts at `root`.
+pub spec fn covers(parents: Dag, scope: Scope, root: Size, code: Size) -> Bool {
+  match scope {
+    :code => code == root
+    :descendants => code != root and parents.reaches(code, root)
+    :branch => parents.reaches(code, root)
+  }
+}
+
+// `sets` has the members of each set that a rule may use. A rule that names a retired code applies
+// to its replacements, or else an exclusion would lapse when its code was renamed.
+pub spec fn selects(
+  vocabulary: Vocabulary,
+  sets: [BitSet],
+  selector: Selector,
+  code: Size,
+) -> Bool {
+  match selector {
+    :set(other) => other < sets.size and sets[other].has(code)
+    :codes(scope, named) => any root: Size {
+      vocabulary.stands_for(root, named) and covers(vocabulary.parents, scope, root, code)
+    }
+  }
+}
+
+pub spec fn any_rule_selects(
+  vocabulary: Vocabulary,
+  sets: [BitSet],
+  rules: [Rule],
+  effect: Effect,
+  code: Size,
+) -> Bool {
+  any rule in rules {
+    rule.effect == effect and selects(vocabulary, sets, rule.selector, code)
+  }
+}
+
+pub spec fn is_chosen(vocabulary: Vocabulary, sets: [BitSet], rules: [Rule], code: Size) -> Bool {
+  vocabulary.is_active(code)
+    and any_rule_selects(vocabulary, sets, rules, :include, code)
+    and not any_rule_selects(vocabulary, sets, rules, :exclude, code)
+}
+
+// The active codes that some rule includes and no rule excludes.
+pub fn choose(vocabulary: Vocabulary, sets: [BitSet], rules: [Rule]) -> List<Size> {
+  claim every code: Size { result.has(code) == is_chosen(vocabulary, sets, rules, code) }
+
+  var chosen = select(vocabulary, sets, rules, :include)
+  chosen.remove_all(select(vocabulary, sets, rules, :exclude))
+  chosen.list().filter(code => not vocabulary.codes[code].is_retired)
+}
+
+fn select(vocabulary: Vocabulary, sets: [BitSet], rules: [Rule], effect: Effect) -> BitSet {
+  claim every code: Size {
+    result.has(code) == any_rule_selects(vocabulary, sets, rules, effect, code)
+  }
+
+  var selection = Selection { codes: BitSet.new(), branches: [] }
+  for at, rule in rules {
+    invariant every code: Size {
+      selection.has(vocabulary.parents, code)
+        == any_rule_selects(vocabulary, sets, rules[..at], effect, code)
+    }
+
+    if rule.effect == effect { selection.add(vocabulary, sets, rule.selector) }
+  }
+
+  var selected = vocabulary.parents.reaching(selection.branches)
+  selected.add_all(selection.codes)
+  selected
+}
+
+// Branches are gathered by their roots, so that one search covers them all, however they overlap.
+type Selection { codes: BitSet, branches: List<Size> }
+
+spec fn Selection.has(self, parents: Dag, code: Size) -> Bool {
+  @codes.has(code) or parents.reaches_any(code, @branches)
+}
+
+fn Selection.add(edit self, vocabulary: Vocabulary, sets: [BitSet], selector: Selector) {
+  spec parents = vocabulary.parents
+  claim every code: Size {
+    @has(parents, code)
+      == ((old self).has(parents, code) or selects(vocabulary, sets, selector, code))
+  }
+
+  match selector {
+    :set(other) => @codes.add_all(sets[other])
+    :codes(scope, named) => {
+      roots = vocabulary.current_codes(named)
+      for at, root in roots {
+        invariant every code: Size {
+          @has(parents, code)
+            == ((old self).has(parents, code)
+              or any done in roots[..at] { covers(parents, scope, done, code) })
+        }
+
+        @add_scope(vocabulary.parents, scope, root)
+      }
+    }
+  }
+}
+
+fn Selection.add_scope(edit self, parents: Dag, scope: Scope, root: Size) {
+  claim every code: Size {
+    @has(parents, code) == ((old self).has(parents, code) or covers(parents, scope, root, code))
+  }
+
+  match scope {
+    :code => @codes.add(root)
+    :branch => @branches.push(root)
+    :descendants => {
+      children = parents.sources[root]
+      prove every code: Size {
+        parents.reaches_any(code, children) == covers(parents, scope, root, code)
+      } by {
+        dag.reaches_by_a_source(parents, code, root)
+      }
+
+      @branches.extend(children)
+    }
+  }
+}

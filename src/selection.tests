@@ -1,0 +1,42 @@
+import ./definitions { read_definitions }
+import ./vocabulary { read_vocabulary }
+
+const release = """
+  release 1
+  code BLOOD
+  code BEDSIDE
+  code GLUCOSE
+    parent BLOOD
+  code METER
+    parent GLUCOSE
+    parent BEDSIDE
+  retired WARD
+    replacement BEDSIDE
+  retired GONE
+  """
+
+fn chosen(rules: [Str]) -> List<Text> {
+  codes = read_vocabulary(release)
+  definition = read_definitions("set s\n" + rules.join("\n"), codes)[0]
+  codes.ids(choose(codes, [], definition.rules)).sorted()
+}
+
+expect chosen(["include code BLOOD"]) == ["BLOOD"]
+expect chosen(["include descendants BLOOD"]) == ["GLUCOSE", "METER"]
+expect chosen(["include branch BLOOD"]) == ["BLOOD", "GLUCOSE", "METER"]
+
+test "an exclusion wins over another parent, in any order, and over the code's own name" {
+  expect chosen(["include branch BLOOD", "exclude branch BEDSIDE"]) == ["BLOOD", "GLUCOSE"]
+  expect chosen(["exclude branch BEDSIDE", "include branch BLOOD"]) == ["BLOOD", "GLUCOSE"]
+  expect chosen(["exclude branch BEDSIDE", "include code METER"]) == []
+}
+
+test "excluding one code leaves its descendants" {
+  expect chosen(["include branch BLOOD", "exclude code GLUCOSE"]) == ["BLOOD", "METER"]
+}
+
+test "a rule that names a retired code applies to its replacements" {
+  expect chosen(["include branch BLOOD", "exclude branch WARD"]) == ["BLOOD", "GLUCOSE"]
+  expect chosen(["include code WARD"]) == ["BEDSIDE"]
+  expect chosen(["include branch GONE"]) == []
+}
