@@ -25,6 +25,10 @@ pub spec fn Vocabulary.is_active(self, code: Int) -> Bool {
   0 <= code < @codes.size and not @codes[code].is_retired
 }
 
+pub spec fn Vocabulary.is_retired(self, code: Int) -> Bool {
+  0 <= code < @codes.size and @codes[code].is_retired
+}
+
 // Whether `current` is an active code that is `code`, or that replaces it at any remove.
 pub spec fn Vocabulary.stands_for(self, current: Int, code: Int) -> Bool {
   @is_active(current) and @replacements.reaches(code, current)
