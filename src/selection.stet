@@ -3,6 +3,7 @@
 import bitset { BitSet }
 import ./dag { Dag }
 import ./definitions { Effect, Rule, Scope, Selector }
+import ./expansion { Expansion }
 import ./vocabulary { Vocabulary }
 
 // Whether `code` is within the scope that starts at `root`.
@@ -14,16 +15,16 @@ pub spec fn covers(parents: Dag, scope: Scope, root: Size, code: Size) -> Bool {
   }
 }
 
-// `sets` has the members of each set that a rule may use. A rule that names a retired code applies
-// to its replacements, or else an exclusion would lapse when its code was renamed.
+// `sets` are the sets that a rule may use. A rule that names a retired code applies to its
+// replacements, or else an exclusion would lapse when its code was renamed.
 pub spec fn selects(
   vocabulary: Vocabulary,
-  sets: [BitSet],
+  sets: [Expansion],
   selector: Selector,
   code: Size,
 ) -> Bool {
   match selector {
-    :set(other) => other < sets.size and sets[other].has(code)
+    :set(other) => other < sets.size and sets[other].verdict(code) is :member
     :codes(scope, named) => any root: Size {
       vocabulary.stands_for(root, named) and covers(vocabulary.parents, scope, root, code)
     }
@@ -32,7 +33,7 @@ pub spec fn selects(
 
 pub spec fn any_rule_selects(
   vocabulary: Vocabulary,
-  sets: [BitSet],
+  sets: [Expansion],
   rules: [Rule],
   effect: Effect,
   code: Size,
@@ -42,14 +43,19 @@ pub spec fn any_rule_selects(
   }
 }
 
-pub spec fn is_chosen(vocabulary: Vocabulary, sets: [BitSet], rules: [Rule], code: Size) -> Bool {
+pub spec fn is_chosen(
+  vocabulary: Vocabulary,
+  sets: [Expansion],
+  rules: [Rule],
+  code: Size,
+) -> Bool {
   vocabulary.is_active(code)
     and any_rule_selects(vocabulary, sets, rules, :include, code)
     and not any_rule_selects(vocabulary, sets, rules, :exclude, code)
 }
 
 // The active codes that some rule includes and no rule excludes.
-pub fn choose(vocabulary: Vocabulary, sets: [BitSet], rules: [Rule]) -> List<Size> {
+pub fn choose(vocabulary: Vocabulary, sets: [Expansion], rules: [Rule]) -> List<Size> {
   claim every code: Size { result.has(code) == is_chosen(vocabulary, sets, rules, code) }
 
   var chosen = select(vocabulary, sets, rules, :include)
@@ -57,7 +63,7 @@ pub fn choose(vocabulary: Vocabulary, sets: [BitSet], rules: [Rule]) -> List<Siz
   chosen.list().filter(code => not vocabulary.codes[code].is_retired)
 }
 
-fn select(vocabulary: Vocabulary, sets: [BitSet], rules: [Rule], effect: Effect) -> BitSet {
+fn select(vocabulary: Vocabulary, sets: [Expansion], rules: [Rule], effect: Effect) -> BitSet {
   claim every code: Size {
     result.has(code) == any_rule_selects(vocabulary, sets, rules, effect, code)
   }
@@ -84,7 +90,7 @@ spec fn Selection.has(self, parents: Dag, code: Size) -> Bool {
   @codes.has(code) or parents.reaches_any(code, @branches)
 }
 
-fn Selection.add(edit self, vocabulary: Vocabulary, sets: [BitSet], selector: Selector) {
+fn Selection.add(edit self, vocabulary: Vocabulary, sets: [Expansion], selector: Selector) {
   spec parents = vocabulary.parents
   claim every code: Size {
     @has(parents, code)
@@ -92,7 +98,7 @@ fn Selection.add(edit self, vocabulary: Vocabulary, sets: [BitSet], selector: Se
   }
 
   match selector {
-    :set(other) => @codes.add_all(sets[other])
+    :set(other) => @codes.add_all(sets[other].members)
     :codes(scope, named) => {
       roots = vocabulary.current_codes(named)
       for at, root in roots {

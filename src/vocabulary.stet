@@ -43,6 +43,10 @@ pub fn Vocabulary.current_codes(self, code: Size) -> List<Size> {
 
 pub fn Vocabulary.ids(self, codes: [Size]) -> List<Text> { codes.map(code => @codes[code].id) }
 
+pub fn Vocabulary.sorted_codes(self, codes: [Size]) -> List<Code> {
+  codes.sorted_by(code => @codes[code].id[..]).map(code => @codes[code])
+}
+
 // A code as it's written. It refers to its replacements if it's retired, or else to its parents.
 type Entry { outline: Outline, name: Str, is_retired: Bool }
 

@@ -1,0 +1,72 @@
+// Set definitions compiled against one release. Each verdict is worked out here, once.
+
+import ./definitions { Definition, Rule }
+import ./expansion { Expansion, Verdict, expand }
+import ./selection { choose, is_chosen }
+import ./vocabulary { Vocabulary }
+
+// Inside the library, a set goes by its number, which is its position in both lists.
+pub type Catalog {
+  pub readonly vocabulary: Vocabulary,
+  pub readonly definitions: List<Definition>,
+  pub readonly expansions: List<Expansion>,
+  pub readonly set_numbers: Map<Text, Size>,
+}
+  claim @expansions.size == @definitions.size
+  claim every name, set in @set_numbers {
+    set < @definitions.size and @definitions[set].name == name
+  }
+  claim every definition in @definitions { @set_numbers.has(definition.name) }
+  claim every set, expanded in @expansions {
+    obeys(expanded, @definitions[set].rules, @vocabulary, @expansions[..set])
+  }
+
+// Whether a set has the right verdict on every code, given the sets that come before it.
+pub spec fn obeys(
+  set: Expansion,
+  rules: [Rule],
+  vocabulary: Vocabulary,
+  earlier: [Expansion],
+) -> Bool {
+  set.follows_replacements(vocabulary) and every code: Size {
+    vocabulary.is_retired(code)
+      or (set.verdict(code) is :member) == is_chosen(vocabulary, earlier, rules, code)
+  }
+}
+
+pub fn Catalog.new(take vocabulary: Vocabulary, take definitions: List<Definition>) -> Catalog {
+  var expansions = List<Expansion>(), set_numbers = Map<Text, Size>()
+  for set, definition in definitions {
+    invariant expansions.size == set
+    invariant every name, done in set_numbers { done < set and definitions[done].name == name }
+    invariant every done in definitions[..set] { set_numbers.has(done.name) }
+    invariant every done, expanded in expansions {
+      obeys(expanded, definitions[done].rules, vocabulary, expansions[..done])
+    }
+
+    expansions.push(compile_set(definition.rules, vocabulary, expansions))
+    set_numbers[definition.name] = set
+  }
+
+  Catalog { vocabulary, definitions, expansions, set_numbers }
+}
+
+fn compile_set(rules: [Rule], vocabulary: Vocabulary, earlier: [Expansion]) -> Expansion {
+  claim obeys(result, rules, vocabulary, earlier)
+
+  expand(vocabulary, choose(vocabulary, earlier, rules))
+}
+
+// What a question named that the catalog doesn't have.
+pub type Unknown = set | code
+
+pub fn Catalog.find_set(self, name: Str) -> Size { @set_numbers.get(name) else fail Unknown.set }
+
+pub fn Catalog.find_code(self, id: Str) -> Size {
+  @vocabulary.numbers.get(id) else fail Unknown.code
+}
+
+// The verdict by names, or none if the catalog lacks the set or the code.
+pub spec fn Catalog.verdict_on(self, set: Str, code: Str) -> Verdict? {
+  @expansions[try @set_numbers.get(set)].verdict(try @vocabulary.numbers.get(code))
+}
