@@ -1,5 +1,6 @@
 // Compiles named sets over a hierarchy of medical codes, and answers questions about them. These
-// are the calls that go/codesets wraps. The caller keeps the files, and passes in their contents.
+// are the calls that the package in go/ wraps. The caller keeps the files, and passes in their
+// contents.
 
 import ./src/catalog { Catalog, Unknown }
 import ./src/definitions { read_definitions }

@@ -1,0 +1,89 @@
+// Package codesets compiles named sets over a hierarchy of medical codes, and answers questions
+// about them. The project's README.md describes the files that it reads.
+package codesets
+
+import "sync"
+
+// A Catalog is a file of set definitions, compiled against one release of a vocabulary. It never
+// changes, and any number of goroutines may use it at once. What its methods return is the
+// caller's own, and outlives it.
+type Catalog struct {
+	native  nativeCatalog
+	release string
+
+	mutex sync.Mutex
+	open  bool
+	users int // Each running call counts, and so does being open.
+}
+
+// Compile builds a catalog from the contents of two files, and keeps neither slice. A mistake in a
+// file is a *CompileError. The catalog's memory isn't Go's, so close it when you're done.
+func Compile(vocabulary, definitions []byte) (*Catalog, error) {
+	native, err := compileNative(vocabulary, definitions)
+	if err != nil {
+		return nil, err
+	}
+	release, err := native.release()
+	if err != nil {
+		native.free()
+		return nil, err
+	}
+	return &Catalog{native: native, release: release, open: true, users: 1}, nil
+}
+
+// Release returns the name of the vocabulary's release.
+func (c *Catalog) Release() string { return c.release }
+
+// Sets returns the catalog's sets, in order of name.
+func (c *Catalog) Sets() ([]Set, error) { return whileOpen(c, c.native.sets) }
+
+// Check says whether a code belongs to a set.
+func (c *Catalog) Check(set, code string) (Verdict, error) {
+	return whileOpen(c, func() (Verdict, error) { return c.native.check(set, code) })
+}
+
+// List returns the codes that belong to a set, and those that need review.
+func (c *Catalog) List(set string) (Listing, error) {
+	return whileOpen(c, func() (Listing, error) { return c.native.list(set) })
+}
+
+// Close frees the catalog as soon as the calls that are running have finished. Later calls return
+// ErrClosed, and closing it again does nothing.
+func (c *Catalog) Close() {
+	c.mutex.Lock()
+	wasOpen := c.open
+	c.open = false
+	c.mutex.Unlock()
+	if wasOpen {
+		c.leave()
+	}
+}
+
+// whileOpen keeps the catalog's memory alive during a call. A count does that where a read lock
+// couldn't, since a call that holds two catalogs could deadlock with a waiting Close.
+func whileOpen[Result any](c *Catalog, call func() (Result, error)) (Result, error) {
+	if !c.enter() {
+		var nothing Result
+		return nothing, ErrClosed
+	}
+	defer c.leave()
+	return call()
+}
+
+func (c *Catalog) enter() bool {
+	c.mutex.Lock()
+	defer c.mutex.Unlock()
+	if c.open {
+		c.users++
+	}
+	return c.open
+}
+
+func (c *Catalog) leave() {
+	c.mutex.Lock()
+	defer c.mutex.Unlock()
+	c.users--
+	if c.users == 0 {
+		c.native.free()
+	}
+}

@@ -1,0 +1,116 @@
+package codesets
+
+import (
+	"errors"
+	"os"
+	"reflect"
+	"sync"
+	"testing"
+)
+
+func example(t *testing.T, release string) *Catalog {
+	t.Helper()
+	vocabulary, err := os.ReadFile("../examples/" + release + ".vocab")
+	if err != nil {
+		t.Fatal(err)
+	}
+	definitions, err := os.ReadFile("../examples/hospital.sets")
+	if err != nil {
+		t.Fatal(err)
+	}
+	catalog := mustCompile(t, vocabulary, definitions)
+	// The catalog must not depend on these.
+	clear(vocabulary)
+	clear(definitions)
+	return catalog
+}
+
+func mustCompile(t *testing.T, vocabulary, definitions []byte) *Catalog {
+	t.Helper()
+	catalog, err := Compile(vocabulary, definitions)
+	if err != nil {
+		t.Fatal(err)
+	}
+	t.Cleanup(catalog.Close)
+	return catalog
+}
+
+func expect[T any](t *testing.T, got T, err error, want T) {
+	t.Helper()
+	if err != nil || !reflect.DeepEqual(got, want) {
+		t.Errorf("got %+v, %v\nwant %+v", got, err, want)
+	}
+}
+
+func expectError(t *testing.T, got, want error) {
+	t.Helper()
+	if !errors.Is(got, want) {
+		t.Errorf("got the error %v, want %v", got, want)
+	}
+}
+
+func TestCheck(t *testing.T) {
+	catalog := example(t, "2026")
+	for code, want := range map[string]Verdict{"CBC": Member, "GLU-METER": NotMember, "GLU": NeedsReview} {
+		got, err := catalog.Check("lab-blood", code)
+		expect(t, got, err, want)
+	}
+}
+
+func TestUnknownNames(t *testing.T) {
+	catalog := example(t, "2026")
+	for _, name := range []string{"", "cbc", "CBC\x00", "\xff"} {
+		_, err := catalog.Check("lab-blood", name)
+		expectError(t, err, ErrUnknownCode)
+		_, err = catalog.Check(name, "CBC")
+		expectError(t, err, ErrUnknownSet)
+		_, err = catalog.List(name)
+		expectError(t, err, ErrUnknownSet)
+	}
+}
+
+func TestListsOutliveTheCatalog(t *testing.T) {
+	catalog := mustCompile(t,
+		[]byte("release 1\ncode A Sérum\ncode B\nretired R\nreplacement A\nreplacement B"),
+		[]byte("set s Just A\ninclude code A"))
+	sets, setsErr := catalog.Sets()
+	listing, listErr := catalog.List("s")
+	catalog.Close()
+	expect(t, catalog.Release(), nil, "1")
+	expect(t, sets, setsErr, []Set{{"s", "Just A"}})
+	expect(t, listing, listErr, Listing{[]Code{{"A", "Sérum", false}}, []Code{{"R", "", true}}})
+}
+
+func TestCompileErrors(t *testing.T) {
+	_, err := Compile(nil, nil)
+	expect[error](t, err, nil, &CompileError{VocabularyFile, 1, `a vocabulary begins with "release NAME"`})
+	_, err = Compile([]byte("release 1"), []byte("set s\ninclude code A"))
+	expect[error](t, err, nil, &CompileError{DefinitionsFile, 2, "unknown code A"})
+}
+
+func TestCloseWhileOthersAsk(t *testing.T) {
+	catalog := example(t, "2027")
+	want, _ := catalog.List("lab-blood")
+	var busy, finished sync.WaitGroup
+	for range 8 {
+		busy.Add(1)
+		finished.Add(1)
+		go func() {
+			defer finished.Done()
+			for calls := 0; ; calls++ {
+				if calls == 200 {
+					busy.Done()
+				}
+				got, err := catalog.List("lab-blood")
+				if errors.Is(err, ErrClosed) {
+					return
+				}
+				expect(t, got, err, want)
+			}
+		}()
+	}
+	busy.Wait()
+	catalog.Close()
+	finished.Wait()
+	expect(t, catalog.users, nil, 0)
+}

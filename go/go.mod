@@ -1,0 +1,3 @@
+module hospital/codesets
+
+go 1.24

@@ -1,0 +1,206 @@
+// The calls into the library. They're all in one file, since cgo gives the header's structs
+// conflicting definitions if two files use them.
+
+package codesets
+
+// #cgo LDFLAGS: ${SRCDIR}/lib/libcodesets.a
+// #include <stdlib.h>
+// #include "lib/codesets.h"
+import "C"
+
+import (
+	_ "embed"
+	"fmt"
+	"runtime"
+	"unicode/utf8"
+	"unsafe"
+)
+
+// Go's build cache ignores an archive in LDFLAGS, so this is what makes it see a new library.
+//
+//go:embed lib/libcodesets.a
+var _ string
+
+type (
+	heap   = C.codesets_Heap
+	status = C.codesets_TryStatus
+)
+
+// The library keeps pointers to a heap, so it can't be in Go's memory.
+func newHeap() *heap {
+	memory := C.malloc(C.sizeof_codesets_Heap) // cgo's malloc never returns nil.
+	clear(unsafe.Slice((*byte)(memory), C.sizeof_codesets_Heap))
+	return (*heap)(memory)
+}
+
+func freeHeap(memory *heap) {
+	C.codesets_free_heap(memory)
+	C.free(unsafe.Pointer(memory))
+}
+
+// attempt turns a panic in the library, or a lack of memory, into an error.
+func attempt(call func() status) error {
+	// The reason for a stop is kept by the thread.
+	runtime.LockOSThread()
+	defer runtime.UnlockOSThread()
+	if call() != C.codesets_RETURNED {
+		return fmt.Errorf("the codesets library stopped: %s", C.GoString(C.codesets_stopped()))
+	}
+	return nil
+}
+
+type nativeCatalog struct {
+	handle *C.codesets_Catalog
+	memory *heap
+}
+
+func compileNative(vocabulary, definitions []byte) (nativeCatalog, error) {
+	memory := newHeap()
+	var raw C.codesets_CatalogOrMistake
+	err := attempt(func() status {
+		return C.codesets_try_compile(memory, cBytes(vocabulary), cBytes(definitions), &raw)
+	})
+	if err == nil && raw.kind != C.codesets_CatalogOrMistake_ok {
+		err = goMistake(*(*C.codesets_Mistake)(unsafe.Pointer(&raw.anon0)))
+	}
+	if err != nil {
+		freeHeap(memory)
+		return nativeCatalog{}, err
+	}
+	return nativeCatalog{(*C.codesets_Catalog)(unsafe.Pointer(&raw.anon0)), memory}, nil
+}
+
+func (n nativeCatalog) free() { freeHeap(n.memory) }
+
+// query makes a call that only reads catalogs, and converts its result before that's freed. Each
+// call has a heap of its own, so calls can overlap, and one that stops leaves its catalogs whole.
+func query[Raw, Result any](call func(*heap, *Raw) status, convert func(*Raw) (Result, error)) (Result, error) {
+	memory := newHeap()
+	defer freeHeap(memory)
+	var raw Raw
+	if err := attempt(func() status { return call(memory, &raw) }); err != nil {
+		var nothing Result
+		return nothing, err
+	}
+	return convert(&raw)
+}
+
+func (n nativeCatalog) release() (string, error) {
+	return query(
+		func(memory *heap, raw *C.codesets_Text) status {
+			return C.codesets_try_release(memory, n.handle, raw)
+		},
+		func(raw *C.codesets_Text) (string, error) { return goString(*raw), nil })
+}
+
+func (n nativeCatalog) sets() ([]Set, error) {
+	return query(
+		func(memory *heap, raw *C.codesets_SetInfoList) status {
+			return C.codesets_try_list_sets(memory, n.handle, raw)
+		},
+		func(raw *C.codesets_SetInfoList) ([]Set, error) { return goSlice(raw.data, raw.size, goSet), nil })
+}
+
+func (n nativeCatalog) check(set, code string) (Verdict, error) {
+	if err := checkNames(set, code); err != nil {
+		return "", err
+	}
+	return query(
+		func(memory *heap, raw *C.codesets_VerdictOrUnknown) status {
+			return C.codesets_try_check(memory, n.handle, cStr(set), cStr(code), raw)
+		},
+		func(raw *C.codesets_VerdictOrUnknown) (Verdict, error) {
+			if raw.kind != C.codesets_VerdictOrUnknown_ok {
+				return "", goUnknown(unsafe.Pointer(&raw.anon0), set, code)
+			}
+			return verdicts[*(*C.codesets_Verdict)(unsafe.Pointer(&raw.anon0))], nil
+		})
+}
+
+func (n nativeCatalog) list(set string) (Listing, error) {
+	if err := checkNames(set, ""); err != nil {
+		return Listing{}, err
+	}
+	return query(
+		func(memory *heap, raw *C.codesets_ListingOrUnknown) status {
+			return C.codesets_try_list_codes(memory, n.handle, cStr(set), raw)
+		},
+		func(raw *C.codesets_ListingOrUnknown) (Listing, error) {
+			if raw.kind != C.codesets_ListingOrUnknown_ok {
+				return Listing{}, goUnknown(unsafe.Pointer(&raw.anon0), set, "")
+			}
+			listing := (*C.codesets_Listing)(unsafe.Pointer(&raw.anon0))
+			return Listing{Members: goCodes(listing.members), NeedsReview: goCodes(listing.needs_review)}, nil
+		})
+}
+
+// checkNames refuses what isn't UTF-8, which would stop the call. No catalog has such a name.
+func checkNames(set, code string) error {
+	if !utf8.ValidString(set) {
+		return unknown(ErrUnknownSet, set)
+	}
+	if !utf8.ValidString(code) {
+		return unknown(ErrUnknownCode, code)
+	}
+	return nil
+}
+
+func unknown(kind error, name string) error { return fmt.Errorf("%w %q", kind, name) }
+
+func cBytes(data []byte) C.codesets_Bytes {
+	return C.codesets_Bytes{data: (*C.uint8_t)(unsafe.SliceData(data)), size: C.size_t(len(data))}
+}
+
+func cStr(text string) C.codesets_Str {
+	return C.codesets_Str{data: (*C.char)(unsafe.Pointer(unsafe.StringData(text))), size: C.size_t(len(text))}
+}
+
+// The rest of this file copies the library's values into Go's memory.
+
+var verdicts = [...]Verdict{
+	C.codesets_Verdict_member:       Member,
+	C.codesets_Verdict_not_member:   NotMember,
+	C.codesets_Verdict_needs_review: NeedsReview,
+}
+
+var files = [...]File{
+	C.codesets_File_vocabulary:  VocabularyFile,
+	C.codesets_File_definitions: DefinitionsFile,
+}
+
+func goString(text C.codesets_Text) string {
+	return string(unsafe.Slice((*byte)(unsafe.Pointer(text.data)), text.size))
+}
+
+// goSlice returns nil for an empty list.
+func goSlice[From, To any](data *From, size C.size_t, convert func(From) To) []To {
+	if size == 0 {
+		return nil
+	}
+	items := make([]To, size)
+	for i, item := range unsafe.Slice(data, size) {
+		items[i] = convert(item)
+	}
+	return items
+}
+
+func goMistake(mistake C.codesets_Mistake) error {
+	return &CompileError{File: files[mistake.file], Line: int(mistake.line), Message: goString(mistake.message)}
+}
+
+func goUnknown(failure unsafe.Pointer, set, code string) error {
+	if *(*C.codesets_Unknown)(failure) == C.codesets_Unknown_set {
+		return unknown(ErrUnknownSet, set)
+	}
+	return unknown(ErrUnknownCode, code)
+}
+
+func goSet(set C.codesets_SetInfo) Set {
+	return Set{Name: goString(set.name), Title: goString(set.title)}
+}
+
+func goCode(code C.codesets_Code) Code {
+	return Code{ID: goString(code.id), Name: goString(code.name), Retired: bool(code.is_retired)}
+}
+
+func goCodes(codes C.codesets_CodeList) []Code { return goSlice(codes.data, codes.size, goCode) }
