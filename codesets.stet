@@ -5,6 +5,7 @@
 import ./src/catalog { Catalog, Unknown }
 import ./src/definitions { read_definitions }
 import ./src/expansion { Verdict }
+import ./src/reasons { Reason, find_reasons }
 import ./src/source { Mistake }
 import ./src/vocabulary { Code, read_vocabulary }
 
@@ -35,6 +36,22 @@ export fn check(catalog: Catalog, set: Str, code: Str) -> Verdict fails Unknown 
   claim if succeeds { catalog.verdict_on(set, code) == result }
 
   catalog.expansions[catalog.find_set(set)].verdict(catalog.find_code(code))
+}
+
+pub data Explanation { code: Code, verdict: Verdict, reasons: List<Reason> }
+
+// Whether a code belongs to a set, and why.
+export fn explain(catalog: Catalog, set: Str, code: Str) -> Explanation fails Unknown {
+  claim succeeds == (catalog.verdict_on(set, code) is not none)
+  claim if succeeds { catalog.verdict_on(set, code) == result.verdict }
+
+  set_number = catalog.find_set(set)
+  code_number = catalog.find_code(code)
+  Explanation {
+    code: catalog.vocabulary.codes[code_number],
+    verdict: catalog.expansions[set_number].verdict(code_number),
+    reasons: find_reasons(catalog, set_number, code_number),
+  }
 }
 
 pub data Listing { members: List<Code>, needs_review: List<Code> }

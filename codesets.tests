@@ -15,6 +15,7 @@ test "a misspelled name gets no verdict" {
   hospital = compile(release_2026, hospital_sets)
   expect check(hospital, "lab-blood", each("cbc", "CBC ", "")) fails :code
   expect check(hospital, "blood", "CBC") fails :set
+  expect explain(hospital, "lab-blood", "cbc") fails :code
   expect list_codes(hospital, "blood") fails :set
 }
 
@@ -46,4 +47,39 @@ test "an exclusion belongs to its own set, and wins over any set that's included
 
   // The doubt in lab-blood isn't inherited, since both replacements belong here.
   expect check(hospital, "wider", "GLU") == :member
+}
+
+fn why(vocabulary_file: [u8], code: Str) -> List<Text> {
+  explain(compile(vocabulary_file, hospital_sets), "lab-blood", code).reasons
+    .map(reason => reason.text)
+}
+
+expect why(release_2026, "LAB") == ["LAB isn't included by any rule of lab-blood"]
+expect why(release_2027, "BLEED") == ["BLEED is retired, with no replacement"]
+
+test "an exclusion is explained first, then what it overruled, then the set that it names" {
+  expect why(release_2027, "GAS") == [
+    `GAS is kept out of lab-blood by "exclude set bedside" (line 3)`,
+    `GAS would otherwise be in lab-blood by "include descendants BLOOD" (line 2): BLOOD > GAS`,
+    `GAS is in bedside by "include descendants BEDSIDE" (line 6): POC > GAS, where POC replaces BEDSIDE`,
+  ]
+}
+
+test "a review is explained by each replacement" {
+  expect why(release_2026, "GLU") == [
+    "GLU is retired, and replaced by GLU-LAB (member), GLU-METER (not a member)",
+    `GLU-LAB is in lab-blood by "include descendants BLOOD" (line 2): BLOOD > GLU-LAB`,
+    `GLU-METER is kept out of lab-blood by "exclude set bedside" (line 3)`,
+    `GLU-METER would otherwise be in lab-blood by "include descendants BLOOD" (line 2): BLOOD > GLU-METER`,
+    `GLU-METER is in bedside by "include descendants BEDSIDE" (line 6): BEDSIDE > GLU-METER`,
+  ]
+}
+
+test "paths that meet again don't multiply the reasons" {
+  var sets = "set s0\ninclude code A\n"
+  for level in 1..=60 {
+    sets.add("set s{level}\n" + "include set s{level - 1}\n".repeat(2))
+  }
+
+  expect explain(compile("release 1\ncode A", sets), "s60", "A").reasons.size == 121
 }

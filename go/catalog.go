@@ -42,6 +42,11 @@ func (c *Catalog) Check(set, code string) (Verdict, error) {
 	return whileOpen(c, func() (Verdict, error) { return c.native.check(set, code) })
 }
 
+// Explain says whether a code belongs to a set, and why.
+func (c *Catalog) Explain(set, code string) (Explanation, error) {
+	return whileOpen(c, func() (Explanation, error) { return c.native.explain(set, code) })
+}
+
 // List returns the codes that belong to a set, and those that need review.
 func (c *Catalog) List(set string) (Listing, error) {
 	return whileOpen(c, func() (Listing, error) { return c.native.list(set) })

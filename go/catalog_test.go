@@ -57,6 +57,38 @@ func TestCheck(t *testing.T) {
 	}
 }
 
+func TestExplainGivesEveryCause(t *testing.T) {
+	catalog := mustCompile(t, []byte(`release 1
+		code TOP
+		code LEAF
+			parent TOP
+		code APART
+		retired OLD-TOP
+			replacement TOP
+		retired GONE
+		retired R Asked about
+			replacement TOP
+			replacement LEAF
+			replacement APART
+			replacement GONE`),
+		[]byte("set s\ninclude branch OLD-TOP\nexclude code LEAF"))
+
+	got, err := catalog.Explain("s", "R")
+	expect(t, got.Reasons[1].Text, err, `TOP is in s by "include branch OLD-TOP" (line 2), where TOP replaces OLD-TOP`)
+	for i := range got.Reasons {
+		got.Reasons[i].Text = ""
+	}
+	const inclusion = "include branch OLD-TOP"
+	expect(t, got, err, Explanation{Code{"R", "Asked about", true}, NeedsReview, []Reason{
+		{Set: "s", Code: "R", Cause: Replaced, Replacements: []string{"TOP", "LEAF", "APART", "GONE"}},
+		{Set: "s", Code: "TOP", Cause: Included, Match: &Match{2, inclusion, []string{"TOP"}, "OLD-TOP"}},
+		{Set: "s", Code: "LEAF", Cause: Excluded, Match: &Match{3, "exclude code LEAF", []string{"LEAF"}, ""}},
+		{Set: "s", Code: "LEAF", Cause: Overruled, Match: &Match{2, inclusion, []string{"TOP", "LEAF"}, "OLD-TOP"}},
+		{Set: "s", Code: "APART", Cause: NotIncluded},
+		{Set: "s", Code: "GONE", Cause: Withdrawn},
+	}})
+}
+
 func TestUnknownNames(t *testing.T) {
 	catalog := example(t, "2026")
 	for _, name := range []string{"", "cbc", "CBC\x00", "\xff"} {
@@ -64,6 +96,8 @@ func TestUnknownNames(t *testing.T) {
 		expectError(t, err, ErrUnknownCode)
 		_, err = catalog.Check(name, "CBC")
 		expectError(t, err, ErrUnknownSet)
+		_, err = catalog.Explain("lab-blood", name)
+		expectError(t, err, ErrUnknownCode)
 		_, err = catalog.List(name)
 		expectError(t, err, ErrUnknownSet)
 	}

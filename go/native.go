@@ -117,6 +117,22 @@ func (n nativeCatalog) check(set, code string) (Verdict, error) {
 		})
 }
 
+func (n nativeCatalog) explain(set, code string) (Explanation, error) {
+	if err := checkNames(set, code); err != nil {
+		return Explanation{}, err
+	}
+	return query(
+		func(memory *heap, raw *C.codesets_ExplanationOrUnknown) status {
+			return C.codesets_try_explain(memory, n.handle, cStr(set), cStr(code), raw)
+		},
+		func(raw *C.codesets_ExplanationOrUnknown) (Explanation, error) {
+			if raw.kind != C.codesets_ExplanationOrUnknown_ok {
+				return Explanation{}, goUnknown(unsafe.Pointer(&raw.anon0), set, code)
+			}
+			return goExplanation(*(*C.codesets_Explanation)(unsafe.Pointer(&raw.anon0))), nil
+		})
+}
+
 func (n nativeCatalog) list(set string) (Listing, error) {
 	if err := checkNames(set, ""); err != nil {
 		return Listing{}, err
@@ -163,6 +179,15 @@ var verdicts = [...]Verdict{
 	C.codesets_Verdict_needs_review: NeedsReview,
 }
 
+var causes = [...]Cause{
+	C.codesets_Cause_included:     Included,
+	C.codesets_Cause_excluded:     Excluded,
+	C.codesets_Cause_overruled:    Overruled,
+	C.codesets_Cause_not_included: NotIncluded,
+	C.codesets_Cause_replaced:     Replaced,
+	C.codesets_Cause_withdrawn:    Withdrawn,
+}
+
 var files = [...]File{
 	C.codesets_File_vocabulary:  VocabularyFile,
 	C.codesets_File_definitions: DefinitionsFile,
@@ -204,3 +229,37 @@ func goCode(code C.codesets_Code) Code {
 }
 
 func goCodes(codes C.codesets_CodeList) []Code { return goSlice(codes.data, codes.size, goCode) }
+
+func goStrings(texts C.codesets_TextList) []string { return goSlice(texts.data, texts.size, goString) }
+
+func goExplanation(explanation C.codesets_Explanation) Explanation {
+	return Explanation{
+		Code:    goCode(explanation.code),
+		Verdict: verdicts[explanation.verdict],
+		Reasons: goSlice(explanation.reasons.data, explanation.reasons.size, goReason),
+	}
+}
+
+func goReason(raw C.codesets_Reason) Reason {
+	reason := Reason{
+		Set:   goString(raw.set),
+		Code:  goString(raw.code),
+		Cause: causes[raw.cause.kind],
+		Text:  goString(raw.text),
+	}
+	switch details := unsafe.Pointer(&raw.cause.anon0); reason.Cause {
+	case Included, Excluded, Overruled:
+		reason.Match = goMatch(*(*C.codesets_Match)(details))
+	case Replaced:
+		reason.Replacements = goStrings(*(*C.codesets_TextList)(details))
+	}
+	return reason
+}
+
+func goMatch(raw C.codesets_Match) *Match {
+	match := &Match{Line: int(raw.line), Rule: goString(raw.rule), Path: goStrings(raw.path)}
+	if raw.retired_code.is_some {
+		match.RetiredCode = goString(raw.retired_code.value)
+	}
+	return match
+}

@@ -34,6 +34,46 @@ type Listing struct {
 	NeedsReview []Code
 }
 
+// An Explanation is a verdict and the facts behind it. The first reason decides the verdict, and
+// the others go on through the code's replacements and the sets that the set uses.
+type Explanation struct {
+	Code    Code
+	Verdict Verdict
+	Reasons []Reason
+}
+
+// A Cause is the kind of fact that a Reason states.
+type Cause string
+
+const (
+	Included    Cause = "included"
+	Excluded    Cause = "excluded"
+	Overruled   Cause = "overruled" // A rule includes the code, but an exclusion wins.
+	NotIncluded Cause = "not included"
+	Replaced    Cause = "replaced"
+	Withdrawn   Cause = "withdrawn" // The code is retired, with no replacement.
+)
+
+// A Reason is one fact about a code and a set.
+type Reason struct {
+	Set          string
+	Code         string
+	Cause        Cause
+	Match        *Match   // For Included, Excluded and Overruled.
+	Replacements []string // For Replaced.
+	Text         string   // The same fact, as a sentence.
+}
+
+// A Match is a rule that selects a code.
+type Match struct {
+	Line int
+	Rule string
+	// Path goes from the rule's code down to the selected one. It's empty if the rule names a set.
+	Path []string
+	// RetiredCode is the rule's code, if that's retired. Path then starts at a replacement.
+	RetiredCode string
+}
+
 // A File is one of Compile's two inputs.
 type File string
 

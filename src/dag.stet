@@ -1,6 +1,5 @@
-// A directed graph with no cycles, which can be searched in both directions. It serves for codes
-// and their parents, for retired codes and their replacements, and for sets and the sets that they
-// use.
+// A directed graph with no cycles, which can be searched in both directions. It links codes to
+// their parents, and retired codes to their replacements.
 
 import bitset { BitSet }
 
@@ -158,10 +157,13 @@ pub fn Dag.walk(self, start: Size) -> Walk {
   Walk { nodes, came_from }
 }
 
+pub fn Walk.start(self) -> Size { @nodes[0] }
+pub fn Walk.has(self, node: Size) -> Bool { @came_from.has(node) }
+
 // A shortest path from the walk's start to one of its nodes, with both ends.
 pub fn Walk.path_to(self, end: Size) -> List<Size> {
   var path: List<Size> = [end], node = end
-  while node != @nodes[0] {
+  while node != @start() {
     node = @came_from[node]
     path.push(node)
   }

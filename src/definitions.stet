@@ -14,6 +14,10 @@ pub type Selector = codes(Scope, Size) | set(Size)
 pub data Rule { effect: Effect, selector: Selector, line: Int, text: Text }
 pub data Definition { name: Text, title: Text, rules: List<Rule> }
 
+pub fn Definition.used_sets(self) -> List<Size> {
+  @rules.filter_map(rule => if rule.selector is :set(used) { used } else { none })
+}
+
 // A set as it's written, before its names are looked up. A rule with no scope names a set.
 type Entry { heading: Mention, title: Str, rules: List<WrittenRule> }
 type WrittenRule { effect: Effect, scope: Scope?, target: Mention }

@@ -1,0 +1,139 @@
+// Why a code got its verdict. A catalog stores only verdicts, so reasons are found when asked for.
+
+import graph
+import ./catalog { Catalog }
+import ./dag { Walk }
+import ./definitions { Effect, Rule, Scope }
+import ./expansion { Verdict }
+
+// A rule that selects a code.
+pub data Match {
+  line: Int,
+  rule: Text,
+  // From the rule's code down to the one that it selects. It's empty if the rule names a set.
+  path: List<Text>,
+  // The rule's code, if that's retired. The path then starts at a replacement.
+  retired_code: Text?,
+}
+
+// `overruled` is an inclusion that lost to an exclusion, and `withdrawn` is a retirement with no
+// replacement.
+pub type Cause =
+  | included(Match)
+  | excluded(Match)
+  | overruled(Match)
+  | not_included
+  | replaced(List<Text>)
+  | withdrawn
+
+// One fact about a code and a set, with a sentence that states it.
+pub data Reason { set: Text, code: Text, cause: Cause, text: Text }
+
+// The facts behind a verdict, beginning with one that decides it. They go on through the sets that
+// this one uses, and the code's replacements. It's a list, with each fact once, since a tree could
+// grow exponentially where those paths meet again.
+pub fn find_reasons(catalog: Catalog, set: Size, code: Size) -> List<Reason> {
+  vocabulary = catalog.vocabulary
+  sets = graph.reachable([set], user => catalog.definitions[user].used_sets())
+
+  var reasons = List<Reason>()
+  for current in vocabulary.replacements.walk(code).nodes {
+    if vocabulary.codes[current].is_retired {
+      replacements = vocabulary.ids(vocabulary.replacements.targets[current])
+      cause: Cause = if replacements.is_empty() { :withdrawn } else { :replaced(replacements) }
+      reasons.push(state(catalog, set, current, cause))
+      continue
+    }
+
+    ancestors = vocabulary.parents.walk(current)
+    for used in sets {
+      for cause in causes(catalog, used, ancestors) {
+        // Most of the sets that a large set uses have nothing to do with any one code.
+        if used == set or cause is not :not_included {
+          reasons.push(state(catalog, used, current, cause))
+        }
+      }
+    }
+  }
+
+  reasons
+}
+
+// What one set's rules say about the active code that `ancestors` starts from.
+fn causes(catalog: Catalog, set: Size, ancestors: Walk) -> List<Cause> {
+  exclusions = matches(catalog, set, :exclude, ancestors)
+  inclusions = matches(catalog, set, :include, ancestors)
+
+  var found = exclusions.map(rule => Cause.excluded(rule))
+  for rule in inclusions {
+    found.push(if exclusions.is_empty() { :included(rule) } else { :overruled(rule) })
+  }
+
+  if inclusions.is_empty() { found.push(:not_included) }
+  found
+}
+
+fn matches(catalog: Catalog, set: Size, effect: Effect, ancestors: Walk) -> List<Match> {
+  catalog.definitions[set].rules.filter_map(rule => {
+    if rule.effect == effect { match_rule(catalog, rule, ancestors) } else { none }
+  })
+}
+
+fn match_rule(catalog: Catalog, rule: Rule, ancestors: Walk) -> Match? {
+  vocabulary = catalog.vocabulary
+  match rule.selector {
+    :set(other) => {
+      if catalog.expansions[other].verdict(ancestors.start()) is not :member { return none }
+      Match { line: rule.line, rule: rule.text, path: [], retired_code: none }
+    }
+    :codes(scope, named) => {
+      roots = vocabulary.current_codes(named)
+      root = try roots.first_where(candidate => is_in_scope(scope, candidate, ancestors))
+      path = vocabulary.ids(ancestors.path_to(root).reversed())
+      retired_code: Text? = if root == named { none } else { vocabulary.codes[named].id }
+      Match { line: rule.line, rule: rule.text, path, retired_code }
+    }
+  }
+}
+
+fn is_in_scope(scope: Scope, root: Size, ancestors: Walk) -> Bool {
+  match scope {
+    :code => root == ancestors.start()
+    :descendants => root != ancestors.start() and ancestors.has(root)
+    :branch => ancestors.has(root)
+  }
+}
+
+fn state(catalog: Catalog, set: Size, code: Size, take cause: Cause) -> Reason {
+  name = catalog.definitions[set].name
+  id = catalog.vocabulary.codes[code].id
+  text: Text = match cause {
+    :included(rule) => "{id} is in {name} by {rule.citation()}"
+    :excluded(rule) => "{id} is kept out of {name} by {rule.citation()}"
+    :overruled(rule) => "{id} would otherwise be in {name} by {rule.citation()}"
+    :not_included => "{id} isn't included by any rule of {name}"
+    :withdrawn => "{id} is retired, with no replacement"
+    :replaced(replacements) => {
+      judged = replacements.map(other => {
+        "{other} ({label(catalog.expansions[set].verdict(catalog.vocabulary.numbers[other]))})"
+      })
+
+      "{id} is retired, and replaced by {judged.join(", ")}"
+    }
+  }
+
+  Reason { set: name, code: id, cause, text }
+}
+
+fn Match.citation(self) -> Text {
+  var text = "\"{@rule}\" (line {@line})"
+  if @path.size > 1 { text.add(": {@path.join(" > ")}") }
+  if @retired_code is some(retired) { text.add(", where {@path[0]} replaces {retired}") }
+  text
+}
+
+table label(verdict: Verdict) -> Str {
+  :member       => "member"
+  :not_member   => "not a member"
+  :needs_review => "needs review"
+}
