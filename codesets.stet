@@ -3,6 +3,7 @@
 // contents.
 
 import ./src/catalog { Catalog, Unknown }
+import ./src/comparison { SetChanges, compare_sets }
 import ./src/definitions { read_definitions }
 import ./src/expansion { Verdict }
 import ./src/reasons { Reason, find_reasons }
@@ -58,9 +59,20 @@ pub data Listing { members: List<Code>, needs_review: List<Code> }
 
 // A set's members, retired ones included, and the codes that need review, each in order of id.
 export fn list_codes(catalog: Catalog, set: Str) -> Listing fails Unknown {
-  expanded = catalog.expansions[catalog.find_set(set)]
+  number = catalog.find_set(set)
   Listing {
-    members: catalog.vocabulary.sorted_codes(expanded.members.list()),
-    needs_review: catalog.vocabulary.sorted_codes(expanded.flagged.list()),
+    members: catalog.vocabulary.sorted_codes(catalog.codes_with(number, :member)),
+    needs_review: catalog.vocabulary.sorted_codes(catalog.codes_with(number, :needs_review)),
   }
+}
+
+// How each set of either catalog differs between them, in order of name.
+export fn compare(before: Catalog, after: Catalog) -> List<SetChanges> {
+  claim every changes in result { changes.is_exact(before, after) }
+  claim every name: Text {
+    (any changes in result { changes.set == name })
+      == (before.set_numbers.has(name) or after.set_numbers.has(name))
+  }
+
+  compare_sets(before, after)
 }

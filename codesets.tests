@@ -1,3 +1,5 @@
+import ./src/comparison { Change }
+
 const release_2026: [u8] = embed "examples/2026.vocab"
 const release_2027: [u8] = embed "examples/2027.vocab"
 const hospital_sets: [u8] = embed "examples/hospital.sets"
@@ -82,4 +84,26 @@ test "paths that meet again don't multiply the reasons" {
   }
 
   expect explain(compile("release 1\ncode A", sets), "s60", "A").reasons.size == 121
+}
+
+fn ids(changes: [Change]) -> List<Text> { changes.map(change => change.code.id) }
+
+test "a new release moves, splits, renames, withdraws and adds codes" {
+  changes = compare(compile(release_2026, hospital_sets), compile(release_2027, hospital_sets))
+  [bedside, blood, urine] = changes else panic("there are three sets")
+  expect ids(bedside.entered) == ["GAS", "LAC-METER"] and bedside.left.is_empty()
+  expect ids(blood.entered) == ["FBC", "LAC-LAB", "TROP"]
+  expect ids(blood.left) == ["BLEED", "GAS", "LAC"]
+  expect ids(blood.flagged) == ["LAC"]
+  expect ids(blood.retired) == ["CBC"]
+  expect urine.entered.is_empty() and urine.left.is_empty()
+}
+
+test "a set that only one catalog defines gains or loses all of its members" {
+  codes = "release 1\ncode A"
+  changes =
+    compare(compile(codes, "set s\ninclude code A"), compile(codes, "set t\ninclude code A"))
+  [removed, added] = changes else panic("there are two sets")
+  expect removed.presence == :removed and ids(removed.left) == ["A"]
+  expect added.presence == :added and ids(added.entered) == ["A"]
 }

@@ -52,6 +52,16 @@ func (c *Catalog) List(set string) (Listing, error) {
 	return whileOpen(c, func() (Listing, error) { return c.native.list(set) })
 }
 
+// Compare returns the changes to every set of either catalog, even one that has none, in order of
+// name. To see what a release changes, compile the same definitions against both vocabularies.
+func Compare(before, after *Catalog) ([]SetChanges, error) {
+	return whileOpen(before, func() ([]SetChanges, error) {
+		return whileOpen(after, func() ([]SetChanges, error) {
+			return compareNative(before.native, after.native)
+		})
+	})
+}
+
 // Close frees the catalog as soon as the calls that are running have finished. Later calls return
 // ErrClosed, and closing it again does nothing.
 func (c *Catalog) Close() {

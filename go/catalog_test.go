@@ -115,6 +115,31 @@ func TestListsOutliveTheCatalog(t *testing.T) {
 	expect(t, listing, listErr, Listing{[]Code{{"A", "Sérum", false}}, []Code{{"R", "", true}}})
 }
 
+func TestCompare(t *testing.T) {
+	before, after := example(t, "2026"), example(t, "2027")
+	changes, err := Compare(before, after)
+	lactate := Change{Code{"LAC", "Lactate", true}, Member, NeedsReview}
+	expect(t, changes[1], err, SetChanges{
+		Set:      "lab-blood",
+		Presence: Kept,
+		Entered: []Change{
+			{Code{"FBC", "Full blood count", false}, Absent, Member},
+			{Code{"LAC-LAB", "Lactate, by analyzer", false}, Absent, Member},
+			{Code{"TROP", "Troponin", false}, Absent, Member},
+		},
+		Left: []Change{
+			{Code{"BLEED", "Bleeding time", true}, Member, NotMember},
+			{Code{"GAS", "Blood gases", false}, Member, NotMember},
+			lactate,
+		},
+		Flagged: []Change{lactate},
+		Retired: []Change{{Code{"CBC", "Complete blood count", true}, Member, Member}},
+	})
+
+	changes, err = Compare(after, before)
+	expect(t, changes[1].Cleared, err, []Change{{Code{"LAC", "Lactate", false}, NeedsReview, Member}})
+}
+
 func TestCompileErrors(t *testing.T) {
 	_, err := Compile(nil, nil)
 	expect[error](t, err, nil, &CompileError{VocabularyFile, 1, `a vocabulary begins with "release NAME"`})
@@ -123,10 +148,17 @@ func TestCompileErrors(t *testing.T) {
 }
 
 func TestCloseWhileOthersAsk(t *testing.T) {
-	catalog := example(t, "2027")
-	want, _ := catalog.List("lab-blood")
+	before, after := example(t, "2026"), example(t, "2027")
+	questions := []func() (any, error){
+		func() (any, error) { return after.List("lab-blood") },
+		func() (any, error) { return after.Explain("lab-blood", "LAC") },
+		func() (any, error) { return Compare(before, after) },
+		func() (any, error) { return Compare(after, before) },
+		func() (any, error) { return Compare(after, after) },
+	}
 	var busy, finished sync.WaitGroup
-	for range 8 {
+	for _, ask := range append(questions, questions...) {
+		want, _ := ask()
 		busy.Add(1)
 		finished.Add(1)
 		go func() {
@@ -135,7 +167,7 @@ func TestCloseWhileOthersAsk(t *testing.T) {
 				if calls == 200 {
 					busy.Done()
 				}
-				got, err := catalog.List("lab-blood")
+				got, err := ask()
 				if errors.Is(err, ErrClosed) {
 					return
 				}
@@ -144,7 +176,8 @@ func TestCloseWhileOthersAsk(t *testing.T) {
 		}()
 	}
 	busy.Wait()
-	catalog.Close()
+	before.Close()
+	after.Close()
 	finished.Wait()
-	expect(t, catalog.users, nil, 0)
+	expect(t, []int{before.users, after.users}, nil, []int{0, 0})
 }

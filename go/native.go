@@ -150,6 +150,16 @@ func (n nativeCatalog) list(set string) (Listing, error) {
 		})
 }
 
+func compareNative(before, after nativeCatalog) ([]SetChanges, error) {
+	return query(
+		func(memory *heap, raw *C.codesets_SetChangesList) status {
+			return C.codesets_try_compare(memory, before.handle, after.handle, raw)
+		},
+		func(raw *C.codesets_SetChangesList) ([]SetChanges, error) {
+			return goSlice(raw.data, raw.size, goSetChanges), nil
+		})
+}
+
 // checkNames refuses what isn't UTF-8, which would stop the call. No catalog has such a name.
 func checkNames(set, code string) error {
 	if !utf8.ValidString(set) {
@@ -186,6 +196,12 @@ var causes = [...]Cause{
 	C.codesets_Cause_not_included: NotIncluded,
 	C.codesets_Cause_replaced:     Replaced,
 	C.codesets_Cause_withdrawn:    Withdrawn,
+}
+
+var presences = [...]Presence{
+	C.codesets_Presence_kept:    Kept,
+	C.codesets_Presence_added:   Added,
+	C.codesets_Presence_removed: Removed,
 }
 
 var files = [...]File{
@@ -262,4 +278,29 @@ func goMatch(raw C.codesets_Match) *Match {
 		match.RetiredCode = goString(raw.retired_code.value)
 	}
 	return match
+}
+
+func goSetChanges(changes C.codesets_SetChanges) SetChanges {
+	return SetChanges{
+		Set:      goString(changes.set),
+		Presence: presences[changes.presence],
+		Entered:  goChanges(changes.entered),
+		Left:     goChanges(changes.left),
+		Flagged:  goChanges(changes.flagged),
+		Cleared:  goChanges(changes.cleared),
+		Retired:  goChanges(changes.retired),
+	}
+}
+
+func goChanges(changes C.codesets_ChangeList) []Change {
+	return goSlice(changes.data, changes.size, func(change C.codesets_Change) Change {
+		return Change{Code: goCode(change.code), Before: goVerdict(change.before), After: goVerdict(change.after)}
+	})
+}
+
+func goVerdict(verdict C.codesets_VerdictOrNone) Verdict {
+	if !verdict.is_some {
+		return Absent
+	}
+	return verdicts[verdict.value]
 }

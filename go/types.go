@@ -13,6 +13,8 @@ const (
 	NotMember Verdict = "not a member"
 	// NeedsReview is for a retired code whose replacements disagree.
 	NeedsReview Verdict = "needs review"
+	// Absent appears only in a Change, where one catalog lacks the code or the set.
+	Absent Verdict = "absent"
 )
 
 // A Code is an entry in a vocabulary.
@@ -72,6 +74,33 @@ type Match struct {
 	Path []string
 	// RetiredCode is the rule's code, if that's retired. Path then starts at a replacement.
 	RetiredCode string
+}
+
+// SetChanges says how one set differs between two catalogs. Each list is in order of ID.
+type SetChanges struct {
+	Set      string
+	Presence Presence
+	Entered  []Change // Codes that are members, and weren't.
+	Left     []Change // Codes that were members, and aren't.
+	Flagged  []Change // Codes that now need review. One that was a member is in Left too.
+	Cleared  []Change // Codes that no longer need review. One that's a member is in Entered too.
+	Retired  []Change // Members that have been retired, and still belong through their replacements.
+}
+
+// A Presence says which of two catalogs define a set.
+type Presence string
+
+const (
+	Kept    Presence = "kept"
+	Added   Presence = "added"
+	Removed Presence = "removed"
+)
+
+// A Change has a code's verdicts in two catalogs.
+type Change struct {
+	Code   Code // From the newer release, unless that has dropped it.
+	Before Verdict
+	After  Verdict
 }
 
 // A File is one of Compile's two inputs.

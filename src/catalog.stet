@@ -70,3 +70,21 @@ pub fn Catalog.find_code(self, id: Str) -> Size {
 pub spec fn Catalog.verdict_on(self, set: Str, code: Str) -> Verdict? {
   @expansions[try @set_numbers.get(set)].verdict(try @vocabulary.numbers.get(code))
 }
+
+pub fn Catalog.look_up(self, set: Str, code: Str) -> Verdict? {
+  claim result == @verdict_on(set, code)
+
+  set_number = try @set_numbers.get(set)
+  code_number = try @vocabulary.numbers.get(code)
+  @expansions[set_number].verdict(code_number)
+}
+
+// A set's members, or the codes that it flags.
+pub fn Catalog.codes_with(self, set: Size, verdict: Verdict) -> List<Size> {
+  require verdict is not :not_member
+  claim every code: Size {
+    result.has(code) == (@expansions[set].verdict(code) == verdict)
+  }
+
+  if verdict is :member { @expansions[set].members.list() } else { @expansions[set].flagged.list() }
+}

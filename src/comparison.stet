@@ -1,0 +1,149 @@
+// How each set differs between two catalogs. Sets are matched by name, and codes by id.
+
+import ./catalog { Catalog }
+import ./expansion { Verdict }
+import ./vocabulary { Code }
+
+// `code` is from the newer release, unless that has dropped it. A verdict is none where the catalog
+// lacks the code or the set.
+pub data Change { code: Code, before: Verdict?, after: Verdict? }
+
+// Whether the set is defined in both catalogs, only the newer or only the older.
+pub type Presence = kept | added | removed
+
+// Each list is in order of id.
+pub data SetChanges {
+  set: Text,
+  presence: Presence,
+  entered: List<Change>,
+  left: List<Change>,
+  // Codes that now need review, and didn't. One that was a member is in `left` too.
+  flagged: List<Change>,
+  // Codes that needed review, and no longer do. One that's now a member is in `entered` too.
+  cleared: List<Change>,
+  // Members that have been retired, and still belong through their replacements.
+  retired: List<Change>,
+}
+
+// Whether `changes` has just the codes that get this verdict in one catalog and not in the other.
+pub spec fn lists_exactly(
+  changes: [Change],
+  set: Str,
+  verdict: Verdict,
+  here: Catalog,
+  there: Catalog,
+) -> Bool {
+  every id: Text {
+    (any change in changes { change.code.id == id })
+      == (here.verdict_on(set, id) == verdict and there.verdict_on(set, id) != verdict)
+  }
+}
+
+pub spec fn SetChanges.is_exact(self, before: Catalog, after: Catalog) -> Bool {
+  lists_exactly(@entered, @set, :member, after, before)
+    and lists_exactly(@left, @set, :member, before, after)
+    and lists_exactly(@flagged, @set, :needs_review, after, before)
+    and lists_exactly(@cleared, @set, :needs_review, before, after)
+}
+
+// The changes to every set of either catalog, even one that has none, in order of name.
+pub fn compare_sets(before: Catalog, after: Catalog) -> List<SetChanges> {
+  claim every changes in result { changes.is_exact(before, after) }
+  claim every name: Text {
+    (any changes in result { changes.set == name })
+      == (before.set_numbers.has(name) or after.set_numbers.has(name))
+  }
+
+  older = Side(before, after)
+  newer = Side(after, before)
+  names = Set.of(before.set_numbers.keys() + after.set_numbers.keys()).keys().sorted()
+  names.map(name => compare_set(name, older, newer))
+}
+
+fn compare_set(set: Str, older: Side, newer: Side) -> SetChanges {
+  claim result.set == set
+  claim if identical(older.here, newer.there) and identical(older.there, newer.here) {
+    result.is_exact(older.here, newer.here)
+  }
+
+  before = older.here
+  after = newer.here
+  SetChanges {
+    set,
+    presence: presence(before.set_numbers.has(set), after.set_numbers.has(set)),
+    entered: describe(newer.only_here(set, :member), set, before, after),
+    left: describe(older.only_here(set, :member), set, before, after),
+    flagged: describe(newer.only_here(set, :needs_review), set, before, after),
+    cleared: describe(older.only_here(set, :needs_review), set, before, after),
+    retired: describe(newer.retired_only_here(set), set, before, after),
+  }
+}
+
+table presence(was_defined: Bool, is_defined: Bool) -> Presence {
+  false | _     => :added
+  true  | false => :removed
+  true  | true  => :kept
+}
+
+// One catalog, set against the other. Each code's number over there is looked up once, since doing
+// that for every member of every set would take most of a comparison's time.
+type Side { here: read Catalog, there: read Catalog, counterparts: List<Size?> }
+  claim @counterparts.size == @here.vocabulary.codes.size
+  claim every number, code in @here.vocabulary.codes {
+    @counterparts[number] == @there.vocabulary.numbers.get(code.id)
+  }
+
+fn Side.new(here: Catalog, there: Catalog) -> Side {
+  counterparts: List<Size?> =
+    here.vocabulary.codes.map(code => there.vocabulary.numbers.get(code.id))
+  Side { here, there, counterparts }
+}
+
+// `set` is a number in the other catalog, and `code` a number in this one.
+fn Side.verdict_there(self, set: Size?, code: Size) -> Verdict? {
+  @there.expansions[try set].verdict(try @counterparts[code])
+}
+
+// The ids that get this verdict here, and not there.
+fn Side.only_here(self, set: Str, verdict: Verdict) -> List<Text> {
+  require verdict is not :not_member
+  claim every id: Text {
+    result.has(id)
+      == (@here.verdict_on(set, id) == verdict and @there.verdict_on(set, id) != verdict)
+  }
+
+  number = @here.set_numbers.get(set) else return []
+  other_number: Size? = @there.set_numbers.get(set)
+  codes =
+    @here.codes_with(number, verdict).filter(code => @verdict_there(other_number, code) != verdict)
+  @here.vocabulary.ids(codes).sorted()
+}
+
+// The ids that are members on both sides, and are retired here but active there.
+fn Side.retired_only_here(self, set: Str) -> List<Text> {
+  number = @here.set_numbers.get(set) else return []
+  other_number: Size? = @there.set_numbers.get(set)
+  codes = @here.codes_with(number, :member).filter(code => {
+    @here.vocabulary.codes[code].is_retired
+      and @verdict_there(other_number, code) == :member
+      and @counterparts[code] is some(other)
+      and not @there.vocabulary.codes[other].is_retired
+  })
+
+  @here.vocabulary.ids(codes).sorted()
+}
+
+fn describe(ids: [Text], set: Str, before: Catalog, after: Catalog) -> List<Change> {
+  claim every id: Text {
+    (any change in result { change.code.id == id }) == ids.has(id)
+  }
+
+  ids.map(id => {
+    vocabulary = if after.vocabulary.numbers.has(id) { after.vocabulary } else { before.vocabulary }
+    Change {
+      code: vocabulary.codes[vocabulary.numbers[id]],
+      before: before.look_up(set, id),
+      after: after.look_up(set, id),
+    }
+  })
+}
