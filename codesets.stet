@@ -76,3 +76,28 @@ export fn compare(before: Catalog, after: Catalog) -> List<SetChanges> {
 
   compare_sets(before, after)
 }
+
+// A rule that names a retired code. It applies to `current_codes` instead, which may be empty.
+pub data OutdatedRule { set: Text, line: Int, rule: Text, current_codes: List<Text> }
+
+// The rules that name a retired code, in the order that they're written.
+export fn outdated_rules(catalog: Catalog) -> List<OutdatedRule> {
+  vocabulary = catalog.vocabulary
+  var outdated = List<OutdatedRule>()
+  for set in catalog.definitions {
+    for rule in set.rules {
+      if rule.selector is :codes(_, named) and vocabulary.codes[named].is_retired {
+        current_codes = vocabulary.ids(vocabulary.current_codes(named)).sorted()
+        outdated.push(OutdatedRule {
+          set: set.name,
+          line: rule.line,
+          rule: rule.text,
+          current_codes,
+        })
+      }
+    }
+  }
+
+  outdated.sort_by(rule => rule.line)
+  outdated
+}

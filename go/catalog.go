@@ -52,6 +52,11 @@ func (c *Catalog) List(set string) (Listing, error) {
 	return whileOpen(c, func() (Listing, error) { return c.native.list(set) })
 }
 
+// OutdatedRules returns the rules that name a retired code, in the order that they're written.
+func (c *Catalog) OutdatedRules() ([]OutdatedRule, error) {
+	return whileOpen(c, c.native.outdatedRules)
+}
+
 // Compare returns the changes to every set of either catalog, even one that has none, in order of
 // name. To see what a release changes, compile the same definitions against both vocabularies.
 func Compare(before, after *Catalog) ([]SetChanges, error) {

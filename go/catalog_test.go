@@ -140,6 +140,11 @@ func TestCompare(t *testing.T) {
 	expect(t, changes[1].Cleared, err, []Change{{Code{"LAC", "Lactate", false}, NeedsReview, Member}})
 }
 
+func TestOutdatedRules(t *testing.T) {
+	got, err := example(t, "2027").OutdatedRules()
+	expect(t, got, err, []OutdatedRule{{"bedside", 6, "include descendants BEDSIDE", []string{"POC"}}})
+}
+
 func TestCompileErrors(t *testing.T) {
 	_, err := Compile(nil, nil)
 	expect[error](t, err, nil, &CompileError{VocabularyFile, 1, `a vocabulary begins with "release NAME"`})

@@ -150,6 +150,16 @@ func (n nativeCatalog) list(set string) (Listing, error) {
 		})
 }
 
+func (n nativeCatalog) outdatedRules() ([]OutdatedRule, error) {
+	return query(
+		func(memory *heap, raw *C.codesets_OutdatedRuleList) status {
+			return C.codesets_try_outdated_rules(memory, n.handle, raw)
+		},
+		func(raw *C.codesets_OutdatedRuleList) ([]OutdatedRule, error) {
+			return goSlice(raw.data, raw.size, goOutdatedRule), nil
+		})
+}
+
 func compareNative(before, after nativeCatalog) ([]SetChanges, error) {
 	return query(
 		func(memory *heap, raw *C.codesets_SetChangesList) status {
@@ -303,4 +313,13 @@ func goVerdict(verdict C.codesets_VerdictOrNone) Verdict {
 		return Absent
 	}
 	return verdicts[verdict.value]
+}
+
+func goOutdatedRule(rule C.codesets_OutdatedRule) OutdatedRule {
+	return OutdatedRule{
+		Set:          goString(rule.set),
+		Line:         int(rule.line),
+		Rule:         goString(rule.rule),
+		CurrentCodes: goStrings(rule.current_codes),
+	}
 }

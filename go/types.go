@@ -103,6 +103,14 @@ type Change struct {
 	After  Verdict
 }
 
+// An OutdatedRule names a retired code.
+type OutdatedRule struct {
+	Set          string
+	Line         int
+	Rule         string
+	CurrentCodes []string // What it applies to instead. With none, the rule has no effect.
+}
+
 // A File is one of Compile's two inputs.
 type File string
 
