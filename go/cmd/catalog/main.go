@@ -1,0 +1,142 @@
+// Catalog is a small caller of the codesets package. It reads the files, as a catalog service
+// would, and prints the library's answers.
+package main
+
+import (
+	"bufio"
+	"errors"
+	"fmt"
+	"io"
+	"os"
+	"strings"
+
+	"hospital/codesets"
+)
+
+var errUsage = errors.New(`usage:
+  catalog why     DEFINITIONS VOCABULARY SET CODE
+  catalog list    DEFINITIONS VOCABULARY SET
+  catalog compare DEFINITIONS OLD-VOCABULARY NEW-VOCABULARY`)
+
+func main() {
+	out := bufio.NewWriter(os.Stdout)
+	if err := errors.Join(run(out, os.Args[1:]), out.Flush()); err != nil {
+		fmt.Fprintln(os.Stderr, err)
+		os.Exit(1)
+	}
+}
+
+func run(out io.Writer, args []string) error {
+	var command func(*codesets.Catalog) error
+	switch {
+	case len(args) == 5 && args[0] == "why":
+		command = func(catalog *codesets.Catalog) error { return why(out, catalog, args[3], args[4]) }
+	case len(args) == 4 && args[0] == "list":
+		command = func(catalog *codesets.Catalog) error { return list(out, catalog, args[3]) }
+	case len(args) == 4 && args[0] == "compare":
+		command = func(before *codesets.Catalog) error {
+			return withCatalog(args[1], args[3], func(after *codesets.Catalog) error {
+				return compare(out, before, after)
+			})
+		}
+	default:
+		return errUsage
+	}
+	return withCatalog(args[1], args[2], command)
+}
+
+func withCatalog(definitionsPath, vocabularyPath string, use func(*codesets.Catalog) error) error {
+	definitions, err := os.ReadFile(definitionsPath)
+	if err != nil {
+		return err
+	}
+	vocabulary, err := os.ReadFile(vocabularyPath)
+	if err != nil {
+		return err
+	}
+	catalog, err := codesets.Compile(vocabulary, definitions)
+	if err != nil {
+		return fmt.Errorf("compiling %s against %s: %w", definitionsPath, vocabularyPath, err)
+	}
+	defer catalog.Close()
+	return use(catalog)
+}
+
+func why(out io.Writer, catalog *codesets.Catalog, set, code string) error {
+	explanation, err := catalog.Explain(set, code)
+	if err != nil {
+		return err
+	}
+	fmt.Fprintf(out, "%s: %s\n", label(explanation.Code), explanation.Verdict)
+	for _, reason := range explanation.Reasons {
+		fmt.Fprintf(out, "  %s\n", reason.Text)
+	}
+	return nil
+}
+
+func list(out io.Writer, catalog *codesets.Catalog, set string) error {
+	listing, err := catalog.List(set)
+	if err != nil {
+		return err
+	}
+	for _, code := range listing.Members {
+		if code.Retired {
+			fmt.Fprintf(out, "%s: retired\n", label(code))
+		} else {
+			fmt.Fprintln(out, label(code))
+		}
+	}
+	for _, code := range listing.NeedsReview {
+		fmt.Fprintf(out, "%s: needs review\n", label(code))
+	}
+	return nil
+}
+
+func compare(out io.Writer, before, after *codesets.Catalog) error {
+	sets, err := codesets.Compare(before, after)
+	if err != nil {
+		return err
+	}
+	outdated, err := after.OutdatedRules()
+	if err != nil {
+		return err
+	}
+	fmt.Fprintf(out, "From release %s to %s\n", before.Release(), after.Release())
+	for _, changes := range sets {
+		printChanges(out, changes)
+	}
+	for _, rule := range outdated {
+		targets := "nothing"
+		if len(rule.CurrentCodes) > 0 {
+			targets = strings.Join(rule.CurrentCodes, ", ")
+		}
+		fmt.Fprintf(out, "Line %d, %q, names a retired code and now applies to %s\n", rule.Line, rule.Rule, targets)
+	}
+	return nil
+}
+
+func printChanges(out io.Writer, changes codesets.SetChanges) {
+	fmt.Fprintln(out, changes.Set)
+	unchanged := true
+	show := func(kind string, list []codesets.Change) {
+		for _, change := range list {
+			unchanged = false
+			fmt.Fprintf(out, "  %-7s %s: %s -> %s\n", kind, label(change.Code), change.Before, change.After)
+		}
+	}
+	show("entered", changes.Entered)
+	show("left", changes.Left)
+	show("flagged", changes.Flagged)
+	show("cleared", changes.Cleared)
+	show("retired", changes.Retired)
+	if unchanged {
+		fmt.Fprintln(out, "  unchanged")
+	}
+}
+
+func label(code codesets.Code) string {
+	if code.Name == "" {
+		return code.ID
+	}
+	return fmt.Sprintf("%s (%s)", code.ID, code.Name)
+}
