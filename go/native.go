@@ -6,6 +6,13 @@ package codesets
 // #cgo LDFLAGS: ${SRCDIR}/lib/libcodesets.a
 // #include <stdlib.h>
 // #include "lib/codesets.h"
+//
+// #ifdef __GLIBC__
+// #include <malloc.h>
+// static void return_free_pages(void) { malloc_trim(0); }
+// #else
+// static void return_free_pages(void) {}
+// #endif
 import "C"
 
 import (
@@ -64,13 +71,18 @@ func compileNative(vocabulary, definitions []byte) (nativeCatalog, error) {
 		err = goMistake(*(*C.codesets_Mistake)(unsafe.Pointer(&raw.anon0)))
 	}
 	if err != nil {
-		freeHeap(memory)
+		nativeCatalog{memory: memory}.free()
 		return nativeCatalog{}, err
 	}
 	return nativeCatalog{(*C.codesets_Catalog)(unsafe.Pointer(&raw.anon0)), memory}, nil
 }
 
-func (n nativeCatalog) free() { freeHeap(n.memory) }
+func (n nativeCatalog) free() {
+	freeHeap(n.memory)
+	// glibc keeps freed memory for the thread that allocated it, and goroutines move among threads.
+	// A service that reloads its files would otherwise hold a catalog's worth for each thread.
+	C.return_free_pages()
+}
 
 // query makes a call that only reads catalogs, and converts its result before that's freed. Each
 // call has a heap of its own, so calls can overlap, and one that stops leaves its catalogs whole.
