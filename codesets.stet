@@ -59,6 +59,15 @@ pub data Listing { members: List<Code>, needs_review: List<Code> }
 
 // A set's members, retired ones included, and the codes that need review, each in order of id.
 export fn list_codes(catalog: Catalog, set: Str) -> Listing fails Unknown {
+  claim succeeds == catalog.set_numbers.has(set)
+  claim if succeeds {
+    every id: Text {
+      (any code in result.members { code.id == id }) == (catalog.verdict_on(set, id) == :member)
+        and (any code in result.needs_review { code.id == id })
+          == (catalog.verdict_on(set, id) == :needs_review)
+    }
+  }
+
   number = catalog.find_set(set)
   Listing {
     members: catalog.vocabulary.sorted_codes(catalog.codes_with(number, :member)),

@@ -13,6 +13,7 @@ pub type Catalog {
   pub readonly set_numbers: Map<Text, Size>,
 }
   claim @expansions.size == @definitions.size
+  claim are_in_order(@definitions)
   claim every name, set in @set_numbers {
     set < @definitions.size and @definitions[set].name == name
   }
@@ -20,6 +21,13 @@ pub type Catalog {
   claim every set, expanded in @expansions {
     obeys(expanded, @definitions[set].rules, @vocabulary, @expansions[..set])
   }
+
+// Whether each set uses only the sets that come before it.
+fn are_in_order(definitions: [Definition]) -> Bool {
+  every set, definition in definitions {
+    definition.rules.all(rule => if rule.selector is :set(used) { used < set } else { true })
+  }
+}
 
 // Whether a set has the right verdict on every code, given the sets that come before it.
 pub spec fn obeys(
@@ -35,6 +43,8 @@ pub spec fn obeys(
 }
 
 pub fn Catalog.new(take vocabulary: Vocabulary, take definitions: List<Definition>) -> Catalog {
+  require are_in_order(definitions)
+
   var expansions = List<Expansion>(), set_numbers = Map<Text, Size>()
   for set, definition in definitions {
     invariant expansions.size == set

@@ -44,6 +44,11 @@ pub fn Vocabulary.current_codes(self, code: Size) -> List<Size> {
 pub fn Vocabulary.ids(self, codes: [Size]) -> List<Text> { codes.map(code => @codes[code].id) }
 
 pub fn Vocabulary.sorted_codes(self, codes: [Size]) -> List<Code> {
+  claim every id: Text {
+    (any code in result { code.id == id })
+      == (@numbers.get(id) is some(number) and codes.has(number))
+  }
+
   codes.sorted_by(code => @codes[code].id[..]).map(code => @codes[code])
 }
 
