@@ -48,11 +48,6 @@ pub fn Catalog.new(take vocabulary: Vocabulary, take definitions: List<Definitio
   var expansions = List<Expansion>(), set_numbers = Map<Text, Size>()
   for set, definition in definitions {
     invariant expansions.size == set
-    invariant every name, done in set_numbers { done < set and definitions[done].name == name }
-    invariant every done in definitions[..set] { set_numbers.has(done.name) }
-    invariant every done, expanded in expansions {
-      obeys(expanded, definitions[done].rules, vocabulary, expansions[..done])
-    }
 
     expansions.push(compile_set(definition.rules, vocabulary, expansions))
     set_numbers[definition.name] = set

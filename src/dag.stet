@@ -20,28 +20,7 @@ pub fn Dag.new(take targets: List<List<Size>>) -> Dag {
 
   var sources = List.filled(targets.size, List<Size>())
   for node, linked in targets {
-    invariant sources.size == targets.size
-    invariant every done in 0..node {
-      every target in targets[done] { sources[target].has(done) }
-    }
-
-    invariant every target, found in sources {
-      every source in found { source < targets.size and targets[source].has(target) }
-    }
-
-    for at, target in linked {
-      invariant sources.size == targets.size
-      invariant every done in 0..node {
-        every other in targets[done] { sources[other].has(done) }
-      }
-
-      invariant every other in linked[..at] { sources[other].has(node) }
-      invariant every other, found in sources {
-        every source in found { source < targets.size and targets[source].has(other) }
-      }
-
-      sources[target].push(node)
-    }
+    for target in linked { sources[target].push(node) }
   }
 
   Dag { targets, sources }
@@ -67,25 +46,19 @@ pub fn Dag.reaching(self, goals: [Size]) -> BitSet {
 
   var found = BitSet.of(goals), queue = copy goals, done = 0
   while done < queue.size {
-    invariant 0 <= done <= queue.size
     invariant every node: Int {
       found.has(node) == any queued in queue { queued == node }
     }
 
-    invariant every goal in goals { found.has(goal) }
     invariant every node in queue { @reaches_any(node, goals) }
+
+    // Nothing is missed, since every link into a finished node has been followed.
     invariant every at in 0..done {
       queue[at] < @sources.size and every source in @sources[queue[at]] { found.has(source) }
     }
 
     current = queue[done]
     for visited, source in @sources[current] {
-      invariant done < queue.size and queue[done] == current
-      invariant every node: Int {
-        found.has(node) == any queued in queue { queued == node }
-      }
-
-      invariant every goal in goals { found.has(goal) }
       invariant every node in queue { @reaches_any(node, goals) }
       invariant every at in 0..done {
         queue[at] < @sources.size and every other in @sources[queue[at]] { found.has(other) }
@@ -93,7 +66,6 @@ pub fn Dag.reaching(self, goals: [Size]) -> BitSet {
 
       invariant every other in @sources[current][..visited] { found.has(other) }
 
-      proof link_keeps_goal(self, source, current, goals)
       if found.add(source) { queue.push(source) }
     }
 
@@ -121,22 +93,16 @@ pub fn Dag.walk(self, start: Size) -> Walk {
   var nodes: List<Size> = [start], came_from = Map<Size, Size>(), done = 0
   came_from[start] = start
   while done < nodes.size {
-    invariant 0 <= done <= nodes.size and nodes.has(start)
     invariant every node: Size { came_from.has(node) == nodes.has(node) }
     invariant every node in nodes { @reaches(start, node) }
+
+    // Nothing is missed, since every link out of a finished node has been followed.
     invariant every at in 0..done {
       nodes[at] < @targets.size and every target in @targets[nodes[at]] { came_from.has(target) }
     }
 
     current = nodes[done]
     for visited, target in @targets[current] {
-      invariant done < nodes.size and nodes[done] == current and nodes.has(start)
-      invariant every node: Size { came_from.has(node) == nodes.has(node) }
-      invariant every node in nodes { @reaches(start, node) }
-      invariant every at in 0..done {
-        nodes[at] < @targets.size and every other in @targets[nodes[at]] { came_from.has(other) }
-      }
-
       invariant every other in @targets[current][..visited] { came_from.has(other) }
 
       if came_from.has(target) { continue }
@@ -202,11 +168,6 @@ spec fn Dag.is_closed(self, nodes: BitSet) -> Bool {
       if nodes.has(target) { nodes.has(node) }
     }
   }
-}
-
-proof fn link_keeps_goal(dag: Dag, from: Size, next: Size, goals: [Size]) {
-  require from < dag.targets.size, dag.targets[from].has(next), dag.reaches_any(next, goals)
-  claim dag.reaches_any(from, goals)
 }
 
 proof fn closed_set_has(dag: Dag, nodes: BitSet, from: Int, to: Size) {

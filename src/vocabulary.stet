@@ -68,7 +68,6 @@ pub fn read_vocabulary(contents: [u8]) -> Vocabulary {
     invariant parents.size == codes.size and replacements.size == codes.size
     invariant every number, code in codes { numbers.get(code.id) == number }
     invariant every known, number in numbers { number < codes.size and codes[number].id == known }
-    invariant every number, code in codes { code.is_retired or replacements[number].is_empty() }
 
     Entry { outline, name, is_retired } = entries[position]
     links = Set.of(outline.references.map(reference => numbers[reference.name])).keys()
