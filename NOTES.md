@@ -16,8 +16,9 @@ SPEC.md is silent on these. Each has the answer that the library gives today.
 6. A mistake in a file is refused with its line, and a misspelled code or set is never answered with "not a member".
 
 ## Other rules
-- Only the first mistake in the files is reported, and the vocabulary is read first.
+- One mistake is reported at a time, and the vocabulary's come before the definitions'.
 - Files are UTF-8, with LF or CR LF line endings, and may begin with a byte order mark.
 - A code or a set's name can't begin with `#`, or hold an invisible character such as a no-break space.
 - A parent or a replacement that's given twice counts once.
 - A reason shows one of the shortest paths to the rule's code, and not every path.
+- In a comparison, a set that only one catalog defines gains or loses all of its members, and a member that a release drops altogether has left.
