@@ -2,7 +2,10 @@
 // about them. The project's README.md describes the files that it reads.
 package codesets
 
-import "sync"
+import (
+	"sync"
+	"unicode/utf8"
+)
 
 // A Catalog is a file of set definitions, compiled against one release of a vocabulary. It never
 // changes, and any number of goroutines may use it at once. What its methods return is the
@@ -39,17 +42,17 @@ func (c *Catalog) Sets() ([]Set, error) { return whileOpen(c, c.native.sets) }
 
 // Check says whether a code belongs to a set.
 func (c *Catalog) Check(set, code string) (Verdict, error) {
-	return whileOpen(c, func() (Verdict, error) { return c.native.check(set, code) })
+	return askAbout(c, set, code, func() (Verdict, error) { return c.native.check(set, code) })
 }
 
 // Explain says whether a code belongs to a set, and why.
 func (c *Catalog) Explain(set, code string) (Explanation, error) {
-	return whileOpen(c, func() (Explanation, error) { return c.native.explain(set, code) })
+	return askAbout(c, set, code, func() (Explanation, error) { return c.native.explain(set, code) })
 }
 
 // List returns the codes that belong to a set, and those that need review.
 func (c *Catalog) List(set string) (Listing, error) {
-	return whileOpen(c, func() (Listing, error) { return c.native.list(set) })
+	return askAbout(c, set, "", func() (Listing, error) { return c.native.list(set) })
 }
 
 // OutdatedRules returns the rules that name a retired code, in the order that they're written.
@@ -77,6 +80,20 @@ func (c *Catalog) Close() {
 	if wasOpen {
 		c.leave()
 	}
+}
+
+// askAbout refuses a name that isn't UTF-8, which would stop the call. No catalog has such a name.
+func askAbout[Result any](c *Catalog, set, code string, call func() (Result, error)) (Result, error) {
+	return whileOpen(c, func() (Result, error) {
+		var nothing Result
+		if !utf8.ValidString(set) {
+			return nothing, unknown(ErrUnknownSet, set)
+		}
+		if !utf8.ValidString(code) {
+			return nothing, unknown(ErrUnknownCode, code)
+		}
+		return call()
+	})
 }
 
 // whileOpen keeps the catalog's memory alive during a call. A count does that where a read lock

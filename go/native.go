@@ -19,7 +19,6 @@ import (
 	_ "embed"
 	"fmt"
 	"runtime"
-	"unicode/utf8"
 	"unsafe"
 )
 
@@ -33,10 +32,15 @@ type (
 	status = C.codesets_TryStatus
 )
 
+// heapLimit is the most bytes that one call may allocate, or 0 for no limit. Only tests set it, to
+// make the library stop.
+var heapLimit int
+
 // The library keeps pointers to a heap, so it can't be in Go's memory.
 func newHeap() *heap {
 	memory := C.malloc(C.sizeof_codesets_Heap) // cgo's malloc never returns nil.
 	clear(unsafe.Slice((*byte)(memory), C.sizeof_codesets_Heap))
+	(*heap)(memory).limit = C.size_t(heapLimit)
 	return (*heap)(memory)
 }
 
@@ -114,9 +118,6 @@ func (n nativeCatalog) sets() ([]Set, error) {
 }
 
 func (n nativeCatalog) check(set, code string) (Verdict, error) {
-	if err := checkNames(set, code); err != nil {
-		return "", err
-	}
 	return query(
 		func(memory *heap, raw *C.codesets_VerdictOrUnknown) status {
 			return C.codesets_try_check(memory, n.handle, cStr(set), cStr(code), raw)
@@ -130,9 +131,6 @@ func (n nativeCatalog) check(set, code string) (Verdict, error) {
 }
 
 func (n nativeCatalog) explain(set, code string) (Explanation, error) {
-	if err := checkNames(set, code); err != nil {
-		return Explanation{}, err
-	}
 	return query(
 		func(memory *heap, raw *C.codesets_ExplanationOrUnknown) status {
 			return C.codesets_try_explain(memory, n.handle, cStr(set), cStr(code), raw)
@@ -146,9 +144,6 @@ func (n nativeCatalog) explain(set, code string) (Explanation, error) {
 }
 
 func (n nativeCatalog) list(set string) (Listing, error) {
-	if err := checkNames(set, ""); err != nil {
-		return Listing{}, err
-	}
 	return query(
 		func(memory *heap, raw *C.codesets_ListingOrUnknown) status {
 			return C.codesets_try_list_codes(memory, n.handle, cStr(set), raw)
@@ -180,17 +175,6 @@ func compareNative(before, after nativeCatalog) ([]SetChanges, error) {
 		func(raw *C.codesets_SetChangesList) ([]SetChanges, error) {
 			return goSlice(raw.data, raw.size, goSetChanges), nil
 		})
-}
-
-// checkNames refuses what isn't UTF-8, which would stop the call. No catalog has such a name.
-func checkNames(set, code string) error {
-	if !utf8.ValidString(set) {
-		return unknown(ErrUnknownSet, set)
-	}
-	if !utf8.ValidString(code) {
-		return unknown(ErrUnknownCode, code)
-	}
-	return nil
 }
 
 func unknown(kind error, name string) error { return fmt.Errorf("%w %q", kind, name) }
