@@ -2,6 +2,7 @@
 // the way that a mistake is reported.
 
 import graph { Graph }
+import unicode
 
 pub type File = vocabulary | definitions
 
@@ -57,9 +58,7 @@ pub fn Line.word(edit self, wanted: Str) -> Str {
 }
 
 fn is_invisible(char: Char) -> Bool {
-  char.is_space()
-    or char.is_unsafe_to_print()
-    or char is '\u{ad}' | '\u{200b}'..='\u{200d}' | '\u{2060}' | '\u{feff}'
+  char.is_space() or char.is_unsafe_to_print() or unicode.is_default_ignorable(char)
 }
 
 // Refuses anything but a comment in the rest of the line.

@@ -63,6 +63,13 @@ test "a line that can't be read is refused" {
   expect refusal(concat(["release 1\ncode A ", [0xe9]])) == "2: this isn't valid UTF-8"
 }
 
+test "a code can't hold any character that doesn't show" {
+  number = each(0x7f, 0xad, 0x34f, 0x180e, 0x200b, 0x200d, 0x2060, 0x2063, 0x3164, 0xfe0f, 0xe0041)
+  char = Char.of(u32(number)) else panic("these are characters")
+  expect refusal("release 1\ncode A\ncode A{char}")
+    == "3: a word has the invisible character U+{number.hex(4).upper_ascii()}"
+}
+
 test "codes that don't fit together are refused" {
   expect refusal("release 1\nparent A") == `2: a parent belongs under a "code" line`
   expect refusal("release 1\nretired A\nparent B") == `3: a parent belongs under a "code" line`
