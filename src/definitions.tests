@@ -37,6 +37,13 @@ test "a rule that can't be read is refused, and never skipped" {
   expect refusal("set s\nexclude code A B") == `2: expected the end of the line, not "B"`
 }
 
+test "an exclusion can't be lost after a line break of another kind" {
+  hidden = "{each("\u{b}", "\u{c}", "\r", "\u{85}", "\u{2028}", "\u{2029}")}exclude code B"
+  expect refusal("set s Title{hidden}\ninclude branch A") == "1: a line has to end with LF or CR LF"
+  expect refusal("set s\ninclude branch A # Why.{hidden}")
+    == "2: a line has to end with LF or CR LF"
+}
+
 test "sets that don't fit together are refused" {
   expect refusal("set s\nexclude code A") == "1: set s has no include rule"
   expect refusal("set s\ninclude code A\nexclude code C") == "3: unknown code C"

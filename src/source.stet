@@ -25,11 +25,15 @@ pub fn lines(file: File, contents: [u8]) -> List<Line> {
     line = Line { file, number, rest: text.trim() }
 
     // An editor may show two lines here, and the second would be lost in a title or a comment.
-    if line.rest.has('\r') { fail line.mistake("a line has to end with LF or CR LF") }
+    if has_line_break(line.rest) { fail line.mistake("a line has to end with LF or CR LF") }
     if not line.is_finished() { found.push(line) }
   }
 
   found
+}
+
+fn has_line_break(text: Str) -> Bool {
+  text.chars.any(char => char is '\u{b}' | '\u{c}' | '\r' | '\u{85}' | '\u{2028}' | '\u{2029}')
 }
 
 pub fn Line.mistake(self, message: Str) -> Mistake {
