@@ -1,47 +1,68 @@
 // Every call of the library, on drawn worlds, against the model.
 
-import random
-import ../codesets { check, compare, compile, explain, list_codes }
-import ../src/catalog { Catalog }
+import ../codesets { SetInfo, check, compare, compile, explain, list_codes, list_sets, release }
 import ../src/comparison { Change }
 import ../src/reasons { Match, Reason }
 import ../src/vocabulary { Code }
-import ./model { World, all_ids, all_sets }
+import ./files { Sample }
+import ./model { Entry, Scale, World }
 
-fn drawn(seed: u64) -> World {
-  var rng = random.new(seed)
-  World.draw(edit rng)
+fn as_code(entry: Entry) -> Code {
+  Code { id: entry.id, name: entry.name, is_retired: entry.is_retired }
 }
 
-fn compiled(world: World) -> Catalog { compile(world.vocabulary_file(), world.definitions_file()) }
+test "all that was written is read, however it's laid out" (seed: u64, scale: Scale) {
+  sample = Sample.draw(seed, scale)
+  world = sample.world
+  hospital = sample.compiled()
+  expect release(hospital) == "drawn"
 
-test "verdicts and listings" (seed: u64) {
-  world = drawn(seed)
-  hospital = compiled(world)
-  for set in world.sets {
+  read = hospital.vocabulary
+  expect read.codes.size == world.codes.size
+  for id, entry in world.codes {
+    number = read.numbers[id]
+    links = (read.ids(read.parents.targets[number]), read.ids(read.replacements.targets[number]))
+    expect read.codes[number] == as_code(entry)
+    expect links == if entry.is_retired { ([], entry.links) } else { (entry.links, []) }
+  }
+
+  expect list_sets(hospital)
+    == world.sets.keys().sorted().map(name => SetInfo { name, title: world.sets[name] })
+  rules =
+    hospital.definitions.flat_map(set => set.rules.map(rule => (rule.line, set.name, rule.text)))
+  lines = sample.rule_lines()
+  expect rules.sorted()
+    == List.filled_by(lines.size, at => (lines[at], world.rules[at].set, world.rules[at].text()))
+}
+
+test "verdicts and listings" (seed: u64, scale: Scale) {
+  sample = Sample.draw(seed, scale)
+  world = sample.world
+  hospital = sample.compiled()
+  codes = world.codes.values().map(as_code).sorted_by(code => code.id[..])
+  for set, _ in world.sets {
     for id, _ in world.codes { expect check(hospital, set, id) == world.verdict(set, id) }
 
     listing = list_codes(hospital, set)
-    expect listing.members.map(code => code.id)
-      == all_ids.filter(id => world.verdict(set, id) == :member)
-    expect listing.needs_review.map(code => code.id)
-      == all_ids.filter(id => world.verdict(set, id) == :needs_review)
+    expect listing.members == codes.filter(code => world.verdict(set, code.id) == :member)
+    expect listing.needs_review
+      == codes.filter(code => world.verdict(set, code.id) == :needs_review)
   }
 }
 
-test "comparisons" (older_seed: u64, newer_seed: u64) {
-  older = drawn(older_seed)
-  newer = drawn(newer_seed)
-  report = compare(compiled(older), compiled(newer))
+test "comparisons" (older_seed: u64, newer_seed: u64, scale: Scale) {
+  (first, second) = (Sample.draw(older_seed, scale), Sample.draw(newer_seed, scale))
+  (older, newer) = (first.world, second.world)
+  report = compare(first.compiled(), second.compiled())
+  all_ids = Set.of(older.codes.keys() + newer.codes.keys()).keys().sorted()
   expect report.map(changes => changes.set)
-    == all_sets.filter(set => older.sets.has(set) or newer.sets.has(set))
+    == Set.of(older.sets.keys() + newer.sets.keys()).keys().sorted()
 
   for changes in report {
     rows = all_ids.filter_map(id => {
       entry = try (newer.codes.get(id) else older.codes.get(id))
-      code = Code { id, name: "", is_retired: entry.is_retired }
       some(Change {
-        code,
+        code: as_code(entry),
         before: older.verdict(changes.set, id),
         after: newer.verdict(changes.set, id),
       })
@@ -60,14 +81,15 @@ test "comparisons" (older_seed: u64, newer_seed: u64) {
   }
 }
 
-test "every reason is true, and no matching rule is left out" (seed: u64) {
-  world = drawn(seed)
-  hospital = compiled(world)
-  for set in world.sets {
+test "every reason is true, and no matching rule is left out" (seed: u64, scale: Scale) {
+  sample = Sample.draw(seed, scale)
+  world = sample.world
+  hospital = sample.compiled()
+  for set, _ in world.sets {
     for id, _ in world.codes {
       given = explain(hospital, set, id).reasons
       expect given[0].set == set and given[0].code == id
-      for reason in given { expect_true(world, reason) }
+      for reason in given { expect_true(sample, reason) }
       for last in world.final_codes(id) {
         expect given.any(reason => reason.set == set and reason.code == last)
         if not world.codes[last].is_retired { expect_cited(world, given, set, last) }
@@ -90,14 +112,15 @@ fn expect_cited(world: World, given: [Reason], set: Str, id: Str) {
   }
 }
 
-fn expect_true(world: World, reason: Reason) {
+fn expect_true(sample: Sample, reason: Reason) {
+  world = sample.world
   entry = world.codes[reason.code]
   verdict = world.verdict(reason.set, reason.code)
   expect entry.is_retired == (reason.cause is :replaced(_) | :withdrawn)
   match reason.cause {
     :included(cited) | :excluded(cited) | :overruled(cited) => {
       expect (verdict == :member) == (reason.cause is :included(_))
-      expect_true_match(world, reason, cited)
+      expect_true_match(sample, reason, cited)
     }
     :not_included => expect world.rules.all(
       rule => rule.set != reason.set or rule.is_exclusion or not world.selects(rule, entry.id)
@@ -107,10 +130,10 @@ fn expect_true(world: World, reason: Reason) {
   }
 }
 
-fn expect_true_match(world: World, reason: Reason, cited: Match) {
-  expect world.definitions_file().lines()[cited.line - 1] == cited.rule
-  rule = world.rules.first_where(each => each.set == reason.set and each.text() == cited.rule)
-    else panic("the set has no such rule")
+fn expect_true_match(sample: Sample, reason: Reason, cited: Match) {
+  world = sample.world
+  rule = world.rules[sample.rule_lines().find(cited.line) else panic("no rule is on that line")]
+  expect rule.set == reason.set and rule.text() == cited.rule
   expect rule.is_exclusion == (reason.cause is :excluded(_)) and world.selects(rule, reason.code)
 
   path = cited.path
@@ -128,8 +151,8 @@ test "a damaged file is compiled, or refused at one of its lines" (
   cut: u8,
   noise: List<u8>,
 ) {
-  world = drawn(seed)
-  var files = [world.vocabulary_file().into_bytes(), world.definitions_file().into_bytes()]
+  sample = Sample.draw(seed, :small)
+  var files = [copy sample.vocabulary.text.bytes, copy sample.definitions.text.bytes]
   edit damaged = files[each(0, 1)]
   start = at % damaged.size
   damaged = concat([damaged[..start], noise, damaged[min(start + cut, damaged.size)..]])

@@ -1,18 +1,29 @@
-// A slow, plain model of README.md's rules, which shares no logic with the library. It draws small
-// worlds, in which codes often have several parents, and writes them out as files.
+// A slow, plain model of README.md's rules, which shares no logic with the library. It draws
+// worlds in which codes often have several parents. files.tests writes them out.
 
 import random { Rng }
 import ../src/expansion { Verdict }
 
 // `links` are a retired code's replacements, or an active one's parents.
-pub data Entry { id: Text, is_retired: Bool, links: List<Text> }
+pub data Entry { id: Text, name: Text, is_retired: Bool, links: List<Text> }
 
 pub type Kind = code | descendants | branch | set
 pub data Rule { set: Text, is_exclusion: Bool, kind: Kind, target: Text }
-pub data World { codes: Map<Text, Entry>, sets: List<Text>, rules: List<Rule> }
 
-pub const all_ids: List<Text> = ["A", "B", "C", "D", "E", "F", "G", "H", "I", "J"]
-pub const all_sets: List<Text> = ["p", "q", "r", "s"]
+// `sets` has each set's title. The sets and rules are in the order that they're written.
+pub data World { codes: Map<Text, Entry>, sets: Map<Text, Text>, rules: List<Rule> }
+
+// Rules overlap most in a small world. A large one has long paths, and fills several words of a
+// bit set.
+pub table Scale | code_count: Size {
+  small         | 10
+  large         | 140
+}
+
+// Some of these look like keywords or comments, or differ only in case.
+const odd_ids: List<Text> = ["A", "a", "AB", "10", "9", "code", "parent", "set", "x#1", "É"]
+const set_names: List<Text> = ["p", "P", "A", "set", "include"]
+const labels: List<Text> = ["", "Blood test", "two  spaces", "a\tb", "# 1", "parent A", "Sérum # 2"]
 
 pub fn World.verdict(self, set: Str, id: Str) -> Verdict? {
   if not @sets.has(set) or not @codes.has(id) { return none }
@@ -51,33 +62,46 @@ pub fn World.final_codes(self, id: Str) -> List<Text> {
   entry.links.flat_map(next => @final_codes(next))
 }
 
-pub fn World.draw(edit rng: Rng) -> World {
-  var world = World { codes: Map(), sets: [], rules: [] }
-  for id in most_of(all_ids, edit rng) {
+pub fn World.draw(scale: Scale, edit rng: Rng) -> World {
+  var world = World { codes: Map(), sets: Map(), rules: [] }
+  ids = List.filled_by(scale.code_count, at => odd_ids.get(at) else "C{at}")
+  for id in most_of(ids, edit rng) {
     is_retired = rng.below(3) == 0
     var links = List<Text>()
     for _, earlier in world.codes {
-      if (is_retired or not earlier.is_retired) and rng.below(3) == 0 { links.push(earlier.id) }
+      is_linked = rng.below(max(3, world.codes.size / 2)) == 0
+      if is_linked and (is_retired or not earlier.is_retired) { links.push(earlier.id) }
     }
 
-    world.codes[id] = Entry { id, is_retired, links }
+    world.codes[id] = Entry { id, name: one_of(labels, edit rng), is_retired, links }
   }
 
-  for set in most_of(all_sets, edit rng) {
+  var sets = List<Text>(), rules = List<Rule>()
+  for set in most_of(set_names, edit rng) {
     for position in 0..=rng.below(4) {
-      kind = Kind.all[rng.below(if world.sets.is_empty() { 3 } else { 4 })]
-      targets = if kind is :set { world.sets } else { world.codes.keys() }
+      kind = Kind.all[rng.below(if sets.is_empty() { 3 } else { 4 })]
+
+      // The first codes are the ones with many descendants.
+      codes = world.codes.keys()
+      targets = if kind is :set { sets[..] } else { codes.first_items(10 << rng.below(5)) }
       is_exclusion = position > 0 and rng.below(2) == 0
-      world.rules.push(Rule { set, is_exclusion, kind, target: targets[rng.below(targets.size)] })
+      rules.push(Rule { set, is_exclusion, kind, target: one_of(targets, edit rng) })
     }
 
-    world.sets.push(set)
+    sets.push(set)
   }
 
-  rng.shuffle(edit world.sets)
-  rng.shuffle(edit world.rules)
+  rng.shuffle(edit sets)
+  rng.shuffle(edit rules)
+  for set in sets {
+    world.sets[set] = one_of(labels, edit rng)
+    world.rules.extend(rules.filter(rule => rule.set == set))
+  }
+
   world
 }
+
+pub fn one_of(choices: [Text], edit rng: Rng) -> Text { choices[rng.below(choices.size)] }
 
 fn most_of(names: [Text], edit rng: Rng) -> List<Text> {
   var chosen = copy names
@@ -88,27 +112,4 @@ fn most_of(names: [Text], edit rng: Rng) -> List<Text> {
 
 pub fn Rule.text(self) -> Text {
   "{if @is_exclusion { "exclude" } else { "include" }} {@kind.name} {@target}"
-}
-
-pub fn World.vocabulary_file(self) -> Text {
-  var file = "release drawn\n"
-  for entry in @codes.values().sorted_by(entry => entry.id) {
-    (heading, link) = if entry.is_retired { ("retired", "replacement") } else { ("code", "parent") }
-    file.add("{heading} {entry.id}\n")
-    for other in entry.links { file.add("{link} {other}\n") }
-  }
-
-  file
-}
-
-pub fn World.definitions_file(self) -> Text {
-  var file = ""
-  for set in @sets {
-    file.add("set {set}\n")
-    for rule in @rules {
-      if rule.set == set { file.add("{rule.text()}\n") }
-    }
-  }
-
-  file
 }
