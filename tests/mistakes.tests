@@ -1,0 +1,72 @@
+// One mistake, planted anywhere in a drawn file, is refused with its own line.
+
+import random
+import ../codesets { compile }
+import ../src/source { File }
+import ./files { Sample, Statement, lay_out }
+
+// In these, ";" separates lines, "!" marks the line at fault, and OLD is a name that the file has.
+const vocabulary_mistakes: List<(Text, Text)> = [
+  ("!cod NEW", `expected code, retired, parent or replacement, not "cod"`),
+  ("!retired", "expected a code"),
+  ("!code #NEW", "expected a code"),
+  ("!code NEW\u{200b}", "a word has the invisible character U+200B"),
+  ("!code NEW a\u{2028}b", "a line has to end with LF or CR LF"),
+  ("code NEW; !parent", "expected a code"),
+  ("retired NEW; !replacement OLD OLD", "expected the end of the line"),
+  ("code NEW; !replacement OLD", `a replacement belongs under a "retired" line`),
+  ("retired NEW; replacement OLD; !parent OLD", `a parent belongs under a "code" line`),
+  ("code NEW; !retired NEW", "code NEW is already defined on line"),
+  ("code NEW; !parent new", "unknown code new"),
+  ("retired NEW; replacement OLD; !replacement new", "unknown code new"),
+  ("code UP; retired GONE; code NEW; parent UP; !parent GONE", "GONE is retired"),
+  ("code NEW; parent UP; !code UP; parent UP", "code UP leads back to itself"),
+  ("!retired X; replacement OLD; replacement Y; retired Y; replacement X", "code X leads back"),
+]
+
+const definitions_mistakes: List<(Text, Text)> = [
+  ("set new; include set OLD; !exlude set OLD", `expected set, include or exclude, not "exlude"`),
+  ("set new; include set OLD; !exclude sets OLD", "expected code, descendants, branch or set"),
+  ("set new; include set OLD; !exclude branch", "expected a code"),
+  ("set new; include set OLD; !exclude set OLD OLD", "expected the end of the line"),
+  ("set new; include set OLD; !exclude descendants NEW", "unknown code NEW"),
+  ("set new; include set OLD; !exclude code new", "unknown code new"),
+  ("set new; include set OLD; !exclude set NEW", "unknown set NEW"),
+  ("set new; include set OLD; !set new; include set OLD", "set new is already defined on line"),
+  ("!set new", "set new has no include rule"),
+  ("!set new; exclude set OLD", "set new has no include rule"),
+  ("!set x; include set y; set y; include set OLD; exclude set x", "set x leads back to itself"),
+]
+
+test "a planted mistake is refused with its file and line" (seed: u64) {
+  sample = Sample.draw(seed, :small)
+  var rng = random.new(seed)
+  for file in File.all {
+    (written, mistakes, old_name) = match file {
+      :vocabulary => (sample.vocabulary, vocabulary_mistakes, sample.world.codes.keys()[0])
+      :definitions => (sample.definitions, definitions_mistakes, sample.world.sets.keys()[0])
+    }
+
+    for (lines, message) in mistakes {
+      // It goes just before a code or a set, or at the end.
+      var start = rng.below(written.statements.size + 1)
+      while written.statements.get(start) is some(next) and next.label is none { start += 1 }
+
+      rows = lines.replace("OLD", old_name).split(';').map(row => row.trim())
+      planted = rows.map(row => Statement { words: row.trim_prefix("!") })
+      spoiled =
+        lay_out(written.statements[..start] + planted + written.statements[start..], edit rng)
+      at_fault = start + (rows.find_where(row => row.starts_with("!")) else panic("mark a line"))
+
+      var texts = [sample.vocabulary.text, sample.definitions.text]
+      texts[Int(file)] = spoiled.text
+      expect refusal(texts[0], texts[1])
+        .starts_with("{file.name}, line {spoiled.lines[at_fault]}: {message}")
+    }
+  }
+}
+
+fn refusal(vocabulary_file: Str, definitions_file: Str) -> Text {
+  _ = compile(vocabulary_file, definitions_file) catch mistake { return "{mistake}" }
+  "accepted"
+}
