@@ -20,5 +20,5 @@ SPEC.md is silent on these. Each has the answer that the library gives today.
 - Files are UTF-8, with LF or CR LF line endings, and may begin with a byte order mark. Any other line break within a line, such as a vertical tab or U+2028, is refused, even in a comment or a name.
 - A code or a set's name can't begin with `#`, or hold an invisible character such as a no-break space.
 - A parent or a replacement that's given twice counts once.
-- A reason shows one of the shortest paths to the rule's code, and not every path.
+- A reason shows one of the shortest paths to the rule's code, and not every path. If that code is retired, the path starts at the nearest replacement that makes the rule apply.
 - In a comparison, a set that only one catalog defines gains or loses all of its members, and a member that a release drops altogether has left.

@@ -77,6 +77,23 @@ test "a review is explained by each replacement" {
   ]
 }
 
+test "of a retired code's replacements, a reason starts from the nearest" {
+  codes = """
+    release 1
+    code TOP
+    code MIDDLE
+      parent TOP
+    code LEAF
+      parent MIDDLE
+    retired OLD
+      replacement TOP
+      replacement MIDDLE
+    """
+
+  expect explain(compile(codes, "set s\ninclude branch OLD"), "s", "LEAF").reasons[0].text
+    == `LEAF is in s by "include branch OLD" (line 2): MIDDLE > LEAF, where MIDDLE replaces OLD`
+}
+
 test "paths that meet again don't multiply the reasons" {
   var sets = "set s0\ninclude code A\n"
   for level in 1..=60 {

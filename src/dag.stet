@@ -85,29 +85,33 @@ pub fn Dag.reaching(self, goals: [Size]) -> BitSet {
 }
 
 // The nodes that one node leads to, itself included, nearest first.
-pub type Walk { pub readonly nodes: List<Size>, came_from: Map<Size, Size> }
+pub type Walk { pub readonly nodes: List<Size>, arrivals: Map<Size, Arrival> }
+
+// How a walk got to a node: by a link from this one, after this many links in all.
+type Arrival { from: Size, distance: Size }
 
 pub fn Dag.walk(self, start: Size) -> Walk {
   claim every node: Size { result.nodes.has(node) == @reaches(start, node) }
 
-  var nodes: List<Size> = [start], came_from = Map<Size, Size>(), done = 0
-  came_from[start] = start
+  var nodes: List<Size> = [start], arrivals = Map<Size, Arrival>(), done = 0
+  arrivals[start] = Arrival { from: start, distance: 0 }
   while done < nodes.size {
-    invariant every node: Size { came_from.has(node) == nodes.has(node) }
+    invariant every node: Size { arrivals.has(node) == nodes.has(node) }
     invariant every node in nodes { @reaches(start, node) }
 
     // Nothing is missed, since every link out of a finished node has been followed.
     invariant every at in 0..done {
-      nodes[at] < @targets.size and every target in @targets[nodes[at]] { came_from.has(target) }
+      nodes[at] < @targets.size and every target in @targets[nodes[at]] { arrivals.has(target) }
     }
 
     current = nodes[done]
+    distance = arrivals[current].distance + 1
     for visited, target in @targets[current] {
-      invariant every other in @targets[current][..visited] { came_from.has(other) }
+      invariant every other in @targets[current][..visited] { arrivals.has(other) }
 
-      if came_from.has(target) { continue }
+      if arrivals.has(target) { continue }
       proof reaches_is_transitive(self, start, current, target)
-      came_from[target] = current
+      arrivals[target] = Arrival { from: current, distance }
       nodes.push(target)
     }
 
@@ -120,17 +124,18 @@ pub fn Dag.walk(self, start: Size) -> Walk {
     closed_list_has(self, nodes, start, node)
   }
 
-  Walk { nodes, came_from }
+  Walk { nodes, arrivals }
 }
 
 pub fn Walk.start(self) -> Size { @nodes[0] }
-pub fn Walk.has(self, node: Size) -> Bool { @came_from.has(node) }
+pub fn Walk.has(self, node: Size) -> Bool { @arrivals.has(node) }
+pub fn Walk.distance_to(self, node: Size) -> Size { @arrivals[node].distance }
 
 // A shortest path from the walk's start to one of its nodes, with both ends.
 pub fn Walk.path_to(self, end: Size) -> List<Size> {
   var path: List<Size> = [end], node = end
   while node != @start() {
-    node = @came_from[node]
+    node = @arrivals[node].from
     path.push(node)
   }
 

@@ -87,8 +87,8 @@ fn match_rule(catalog: Catalog, rule: Rule, ancestors: Walk) -> Match? {
       Match { line: rule.line, rule: rule.text, path: [], retired_code: none }
     }
     :codes(scope, named) => {
-      roots = vocabulary.current_codes(named)
-      root = try roots.first_where(candidate => is_in_scope(scope, candidate, ancestors))
+      roots = vocabulary.current_codes(named).filter(root => is_in_scope(scope, root, ancestors))
+      root = try roots.min_by(candidate => ancestors.distance_to(candidate))
       path = vocabulary.ids(ancestors.path_to(root).reversed())
       retired_code: Text? = if root == named { none } else { vocabulary.codes[named].id }
       Match { line: rule.line, rule: rule.text, path, retired_code }

@@ -89,7 +89,12 @@ test "every reason is true, and no matching rule is left out" (seed: u64, scale:
     for id, _ in world.codes {
       given = explain(hospital, set, id).reasons
       expect given[0].set == set and given[0].code == id
-      for reason in given { expect_true(sample, reason) }
+      expect Set.of(given.map(reason => reason.text)).size == given.size
+      for reason in given {
+        expect_true(sample, reason)
+        expect reason.text == sentence(world, reason)
+      }
+
       for last in world.final_codes(id) {
         expect given.any(reason => reason.set == set and reason.code == last)
         if not world.codes[last].is_retired { expect_cited(world, given, set, last) }
@@ -143,6 +148,38 @@ fn expect_true_match(sample: Sample, reason: Reason, cited: Match) {
   expect rule.kind is :branch or (path.size == 1) == (rule.kind is :code)
   for step in 1..path.size { expect world.codes[path[step]].links.has(path[step - 1]) }
   expect cited.retired_code == if root == rule.target { none } else { some(rule.target) }
+
+  // No path that would make the rule apply is shorter, even from another replacement.
+  distances = world.final_codes(rule.target).filter_map(top => world.distance(reason.code, top))
+  expect distances.filter(steps => steps > 0 or rule.kind is not :descendants).min()
+    == path.size - 1
+}
+
+// What a reason should say, going by its data and the model's verdicts.
+fn sentence(world: World, reason: Reason) -> Text {
+  said: Text = match reason.cause {
+    :included(cited) => "is in {reason.set} by {citation(cited)}"
+    :excluded(cited) => "is kept out of {reason.set} by {citation(cited)}"
+    :overruled(cited) => "would otherwise be in {reason.set} by {citation(cited)}"
+    :not_included => "isn't included by any rule of {reason.set}"
+    :withdrawn => "is retired, with no replacement"
+    :replaced(replacements) => {
+      judged = replacements.map(id => {
+        verdict = world.verdict(reason.set, id) else panic("a replacement is a code")
+        "{id} ({verdict.name.replace("not_", "not a ").replace("_", " ")})"
+      })
+
+      "is retired, and replaced by {judged.join(", ")}"
+    }
+  }
+
+  "{reason.code} {said}"
+}
+
+fn citation(cited: Match) -> Text {
+  path: Text = if cited.path.size < 2 { "" } else { ": " + cited.path.join(" > ") }
+  renaming = cited.retired_code.map(id => ", where {cited.path[0]} replaces {id}") else ""
+  "\"{cited.rule}\" (line {cited.line}){path}{renaming}"
 }
 
 test "a damaged file is compiled, or refused at one of its lines" (

@@ -55,6 +55,12 @@ fn World.is_below(self, id: Str, root: Str) -> Bool {
   @codes[id].links.any(parent => parent == root or @is_below(parent, root))
 }
 
+// The fewest steps from a code up to `root`.
+pub fn World.distance(self, id: Str, root: Str) -> Int? {
+  if id == root { return 0 }
+  (try @codes[id].links.filter_map(parent => @distance(parent, root)).min()) + 1
+}
+
 // Where a code's replacements end, whether in an active code or a withdrawn one.
 pub fn World.final_codes(self, id: Str) -> List<Text> {
   entry = @codes[id]
