@@ -6,6 +6,7 @@ import ./src/catalog { Catalog, Unknown }
 import ./src/comparison { SetChanges, compare_sets }
 import ./src/definitions { read_definitions }
 import ./src/expansion { Verdict }
+import ./src/outdated { OutdatedRule, is_outdated, report }
 import ./src/reasons { Reason, find_reasons }
 import ./src/source { Mistake }
 import ./src/vocabulary { Code, read_vocabulary }
@@ -86,27 +87,25 @@ export fn compare(before: Catalog, after: Catalog) -> List<SetChanges> {
   compare_sets(before, after)
 }
 
-// A rule that names a retired code. It applies to `current_codes` instead, which may be empty.
-pub data OutdatedRule { set: Text, line: Int, rule: Text, current_codes: List<Text> }
-
 // The rules that name a retired code, in the order that they're written.
 export fn outdated_rules(catalog: Catalog) -> List<OutdatedRule> {
-  vocabulary = catalog.vocabulary
-  var outdated = List<OutdatedRule>()
-  for set in catalog.definitions {
-    for rule in set.rules {
-      if rule.selector is :codes(_, named) and vocabulary.codes[named].is_retired {
-        current_codes = vocabulary.ids(vocabulary.current_codes(named)).sorted()
-        outdated.push(OutdatedRule {
-          set: set.name,
-          line: rule.line,
-          rule: rule.text,
-          current_codes,
-        })
+  claim every set in catalog.definitions {
+    every rule in set.rules {
+      if is_outdated(catalog.vocabulary, rule) {
+        any entry in result { entry.reports(catalog.vocabulary, set, rule) }
       }
     }
   }
 
-  outdated.sort_by(rule => rule.line)
-  outdated
+  claim every entry in result {
+    any set in catalog.definitions {
+      any rule in set.rules { entry.reports(catalog.vocabulary, set, rule) }
+    }
+  }
+
+  claim every at in 1..result.size { result[at - 1].line <= result[at].line }
+
+  catalog.definitions
+    .flat_map(set => set.rules.filter_map(rule => report(catalog.vocabulary, set, rule)))
+    .sorted_by(entry => entry.line)
 }

@@ -1,7 +1,10 @@
 // Every call of the library, on drawn worlds, against the model.
 
-import ../codesets { SetInfo, check, compare, compile, explain, list_codes, list_sets, release }
+import ../codesets {
+  SetInfo, check, compare, compile, explain, list_codes, list_sets, outdated_rules, release,
+}
 import ../src/comparison { Change }
+import ../src/outdated { OutdatedRule }
 import ../src/reasons { Match, Reason }
 import ../src/vocabulary { Code }
 import ./files { Sample }
@@ -59,6 +62,8 @@ test "comparisons" (older_seed: u64, newer_seed: u64, scale: Scale) {
     == Set.of(older.sets.keys() + newer.sets.keys()).keys().sorted()
 
   for changes in report {
+    expect (changes.presence == :added) == not older.sets.has(changes.set)
+    expect (changes.presence == :removed) == not newer.sets.has(changes.set)
     rows = all_ids.filter_map(id => {
       entry = try (newer.codes.get(id) else older.codes.get(id))
       some(Change {
@@ -79,6 +84,24 @@ test "comparisons" (older_seed: u64, newer_seed: u64, scale: Scale) {
     expect changes.retired
       == stayed.filter(row => row.code.is_retired and not older.codes[row.code.id].is_retired)
   }
+}
+
+test "outdated rules" (seed: u64, scale: Scale) {
+  sample = Sample.draw(seed, scale)
+  world = sample.world
+  var expected = List<OutdatedRule>()
+  for at, rule in world.rules {
+    if rule.kind is :set or not world.codes[rule.target].is_retired { continue }
+    active = world.final_codes(rule.target).filter(id => not world.codes[id].is_retired)
+    expected.push(OutdatedRule {
+      set: rule.set,
+      line: sample.rule_lines()[at],
+      rule: rule.text(),
+      current_codes: Set.of(active).keys().sorted(),
+    })
+  }
+
+  expect outdated_rules(sample.compiled()) == expected
 }
 
 test "every reason is true, and no matching rule is left out" (seed: u64, scale: Scale) {
