@@ -9,7 +9,7 @@ import ./src/expansion { Verdict }
 import ./src/outdated { OutdatedRule, is_outdated, report }
 import ./src/reasons { Reason, find_reasons }
 import ./src/source { Mistake }
-import ./src/vocabulary { Code, read_vocabulary }
+import ./src/vocabulary { Code, is_ascending, read_vocabulary }
 
 // Compiles a file of set definitions against one release of a vocabulary.
 export fn compile(vocabulary_file: [u8], definitions_file: [u8]) -> Catalog fails Mistake {
@@ -69,6 +69,13 @@ export fn list_codes(catalog: Catalog, set: Str) -> Listing fails Unknown {
     }
   }
 
+  claim if succeeds {
+    every codes in [result.members, result.needs_review] {
+      is_ascending(codes.map(code => code.id))
+        and every code in codes { catalog.vocabulary.code_with(code.id) == code }
+    }
+  }
+
   number = catalog.find_set(set)
   Listing {
     members: catalog.vocabulary.sorted_codes(catalog.codes_with(number, :member)),
@@ -83,6 +90,8 @@ export fn compare(before: Catalog, after: Catalog) -> List<SetChanges> {
     (any changes in result { changes.set == name })
       == (before.set_numbers.has(name) or after.set_numbers.has(name))
   }
+
+  claim is_ascending(result.map(changes => changes.set))
 
   compare_sets(before, after)
 }

@@ -91,5 +91,7 @@ pub fn Catalog.codes_with(self, set: Size, verdict: Verdict) -> List<Size> {
     result.has(code) == (@expansions[set].verdict(code) == verdict)
   }
 
+  claim result.all_distinct(code => code)
+
   if verdict is :member { @expansions[set].members.list() } else { @expansions[set].flagged.list() }
 }

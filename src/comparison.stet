@@ -2,7 +2,7 @@
 
 import ./catalog { Catalog }
 import ./expansion { Verdict }
-import ./vocabulary { Code }
+import ./vocabulary { Code, is_ascending }
 
 // `code` is from the newer release, unless that has dropped it. A verdict is none where the catalog
 // lacks the code or the set.
@@ -39,11 +39,40 @@ pub spec fn lists_exactly(
   }
 }
 
+// Whether a code is a member in both catalogs, and was retired between them.
+pub spec fn stays_though_retired(set: Str, id: Str, before: Catalog, after: Catalog) -> Bool {
+  before.verdict_on(set, id) == :member
+    and after.verdict_on(set, id) == :member
+    and before.vocabulary.code_with(id)?.is_retired == false
+    and after.vocabulary.code_with(id)?.is_retired == true
+}
+
+// Whether each change has its code's real entry and verdicts, and they're in order with no repeats.
+pub spec fn is_accurate(changes: [Change], set: Str, before: Catalog, after: Catalog) -> Bool {
+  is_ascending(changes.map(change => change.code.id)) and every change in changes {
+    id = change.code.id
+    change.before == before.verdict_on(set, id)
+      and change.after == after.verdict_on(set, id)
+      and (after.vocabulary.code_with(id) else before.vocabulary.code_with(id)) == change.code
+  }
+}
+
 pub spec fn SetChanges.is_exact(self, before: Catalog, after: Catalog) -> Bool {
-  lists_exactly(@entered, @set, :member, after, before)
+  (@presence is :added) == not before.set_numbers.has(@set)
+    and (@presence is :removed) == not after.set_numbers.has(@set)
+    and lists_exactly(@entered, @set, :member, after, before)
     and lists_exactly(@left, @set, :member, before, after)
     and lists_exactly(@flagged, @set, :needs_review, after, before)
     and lists_exactly(@cleared, @set, :needs_review, before, after)
+    and every id: Text {
+      (any change in @retired { change.code.id == id })
+        == stays_though_retired(@set, id, before, after)
+    }
+    and is_accurate(@entered, @set, before, after)
+    and is_accurate(@left, @set, before, after)
+    and is_accurate(@flagged, @set, before, after)
+    and is_accurate(@cleared, @set, before, after)
+    and is_accurate(@retired, @set, before, after)
 }
 
 // The changes to every set of either catalog, even one that has none, in order of name.
@@ -54,13 +83,18 @@ pub fn compare_sets(before: Catalog, after: Catalog) -> List<SetChanges> {
       == (before.set_numbers.has(name) or after.set_numbers.has(name))
   }
 
+  claim is_ascending(result.map(changes => changes.set))
+
   older = Side(before, after)
   newer = Side(after, before)
   names = Set.of(before.set_numbers.keys() + after.set_numbers.keys()).keys().sorted()
+  prove names.all_distinct(name => name)
+  prove is_ascending(names)
   names.map(name => compare_set(name, older, newer))
 }
 
 fn compare_set(set: Str, older: Side, newer: Side) -> SetChanges {
+  proved require older.here.set_numbers.has(set) or newer.here.set_numbers.has(set)
   claim result.set == set
   claim if identical(older.here, newer.there) and identical(older.there, newer.here) {
     result.is_exact(older.here, newer.here)
@@ -112,15 +146,23 @@ fn Side.only_here(self, set: Str, verdict: Verdict) -> List<Text> {
       == (@here.verdict_on(set, id) == verdict and @there.verdict_on(set, id) != verdict)
   }
 
+  claim is_ascending(result)
+
   number = @here.set_numbers.get(set) else return []
   other_number: Size? = @there.set_numbers.get(set)
   codes =
     @here.codes_with(number, verdict).filter(code => @verdict_there(other_number, code) != verdict)
-  @here.vocabulary.ids(codes).sorted()
+  @here.vocabulary.sorted_ids(codes)
 }
 
 // The ids that are members on both sides, and are retired here but active there.
 fn Side.retired_only_here(self, set: Str) -> List<Text> {
+  claim every id: Text {
+    result.has(id) == stays_though_retired(set, id, @there, @here)
+  }
+
+  claim is_ascending(result)
+
   number = @here.set_numbers.get(set) else return []
   other_number: Size? = @there.set_numbers.get(set)
   codes = @here.codes_with(number, :member).filter(code => {
@@ -130,13 +172,21 @@ fn Side.retired_only_here(self, set: Str) -> List<Text> {
       and not @there.vocabulary.codes[other].is_retired
   })
 
-  @here.vocabulary.ids(codes).sorted()
+  prove every id: Text {
+    if stays_though_retired(set, id, @there, @here) {
+      @here.vocabulary.numbers.get(id) is some(code) and codes.has(code)
+    }
+  }
+
+  @here.vocabulary.sorted_ids(codes)
 }
 
 fn describe(ids: [Text], set: Str, before: Catalog, after: Catalog) -> List<Change> {
   claim every id: Text {
     (any change in result { change.code.id == id }) == ids.has(id)
   }
+
+  claim if is_ascending(ids) { is_accurate(result, set, before, after) }
 
   ids.map(id => {
     vocabulary = if after.vocabulary.numbers.has(id) { after.vocabulary } else { before.vocabulary }

@@ -35,6 +35,6 @@ pub fn report(vocabulary: Vocabulary, set: Definition, rule: Rule) -> OutdatedRu
 
   :codes(_, named) = rule.selector else return none
   if not vocabulary.codes[named].is_retired { return none }
-  current_codes = vocabulary.ids(vocabulary.current_codes(named)).sorted()
+  current_codes = vocabulary.sorted_ids(vocabulary.current_codes(named))
   OutdatedRule { set: set.name, line: rule.line, rule: rule.text, current_codes }
 }

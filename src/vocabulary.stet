@@ -41,13 +41,33 @@ pub fn Vocabulary.current_codes(self, code: Size) -> List<Size> {
   @replacements.walk(code).nodes.filter(found => not @codes[found].is_retired)
 }
 
+pub spec fn Vocabulary.code_with(self, id: Str) -> Code? { @codes.get(try @numbers.get(id)) }
+
+// Whether these are in order, with no repeats.
+pub spec fn is_ascending(names: [Text]) -> Bool {
+  every at in 1..names.size { names[at - 1] < names[at] }
+}
+
 pub fn Vocabulary.ids(self, codes: [Size]) -> List<Text> { codes.map(code => @codes[code].id) }
+
+pub fn Vocabulary.sorted_ids(self, codes: [Size]) -> List<Text> {
+  claim every id: Text {
+    result.has(id) == (@numbers.get(id) is some(number) and codes.has(number))
+  }
+
+  claim if codes.all_distinct(code => code) { is_ascending(result) }
+
+  @ids(codes).sorted()
+}
 
 pub fn Vocabulary.sorted_codes(self, codes: [Size]) -> List<Code> {
   claim every id: Text {
     (any code in result { code.id == id })
       == (@numbers.get(id) is some(number) and codes.has(number))
   }
+
+  claim every code in result { @code_with(code.id) == code }
+  claim if codes.all_distinct(code => code) { is_ascending(result.map(code => code.id)) }
 
   codes.sorted_by(code => @codes[code].id[..]).map(code => @codes[code])
 }
