@@ -26,6 +26,10 @@ pub fn Dag.new(take targets: List<List<Size>>) -> Dag {
   Dag { targets, sources }
 }
 
+pub spec fn Dag.has_link(self, from: Int, to: Size) -> Bool {
+  0 <= from < @targets.size and @targets[from].has(to)
+}
+
 // Whether any number of links, or none, lead from one node to the other.
 pub spec fn Dag.reaches(self, from: Int, to: Int) -> Bool {
   claim if result { to <= from }
@@ -84,29 +88,81 @@ pub fn Dag.reaching(self, goals: [Size]) -> BitSet {
   found
 }
 
+// Whether at most this many links lead from one node to the other.
+pub spec fn Dag.reaches_within(self, from: Int, to: Int, links: Int) -> Bool {
+  decreases links
+
+  links >= 0
+    and (from == to
+      or (0 <= from < @targets.size
+        and links > 0
+        and any next in @targets[from] { @reaches_within(next, to, links - 1) }))
+}
+
 // The nodes that one node leads to, itself included, nearest first.
-pub type Walk { pub readonly nodes: List<Size>, arrivals: Map<Size, Arrival> }
+pub type Walk {
+  pub readonly dag: read Dag,
+  pub readonly start: Size,
+  pub readonly nodes: List<Size>,
+  arrivals: Map<Size, Arrival>,
+}
+  claim every node: Size { @arrivals.has(node) == @dag.reaches(@start, node) }
+  claim are_real(@arrivals, @dag, @start)
+  claim every node, _ in @arrivals { has_no_shortcut(@arrivals, @dag, node) }
 
 // How a walk got to a node: by a link from this one, after this many links in all.
 type Arrival { from: Size, distance: Size }
 
+// Whether each arrival but the start's is by a link, from a node that's one link nearer.
+spec fn are_real(arrivals: Map<Size, Arrival>, dag: Dag, start: Size) -> Bool {
+  arrivals.get(start)?.distance == 0 and every node, arrival in arrivals {
+    node == start
+      or (dag.has_link(arrival.from, node)
+        and arrivals.get(arrival.from) is some(previous)
+        and arrival.distance == previous.distance + 1)
+  }
+}
+
+// Whether the walk got to each of a node's targets, and at most one link later.
+spec fn has_no_shortcut(arrivals: Map<Size, Arrival>, dag: Dag, node: Size) -> Bool {
+  node < dag.targets.size and arrivals.has(node) and every target in dag.targets[node] {
+    arrivals.has(target) and arrivals[target].distance <= arrivals[node].distance + 1
+  }
+}
+
 pub fn Dag.walk(self, start: Size) -> Walk {
+  claim identical(result.dag, self) and result.start == start
   claim every node: Size { result.nodes.has(node) == @reaches(start, node) }
+  claim result.nodes.first() == start and result.nodes.all_distinct(node => node)
 
   var nodes: List<Size> = [start], arrivals = Map<Size, Arrival>(), done = 0
   arrivals[start] = Arrival { from: start, distance: 0 }
   while done < nodes.size {
     invariant every node: Size { arrivals.has(node) == nodes.has(node) }
     invariant every node in nodes { @reaches(start, node) }
+    invariant nodes.first() == start and nodes.all_distinct(node => node)
+    invariant are_real(arrivals, self, start)
+
+    // The nodes come nearest first, and those that are waiting are within one link of each other.
+    invariant every later in 0..nodes.size {
+      every at in 0..later {
+        arrivals[nodes[at]].distance <= arrivals[nodes[later]].distance
+      }
+    }
+
+    invariant done == nodes.size or every node in nodes {
+      arrivals[node].distance <= arrivals[nodes[done]].distance + 1
+    }
 
     // Nothing is missed, since every link out of a finished node has been followed.
-    invariant every at in 0..done {
-      nodes[at] < @targets.size and every target in @targets[nodes[at]] { arrivals.has(target) }
-    }
+    invariant every at in 0..done { has_no_shortcut(arrivals, self, nodes[at]) }
 
     current = nodes[done]
     distance = arrivals[current].distance + 1
     for visited, target in @targets[current] {
+      invariant every node: Size { arrivals.has(node) == nodes.has(node) }
+      invariant nodes[done] == current and arrivals[current].distance + 1 == distance
+      invariant every node in nodes { arrivals[node].distance <= distance }
       invariant every other in @targets[current][..visited] { arrivals.has(other) }
 
       if arrivals.has(target) { continue }
@@ -124,22 +180,61 @@ pub fn Dag.walk(self, start: Size) -> Walk {
     closed_list_has(self, nodes, start, node)
   }
 
-  Walk { nodes, arrivals }
+  Walk { dag: self, start, nodes, arrivals }
 }
 
-pub fn Walk.start(self) -> Size { @nodes[0] }
-pub fn Walk.has(self, node: Size) -> Bool { @arrivals.has(node) }
-pub fn Walk.distance_to(self, node: Size) -> Size { @arrivals[node].distance }
+pub fn Walk.has(self, node: Size) -> Bool {
+  claim result == @dag.reaches(@start, node)
 
-// A shortest path from the walk's start to one of its nodes, with both ends.
-pub fn Walk.path_to(self, end: Size) -> List<Size> {
-  var path: List<Size> = [end], node = end
-  while node != @start() {
+  @arrivals.has(node)
+}
+
+// A shortest path from any of these nodes of the walk back to its start, with both ends.
+pub fn Walk.path_from_nearest(self, ends: [Size]) -> List<Size>? {
+  claim (result is none) == ends.is_empty()
+  claim if result is some(path) {
+    path.size > 0
+      and ends.has(path[0])
+      and path.last() == @start
+      and every at in 1..path.size { @dag.has_link(path[at], path[at - 1]) }
+  }
+
+  claim if result is some(path) {
+    every end in ends { not @dag.reaches_within(@start, end, path.size - 2) }
+  }
+
+  nearest = try ends.min_by(end => @arrivals[end].distance)
+  var path: List<Size> = [nearest], node = nearest
+  while node != @start {
+    invariant path.first() == nearest and path.last() == node
+    invariant every at in 1..path.size { @dag.has_link(path[at], path[at - 1]) }
+    invariant @arrivals.has(node)
+      and path.size + @arrivals[node].distance == @arrivals[nearest].distance + 1
+
     node = @arrivals[node].from
     path.push(node)
   }
 
-  path.reversed()
+  prove every end in ends {
+    if @dag.reaches_within(@start, end, path.size - 2) { @arrivals[end].distance <= path.size - 2 }
+  } by {
+    distance_is_least(self, @start, end, path.size - 2)
+  }
+
+  path
+}
+
+proof fn distance_is_least(walk: Walk, from: Size, to: Size, links: Int) {
+  require walk.arrivals.has(from), walk.dag.reaches_within(from, to, links)
+  claim walk.arrivals.has(to) and walk.arrivals[to].distance <= walk.arrivals[from].distance + links
+  decreases links
+
+  dag = walk.dag
+  if from != to
+      and dag.targets[from].first_where(next => dag.reaches_within(next, to, links - 1))
+        is some(next) {
+    distance_is_least(walk, next, to, links - 1)
+  }
 }
 
 proof fn reaches_is_transitive(dag: Dag, from: Int, via: Int, to: Int) {

@@ -6,8 +6,10 @@ expect diamond().reaching([1, 5, 1]).list() == [1, 4, 5]
 expect diamond().reaching([]).is_empty()
 
 test "a walk visits each node once, and keeps a shortest path to it" {
-  walk = diamond().walk(4)
+  dag = diamond()
+  walk = dag.walk(4)
   expect walk.nodes == [4, 3, 1, 2, 0]
-  expect walk.path_to(0) == [4, 1, 0]
-  expect walk.path_to(4) == [4]
+  expect walk.path_from_nearest([0]) == [0, 1, 4]
+  expect walk.path_from_nearest([0, 3, 2]) == [3, 4]
+  expect walk.path_from_nearest([4]) == [4]
 }

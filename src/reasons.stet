@@ -83,23 +83,22 @@ fn match_rule(catalog: Catalog, rule: Rule, ancestors: Walk) -> Match? {
   vocabulary = catalog.vocabulary
   match rule.selector {
     :set(other) => {
-      if catalog.expansions[other].verdict(ancestors.start()) is not :member { return none }
+      if catalog.expansions[other].verdict(ancestors.start) is not :member { return none }
       Match { line: rule.line, rule: rule.text, path: [], retired_code: none }
     }
     :codes(scope, named) => {
       roots = vocabulary.current_codes(named).filter(root => is_in_scope(scope, root, ancestors))
-      root = try roots.min_by(candidate => ancestors.distance_to(candidate))
-      path = vocabulary.ids(ancestors.path_to(root).reversed())
-      retired_code: Text? = if root == named { none } else { vocabulary.codes[named].id }
-      Match { line: rule.line, rule: rule.text, path, retired_code }
+      path = try ancestors.path_from_nearest(roots)
+      retired_code: Text? = if path[0] == named { none } else { vocabulary.codes[named].id }
+      Match { line: rule.line, rule: rule.text, path: vocabulary.ids(path), retired_code }
     }
   }
 }
 
 fn is_in_scope(scope: Scope, root: Size, ancestors: Walk) -> Bool {
   match scope {
-    :code => root == ancestors.start()
-    :descendants => root != ancestors.start() and ancestors.has(root)
+    :code => root == ancestors.start
+    :descendants => root != ancestors.start and ancestors.has(root)
     :branch => ancestors.has(root)
   }
 }
