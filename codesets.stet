@@ -9,6 +9,7 @@ import ./src/expansion { Verdict }
 import ./src/outdated { OutdatedRule, is_outdated, report }
 import ./src/reasons { Reason, find_reasons }
 import ./src/source { Mistake }
+import ./src/truth { is_true }
 import ./src/vocabulary { Code, is_ascending, read_vocabulary }
 
 // Compiles a file of set definitions against one release of a vocabulary.
@@ -46,6 +47,10 @@ pub data Explanation { code: Code, verdict: Verdict, reasons: List<Reason> }
 export fn explain(catalog: Catalog, set: Str, code: Str) -> Explanation fails Unknown {
   claim succeeds == (catalog.verdict_on(set, code) is not none)
   claim if succeeds { catalog.verdict_on(set, code) == result.verdict }
+  claim if succeeds { catalog.vocabulary.code_with(code) == result.code }
+  claim if succeeds {
+    every reason in result.reasons { is_true(catalog, reason) }
+  }
 
   set_number = catalog.find_set(set)
   code_number = catalog.find_code(code)

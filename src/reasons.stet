@@ -5,6 +5,8 @@ import ./catalog { Catalog }
 import ./dag { Walk }
 import ./definitions { Effect, Rule, Scope }
 import ./expansion { Verdict }
+import ./selection { any_rule_selects, selects }
+import ./truth { cites, cites_one, is_about, is_root, is_true, is_true_cause }
 
 // A rule that selects a code.
 pub data Match {
@@ -33,25 +35,33 @@ pub data Reason { set: Text, code: Text, cause: Cause, text: Text }
 // this one uses, and the code's replacements. It's a list, with each fact once, since a tree could
 // grow exponentially where those paths meet again.
 pub fn find_reasons(catalog: Catalog, set: Size, code: Size) -> List<Reason> {
+  proved require set < catalog.definitions.size and code < catalog.vocabulary.codes.size
+  claim every reason in result { is_true(catalog, reason) }
+
+  sets = graph.reachable([set], user => catalog.definitions[user].used_sets()).keys()
+  catalog.vocabulary.replacements.walk(code).nodes
+    .flat_map(current => reasons_about(catalog, set, sets, current))
+}
+
+// The facts about one code. `sets` has `set`, and then those that it uses.
+fn reasons_about(catalog: Catalog, set: Size, sets: [Size], code: Size) -> List<Reason> {
+  proved require set < catalog.definitions.size
+  claim every reason in result { is_true(catalog, reason) }
+
   vocabulary = catalog.vocabulary
-  sets = graph.reachable([set], user => catalog.definitions[user].used_sets())
+  if vocabulary.codes[code].is_retired {
+    replacements = vocabulary.ids(vocabulary.replacements.targets[code])
+    cause: Cause = if replacements.is_empty() { :withdrawn } else { :replaced(replacements) }
+    return [state(catalog, set, code, cause)]
+  }
 
+  ancestors = vocabulary.parents.walk(code)
   var reasons = List<Reason>()
-  for current in vocabulary.replacements.walk(code).nodes {
-    if vocabulary.codes[current].is_retired {
-      replacements = vocabulary.ids(vocabulary.replacements.targets[current])
-      cause: Cause = if replacements.is_empty() { :withdrawn } else { :replaced(replacements) }
-      reasons.push(state(catalog, set, current, cause))
-      continue
-    }
-
-    ancestors = vocabulary.parents.walk(current)
-    for used in sets {
-      for cause in causes(catalog, used, ancestors) {
-        // Most of the sets that a large set uses have nothing to do with any one code.
-        if used == set or cause is not :not_included {
-          reasons.push(state(catalog, used, current, cause))
-        }
+  for used in sets {
+    for cause in causes(catalog, used, ancestors) {
+      // Most of the sets that a large set uses have nothing to do with any one code.
+      if used == set or cause is not :not_included {
+        reasons.push(state(catalog, used, code, cause))
       }
     }
   }
@@ -59,10 +69,19 @@ pub fn find_reasons(catalog: Catalog, set: Size, code: Size) -> List<Reason> {
   reasons
 }
 
+spec fn is_ancestry(catalog: Catalog, ancestors: Walk) -> Bool {
+  identical(ancestors.dag, catalog.vocabulary.parents)
+    and catalog.vocabulary.is_active(ancestors.start)
+}
+
 // What one set's rules say about the active code that `ancestors` starts from.
 fn causes(catalog: Catalog, set: Size, ancestors: Walk) -> List<Cause> {
-  exclusions = matches(catalog, set, :exclude, ancestors)
-  inclusions = matches(catalog, set, :include, ancestors)
+  proved require is_ancestry(catalog, ancestors)
+  claim every cause in result { is_true_cause(catalog, cause, set, ancestors.start) }
+
+  rules = catalog.definitions[set].rules
+  exclusions = matches(catalog, rules, :exclude, ancestors)
+  inclusions = matches(catalog, rules, :include, ancestors)
 
   var found = exclusions.map(rule => Cause.excluded(rule))
   for rule in inclusions {
@@ -73,13 +92,23 @@ fn causes(catalog: Catalog, set: Size, ancestors: Walk) -> List<Cause> {
   found
 }
 
-fn matches(catalog: Catalog, set: Size, effect: Effect, ancestors: Walk) -> List<Match> {
-  catalog.definitions[set].rules.filter_map(rule => {
+fn matches(catalog: Catalog, rules: [Rule], effect: Effect, ancestors: Walk) -> List<Match> {
+  proved require is_ancestry(catalog, ancestors)
+  claim every cited in result { cites_one(catalog, cited, rules, effect, ancestors.start) }
+  claim result.is_empty()
+    == not any_rule_selects(catalog.vocabulary, catalog.expansions, rules, effect, ancestors.start)
+
+  rules.filter_map(rule => {
     if rule.effect == effect { match_rule(catalog, rule, ancestors) } else { none }
   })
 }
 
 fn match_rule(catalog: Catalog, rule: Rule, ancestors: Walk) -> Match? {
+  proved require is_ancestry(catalog, ancestors)
+  claim (result is not none)
+    == selects(catalog.vocabulary, catalog.expansions, rule.selector, ancestors.start)
+  claim if result is some(cited) { cites(catalog, cited, rule, ancestors.start) }
+
   vocabulary = catalog.vocabulary
   match rule.selector {
     :set(other) => {
@@ -88,6 +117,10 @@ fn match_rule(catalog: Catalog, rule: Rule, ancestors: Walk) -> Match? {
     }
     :codes(scope, named) => {
       roots = vocabulary.current_codes(named).filter(root => is_in_scope(scope, root, ancestors))
+      prove every root: Size {
+        roots.has(root) == is_root(vocabulary, root, scope, named, ancestors.start)
+      }
+
       path = try ancestors.path_from_nearest(roots)
       retired_code: Text? = if path[0] == named { none } else { vocabulary.codes[named].id }
       Match { line: rule.line, rule: rule.text, path: vocabulary.ids(path), retired_code }
@@ -104,6 +137,8 @@ fn is_in_scope(scope: Scope, root: Size, ancestors: Walk) -> Bool {
 }
 
 fn state(catalog: Catalog, set: Size, code: Size, take cause: Cause) -> Reason {
+  claim is_about(catalog, result, set, code) and result.cause == old cause
+
   name = catalog.definitions[set].name
   id = catalog.vocabulary.codes[code].id
   text: Text = match cause {

@@ -43,6 +43,12 @@ pub fn Vocabulary.current_codes(self, code: Size) -> List<Size> {
 
 pub spec fn Vocabulary.code_with(self, id: Str) -> Code? { @codes.get(try @numbers.get(id)) }
 
+pub spec fn Vocabulary.has_parent(self, id: Str, parent: Str) -> Bool {
+  @numbers.get(id) is some(from)
+    and @numbers.get(parent) is some(to)
+    and @parents.has_link(from, to)
+}
+
 // Whether these are in order, with no repeats.
 pub spec fn is_ascending(names: [Text]) -> Bool {
   every at in 1..names.size { names[at - 1] < names[at] }

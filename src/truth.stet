@@ -1,0 +1,101 @@
+// What it means for a reason to be true. These are for claims, and share no code with reasons.stet.
+
+import ./catalog { Catalog }
+import ./definitions { Effect, Rule, Scope }
+import ./reasons { Cause, Match, Reason }
+import ./selection { any_rule_selects, covers, selects }
+import ./vocabulary { Vocabulary }
+
+// Whether a reason names a real set and code, and its cause is true of them.
+pub spec fn is_true(catalog: Catalog, reason: Reason) -> Bool {
+  any set in 0..catalog.definitions.size {
+    any code in 0..catalog.vocabulary.codes.size {
+      is_about(catalog, reason, set, code) and is_true_cause(catalog, reason.cause, set, code)
+    }
+  }
+}
+
+pub spec fn is_about(catalog: Catalog, reason: Reason, set: Size, code: Size) -> Bool {
+  catalog.definitions.get(set)?.name == reason.set
+    and catalog.vocabulary.codes.get(code)?.id == reason.code
+}
+
+// Each cause also agrees with the set's verdict on the code.
+pub spec fn is_true_cause(catalog: Catalog, cause: Cause, set: Size, code: Size) -> Bool {
+  vocabulary = catalog.vocabulary
+  if set >= catalog.definitions.size or code >= vocabulary.codes.size { return false }
+  rules = catalog.definitions[set].rules
+  verdict = catalog.expansions[set].verdict(code)
+  replacements = vocabulary.replacements.targets[code]
+  vocabulary.is_retired(code) == (cause is :replaced(_) | :withdrawn) and match cause {
+    :included(cited) => verdict is :member and cites_one(catalog, cited, rules, :include, code)
+    :excluded(cited) => verdict is :not_member and cites_one(catalog, cited, rules, :exclude, code)
+    :overruled(cited) => verdict is :not_member
+      and cites_one(catalog, cited, rules, :include, code)
+      and any_rule_selects(vocabulary, catalog.expansions, rules, :exclude, code)
+    :not_included => verdict is :not_member
+      and not any_rule_selects(vocabulary, catalog.expansions, rules, :include, code)
+    :withdrawn => verdict is :not_member and replacements.is_empty()
+    :replaced(ids) => not ids.is_empty()
+      and ids.size == replacements.size
+      and every at, id in ids { vocabulary.numbers.get(id) == replacements[at] }
+  }
+}
+
+pub spec fn cites_one(
+  catalog: Catalog,
+  cited: Match,
+  rules: [Rule],
+  effect: Effect,
+  code: Size,
+) -> Bool {
+  any rule in rules { rule.effect == effect and cites(catalog, cited, rule, code) }
+}
+
+// Whether this quotes a rule that selects the code, and shows how it does.
+pub spec fn cites(catalog: Catalog, cited: Match, rule: Rule, code: Size) -> Bool {
+  vocabulary = catalog.vocabulary
+  cited.line == rule.line
+    and cited.rule == rule.text
+    and selects(vocabulary, catalog.expansions, rule.selector, code)
+    and match rule.selector {
+      :set(_) => cited.path.is_empty() and cited.retired_code is none
+      :codes(scope, named) => is_shortest_path(vocabulary, cited.path, scope, named, code)
+        and if vocabulary.is_retired(named) {
+          cited.retired_code == vocabulary.codes[named].id
+        } else {
+          cited.retired_code is none
+        }
+    }
+}
+
+// Whether a path goes from parent to child, from a root of the rule down to the code, and no root
+// has a shorter one.
+pub spec fn is_shortest_path(
+  vocabulary: Vocabulary,
+  path: [Text],
+  scope: Scope,
+  named: Size,
+  code: Size,
+) -> Bool {
+  path.size > 0
+    and vocabulary.numbers.get(path[0]) is some(top)
+    and is_root(vocabulary, top, scope, named, code)
+    and vocabulary.numbers.get(path[path.size - 1]) == code
+    and every at in 1..path.size { vocabulary.has_parent(path[at], path[at - 1]) }
+    and every root: Size {
+      not (is_root(vocabulary, root, scope, named, code)
+        and vocabulary.parents.reaches_within(code, root, path.size - 2))
+    }
+}
+
+// Whether `root` is the rule's code or a replacement of it, and makes the rule select `code`.
+pub spec fn is_root(
+  vocabulary: Vocabulary,
+  root: Size,
+  scope: Scope,
+  named: Size,
+  code: Size,
+) -> Bool {
+  vocabulary.stands_for(root, named) and covers(vocabulary.parents, scope, root, code)
+}
