@@ -9,7 +9,7 @@ import ./src/expansion { Verdict }
 import ./src/outdated { OutdatedRule, is_outdated, report }
 import ./src/reasons { Reason, find_reasons }
 import ./src/source { Mistake }
-import ./src/truth { is_true }
+import ./src/truth { are_complete, is_true }
 import ./src/vocabulary { Code, is_ascending, read_vocabulary }
 
 // Compiles a file of set definitions against one release of a vocabulary.
@@ -50,6 +50,15 @@ export fn explain(catalog: Catalog, set: Str, code: Str) -> Explanation fails Un
   claim if succeeds { catalog.vocabulary.code_with(code) == result.code }
   claim if succeeds {
     every reason in result.reasons { is_true(catalog, reason) }
+  }
+
+  claim if succeeds {
+    are_complete(
+      catalog,
+      result.reasons,
+      catalog.set_numbers[set],
+      catalog.vocabulary.numbers[code],
+    )
   }
 
   set_number = catalog.find_set(set)

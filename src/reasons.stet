@@ -6,7 +6,10 @@ import ./dag { Walk }
 import ./definitions { Effect, Rule, Scope }
 import ./expansion { Verdict }
 import ./selection { any_rule_selects, selects }
-import ./truth { cites, cites_one, is_about, is_root, is_true, is_true_cause }
+import ./truth {
+  are_complete, cites_every_rule, is_citation, starts_with_decision, cites, cites_one, is_about,
+  is_root, is_true, is_true_cause,
+}
 
 // A rule that selects a code.
 pub data Match {
@@ -37,16 +40,36 @@ pub data Reason { set: Text, code: Text, cause: Cause, text: Text }
 pub fn find_reasons(catalog: Catalog, set: Size, code: Size) -> List<Reason> {
   proved require set < catalog.definitions.size and code < catalog.vocabulary.codes.size
   claim every reason in result { is_true(catalog, reason) }
+  claim are_complete(catalog, result, set, code)
 
-  sets = graph.reachable([set], user => catalog.definitions[user].used_sets()).keys()
-  catalog.vocabulary.replacements.walk(code).nodes
-    .flat_map(current => reasons_about(catalog, set, sets, current))
+  direct = catalog.definitions[set].used_sets()
+  others = graph.reachable(direct, user => catalog.definitions[user].used_sets()).keys()
+  codes = catalog.vocabulary.replacements.walk(code).nodes
+  var reasons = List<Reason>()
+  for at, current in codes {
+    invariant every reason in reasons { is_true(catalog, reason) }
+    invariant if at == 0 {
+      reasons.is_empty()
+    } else {
+      starts_with_decision(catalog, reasons, set, code)
+    }
+
+    invariant every done in codes[..at] {
+      if catalog.vocabulary.is_active(done) { cites_every_rule(catalog, reasons, set, done) }
+    }
+
+    reasons.append(reasons_about(catalog, set, others, current))
+  }
+
+  reasons
 }
 
-// The facts about one code. `sets` has `set`, and then those that it uses.
-fn reasons_about(catalog: Catalog, set: Size, sets: [Size], code: Size) -> List<Reason> {
+// The facts about one code. `others` are the sets that `set` uses, at any remove.
+fn reasons_about(catalog: Catalog, set: Size, others: [Size], code: Size) -> List<Reason> {
   proved require set < catalog.definitions.size
   claim every reason in result { is_true(catalog, reason) }
+  claim starts_with_decision(catalog, result, set, code)
+  claim if catalog.vocabulary.is_active(code) { cites_every_rule(catalog, result, set, code) }
 
   vocabulary = catalog.vocabulary
   if vocabulary.codes[code].is_retired {
@@ -56,13 +79,11 @@ fn reasons_about(catalog: Catalog, set: Size, sets: [Size], code: Size) -> List<
   }
 
   ancestors = vocabulary.parents.walk(code)
-  var reasons = List<Reason>()
-  for used in sets {
+  var reasons = causes(catalog, set, ancestors).map(cause => state(catalog, set, code, cause))
+  for used in others {
     for cause in causes(catalog, used, ancestors) {
       // Most of the sets that a large set uses have nothing to do with any one code.
-      if used == set or cause is not :not_included {
-        reasons.push(state(catalog, used, code, cause))
-      }
+      if cause is not :not_included { reasons.push(state(catalog, used, code, cause)) }
     }
   }
 
@@ -78,25 +99,39 @@ spec fn is_ancestry(catalog: Catalog, ancestors: Walk) -> Bool {
 fn causes(catalog: Catalog, set: Size, ancestors: Walk) -> List<Cause> {
   proved require is_ancestry(catalog, ancestors)
   claim every cause in result { is_true_cause(catalog, cause, set, ancestors.start) }
+  claim result.first() is some(first) and first is not :overruled(_)
+  claim every rule in catalog.definitions[set].rules {
+    if selects(catalog.vocabulary, catalog.expansions, rule.selector, ancestors.start) {
+      any cause in result { is_citation(catalog, cause, rule, ancestors.start) }
+    }
+  }
 
   rules = catalog.definitions[set].rules
   exclusions = matches(catalog, rules, :exclude, ancestors)
   inclusions = matches(catalog, rules, :include, ancestors)
 
-  var found = exclusions.map(rule => Cause.excluded(rule))
-  for rule in inclusions {
-    found.push(if exclusions.is_empty() { :included(rule) } else { :overruled(rule) })
-  }
+  spec code = ancestors.start
+  spec is_included = any_rule_selects(catalog.vocabulary, catalog.expansions, rules, :include, code)
+  spec is_excluded = any_rule_selects(catalog.vocabulary, catalog.expansions, rules, :exclude, code)
+  prove is_included == not inclusions.is_empty() and is_excluded == not exclusions.is_empty()
+  prove catalog.expansions[set].verdict(code)
+    == if is_included and not is_excluded { Verdict.member } else { Verdict.not_member }
 
-  if inclusions.is_empty() { found.push(:not_included) }
-  found
+  excluded = exclusions.map(rule => Cause.excluded(rule))
+  if inclusions.is_empty() { return excluded + [:not_included] }
+  if exclusions.is_empty() { return inclusions.map(rule => Cause.included(rule)) }
+  excluded + inclusions.map(rule => Cause.overruled(rule))
 }
 
 fn matches(catalog: Catalog, rules: [Rule], effect: Effect, ancestors: Walk) -> List<Match> {
   proved require is_ancestry(catalog, ancestors)
   claim every cited in result { cites_one(catalog, cited, rules, effect, ancestors.start) }
-  claim result.is_empty()
-    == not any_rule_selects(catalog.vocabulary, catalog.expansions, rules, effect, ancestors.start)
+  claim every rule in rules {
+    if rule.effect == effect
+        and selects(catalog.vocabulary, catalog.expansions, rule.selector, ancestors.start) {
+      any cited in result { cites(catalog, cited, rule, ancestors.start) }
+    }
+  }
 
   rules.filter_map(rule => {
     if rule.effect == effect { match_rule(catalog, rule, ancestors) } else { none }

@@ -99,3 +99,42 @@ pub spec fn is_root(
 ) -> Bool {
   vocabulary.stands_for(root, named) and covers(vocabulary.parents, scope, root, code)
 }
+
+// Whether the first reason is about this set and code, and is one that decides the verdict.
+pub spec fn starts_with_decision(
+  catalog: Catalog,
+  reasons: [Reason],
+  set: Size,
+  code: Size,
+) -> Bool {
+  reasons.first() is some(first)
+    and is_about(catalog, first, set, code)
+    and first.cause is not :overruled(_)
+}
+
+// Whether each of a set's rules that selects the code is cited.
+pub spec fn cites_every_rule(catalog: Catalog, reasons: [Reason], set: Size, code: Size) -> Bool {
+  set < catalog.definitions.size and every rule in catalog.definitions[set].rules {
+    if selects(catalog.vocabulary, catalog.expansions, rule.selector, code) {
+      any reason in reasons {
+        is_about(catalog, reason, set, code) and is_citation(catalog, reason.cause, rule, code)
+      }
+    }
+  }
+}
+
+pub spec fn is_citation(catalog: Catalog, cause: Cause, rule: Rule, code: Size) -> Bool {
+  cause is :included(cited) | :excluded(cited) | :overruled(cited)
+    and (cause is :excluded(_)) == (rule.effect is :exclude)
+    and cites(catalog, cited, rule, code)
+}
+
+// Whether the reasons begin with a deciding one, and leave out no rule of the set that selects the
+// code or an active code that replaces it.
+pub spec fn are_complete(catalog: Catalog, reasons: [Reason], set: Size, code: Size) -> Bool {
+  starts_with_decision(catalog, reasons, set, code) and every current: Size {
+    if catalog.vocabulary.stands_for(current, code) {
+      cites_every_rule(catalog, reasons, set, current)
+    }
+  }
+}
