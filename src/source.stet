@@ -3,6 +3,9 @@
 
 import graph { Graph }
 import unicode
+import ./layout {
+  Statement, after_word, first_word, has_word, is_over, is_readable, rows, statements_in,
+}
 
 pub type File = vocabulary | definitions
 
@@ -16,10 +19,22 @@ pub Mistake is Shown {
 // A line that's read a word at a time. `rest` is what's left, with no space around it.
 pub type Line { file: File, pub readonly number: Int, pub readonly rest: Str }
 
+pub spec fn Line.statement(self) -> Statement { Statement { line: @number, text: @rest.bytes } }
+
 // The lines that aren't blank or comments.
 pub fn lines(file: File, contents: [u8]) -> List<Line> {
+  claim succeeds == every row in rows(contents) { is_readable(row) }
+  claim if succeeds {
+    result.map(line => line.statement()) == statements_in(rows(contents))
+  }
+
+  spec all = rows(contents)
   var found = List<Line>(), number = 0
   for bytes in (contents.strip_prefix("\u{feff}") else contents).split('\n') {
+    invariant number <= all.size and _rest.remaining() == all[number..]
+    invariant every row in all[..number] { is_readable(row) }
+    invariant found.map(line => line.statement()) == statements_in(all[..number])
+
     number += 1
     text = bytes.utf8() else fail Mistake { file, line: number, message: "this isn't valid UTF-8" }
     line = Line { file, number, rest: text.trim() }
@@ -32,7 +47,7 @@ pub fn lines(file: File, contents: [u8]) -> List<Line> {
   found
 }
 
-fn has_line_break(text: Str) -> Bool {
+pub fn has_line_break(text: Str) -> Bool {
   text.chars.any(char => char is '\u{b}' | '\u{c}' | '\r' | '\u{85}' | '\u{2028}' | '\u{2029}')
 }
 
@@ -46,20 +61,27 @@ const blank = ascii_set(" \t")
 
 // Takes the next word. `wanted` describes it, in case it's missing.
 pub fn Line.word(edit self, wanted: Str) -> Str {
+  claim succeeds == has_word(old @rest)
+  claim if succeeds {
+    result == first_word(old @rest) and @rest == after_word(old @rest)
+  }
+
+  claim @number == old @number
+
   if @is_finished() { fail @mistake("expected {wanted}") }
   end = @rest.find_in(blank) else @rest.size
   word = @rest[..end]
   @rest = @rest[end..].trim_start()
 
   // Two codes that look the same must not be different ones.
-  for char in word.chars {
-    if is_invisible(char) {
-      fail @mistake("a word has the invisible character U+{Int(char).hex(4).upper_ascii()}")
-    }
+  if first_invisible(word) is some(char) {
+    fail @mistake("a word has the invisible character U+{Int(char).hex(4).upper_ascii()}")
   }
 
   word
 }
+
+pub fn first_invisible(word: Str) -> Char? { word.chars.first_where(char => is_invisible(char)) }
 
 fn is_invisible(char: Char) -> Bool {
   char.is_space() or char.is_unsafe_to_print() or unicode.is_default_ignorable(char)
@@ -67,6 +89,8 @@ fn is_invisible(char: Char) -> Bool {
 
 // Refuses anything but a comment in the rest of the line.
 pub fn Line.finish(self) {
+  claim succeeds == is_over(@rest)
+
   if not @is_finished() {
     fail @mistake("expected the end of the line, not \"{@rest}\"")
   }
