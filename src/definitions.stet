@@ -1,6 +1,7 @@
 // Set definitions, and the reader of their file. README.md describes the format.
 
-import ./source { Line, Mention, Mistake, Outline }
+import ./outline { Outline, dependency_order }
+import ./source { Line, Mention, Mistake }
 import ./vocabulary { Vocabulary }
 
 pub type Effect = include | exclude
@@ -25,7 +26,7 @@ type WrittenRule { effect: Effect, scope: Scope?, target: Mention }
 // The definitions, with each one after those that it uses.
 pub fn read_definitions(contents: [u8], vocabulary: Vocabulary) -> List<Definition> {
   entries = read_entries(source.lines(:definitions, contents))
-  order = source.dependency_order(:definitions, "set", entries.map(entry => entry.outline()))
+  order = dependency_order(:definitions, "set", entries.map(entry => entry.outline()))
 
   var definitions = List<Definition>(), numbers = Map<Text, Size>()
   for position in order {

@@ -1,7 +1,5 @@
-// What the two file formats share: lines of words, entries that refer to each other by name, and
-// the way that a mistake is reported.
+// What the two file formats share: lines of words, and the way that a mistake is reported.
 
-import graph { Graph }
 import unicode
 import ./layout {
   Statement, after_word, first_word, has_word, is_over, is_readable, rows, statements_in,
@@ -101,40 +99,4 @@ pub data Mention { name: Str, line: Int }
 
 pub fn Line.mention(edit self, wanted: Str) -> Mention {
   Mention { name: @word(wanted), line: @number }
-}
-
-// A code or a set, and the others that it refers to.
-pub data Outline { heading: Mention, references: List<Mention> }
-
-// The entries' positions, with each one after those that it refers to. It refuses a repeated name,
-// an unknown one and a cycle. `noun` is what a message calls an entry.
-pub fn dependency_order(file: File, noun: Str, entries: [Outline]) -> List<u32> {
-  var positions = Map<Text, Size>()
-  for position, entry in entries {
-    Mention { name, line } = entry.heading
-    if positions.get(name) is some(first) {
-      message = "{noun} {name} is already defined on line {entries[first].heading.line}"
-      fail Mistake { file, line, message }
-    }
-
-    positions[name] = position
-  }
-
-  var references = Graph.new()
-  for entry in entries {
-    for Mention { name, line } in entry.references {
-      target = positions.get(name)
-        else fail Mistake { file, line, message: "unknown {noun} {name}" }
-      references.add(target)
-    }
-
-    references.end_node()
-  }
-
-  references.reverse_toposort() catch cycle {
-    first = entries[cycle.nodes[0]].heading
-    names = cycle.nodes.map(position => entries[position].heading.name).join(" -> ")
-    message = "{noun} {first.name} leads back to itself: {names} -> {first.name}"
-    fail Mistake { file, line: first.line, message }
-  }
 }

@@ -1,7 +1,8 @@
 // One release of a vocabulary, and the reader of its file. README.md describes the format.
 
 import ./dag { Dag }
-import ./source { Line, Mention, Mistake, Outline }
+import ./outline { Outline, dependency_order }
+import ./source { Line, Mention, Mistake }
 
 pub data Code { id: Text, name: Text, is_retired: Bool }
 
@@ -86,7 +87,7 @@ pub fn read_vocabulary(contents: [u8]) -> Vocabulary {
   first = lines.first() else fail Mistake { file: :vocabulary, line: 1, message: no_release }
   release = read_release(first)
   entries = read_entries(lines[1..])
-  order = source.dependency_order(:vocabulary, "code", entries.map(entry => entry.outline))
+  order = dependency_order(:vocabulary, "code", entries.map(entry => entry.outline))
 
   var codes = List<Code>(), numbers = Map<Text, Size>()
   var parents = List<List<Size>>(), replacements = List<List<Size>>()
