@@ -1,8 +1,13 @@
 // One release of a vocabulary, and the reader of its file. README.md describes the format.
 
 import ./dag { Dag }
-import ./outline { Outline, dependency_order }
+import ./layout { Section, Statement, rows, statements_in }
+import ./outline { Node, Outline, dependency_order, is_complete }
 import ./source { Line, Mention, Mistake }
+import ./vocabulary_format {
+  WrittenCode, are_code_sections, are_named, code_in, codes_in, has_just, has_no_retired_parent,
+  is_as_written, is_pair, is_valid_vocabulary, is_vocabulary_in, mistakes_in_codes_remain,
+}
 
 pub data Code { id: Text, name: Text, is_retired: Bool }
 
@@ -82,22 +87,49 @@ pub fn Vocabulary.sorted_codes(self, codes: [Size]) -> List<Code> {
 // A code as it's written. It refers to its replacements if it's retired, or else to its parents.
 type Entry { outline: Outline, name: Str, is_retired: Bool }
 
+spec fn Entry.written(self) -> WrittenCode {
+  WrittenCode { node: @outline.node(), name: @name.bytes, is_retired: @is_retired }
+}
+
 pub fn read_vocabulary(contents: [u8]) -> Vocabulary {
+  claim succeeds == is_valid_vocabulary(contents)
+  claim if succeeds { is_vocabulary_in(result, contents) }
+
   lines = source.lines(:vocabulary, contents)
   first = lines.first() else fail Mistake { file: :vocabulary, line: 1, message: no_release }
   release = read_release(first)
+  spec statements = statements_in(rows(contents))[1..]
+  prove lines[1..].map(line => line.statement()) == statements
   entries = read_entries(lines[1..])
-  order = dependency_order(:vocabulary, "code", entries.map(entry => entry.outline))
+  outlines = entries.map(entry => entry.outline)
+  prove outlines.map(outline => outline.node()) == codes_in(statements).map(code => code.node)
+  number_codes(release, entries, dependency_order(:vocabulary, "code", outlines))
+}
+
+// Numbers the codes in this order, which has each one after those that it refers to.
+fn number_codes(release: Str, entries: [Entry], order: [u32]) -> Vocabulary {
+  spec written = entries.map(entry => entry.written())
+  proved require is_complete(order, entries.size)
+  claim succeeds == has_no_retired_parent(written)
+  claim if succeeds { result.release == release and has_just(result, written) }
 
   var codes = List<Code>(), numbers = Map<Text, Size>()
   var parents = List<List<Size>>(), replacements = List<List<Size>>()
-  for position in order {
-    invariant parents.size == codes.size and replacements.size == codes.size
+  for done, position in order {
+    invariant codes.size == done and parents.size == done and replacements.size == done
     invariant every number, code in codes { numbers.get(code.id) == number }
     invariant every known, number in numbers { number < codes.size and codes[number].id == known }
+    invariant every at in 0..done {
+      is_as_written(codes, codes[at], parents[at], replacements[at], written[order[at]])
+    }
+
+    invariant every at in 0..done {
+      every parent in parents[at] { parent < done and not codes[parent].is_retired }
+    }
 
     Entry { outline, name, is_retired } = entries[position]
     links = Set.of(outline.references.map(reference => numbers[reference.name])).keys()
+    prove are_named(codes, links, written[position].node.targets)
 
     // A code under a retired parent would drop out of every branch without a word.
     retired = outline.references.first_where(reference => codes[numbers[reference.name]].is_retired)
@@ -120,6 +152,9 @@ pub fn read_vocabulary(contents: [u8]) -> Vocabulary {
 const no_release = "a vocabulary begins with \"release NAME\""
 
 fn read_release(take line: Line) -> Text {
+  claim succeeds == is_pair((old line).statement(), "release")
+  claim if succeeds { result == (old line).statement().word(1) }
+
   if line.word("a keyword") != "release" { fail line.mistake(no_release) }
   release = line.word("the release's name")
   line.finish()
@@ -129,29 +164,66 @@ fn read_release(take line: Line) -> Text {
 type Keyword = code | retired | parent | replacement
 
 fn read_entries(lines: [Line]) -> List<Entry> {
-  var entries = List<Entry>()
-  for unread in lines {
-    var line = unread
-    word = line.word("a keyword")
-    keyword = Keyword.from_name(word)
-      else fail line.mistake("expected code, retired, parent or replacement, not \"{word}\"")
-    code = line.mention("a code")
-    match keyword {
-      :code | :retired => {
-        outline = Outline { heading: code, references: [] }
-        entries.push(Entry { outline, name: line.rest, is_retired: keyword is :retired })
-      }
-      :parent | :replacement => {
-        line.finish()
-        owner = if keyword is :parent { Keyword.code } else { Keyword.retired }
-        if entries.last()?.is_retired != (owner is :retired) {
-          fail line.mistake("a {word} belongs under a \"{owner.name}\" line")
-        }
+  spec statements = lines.map(line => line.statement())
+  claim succeeds == are_code_sections(statements)
+  claim if succeeds { result.map(entry => entry.written()) == codes_in(statements) }
 
-        entries[entries.size - 1].outline.references.push(code)
-      }
-    }
+  var entries = List<Entry>()
+  for done, line in lines {
+    invariant are_code_sections(statements[..done])
+    invariant entries.map(entry => entry.written()) == codes_in(statements[..done])
+
+    proof mistakes_in_codes_remain(statements, done + 1)
+    prove statements[..done + 1] == statements[..done] + [line.statement()]
+    read_line(line, edit entries)
   }
 
   entries
+}
+
+// Starts an entry, or adds a link to the last one.
+fn read_line(take line: Line, edit entries: List<Entry>) {
+  spec statement = (old line).statement()
+  spec before = (old entries).map(entry => entry.written())
+  claim succeeds
+    == if statement.is_heading(:vocabulary) {
+      statement.has_two_words()
+    } else {
+      before.last() is some(open)
+        and is_pair(statement, if open.is_retired { "replacement" } else { "parent" })
+    }
+
+  claim if succeeds {
+    entries.map(entry => entry.written()) == with_statement(before, statement)
+  }
+
+  word = line.word("a keyword")
+  keyword = Keyword.from_name(word)
+    else fail line.mistake("expected code, retired, parent or replacement, not \"{word}\"")
+  code = line.mention("a code")
+  match keyword {
+    :code | :retired => {
+      outline = Outline { heading: code, references: [] }
+      entries.push(Entry { outline, name: line.rest, is_retired: keyword is :retired })
+    }
+    :parent | :replacement => {
+      line.finish()
+      owner = if keyword is :parent { Keyword.code } else { Keyword.retired }
+      if entries.last()?.is_retired != (owner is :retired) {
+        fail line.mistake("a {word} belongs under a \"{owner.name}\" line")
+      }
+
+      entries[entries.size - 1].outline.references.push(code)
+    }
+  }
+}
+
+spec fn with_statement(codes: [WrittenCode], statement: Statement) -> [WrittenCode] {
+  if statement.is_heading(:vocabulary) or codes.is_empty() {
+    return codes + [code_in(Section { heading: statement, body: [] })]
+  }
+
+  open = codes[codes.size - 1]
+  node = Node { ..open.node, targets: open.node.targets + [statement.word(1)] }
+  codes[..codes.size - 1] + [WrittenCode { ..open, node }]
 }
