@@ -1,6 +1,12 @@
 // Set definitions, and the reader of their file. README.md describes the format.
 
-import ./outline { Outline, dependency_order }
+import ./definitions_format {
+  RuleWords, WrittenSet, are_definitions_in, are_set_sections, define_just, is_rule,
+  is_rule_as_written, is_set_as_written, is_valid_definitions, mistakes_in_sets_remain, rule_in,
+  set_in, sets_in,
+}
+import ./layout { Section, Statement, rows, statements_in }
+import ./outline { Outline, dependency_order, is_complete }
 import ./source { Line, Mention, Mistake }
 import ./vocabulary { Vocabulary }
 
@@ -23,13 +29,55 @@ pub fn Definition.used_sets(self) -> List<Size> {
 type Entry { heading: Mention, title: Str, rules: List<WrittenRule> }
 type WrittenRule { effect: Effect, scope: Scope?, target: Mention }
 
+spec fn Entry.written(self) -> WrittenSet {
+  WrittenSet {
+    name: @heading.name.bytes,
+    title: @title.bytes,
+    rules: @rules.map(rule => rule.words()),
+  }
+}
+
+spec fn WrittenRule.words(self) -> RuleWords {
+  kind = @scope?.name else "set"
+  RuleWords {
+    line: @target.line,
+    effect: @effect.name.bytes,
+    kind: kind.bytes,
+    target: @target.name.bytes,
+  }
+}
+
 // The definitions, with each one after those that it uses.
 pub fn read_definitions(contents: [u8], vocabulary: Vocabulary) -> List<Definition> {
+  claim succeeds == is_valid_definitions(contents, vocabulary.id_list())
+  claim if succeeds { are_definitions_in(result, vocabulary, contents) }
+  claim if succeeds { result.all_distinct(set => set.name) }
+
   entries = read_entries(source.lines(:definitions, contents))
-  order = dependency_order(:definitions, "set", entries.map(entry => entry.outline()))
+  outlines = entries.map(entry => entry.outline())
+  prove outlines.map(outline => outline.node())
+    == sets_in(statements_in(rows(contents))).map(set => set.node())
+  number_sets(entries, dependency_order(:definitions, "set", outlines), vocabulary)
+}
+
+// Numbers the sets in this order, and looks up the names in their rules.
+fn number_sets(entries: [Entry], order: [u32], vocabulary: Vocabulary) -> List<Definition> {
+  spec written = entries.map(entry => entry.written())
+  proved require is_complete(order, entries.size)
+  claim succeeds == every set in written { set.is_usable(vocabulary.id_list()) }
+  claim if succeeds { define_just(result, vocabulary, written) }
+  claim if succeeds { result.all_distinct(set => set.name) }
 
   var definitions = List<Definition>(), numbers = Map<Text, Size>()
-  for position in order {
+  for done, position in order {
+    invariant definitions.size == done
+    invariant every number, set in definitions { numbers.get(set.name) == number }
+    invariant every name, number in numbers { number < done and definitions[number].name == name }
+    invariant every at in 0..done {
+      written[order[at]].is_usable(vocabulary.id_list())
+        and is_set_as_written(definitions, vocabulary, definitions[at], written[order[at]])
+    }
+
     Entry { heading, title, rules } = entries[position]
 
     // Such a set would be empty, when its author probably meant "everything except these".
@@ -38,6 +86,11 @@ pub fn read_definitions(contents: [u8], vocabulary: Vocabulary) -> List<Definiti
     }
 
     resolved = rules.map(rule => rule.resolve(vocabulary, numbers))
+    prove every at, rule in resolved {
+      is_rule_as_written(definitions, vocabulary, rule, rules[at].words())
+    }
+
+    if numbers.has(heading.name) { panic("dependency_order refuses a repeated set") }
     numbers[heading.name] = definitions.size
     definitions.push(Definition { name: heading.name, title, rules: resolved })
   }
@@ -50,23 +103,58 @@ fn mistake_at(mention: Mention, message: Str) -> Mistake {
 }
 
 fn read_entries(lines: [Line]) -> List<Entry> {
-  var entries = List<Entry>()
-  for unread in lines {
-    var line = unread
-    word = line.word("a keyword")
-    if word == "set" {
-      heading = line.mention("the set's name")
-      entries.push(Entry { heading, title: line.rest, rules: [] })
-      continue
-    }
+  spec statements = lines.map(line => line.statement())
+  claim succeeds == are_set_sections(statements)
+  claim if succeeds { result.map(entry => entry.written()) == sets_in(statements) }
 
-    effect = Effect.from_name(word)
-      else fail line.mistake("expected set, include or exclude, not \"{word}\"")
-    if entries.is_empty() { fail line.mistake("a rule belongs under a \"set\" line") }
-    entries[entries.size - 1].rules.push(read_rule(effect, line))
+  var entries = List<Entry>()
+  for done, line in lines {
+    invariant are_set_sections(statements[..done])
+    invariant entries.map(entry => entry.written()) == sets_in(statements[..done])
+
+    proof mistakes_in_sets_remain(statements, done + 1)
+    prove statements[..done + 1] == statements[..done] + [line.statement()]
+    read_line(line, edit entries)
   }
 
   entries
+}
+
+// Starts an entry, or adds a rule to the last one.
+fn read_line(take line: Line, edit entries: List<Entry>) {
+  spec statement = (old line).statement()
+  spec before = (old entries).map(entry => entry.written())
+  claim succeeds
+    == if statement.is_heading(:definitions) {
+      statement.has_two_words()
+    } else {
+      not before.is_empty() and is_rule(statement)
+    }
+
+  claim if succeeds {
+    entries.map(entry => entry.written()) == with_statement(before, statement)
+  }
+
+  word = line.word("a keyword")
+  if word == "set" {
+    heading = line.mention("the set's name")
+    entries.push(Entry { heading, title: line.rest, rules: [] })
+    return
+  }
+
+  effect = Effect.from_name(word)
+    else fail line.mistake("expected set, include or exclude, not \"{word}\"")
+  if entries.is_empty() { fail line.mistake("a rule belongs under a \"set\" line") }
+  entries[entries.size - 1].rules.push(read_rule(effect, line))
+}
+
+spec fn with_statement(sets: [WrittenSet], statement: Statement) -> [WrittenSet] {
+  if statement.is_heading(:definitions) or sets.is_empty() {
+    return sets + [set_in(Section { heading: statement, body: [] })]
+  }
+
+  open = sets[sets.size - 1]
+  sets[..sets.size - 1] + [WrittenSet { ..open, rules: open.rules + [rule_in(statement)] }]
 }
 
 fn read_rule(effect: Effect, take line: Line) -> WrittenRule {
@@ -81,8 +169,19 @@ fn read_rule(effect: Effect, take line: Line) -> WrittenRule {
 }
 
 fn Entry.outline(self) -> Outline {
+  claim result.node() == @written().node()
+
+  proof same_sets_are_named(@rules)
   references = @rules.filter(rule => rule.scope is none).map(rule => rule.target)
   Outline { heading: @heading, references }
+}
+
+proof fn same_sets_are_named(rules: [WrittenRule]) {
+  claim rules.filter(rule => rule.scope is none).map(rule => rule.target.name.bytes)
+    == rules.map(rule => rule.words()).filter(rule => rule.kind == "set").map(rule => rule.target)
+  decreases rules.size
+
+  if not rules.is_empty() { same_sets_are_named(rules[..rules.size - 1]) }
 }
 
 fn WrittenRule.resolve(self, vocabulary: Vocabulary, set_numbers: Map<Text, Size>) -> Rule {

@@ -47,6 +47,8 @@ pub fn Vocabulary.current_codes(self, code: Size) -> List<Size> {
   @replacements.walk(code).nodes.filter(found => not @codes[found].is_retired)
 }
 
+pub spec fn Vocabulary.id_list(self) -> [List<u8>] { @codes.map(code => code.id.bytes) }
+
 pub spec fn Vocabulary.code_with(self, id: Str) -> Code? { @codes.get(try @numbers.get(id)) }
 
 pub spec fn Vocabulary.has_parent(self, id: Str, parent: Str) -> Bool {
