@@ -5,16 +5,28 @@
 import ./src/catalog { Catalog, Unknown }
 import ./src/comparison { SetChanges, compare_sets }
 import ./src/definitions { read_definitions }
+import ./src/definitions_format { are_definitions_in, is_valid_definitions }
 import ./src/expansion { Verdict }
 import ./src/outdated { OutdatedRule, is_outdated, report }
 import ./src/reasons { Reason, find_reasons }
 import ./src/source { Mistake }
 import ./src/truth { are_complete, is_true }
 import ./src/vocabulary { Code, is_ascending, read_vocabulary }
+import ./src/vocabulary_format { ids_in, is_valid_vocabulary, is_vocabulary_in }
 
 // Compiles a file of set definitions against one release of a vocabulary.
 export fn compile(vocabulary_file: [u8], definitions_file: [u8]) -> Catalog fails Mistake {
+  claim succeeds
+    == (is_valid_vocabulary(vocabulary_file)
+      and is_valid_definitions(definitions_file, ids_in(vocabulary_file)))
+  claim if succeeds {
+    is_vocabulary_in(result.vocabulary, vocabulary_file)
+      and are_definitions_in(result.definitions, result.vocabulary, definitions_file)
+  }
+
   codes = read_vocabulary(vocabulary_file)
+  prove every id in codes.id_list() { ids_in(vocabulary_file).has(id) }
+  prove every id in ids_in(vocabulary_file) { codes.id_list().has(id) }
   sets = read_definitions(definitions_file, codes)
   Catalog(codes, sets)
 }
@@ -26,6 +38,13 @@ pub data SetInfo { name: Text, title: Text }
 
 // The catalog's sets, in order of name.
 export fn list_sets(catalog: Catalog) -> List<SetInfo> {
+  claim every info: SetInfo {
+    result.has(info)
+      == any set in catalog.definitions { set.name == info.name and set.title == info.title }
+  }
+
+  claim is_ascending(result.map(set => set.name))
+
   catalog.definitions
     .map(set => SetInfo { name: set.name, title: set.title })
     .sorted_by(set => set.name[..])

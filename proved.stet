@@ -1,11 +1,14 @@
 // What must never happen to someone who writes an exclusion. These hold for every code of every
 // catalog, retired or not, whatever else the set's rules say.
 
-import ./codesets { outdated_rules }
+import ./codesets { compile, outdated_rules }
 import ./src/catalog { Catalog }
 import ./src/definitions { Rule, Scope, Selector }
+import ./src/definitions_format { RuleWords, WrittenSet, is_set_as_written, sets_in }
 import ./src/expansion { disagreement_is_flagged }
+import ./src/layout { rows, statements_in }
 import ./src/selection { covers }
+import ./src/vocabulary_format { WrittenCode, codes_in_file, is_at }
 
 pub spec fn excludes(catalog: Catalog, set: Size, selector: Selector) -> Bool {
   set < catalog.definitions.size and any rule in catalog.definitions[set].rules {
@@ -63,5 +66,42 @@ pub proof fn excluded_set_stays_out(catalog: Catalog, set: Size, other: Size, co
   vocabulary = catalog.vocabulary
   if vocabulary.is_retired(code) and vocabulary.replacements.targets[code].first() is some(next) {
     excluded_set_stays_out(catalog, set, other, next)
+  }
+}
+
+// The same from end to end, in terms of the files alone: if one has "exclude branch X" under a set,
+// and the other has "parent X" under a code, then that code isn't a member.
+pub proof fn written_exclusion_holds(
+  vocabulary_file: [u8],
+  definitions_file: [u8],
+  set: WrittenSet,
+  rule: RuleWords,
+  code: WrittenCode,
+  name: Str,
+  id: Str,
+) {
+  require sets_in(statements_in(rows(definitions_file))).has(set) and set.name == name
+  require set.rules.has(rule) and rule.effect == "exclude" and rule.kind == "branch"
+  require codes_in_file(vocabulary_file).has(code) and code.node.name == id
+  require not code.is_retired and code.node.targets.has(rule.target)
+  claim if compile(vocabulary_file, definitions_file) returns catalog {
+    catalog.verdict_on(name, id) == :not_member
+  }
+
+  if compile(vocabulary_file, definitions_file) returns catalog {
+    vocabulary = catalog.vocabulary
+    prove catalog.set_numbers.has(name) and vocabulary.numbers.has(id)
+    (number, child) = (catalog.set_numbers[name], vocabulary.numbers[id])
+    prove is_set_as_written(catalog.definitions, vocabulary, catalog.definitions[number], set)
+    prove is_at(vocabulary, child, code)
+    if set.rules.find(rule) is some(at) {
+      selector = catalog.definitions[number].rules[at].selector
+      prove selector is :codes(:branch, _)
+      if selector is :codes(_, parent) {
+        prove vocabulary.parents.has_link(child, parent)
+        prove vocabulary.is_active(parent)
+        excluded_code_stays_out(catalog, number, :branch, parent, parent, child, child)
+      }
+    }
   }
 }

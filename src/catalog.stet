@@ -17,7 +17,7 @@ pub type Catalog {
   claim every name, set in @set_numbers {
     set < @definitions.size and @definitions[set].name == name
   }
-  claim every definition in @definitions { @set_numbers.has(definition.name) }
+  claim every set, definition in @definitions { @set_numbers.get(definition.name) == set }
   claim every set, expanded in @expansions {
     obeys(expanded, @definitions[set].rules, @vocabulary, @expansions[..set])
   }
@@ -44,6 +44,8 @@ pub spec fn obeys(
 
 pub fn Catalog.new(take vocabulary: Vocabulary, take definitions: List<Definition>) -> Catalog {
   require are_in_order(definitions)
+  proved require definitions.all_distinct(definition => definition.name)
+  claim identical(result.vocabulary, old vocabulary) and result.definitions == old definitions
 
   var expansions = List<Expansion>(), set_numbers = Map<Text, Size>()
   for set, definition in definitions {

@@ -2,7 +2,7 @@
 // or lapsed.
 
 import ./definitions { Definition, Rule }
-import ./vocabulary { Vocabulary }
+import ./vocabulary { Vocabulary, is_ascending }
 
 // A rule that names a retired code. It applies to `current_codes` instead, which may be empty.
 pub data OutdatedRule { set: Text, line: Int, rule: Text, current_codes: List<Text> }
@@ -23,6 +23,7 @@ pub spec fn OutdatedRule.reports(
     and @rule == rule.text
     and rule.selector is :codes(_, named)
     and vocabulary.is_retired(named)
+    and is_ascending(@current_codes)
     and every id: Text {
       @current_codes.has(id)
         == (vocabulary.numbers.get(id) is some(code) and vocabulary.stands_for(code, named))

@@ -24,7 +24,13 @@ pub type Vocabulary {
   claim every number, code in @codes { @numbers.get(code.id) == number }
   claim every id, number in @numbers { number < @codes.size and @codes[number].id == id }
 
-  // Only a retired code has replacements.
+  // Only a retired code has replacements, and it's outside the hierarchy.
+  claim every number, code in @codes {
+    every parent in @parents.targets[number] {
+      not code.is_retired and parent < @codes.size and not @codes[parent].is_retired
+    }
+  }
+
   claim every number, code in @codes { code.is_retired or @replacements.targets[number].is_empty() }
 
 pub spec fn Vocabulary.is_active(self, code: Int) -> Bool {
@@ -43,6 +49,7 @@ pub spec fn Vocabulary.stands_for(self, current: Int, code: Int) -> Bool {
 // An active code itself, or the active codes that a retired one's replacements lead to.
 pub fn Vocabulary.current_codes(self, code: Size) -> List<Size> {
   claim every current: Size { result.has(current) == @stands_for(current, code) }
+  claim result.all_distinct(current => current)
 
   @replacements.walk(code).nodes.filter(found => not @codes[found].is_retired)
 }

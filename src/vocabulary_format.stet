@@ -19,14 +19,23 @@ pub spec fn codes_in(statements: [Statement]) -> [WrittenCode] {
   sections_of(statements, :vocabulary).map(section => code_in(section))
 }
 
+pub spec fn codes_in_file(contents: [u8]) -> [WrittenCode] {
+  statements = statements_in(rows(contents))
+  if statements.is_empty() { [] } else { codes_in(statements[1..]) }
+}
+
+pub spec fn ids_in(contents: [u8]) -> [List<u8>] {
+  codes_in_file(contents).map(code => code.node.name)
+}
+
 pub spec fn is_valid_vocabulary(contents: [u8]) -> Bool {
   statements = statements_in(rows(contents))
   (every row in rows(contents) { is_readable(row) })
     and not statements.is_empty()
     and is_pair(statements[0], "release")
     and are_code_sections(statements[1..])
-    and fit_together(codes_in(statements[1..]).map(code => code.node))
-    and has_no_retired_parent(codes_in(statements[1..]))
+    and fit_together(codes_in_file(contents).map(code => code.node))
+    and has_no_retired_parent(codes_in_file(contents))
 }
 
 // Whether a statement is this keyword and one more word.
@@ -57,7 +66,7 @@ pub spec fn is_vocabulary_in(vocabulary: Vocabulary, contents: [u8]) -> Bool {
   statements = statements_in(rows(contents))
   not statements.is_empty()
     and vocabulary.release == statements[0].word(1)
-    and has_just(vocabulary, codes_in(statements[1..]))
+    and has_just(vocabulary, codes_in_file(contents))
 }
 
 pub spec fn has_just(vocabulary: Vocabulary, codes: [WrittenCode]) -> Bool {
