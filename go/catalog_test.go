@@ -140,6 +140,25 @@ func TestCompare(t *testing.T) {
 	expect(t, changes[1].Cleared, err, []Change{{Code{"LAC", "Lactate", false}, NeedsReview, Member}})
 }
 
+func TestCompareSetsThatComeAndGo(t *testing.T) {
+	vocabulary := []byte("release 1\ncode A")
+	changes, err := Compare(
+		mustCompile(t, vocabulary, []byte("set s\ninclude code A")),
+		mustCompile(t, vocabulary, []byte("set t\ninclude code A")))
+	expect(t, changes, err, []SetChanges{
+		{Set: "s", Presence: Removed, Left: []Change{{Code{ID: "A"}, Member, Absent}}},
+		{Set: "t", Presence: Added, Entered: []Change{{Code{ID: "A"}, Absent, Member}}},
+	})
+}
+
+func TestALapsedExclusionIsReported(t *testing.T) {
+	catalog := mustCompile(t,
+		[]byte("release 2\ncode METER\nretired BEDSIDE"),
+		[]byte("set s\ninclude code METER\nexclude branch BEDSIDE"))
+	got, err := catalog.OutdatedRules()
+	expect(t, got, err, []OutdatedRule{{"s", 3, "exclude branch BEDSIDE", nil}})
+}
+
 func TestOutdatedRules(t *testing.T) {
 	got, err := example(t, "2027").OutdatedRules()
 	expect(t, got, err, []OutdatedRule{{"bedside", 6, "include descendants BEDSIDE", []string{"POC"}}})

@@ -113,7 +113,9 @@ test "every reason is true, and no matching rule is left out" (seed: u64, scale:
       given = explain(hospital, set, id).reasons
       expect given[0].set == set and given[0].code == id
       expect Set.of(given.map(reason => reason.text)).size == given.size
+      expect Set.of(given.map(reason => reason.code)) == Set.of(world.successors(id))
       for reason in given {
+        expect world.depends_on(set, reason.set)
         expect_true(sample, reason)
         expect reason.text == sentence(world, reason)
       }

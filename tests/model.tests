@@ -61,6 +61,17 @@ pub fn World.distance(self, id: Str, root: Str) -> Int? {
   (try @codes[id].links.filter_map(parent => @distance(parent, root)).min()) + 1
 }
 
+pub fn World.depends_on(self, set: Str, other: Str) -> Bool {
+  set == other
+    or @rules.any(rule => rule.set == set and rule.kind is :set and @depends_on(rule.target, other))
+}
+
+// A code, and every code that its replacements lead through.
+pub fn World.successors(self, id: Str) -> List<Text> {
+  entry = @codes[id]
+  if entry.is_retired { [entry.id] + entry.links.flat_map(next => @successors(next)) } else { [id] }
+}
+
 // Where a code's replacements end, whether in an active code or a withdrawn one.
 pub fn World.final_codes(self, id: Str) -> List<Text> {
   entry = @codes[id]
