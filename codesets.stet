@@ -7,7 +7,7 @@ import ./src/comparison { SetChanges, compare_sets }
 import ./src/definitions { read_definitions }
 import ./src/definitions_format { are_definitions_in, is_valid_definitions }
 import ./src/expansion { Verdict }
-import ./src/outdated { OutdatedRule, is_outdated, report }
+import ./src/outdated { OutdatedRule, is_outdated, outdated_in }
 import ./src/reasons { Reason, find_reasons }
 import ./src/source { Mistake }
 import ./src/truth { are_complete, is_true }
@@ -148,6 +148,6 @@ export fn outdated_rules(catalog: Catalog) -> List<OutdatedRule> {
   claim every at in 1..result.size { result[at - 1].line <= result[at].line }
 
   catalog.definitions
-    .flat_map(set => set.rules.filter_map(rule => report(catalog.vocabulary, set, rule)))
+    .flat_map(set => outdated_in(catalog.vocabulary, set))
     .sorted_by(entry => entry.line)
 }

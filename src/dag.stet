@@ -54,8 +54,6 @@ pub fn Dag.reaching(self, goals: [Size]) -> BitSet {
       found.has(node) == any queued in queue { queued == node }
     }
 
-    invariant every node in queue { @reaches_any(node, goals) }
-
     // Nothing is missed, since every link into a finished node has been followed.
     invariant every at in 0..done {
       queue[at] < @sources.size and every source in @sources[queue[at]] { found.has(source) }
@@ -64,10 +62,6 @@ pub fn Dag.reaching(self, goals: [Size]) -> BitSet {
     current = queue[done]
     for visited, source in @sources[current] {
       invariant every node in queue { @reaches_any(node, goals) }
-      invariant every at in 0..done {
-        queue[at] < @sources.size and every other in @sources[queue[at]] { found.has(other) }
-      }
-
       invariant every other in @sources[current][..visited] { found.has(other) }
 
       if found.add(source) { queue.push(source) }
@@ -207,7 +201,6 @@ pub fn Walk.path_from_nearest(self, ends: [Size]) -> List<Size>? {
   var path: List<Size> = [nearest], node = nearest
   while node != @start {
     invariant path.first() == nearest and path.last() == node
-    invariant every at in 1..path.size { @dag.has_link(path[at], path[at - 1]) }
     invariant @arrivals.has(node)
       and path.size + @arrivals[node].distance == @arrivals[nearest].distance + 1
 

@@ -30,7 +30,21 @@ pub spec fn OutdatedRule.reports(
     }
 }
 
-pub fn report(vocabulary: Vocabulary, set: Definition, rule: Rule) -> OutdatedRule? {
+pub fn outdated_in(vocabulary: Vocabulary, set: Definition) -> List<OutdatedRule> {
+  claim every rule in set.rules {
+    if is_outdated(vocabulary, rule) {
+      any entry in result { entry.reports(vocabulary, set, rule) }
+    }
+  }
+
+  claim every entry in result {
+    any rule in set.rules { entry.reports(vocabulary, set, rule) }
+  }
+
+  set.rules.filter_map(rule => report(vocabulary, set, rule))
+}
+
+fn report(vocabulary: Vocabulary, set: Definition, rule: Rule) -> OutdatedRule? {
   claim (result is not none) == is_outdated(vocabulary, rule)
   claim if result is some(entry) { entry.reports(vocabulary, set, rule) }
 

@@ -69,7 +69,6 @@ pub fn dependency_order(file: File, noun: Str, entries: [Outline]) -> List<u32> 
     fail Mistake { file, line: first.line, message }
   }
 
-  prove is_ordered(nodes, order)
   prove every cycle: List<u32> { not is_circular(nodes, cycle) } by {
     order_rules_out(nodes, order, cycle)
   }
@@ -130,22 +129,11 @@ fn link(file: File, noun: Str, entries: [Outline], positions: Map<Text, Size>) -
 
   var references = Graph.new()
   for done, entry in entries {
-    invariant references.node_count == done
-      and references.first_edge(done) == references.targets.size
-    invariant every from in 0..done {
-      has_edges(references, from, entries[from].references, positions)
-    }
-
     for added, mention in entry.references {
       invariant references.node_count == done
         and references.first_edge(done) + added == references.targets.size
       invariant every from in 0..done {
         has_edges(references, from, entries[from].references, positions)
-      }
-
-      invariant every at in 0..added {
-        positions.get(entry.references[at].name) is some(to)
-          and references.targets[references.first_edge(done) + at] == to
       }
 
       Mention { name, line } = mention

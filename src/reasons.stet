@@ -47,7 +47,6 @@ pub fn find_reasons(catalog: Catalog, set: Size, code: Size) -> List<Reason> {
   codes = catalog.vocabulary.replacements.walk(code).nodes
   var reasons = List<Reason>()
   for at, current in codes {
-    invariant every reason in reasons { is_true(catalog, reason) }
     invariant if at == 0 {
       reasons.is_empty()
     } else {
