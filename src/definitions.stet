@@ -148,6 +148,7 @@ fn read_line(take line: Line, edit entries: List<Entry>) {
   entries[entries.size - 1].rules.push(read_rule(effect, line))
 }
 
+// What one more statement makes of the sets so far.
 spec fn with_statement(sets: [WrittenSet], statement: Statement) -> [WrittenSet] {
   if statement.is_heading(:definitions) or sets.is_empty() {
     return sets + [set_in(Section { heading: statement, body: [] })]

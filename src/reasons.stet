@@ -7,8 +7,8 @@ import ./definitions { Effect, Rule, Scope }
 import ./expansion { Verdict }
 import ./selection { any_rule_selects, selects }
 import ./truth {
-  are_complete, cites_every_rule, is_citation, starts_with_decision, cites, cites_one, is_about,
-  is_root, is_true, is_true_cause,
+  are_complete, cites, cites_every_rule, cites_one, is_about, is_citation, is_root, is_true,
+  is_true_cause, starts_with_decision,
 }
 
 // A rule that selects a code.

@@ -24,13 +24,14 @@ pub type Vocabulary {
   claim every number, code in @codes { @numbers.get(code.id) == number }
   claim every id, number in @numbers { number < @codes.size and @codes[number].id == id }
 
-  // Only a retired code has replacements, and it's outside the hierarchy.
+  // A retired code is outside the hierarchy.
   claim every number, code in @codes {
     every parent in @parents.targets[number] {
       not code.is_retired and parent < @codes.size and not @codes[parent].is_retired
     }
   }
 
+  // Only a retired code has replacements.
   claim every number, code in @codes { code.is_retired or @replacements.targets[number].is_empty() }
 
 pub spec fn Vocabulary.is_active(self, code: Int) -> Bool {
@@ -227,6 +228,7 @@ fn read_line(take line: Line, edit entries: List<Entry>) {
   }
 }
 
+// What one more statement makes of the codes so far.
 spec fn with_statement(codes: [WrittenCode], statement: Statement) -> [WrittenCode] {
   if statement.is_heading(:vocabulary) or codes.is_empty() {
     return codes + [code_in(Section { heading: statement, body: [] })]

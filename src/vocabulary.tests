@@ -70,6 +70,16 @@ test "a code can't hold any character that doesn't show" {
     == "3: a word has the invisible character U+{number.hex(4).upper_ascii()}"
 }
 
+// The claims about reading use the code's own test of characters, so they can't show this.
+test "a code and its name can hold any character that shows" {
+  for number in List.filled_by(94, at => 0x21 + at)
+      + [0xa9, 0xb5, 0xe9, 0x301, 0x3b1, 0x2026, 0x8840, 0x1f9ea] {
+    char = Char.of(u32(number)) else panic("these are characters")
+    expect read_vocabulary("release 1\ncode A{char} B{char}\u{a0}C").codes
+      == [Code { id: "A{char}", name: "B{char}\u{a0}C", is_retired: false }]
+  }
+}
+
 test "codes that don't fit together are refused" {
   expect refusal("release 1\nparent A") == `2: a parent belongs under a "code" line`
   expect refusal("release 1\nretired A\nparent B") == `3: a parent belongs under a "code" line`
