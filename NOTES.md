@@ -14,11 +14,13 @@ SPEC.md is silent on these. Each has the answer that the library gives today.
 4. A comparison lists exactly the codes that entered or left each set.
 5. The reasons that I'm given are true: they cite my rules, and real paths through the vocabulary.
 6. A mistake in a file is refused with its line, and a misspelled code or set is never answered with "not a member".
+7. A valid file is accepted, and all that I wrote in it reaches the catalog.
+8. Every rule that names a retired code is reported as outdated, so no exclusion lapses without a warning.
 
 ## Other rules
 - One mistake is reported at a time, and the vocabulary's come before the definitions'.
 - Files are UTF-8, with LF or CR LF line endings, and may begin with a byte order mark. Any other line break within a line, such as a vertical tab or U+2028, is refused, even in a comment or a name.
-- A code or a set's name can't begin with `#`, or hold an invisible character such as a no-break space.
+- A code or a set's name can't begin with `#`, or hold an invisible character such as a no-break space or a variation selector.
 - A parent or a replacement that's given twice counts once.
 - A reason shows one of the shortest paths to the rule's code, and not every path. If that code is retired, the path starts at the nearest replacement that makes the rule apply.
 - In a comparison, a set that only one catalog defines gains or loses all of its members, and a member that a release drops altogether has left.

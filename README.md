@@ -87,15 +87,19 @@ Codes and sets' names are single words, and their case matters. Order and indent
 NOTES.md has the decisions that the specification left open.
 
 ## What's proved
-These hold for every catalog, in terms of the codes and rules that were read from its files:
-- Every verdict follows the three rules above, and `Check`, `Explain` and `List` all give that verdict. They refuse a set or a code exactly when the catalog lacks it.
-- No member is in an excluded branch or an excluded set, and no retired member has a replacement in an excluded branch.
-- A retired code that isn't flagged has the same verdict as every code that its replacements lead to, however long the chain.
-- A comparison covers every set of both catalogs, and names exactly the codes that entered, left, were flagged or were cleared.
+The proofs cover the Stet library, from the bytes of the two files to its answers. They're about calls that return: none is proved to finish, or never to panic.
 
-The rest is only tested:
-- Reading the files and refusing mistakes, by examples, generated files and damaged ones.
-- The reasons, the other details of a comparison, and that lists are sorted and have no repeats. Most of that is compared with a plain model (tests/), on generated vocabularies.
-- The lists of sets and outdated rules, and all of the Go code, including calls at the same time and the sizes above. test/hosts.sh runs the Go tests.
+- **Reading.** A pair of files is refused exactly when one of them breaks the format above. Otherwise the catalog has every code, name, parent, replacement, set, title and rule that was written, with each rule's line, and nothing else. src/layout.stet and src/*_format.stet state the format for the proofs. Which characters count as invisible or as a line break is only tested, and so are a refusal's file, line and wording.
+- **Verdicts.** Every verdict follows the three rules above, and `Check`, `Explain` and `List` all give that verdict. They refuse a set or a code exactly when the catalog lacks it.
+- **Exclusions.** If a set excludes a code, a branch or some descendants, none of those is a member, and nor is a retired code whose replacements lead to one. A set shares no member with a set that it excludes.
+- **Reviews.** A retired code that isn't flagged has the same verdict as every code that its replacements lead to, however long the chain.
+- **Reasons.** Each reason's data is true, and agrees with its own set's verdict. It quotes a rule that selects the code, by a real path that's as short as any, or says rightly that no rule includes the code or what replaces it. The first reason decides the verdict. None of the set's own rules is left out if it selects the code, or an active code that replaces it. Only tests check the sentences, that the reasons go on through the sets that the set uses and every retired replacement, and that none is repeated or unrelated.
+- **Comparisons.** A comparison covers every set of both catalogs, and says which were added or removed. It names exactly the codes that entered, left, were flagged, were cleared or were retired but still belong, each with its entry and its verdicts before and after.
+- **Outdated rules.** The list has every rule that names a retired code and no other, in order of line, with just the codes that it now applies to. That no rule is listed twice is only tested.
+- **Lists.** `Sets` has just the catalog's sets. It, `List` and a comparison's lists are in order, with no repeats.
 
-That the codes and sets which were read have no cycle is also checked in every compilation. Calls aren't proved to finish or never to panic. A panic in the library comes back to Go as an error.
+Two things are checked at run time, where only a bug could fail them, and cause a panic if one does: that a cycle is real before a file is refused for it, and that each code and set is numbered once, after those that it refers to.
+
+All of the Go code is only tested, by test/hosts.sh. That includes calls at the same time and the sizes above. If the library stops, Go gets an error and the catalog still works. The tests cause that by a lack of memory and by a bad argument, since no input is known to cause a panic.
+
+The library's calls are also compared with a plain model (tests/), on drawn files of up to 140 codes in varied layouts. Mistakes are planted in drawn files to test each refusal's line.
