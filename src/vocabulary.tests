@@ -93,3 +93,14 @@ test "codes that don't fit together are refused" {
     == "2: code A leads back to itself: A -> B -> A"
   expect refusal("release 1\nretired A\nreplacement A") == "2: code A leads back to itself: A -> A"
 }
+
+test "a code that's split into its children is refused as their parent, and not as a cycle" {
+  expect refusal("""
+    release 2
+    retired LAC
+      replacement LAC-LAB
+    code LAC-LAB
+      parent LAC
+    """)
+    == "5: LAC is retired, so it can't be a parent"
+}
