@@ -66,6 +66,44 @@ test "a planted mistake is refused with its file and line" (seed: u64) {
   }
 }
 
+// The new link is the only line that can be at fault, whatever the others make of it.
+test "one more link between any two codes is accepted, or refused for what's wrong with it" (
+  seed: u64,
+) {
+  sample = Sample.draw(seed, :small)
+  world = sample.world
+  written = sample.vocabulary.statements
+  var rng = random.new(seed)
+  for from, entry in world.codes {
+    for to, target in world.codes {
+      at = heading_of(written, from) + 1
+      link = Statement { words: "{if entry.is_retired { "replacement" } else { "parent" }} {to}" }
+      file = lay_out(written[..at] + [link] + written[at..], edit rng)
+      said = refusal(file.text, "")
+      if target.is_retired and not entry.is_retired {
+        expect said == "vocabulary, line {file.lines[at]}: {to} is retired, so it can't be a parent"
+      } else if world.distance(to, from) is none {
+        expect said == "accepted"
+      } else {
+        cycle = said.cut_last(':').1?.words().filter(word => word != "->") else []
+        expect cycle.size >= 2 and cycle.first() == cycle.last()
+        for step in 1..cycle.size {
+          (below, above) = (cycle[step - 1], cycle[step])
+          expect world.codes[below].links.has(above) or (below == from and above == to)
+        }
+
+        line = file.lines[heading_of(file.statements, cycle[0])]
+        expect said.starts_with("vocabulary, line {line}: code {cycle[0]} leads back to itself: ")
+      }
+    }
+  }
+}
+
+fn heading_of(statements: [Statement], id: Str) -> Int {
+  statements.find_where(said => said.label is not none and said.words.ends_with(" {id}"))
+    else panic("every code has a heading")
+}
+
 fn refusal(vocabulary_file: Str, definitions_file: Str) -> Text {
   _ = compile(vocabulary_file, definitions_file) catch mistake { return "{mistake}" }
   "accepted"
