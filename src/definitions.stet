@@ -6,7 +6,7 @@ import ./definitions_format {
   set_in, sets_in,
 }
 import ./layout { Section, Statement, rows, statements_in }
-import ./outline { Outline, dependency_order, is_complete }
+import ./outline { Outline, dependency_order, is_complete, positions_by_name }
 import ./source { Line, Mention, Mistake }
 import ./vocabulary { Vocabulary }
 
@@ -57,7 +57,8 @@ pub fn read_definitions(contents: [u8], vocabulary: Vocabulary) -> List<Definiti
   outlines = entries.map(entry => entry.outline())
   prove outlines.map(outline => outline.node())
     == sets_in(statements_in(rows(contents))).map(set => set.node())
-  number_sets(entries, dependency_order(:definitions, "set", outlines), vocabulary)
+  positions = positions_by_name(:definitions, "set", outlines)
+  number_sets(entries, dependency_order(:definitions, "set", outlines, positions), vocabulary)
 }
 
 // Numbers the sets in this order, and looks up the names in their rules.
@@ -90,7 +91,7 @@ fn number_sets(entries: [Entry], order: [u32], vocabulary: Vocabulary) -> List<D
       is_rule_as_written(definitions, vocabulary, rule, rules[at].words())
     }
 
-    if numbers.has(heading.name) { panic("dependency_order refuses a repeated set") }
+    if numbers.has(heading.name) { panic("positions_by_name refuses a repeated set") }
     numbers[heading.name] = definitions.size
     definitions.push(Definition { name: heading.name, title, rules: resolved })
   }

@@ -45,14 +45,19 @@ pub spec fn is_complete(order: [u32], count: Int) -> Bool {
     }
 }
 
-// The entries' positions, with each one after those that it refers to. It refuses a repeated name,
-// an unknown one and a cycle. `noun` is what a message calls an entry.
-pub fn dependency_order(file: File, noun: Str, entries: [Outline]) -> List<u32> {
+// The entries' positions, with each one after those that it refers to. It refuses an unknown name
+// and a cycle. `noun` is what a message calls an entry.
+pub fn dependency_order(
+  file: File,
+  noun: Str,
+  entries: [Outline],
+  positions: Map<Text, Size>,
+) -> List<u32> {
   spec nodes = entries.map(entry => entry.node())
+  proved require are_positions(positions, entries)
   claim succeeds == fit_together(nodes)
   claim if succeeds { is_complete(result, entries.size) }
 
-  positions = positions_by_name(file, noun, entries)
   references = link(file, noun, entries, positions)
   prove every from, node in nodes {
     every at, target in node.targets {
@@ -76,14 +81,15 @@ pub fn dependency_order(file: File, noun: Str, entries: [Outline]) -> List<u32> 
   order
 }
 
-spec fn are_positions(positions: Map<Text, Size>, entries: [Outline]) -> Bool {
+pub spec fn are_positions(positions: Map<Text, Size>, entries: [Outline]) -> Bool {
   every position, entry in entries { positions.get(entry.heading.name) == position }
     and every name, position in positions {
       position < entries.size and entries[position].heading.name == name
     }
 }
 
-fn positions_by_name(file: File, noun: Str, entries: [Outline]) -> Map<Text, Size> {
+// Where each entry is. It refuses a repeated name.
+pub fn positions_by_name(file: File, noun: Str, entries: [Outline]) -> Map<Text, Size> {
   claim succeeds == entries.map(entry => entry.node()).all_distinct(node => node.name)
   claim if succeeds { are_positions(result, entries) }
 

@@ -2,7 +2,7 @@
 
 import ./dag { Dag }
 import ./layout { Section, Statement, rows, statements_in }
-import ./outline { Node, Outline, dependency_order, is_complete }
+import ./outline { Node, Outline, are_positions, dependency_order, is_complete, positions_by_name }
 import ./source { Line, Mention, Mistake }
 import ./vocabulary_format {
   WrittenCode, are_code_sections, are_named, code_in, codes_in, has_just, has_no_retired_parent,
@@ -113,15 +113,34 @@ pub fn read_vocabulary(contents: [u8]) -> Vocabulary {
   entries = read_entries(lines[1..])
   outlines = entries.map(entry => entry.outline)
   prove outlines.map(outline => outline.node()) == codes_in(statements).map(code => code.node)
-  number_codes(release, entries, dependency_order(:vocabulary, "code", outlines))
+  positions = positions_by_name(:vocabulary, "code", outlines)
+
+  // This comes first, or a retired parent that its child replaces would look like a cycle.
+  refuse_retired_parents(entries, positions)
+  number_codes(release, entries, dependency_order(:vocabulary, "code", outlines, positions))
+}
+
+// A code under a retired parent would drop out of every branch without a word.
+fn refuse_retired_parents(entries: [Entry], positions: Map<Text, Size>) {
+  proved require are_positions(positions, entries.map(entry => entry.outline))
+  claim succeeds == has_no_retired_parent(entries.map(entry => entry.written()))
+
+  for entry in entries {
+    if entry.is_retired { continue }
+    for parent in entry.outline.references {
+      if positions.get(parent.name) is some(position) and entries[position].is_retired {
+        message = "{parent.name} is retired, so it can't be a parent"
+        fail Mistake { file: :vocabulary, line: parent.line, message }
+      }
+    }
+  }
 }
 
 // Numbers the codes in this order, which has each one after those that it refers to.
 fn number_codes(release: Str, entries: [Entry], order: [u32]) -> Vocabulary {
   spec written = entries.map(entry => entry.written())
-  proved require is_complete(order, entries.size)
-  claim succeeds == has_no_retired_parent(written)
-  claim if succeeds { result.release == release and has_just(result, written) }
+  proved require is_complete(order, entries.size), has_no_retired_parent(written)
+  claim result.release == release and has_just(result, written)
 
   var codes = List<Code>(), numbers = Map<Text, Size>()
   var parents = List<List<Size>>(), replacements = List<List<Size>>()
@@ -141,15 +160,8 @@ fn number_codes(release: Str, entries: [Entry], order: [u32]) -> Vocabulary {
     links = Set.of(outline.references.map(reference => numbers[reference.name])).keys()
     prove are_named(codes, links, written[position].node.targets)
 
-    // A code under a retired parent would drop out of every branch without a word.
-    retired = outline.references.first_where(reference => codes[numbers[reference.name]].is_retired)
-    if not is_retired and retired is some(parent) {
-      message = "{parent.name} is retired, so it can't be a parent"
-      fail Mistake { file: :vocabulary, line: parent.line, message }
-    }
-
     id = outline.heading.name
-    if numbers.has(id) { panic("dependency_order refuses a repeated code") }
+    if numbers.has(id) { panic("positions_by_name refuses a repeated code") }
     numbers[id] = codes.size
     codes.push(Code { id, name, is_retired })
     parents.push(if is_retired { [] } else { links })
