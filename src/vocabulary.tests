@@ -70,6 +70,11 @@ test "a code can't hold any character that doesn't show" {
     == "3: a word has the invisible character U+{number.hex(4).upper_ascii()}"
 }
 
+test "a blank braille pattern can't make a second code that looks like the first" {
+  expect refusal("release 1\ncode METER\ncode METER\u{2800}")
+    == "3: a word has the invisible character U+2800"
+}
+
 // The claims about reading use the code's own test of characters, so they can't show this.
 test "a code and its name can hold any character that shows" {
   for number in List.filled_by(94, at => 0x21 + at)
