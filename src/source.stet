@@ -71,7 +71,7 @@ pub fn Line.word(edit self, wanted: Str) -> Str {
   word = @rest[..end]
   @rest = @rest[end..].trim_start()
 
-  // Two codes that look the same must not be different ones.
+  // Two codes mustn't differ by something that nobody can see.
   if first_invisible(word) is some(char) {
     fail @mistake("a word has the invisible character U+{Int(char).hex(4).upper_ascii()}")
   }
@@ -82,7 +82,12 @@ pub fn Line.word(edit self, wanted: Str) -> Str {
 pub fn first_invisible(word: Str) -> Char? { word.chars.first_where(char => is_invisible(char)) }
 
 fn is_invisible(char: Char) -> Bool {
-  char.is_space() or char.is_unsafe_to_print() or unicode.is_default_ignorable(char)
+  char.is_space()
+    or char.is_unsafe_to_print()
+    or unicode.is_default_ignorable(char)
+    // Unicode doesn't call these format characters and blanks ignorable, but they have no shape.
+    or char is '\u{fff9}'..='\u{fffc}' | '\u{13430}'..='\u{1343f}'
+    or char is '\u{2800}' | '\u{13441}' | '\u{13442}' | '\u{16fe4}' | '\u{1d159}'
 }
 
 // Refuses anything but a comment in the rest of the line.
