@@ -3,6 +3,8 @@ package codesets
 import (
 	"bytes"
 	"fmt"
+	"strconv"
+	"strings"
 	"testing"
 )
 
@@ -18,4 +20,54 @@ func TestManyCodesMergedIntoOne(t *testing.T) {
 	limitHeaps(t, 16<<20)
 	verdict, err := mustCompile(t, vocabulary.Bytes(), definitions.Bytes()).Check("s", "C7")
 	expect(t, verdict, err, Member)
+}
+
+// crowdedVocabulary has a code with many children, one with many parents, one that many codes were
+// merged into, and one that was split into many.
+func crowdedVocabulary(count int) []byte {
+	file := bytes.NewBufferString("release crowded\n")
+	for n := range count {
+		fmt.Fprintf(file, "code PARENT%d\ncode CHILD%[1]d\n parent HUB\nretired MERGED%[1]d\n replacement HUB\n", n)
+	}
+	file.WriteString("code HUB\n")
+	for n := range count {
+		fmt.Fprintf(file, " parent PARENT%d\n", n)
+	}
+	file.WriteString("retired SPLIT\n")
+	for n := range count {
+		fmt.Fprintf(file, " replacement CHILD%d\n", n)
+	}
+	return file.Bytes()
+}
+
+// everySelector has each way to select codes of a crowdedVocabulary, with # for a number.
+func everySelector() []string {
+	selectors := []string{"set base"}
+	for _, scope := range []string{"code", "descendants", "branch"} {
+		for _, code := range []string{"HUB", "PARENT#", "CHILD#", "MERGED#", "SPLIT"} {
+			selectors = append(selectors, scope+" "+code)
+		}
+	}
+	return selectors
+}
+
+// bytesPerByte is the memory that compiling may take for each byte of the files.
+const bytesPerByte = 40
+
+func TestASetNeedsMemoryInProportionToTheFiles(t *testing.T) {
+	const count = 1_500
+	vocabulary := crowdedVocabulary(count)
+	for _, selector := range everySelector() {
+		t.Run(selector, func(t *testing.T) {
+			definitions := bytes.NewBufferString("set base\n include branch HUB\nset s\n")
+			for n := range count {
+				selected := strings.ReplaceAll(selector, "#", strconv.Itoa(n))
+				fmt.Fprintf(definitions, " include %s\n exclude %[1]s\n", selected)
+			}
+
+			limitHeaps(t, bytesPerByte*(len(vocabulary)+definitions.Len()))
+			listing, err := mustCompile(t, vocabulary, definitions.Bytes()).List("s")
+			expect(t, listing, err, Listing{})
+		})
+	}
 }
