@@ -48,7 +48,7 @@ pub spec fn Dag.reaches_any(self, from: Int, goals: [Size]) -> Bool {
 pub fn Dag.reaching(self, goals: [Size]) -> BitSet {
   claim every node: Int { result.has(node) == @reaches_any(node, goals) }
 
-  var found = BitSet.of(goals), queue = copy goals, done = 0
+  var found = BitSet.of(goals), queue = found.list(), done = 0
   while done < queue.size {
     invariant every node: Int {
       found.has(node) == any queued in queue { queued == node }

@@ -68,7 +68,7 @@ fn select(vocabulary: Vocabulary, sets: [Expansion], rules: [Rule], effect: Effe
     result.has(code) == any_rule_selects(vocabulary, sets, rules, effect, code)
   }
 
-  var selection = Selection { codes: BitSet.new(), branches: [] }
+  var selection = Selection { codes: BitSet.new(), branches: Set(), descendants_of: Set() }
   for at, rule in rules {
     invariant every code: Size {
       selection.has(vocabulary.parents, code)
@@ -78,16 +78,34 @@ fn select(vocabulary: Vocabulary, sets: [Expansion], rules: [Rule], effect: Effe
     if rule.effect == effect { selection.add(vocabulary, sets, rule.selector) }
   }
 
-  var selected = vocabulary.parents.reaching(selection.branches)
-  selected.add_all(selection.codes)
-  selected
+  selection.all(vocabulary.parents)
 }
 
-// Branches are gathered by their roots, so that one search covers them all, however they overlap.
-type Selection { codes: BitSet, branches: List<Size> }
+// Scopes are gathered by their roots, each once, so that one search covers them all, however they
+// overlap.
+type Selection { codes: BitSet, branches: Set<Size>, descendants_of: Set<Size> }
 
 spec fn Selection.has(self, parents: Dag, code: Size) -> Bool {
-  @codes.has(code) or parents.reaches_any(code, @branches)
+  @codes.has(code)
+    or (any root in @branches { covers(parents, :branch, root, code) })
+    or any root in @descendants_of { covers(parents, :descendants, root, code) }
+}
+
+fn Selection.all(self, parents: Dag) -> BitSet {
+  claim every code: Size { result.has(code) == @has(parents, code) }
+
+  children = @descendants_of.keys().flat_map(root => parents.sources[root])
+  prove every code: Size {
+    every root in @descendants_of {
+      parents.reaches_any(code, parents.sources[root]) == covers(parents, :descendants, root, code)
+    }
+  } by {
+    dag.reaches_by_a_source(parents, code, root)
+  }
+
+  var selected = parents.reaching(@branches.keys() + children)
+  selected.add_all(@codes)
+  selected
 }
 
 fn Selection.add(edit self, vocabulary: Vocabulary, sets: [Expansion], selector: Selector) {
@@ -108,29 +126,12 @@ fn Selection.add(edit self, vocabulary: Vocabulary, sets: [Expansion], selector:
               or any done in roots[..at] { covers(parents, scope, done, code) })
         }
 
-        @add_scope(vocabulary.parents, scope, root)
+        match scope {
+          :code => @codes.add(root)
+          :branch => @branches.add(root)
+          :descendants => @descendants_of.add(root)
+        }
       }
-    }
-  }
-}
-
-fn Selection.add_scope(edit self, parents: Dag, scope: Scope, root: Size) {
-  claim every code: Size {
-    @has(parents, code) == ((old self).has(parents, code) or covers(parents, scope, root, code))
-  }
-
-  match scope {
-    :code => @codes.add(root)
-    :branch => @branches.push(root)
-    :descendants => {
-      children = parents.sources[root]
-      prove every code: Size {
-        parents.reaches_any(code, children) == covers(parents, scope, root, code)
-      } by {
-        dag.reaches_by_a_source(parents, code, root)
-      }
-
-      @branches.extend(children)
     }
   }
 }
