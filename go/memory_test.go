@@ -71,3 +71,19 @@ func TestASetNeedsMemoryInProportionToTheFiles(t *testing.T) {
 		})
 	}
 }
+
+// Most of a hospital's sets are short lists of codes.
+func TestManySmallSets(t *testing.T) {
+	vocabulary := bytes.NewBufferString("release 1\n")
+	for n := range 100_000 {
+		fmt.Fprintf(vocabulary, "code C%d\n", n)
+	}
+	var definitions bytes.Buffer
+	for n := range 10_000 {
+		fmt.Fprintf(&definitions, "set s%d\n include code C%d\n", n, n*10)
+	}
+
+	limitHeaps(t, 100<<20)
+	verdict, err := mustCompile(t, vocabulary.Bytes(), definitions.Bytes()).Check("s9999", "C99990")
+	expect(t, verdict, err, Member)
+}
