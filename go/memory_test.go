@@ -23,9 +23,12 @@ func TestManyCodesMergedIntoOne(t *testing.T) {
 }
 
 // crowdedVocabulary has a code with many children, one with many parents, one that many codes were
-// merged into, and one that was split into many.
-func crowdedVocabulary(count int) []byte {
-	file := bytes.NewBufferString("release crowded\n")
+// merged into, and one that was split into many. The other codes come before those, under OTHER.
+func crowdedVocabulary(count, others int) []byte {
+	file := bytes.NewBufferString("release crowded\ncode OTHER\n")
+	for n := range others {
+		fmt.Fprintf(file, "code OTHER%d\n parent OTHER\n", n)
+	}
 	for n := range count {
 		fmt.Fprintf(file, "code PARENT%d\ncode CHILD%[1]d\n parent HUB\nretired MERGED%[1]d\n replacement HUB\n", n)
 	}
@@ -56,7 +59,7 @@ const bytesPerByte = 40
 
 func TestASetNeedsMemoryInProportionToTheFiles(t *testing.T) {
 	const count = 1_500
-	vocabulary := crowdedVocabulary(count)
+	vocabulary := crowdedVocabulary(count, 0)
 	for _, selector := range everySelector() {
 		t.Run(selector, func(t *testing.T) {
 			definitions := bytes.NewBufferString("set base\n include branch HUB\nset s\n")
@@ -86,4 +89,37 @@ func TestManySmallSets(t *testing.T) {
 	limitHeaps(t, 100<<20)
 	verdict, err := mustCompile(t, vocabulary.Bytes(), definitions.Bytes()).Check("s9999", "C99990")
 	expect(t, verdict, err, Member)
+}
+
+// A set may keep some memory for each code that it lists, but no more than a few bits for each
+// code of the vocabulary.
+func TestASetKeepsMemoryInProportionToItsCodes(t *testing.T) {
+	const count, others = 10, 50_000
+	vocabulary := crowdedVocabulary(count, others)
+	const base = "set base\n include branch HUB\n"
+	baseline := int(mustCompile(t, vocabulary, []byte(base)).native.memory.size)
+
+	selectors := append(everySelector(), "branch OTHER")
+	for _, included := range selectors {
+		t.Run(included, func(t *testing.T) {
+			definitions := bytes.NewBufferString(base)
+			for n, excluded := range selectors {
+				rules := fmt.Sprintf("set s%d\n include %s\n exclude %s\n", n, included, excluded)
+				definitions.WriteString(strings.ReplaceAll(rules, "#", strconv.Itoa(n%count)))
+			}
+			catalog := mustCompile(t, vocabulary, definitions.Bytes())
+
+			allowed := 0
+			for n := range selectors {
+				listing, err := catalog.List(fmt.Sprint("s", n))
+				if err != nil {
+					t.Fatal(err)
+				}
+				allowed += 1024 + min(64*(len(listing.Members)+len(listing.NeedsReview)), others/2)
+			}
+			if kept := int(catalog.native.memory.size) - baseline; kept > allowed {
+				t.Errorf("the sets keep %d bytes, and may keep %d", kept, allowed)
+			}
+		})
+	}
 }
