@@ -3,6 +3,7 @@ package codesets
 import (
 	"bytes"
 	"fmt"
+	"slices"
 	"strconv"
 	"strings"
 	"testing"
@@ -95,6 +96,7 @@ func TestManySmallSets(t *testing.T) {
 // code of the vocabulary.
 func TestASetKeepsMemoryInProportionToItsCodes(t *testing.T) {
 	const count, others = 10, 50_000
+	const copies = 20 // A heap grows 64 KB at a time, so a few sets can't be measured.
 	vocabulary := crowdedVocabulary(count, others)
 	const base = "set base\n include branch HUB\n"
 	baseline := int(mustCompile(t, vocabulary, []byte(base)).native.memory.size)
@@ -103,7 +105,7 @@ func TestASetKeepsMemoryInProportionToItsCodes(t *testing.T) {
 	for _, included := range selectors {
 		t.Run(included, func(t *testing.T) {
 			definitions := bytes.NewBufferString(base)
-			for n, excluded := range selectors {
+			for n, excluded := range slices.Repeat(selectors, copies) {
 				rules := fmt.Sprintf("set s%d\n include %s\n exclude %s\n", n, included, excluded)
 				definitions.WriteString(strings.ReplaceAll(rules, "#", strconv.Itoa(n%count)))
 			}
@@ -115,7 +117,7 @@ func TestASetKeepsMemoryInProportionToItsCodes(t *testing.T) {
 				if err != nil {
 					t.Fatal(err)
 				}
-				allowed += 1024 + min(64*(len(listing.Members)+len(listing.NeedsReview)), others/2)
+				allowed += copies * (1024 + min(64*(len(listing.Members)+len(listing.NeedsReview)), others/2))
 			}
 			if kept := int(catalog.native.memory.size) - baseline; kept > allowed {
 				t.Errorf("the sets keep %d bytes, and may keep %d", kept, allowed)

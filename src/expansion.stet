@@ -1,11 +1,12 @@
 // A set's verdict on every code of a release. A retired code's comes from its replacements.
 
 import bitset { BitSet }
+import ./code_set { CodeSet }
 import ./vocabulary { Vocabulary }
 
 pub type Verdict = member | not_member | needs_review
 
-pub data Expansion { members: BitSet, flagged: BitSet }
+pub data Expansion { members: CodeSet, flagged: CodeSet }
 
 pub fn Expansion.verdict(self, code: Size) -> Verdict {
   if @members.has(code) {
@@ -82,7 +83,8 @@ pub fn expand(vocabulary: Vocabulary, active: [Size]) -> Expansion {
     }
   }
 
-  Expansion { members, flagged }
+  size = vocabulary.codes.size
+  Expansion { members: CodeSet(members, size), flagged: CodeSet(flagged, size) }
 }
 
 // No disagreement is hidden, however long the chain of replacements: a code that isn't flagged has

@@ -116,7 +116,7 @@ fn Selection.add(edit self, vocabulary: Vocabulary, sets: [Expansion], selector:
   }
 
   match selector {
-    :set(other) => @codes.add_all(sets[other].members)
+    :set(other) => sets[other].members.add_to(edit @codes)
     :codes(scope, named) => {
       roots = vocabulary.current_codes(named)
       for at, root in roots {
