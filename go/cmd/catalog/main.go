@@ -27,22 +27,31 @@ func main() {
 }
 
 func run(out io.Writer, args []string) error {
+	var vocabularyPath string
 	var command func(*codesets.Catalog) error
 	switch {
 	case len(args) == 5 && args[0] == "why":
+		vocabularyPath = args[2]
 		command = func(catalog *codesets.Catalog) error { return why(out, catalog, args[3], args[4]) }
 	case len(args) == 4 && args[0] == "list":
+		vocabularyPath = args[2]
 		command = func(catalog *codesets.Catalog) error { return list(out, catalog, args[3]) }
 	case len(args) == 4 && args[0] == "compare":
-		command = func(before *codesets.Catalog) error {
-			return withCatalog(args[1], args[3], func(after *codesets.Catalog) error {
+		vocabularyPath = args[3]
+		command = func(after *codesets.Catalog) error {
+			return withCatalog(args[1], args[2], func(before *codesets.Catalog) error {
 				return compare(out, before, after)
 			})
 		}
 	default:
 		return errUsage
 	}
-	return withCatalog(args[1], args[2], command)
+	return withCatalog(args[1], vocabularyPath, func(catalog *codesets.Catalog) error {
+		if err := command(catalog); err != nil {
+			return err
+		}
+		return warnOfOutdatedRules(out, catalog)
+	})
 }
 
 func withCatalog(definitionsPath, vocabularyPath string, use func(*codesets.Catalog) error) error {
@@ -97,13 +106,18 @@ func compare(out io.Writer, before, after *codesets.Catalog) error {
 	if err != nil {
 		return err
 	}
-	outdated, err := after.OutdatedRules()
-	if err != nil {
-		return err
-	}
 	fmt.Fprintf(out, "From release %s to %s\n", before.Release(), after.Release())
 	for _, changes := range sets {
 		printChanges(out, changes)
+	}
+	return nil
+}
+
+// Nothing in an answer shows that an exclusion has lapsed, so this follows each one.
+func warnOfOutdatedRules(out io.Writer, catalog *codesets.Catalog) error {
+	outdated, err := catalog.OutdatedRules()
+	if err != nil {
+		return err
 	}
 	for _, rule := range outdated {
 		targets := "nothing"

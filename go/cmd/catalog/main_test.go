@@ -36,6 +36,7 @@ func Example_list() {
 	// TROP (Troponin)
 	// GLU (Glucose, by any method): needs review
 	// LAC (Lactate): needs review
+	// Line 6, "include descendants BEDSIDE", names a retired code and now applies to POC
 }
 
 func Example_compare() {
