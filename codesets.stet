@@ -2,6 +2,8 @@
 // are the calls that the package in go/ wraps. The caller keeps the files, and passes in their
 // contents.
 
+must terminate
+
 import ./src/catalog { Catalog, Unknown }
 import ./src/comparison { SetChanges, compare_sets }
 import ./src/definitions { read_definitions }

@@ -1,5 +1,6 @@
 // Set definitions compiled against one release. Each verdict is worked out here, once.
 
+import ./dag { Dag }
 import ./definitions { Definition, Rule }
 import ./expansion { Expansion, Verdict, expand }
 import ./selection { choose, is_chosen }
@@ -11,6 +12,8 @@ pub type Catalog {
   pub readonly definitions: List<Definition>,
   pub readonly expansions: List<Expansion>,
   pub readonly set_numbers: Map<Text, Size>,
+  // Each set links to those that its rules name.
+  pub readonly used_sets: Dag,
 }
   claim @expansions.size == @definitions.size
   claim are_in_order(@definitions)
@@ -55,7 +58,8 @@ pub fn Catalog.new(take vocabulary: Vocabulary, take definitions: List<Definitio
     set_numbers[definition.name] = set
   }
 
-  Catalog { vocabulary, definitions, expansions, set_numbers }
+  used_sets = Dag(definitions.map(definition => definition.used_sets()))
+  Catalog { vocabulary, definitions, expansions, set_numbers, used_sets }
 }
 
 fn compile_set(rules: [Rule], vocabulary: Vocabulary, earlier: [Expansion]) -> Expansion {

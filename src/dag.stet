@@ -50,6 +50,8 @@ pub fn Dag.reaching(self, goals: [Size]) -> BitSet {
 
   var found = BitSet.of(goals), queue = found.list(), done = 0
   while done < queue.size {
+    decreases @sources.size - done
+    invariant queue.all_distinct(node => node) and done <= @sources.size
     invariant every node: Int {
       found.has(node) == any queued in queue { queued == node }
     }
@@ -61,6 +63,7 @@ pub fn Dag.reaching(self, goals: [Size]) -> BitSet {
 
     current = queue[done]
     for visited, source in @sources[current] {
+      invariant queue.all_distinct(node => node)
       invariant every node in queue { @reaches_any(node, goals) }
       invariant every other in @sources[current][..visited] { found.has(other) }
 
@@ -68,6 +71,7 @@ pub fn Dag.reaching(self, goals: [Size]) -> BitSet {
     }
 
     done += 1
+    proof pigeonhole_in_range(queue[..done], node => node, 0, @sources.size)
   }
 
   prove @is_closed(found)
@@ -132,6 +136,8 @@ pub fn Dag.walk(self, start: Size) -> Walk {
   var nodes: List<Size> = [start], arrivals = Map<Size, Arrival>(), done = 0
   arrivals[start] = Arrival { from: start, distance: 0 }
   while done < nodes.size {
+    decreases @targets.size - done
+    invariant done <= @targets.size
     invariant every node: Size { arrivals.has(node) == nodes.has(node) }
     invariant every node in nodes { @reaches(start, node) }
     invariant nodes.first() == start and nodes.all_distinct(node => node)
@@ -166,6 +172,7 @@ pub fn Dag.walk(self, start: Size) -> Walk {
     }
 
     done += 1
+    proof pigeonhole_in_range(nodes[..done], node => node, 0, @targets.size)
   }
 
   prove every node: Size {
@@ -200,6 +207,7 @@ pub fn Walk.path_from_nearest(self, ends: [Size]) -> List<Size>? {
   nearest = try ends.min_by(end => @arrivals[end].distance)
   var path: List<Size> = [nearest], node = nearest
   while node != @start {
+    decreases @arrivals[node].distance
     invariant path.first() == nearest and path.last() == node
     invariant @arrivals.has(node)
       and path.size + @arrivals[node].distance == @arrivals[nearest].distance + 1

@@ -1,6 +1,5 @@
 // Why a code got its verdict. A catalog stores only verdicts, so reasons are found when asked for.
 
-import graph
 import ./catalog { Catalog }
 import ./dag { Walk }
 import ./definitions { Effect, Rule, Scope }
@@ -42,8 +41,7 @@ pub fn find_reasons(catalog: Catalog, set: Size, code: Size) -> List<Reason> {
   claim every reason in result { is_true(catalog, reason) }
   claim are_complete(catalog, result, set, code)
 
-  direct = catalog.definitions[set].used_sets()
-  others = graph.reachable(direct, user => catalog.definitions[user].used_sets()).keys()
+  sets = catalog.used_sets.walk(set).nodes
   codes = catalog.vocabulary.replacements.walk(code).nodes
   var reasons = List<Reason>()
   for at, current in codes {
@@ -57,7 +55,7 @@ pub fn find_reasons(catalog: Catalog, set: Size, code: Size) -> List<Reason> {
       if catalog.vocabulary.is_active(done) { cites_every_rule(catalog, reasons, set, done) }
     }
 
-    reasons.append(reasons_about(catalog, set, others, current))
+    reasons.append(reasons_about(catalog, set, sets[1..], current))
   }
 
   reasons
