@@ -66,6 +66,17 @@ test "a planted mistake is refused with its file and line" (seed: u64) {
   }
 }
 
+test "a byte that isn't UTF-8 is refused with its file and line" (seed: u64, at: u16) {
+  sample = Sample.draw(seed, :small)
+  file = each(File.all)
+  var files = [copy sample.vocabulary.text.bytes, copy sample.definitions.text.bytes]
+  edit spoiled = files[Int(file)]
+  position = at % (spoiled.size + 1)
+  line = spoiled[..position].count(byte => byte == '\n') + 1
+  spoiled.insert(position, 0xff)
+  expect refusal(files[0], files[1]) == "{file.name}, line {line}: this isn't valid UTF-8"
+}
+
 // The new link is the only line that can be at fault, whatever the others make of it.
 test "one more link between any two codes is accepted, or refused for what's wrong with it" (
   seed: u64,
@@ -104,7 +115,7 @@ fn heading_of(statements: [Statement], id: Str) -> Int {
     else panic("every code has a heading")
 }
 
-fn refusal(vocabulary_file: Str, definitions_file: Str) -> Text {
+fn refusal(vocabulary_file: [u8], definitions_file: [u8]) -> Text {
   _ = compile(vocabulary_file, definitions_file) catch mistake { return "{mistake}" }
   "accepted"
 }
