@@ -71,9 +71,12 @@ pub fn Dag.reaching(self, goals: [Size]) -> BitSet {
     }
 
     done += 1
+
+    // No node is finished twice, so the loop ends.
     proof pigeonhole_in_range(queue[..done], node => node, 0, @sources.size)
   }
 
+  // Every link into a found node was followed, so no path to a goal starts outside them.
   prove @is_closed(found)
   prove every node: Int {
     every goal in goals {
@@ -172,6 +175,8 @@ pub fn Dag.walk(self, start: Size) -> Walk {
     }
 
     done += 1
+
+    // No node is finished twice, so the loop ends.
     proof pigeonhole_in_range(nodes[..done], node => node, 0, @targets.size)
   }
 
