@@ -24,6 +24,7 @@ Build the library as above, and point your module at this project's go/ folder:
 ```sh
 go mod edit -require hospital/codesets@v0.0.0 -replace hospital/codesets=PROJECT/go
 ```
+Don't use `go mod vendor`, which leaves out the library's C files.
 ```go
 catalog, err := codesets.Compile(vocabulary, definitions) // The two files, as []byte.
 if err != nil {
@@ -40,10 +41,12 @@ verdict, err := catalog.Check("lab-blood", "GLU") // Member, NotMember or NeedsR
 | `catalog.Explain(set, code)` | The verdict and its reasons, both as data and as sentences |
 | `catalog.List(set)` | The members, and the codes that need review |
 | `catalog.Sets()`, `catalog.Release()` | The sets' names and titles, and the release's name |
-| `catalog.OutdatedRules()` | The rules that name a retired code. Read these after each release. |
+| `catalog.OutdatedRules()` | The rules that name a retired code. Read these after each release, since no other call shows that an exclusion has lapsed. |
 | `codesets.Compare(before, after)` | For each set, the codes that entered or left, those that gained or lost a flag for review, and the members that were retired but still belong |
 
-Any number of goroutines may share a catalog, and it's safe to close one that they're still using. With 500,000 codes and 2,000 large sets, compiling takes about 3 seconds and 330 MB, and a comparison half a second. A check takes about a microsecond.
+Any number of goroutines may share a catalog, and it's safe to close one that they're still using. With 500,000 codes and 2,000 large sets, compiling takes about 3 seconds and 330 MB, and a comparison half a second. A check takes about a microsecond. A small set takes memory only for its own codes.
+
+Each rule that names a retired code follows its replacements afresh, which is slow if they run to thousands. Explaining a code that has 8,000 replacements takes 3 seconds if a rule names it, against 3 ms for one that has 200.
 
 ## The files
 A vocabulary names its release, and then lists its codes:
@@ -87,19 +90,19 @@ Codes and sets' names are single words, and their case matters. Order and indent
 NOTES.md has the decisions that the specification left open.
 
 ## What's proved
-The proofs cover the Stet library, from the bytes of the two files to its answers. They're about calls that return: none is proved to finish, or never to panic.
+The proofs cover the Stet library, from the bytes of the two files to its answers. Every call is proved to end, though not how soon. The rest is about calls that return, since none is proved never to panic.
 
 - **Reading.** A pair of files is refused exactly when one of them breaks the format above. Otherwise the catalog has every code, name, parent, replacement, set, title and rule that was written, with each rule's line, and nothing else. src/layout.stet and src/*_format.stet state the format for the proofs. Which characters count as invisible or as a line break is only tested, and so are a refusal's file, line and wording.
 - **Verdicts.** Every verdict follows the three rules above, and `Check`, `Explain` and `List` all give that verdict. They refuse a set or a code exactly when the catalog lacks it.
 - **Exclusions.** If a set excludes a code, a branch or some descendants, none of those is a member, and nor is a retired code whose replacements lead to one. A set shares no member with a set that it excludes.
 - **Reviews.** A retired code that isn't flagged has the same verdict as every code that its replacements lead to, however long the chain.
-- **Reasons.** Each reason's data is true, and agrees with its own set's verdict. It quotes a rule that selects the code, by a real path that's as short as any, or says rightly that no rule includes the code or what replaces it. The first reason decides the verdict. None of the set's own rules is left out if it selects the code, or an active code that replaces it. Only tests check the sentences, that the reasons go on through the sets that the set uses and every retired replacement, and that none is repeated or unrelated.
+- **Reasons.** Each reason's data is true, and agrees with its own set's verdict. It quotes a rule that selects the code, by a real path that's as short as any, or says rightly that no rule includes the code, or lists just its replacements. The first reason decides the verdict. None of the set's own rules is left out if it selects the code, or an active code that replaces it. Only tests check the sentences, that the reasons go on through the sets that the set uses and every retired replacement, and that none is repeated or unrelated.
 - **Comparisons.** A comparison covers every set of both catalogs, and says which were added or removed. It names exactly the codes that entered, left, were flagged, were cleared or were retired but still belong, each with its entry and its verdicts before and after.
 - **Outdated rules.** The list has every rule that names a retired code and no other, in order of line, with just the codes that it now applies to. That no rule is listed twice is only tested.
 - **Lists.** `Sets` has just the catalog's sets. It, `List` and a comparison's lists are in order, with no repeats.
 
 Two things are checked at run time, where only a bug could fail them, and cause a panic if one does: that a cycle is real before a file is refused for it, and that each code and set is numbered once, after those that it refers to.
 
-All of the Go code is only tested, by test/hosts.sh. That includes calls at the same time and the sizes above. If the library stops, Go gets an error and the catalog still works. The tests cause that by a lack of memory and by a bad argument, since no input is known to cause a panic.
+All of the Go code is only tested, by test/hosts.sh. That includes calls at the same time, the sizes above and the memory that sets take. If the library stops, Go gets an error and the catalog still works. The tests cause that by a lack of memory and by a bad argument, since no input is known to cause a panic.
 
 The library's calls are also compared with a plain model (tests/), on drawn files of up to 140 codes in varied layouts. Mistakes are planted in drawn files to test each refusal's line.
