@@ -85,9 +85,11 @@ Codes and sets' names are single words, and their case matters. Order and indent
 ## What belongs
 - **An active code** belongs if a rule of the set includes it and none excludes it. So an exclusion wins, even if another parent leads to the same code.
 - **A retired code** gets the verdict that its replacements agree on, and needs review if they disagree or one of them needs review. With no replacement, it belongs to no set. A code that needs review isn't a member, so a member that gets flagged has left the set.
-- **A rule that names a retired code** applies to that code's replacements.
+- **A rule that names a retired code** applies to that code's replacements, and is reported as outdated.
 
-NOTES.md has the decisions that the specification left open.
+**A rule on a retired code can change its meaning after a merge or a split.** If GLU is merged into BLOOD, `include branch GLU` brings in every blood test. If BEDSIDE is replaced by its own children, `exclude descendants BEDSIDE` lets them in. With no replacement the rule selects nothing, which can let codes in too. Such a rule isn't refused, so read the warnings and mend it.
+
+NOTES.md has the rules on which the specification is silent.
 
 ## What's proved
 The proofs cover the Stet library, from the bytes of the two files to its answers. Every call is proved to end, though not how soon. The rest is about calls that return, since none is proved never to panic.
