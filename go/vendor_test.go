@@ -1,0 +1,74 @@
+package codesets
+
+import (
+	"os"
+	"os/exec"
+	"path/filepath"
+	"testing"
+)
+
+const serviceSource = `package main
+
+import (
+	"fmt"
+
+	"hospital/codesets"
+)
+
+const vocabulary = "release 1\ncode BLOOD\ncode URINE\ncode BEDSIDE\ncode CBC\n parent BLOOD\n" +
+	"code METER\n parent BLOOD\n parent BEDSIDE\ncode DIP\n parent URINE\n"
+
+const definitions = "set lab-blood\n include descendants BLOOD\n exclude set bedside\n" +
+	"set bedside\n include descendants BEDSIDE\n"
+
+func main() {
+	catalog, err := codesets.Compile([]byte(vocabulary), []byte(definitions))
+	if err != nil {
+		panic(err)
+	}
+	defer catalog.Close()
+	fmt.Println(catalog.Check("lab-blood", "METER"))
+	fmt.Println(catalog.Check("lab-blood", "CBC"))
+}
+`
+
+func must(t *testing.T, err error) {
+	t.Helper()
+	if err != nil {
+		t.Fatal(err)
+	}
+}
+
+func runGo(t *testing.T, folder string, args ...string) string {
+	t.Helper()
+	command := exec.Command("go", args...)
+	command.Dir = folder
+	command.Env = append(os.Environ(), "GOFLAGS=", "GOPROXY=off", "GOWORK=off")
+	output, err := command.CombinedOutput()
+	if err != nil {
+		t.Fatalf("go %v: %v\n%s", args, err, output)
+	}
+	return string(output)
+}
+
+// vendoredService sets a module up as README.md says, against a copy of this folder. It vendors the
+// library, moves the module and deletes the copy, and returns the module's folder.
+func vendoredService(t *testing.T) string {
+	workshop := t.TempDir()
+	project, service := filepath.Join(workshop, "project"), filepath.Join(workshop, "service")
+	must(t, os.CopyFS(project, os.DirFS(".")))
+	must(t, os.Mkdir(service, 0o700))
+	must(t, os.WriteFile(filepath.Join(service, "main.go"), []byte(serviceSource), 0o600))
+	runGo(t, service, "mod", "init", "service")
+	runGo(t, service, "mod", "edit", "-require", "hospital/codesets@v0.0.0", "-replace", "hospital/codesets="+project)
+	runGo(t, service, "mod", "vendor")
+
+	moved := filepath.Join(t.TempDir(), "service")
+	must(t, os.Rename(service, moved))
+	must(t, os.RemoveAll(workshop))
+	return moved
+}
+
+func TestAServiceBuildsFromItsVendorFolder(t *testing.T) {
+	expect(t, runGo(t, vendoredService(t), "run", "."), nil, "not a member <nil>\nmember <nil>\n")
+}
