@@ -1,9 +1,12 @@
 package codesets
 
 import (
+	"bytes"
+	"io/fs"
 	"os"
 	"os/exec"
 	"path/filepath"
+	"strings"
 	"testing"
 )
 
@@ -71,4 +74,23 @@ func vendoredService(t *testing.T) string {
 
 func TestAServiceBuildsFromItsVendorFolder(t *testing.T) {
 	expect(t, runGo(t, vendoredService(t), "run", "."), nil, "not a member <nil>\nmember <nil>\n")
+}
+
+// A file that's left out may break only another platform's build, or a later call, so this asks for
+// all that's written or generated here, apart from the tests and the caller.
+func TestVendoringCopiesEveryFileOfThePackage(t *testing.T) {
+	vendored := filepath.Join(vendoredService(t), "vendor", "hospital", "codesets")
+	must(t, filepath.WalkDir(".", func(path string, entry fs.DirEntry, err error) error {
+		if path == "cmd" {
+			return fs.SkipDir
+		}
+		if err != nil || entry.IsDir() || path == "go.mod" || strings.HasSuffix(path, "_test.go") {
+			return err
+		}
+		want, err := os.ReadFile(path)
+		if got, _ := os.ReadFile(filepath.Join(vendored, path)); !bytes.Equal(got, want) {
+			t.Errorf("the vendor folder has no true copy of %s", path)
+		}
+		return err
+	}))
 }
