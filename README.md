@@ -24,7 +24,7 @@ Build the library as above, and point your module at this project's go/ folder:
 ```sh
 go mod edit -require hospital/codesets@v0.0.0 -replace hospital/codesets=PROJECT/go
 ```
-Don't use `go mod vendor`, which leaves out the library's C files.
+`go mod vendor` copies the built library too, so the module then builds without this project. Run it again whenever you rebuild the library, and if you commit the vendor folder, don't let git ignore its libcodesets.a.
 ```go
 catalog, err := codesets.Compile(vocabulary, definitions) // The two files, as []byte.
 if err != nil {
@@ -105,6 +105,6 @@ The proofs cover the Stet library, from the bytes of the two files to its answer
 
 Two things are checked at run time, where only a bug could fail them, and cause a panic if one does: that a cycle is real before a file is refused for it, and that each code and set is numbered once, after those that it refers to.
 
-All of the Go code is only tested, by test/hosts.sh. That includes calls at the same time, the sizes above and the memory that sets take. If the library stops, Go gets an error and the catalog still works. The tests cause that by a lack of memory and by a bad argument, since no input is known to cause a panic.
+All of the Go code is only tested, by test/hosts.sh. That includes building from a vendor folder, calls at the same time, the sizes above and the memory that sets take. If the library stops, Go gets an error and the catalog still works. The tests cause that by a lack of memory and by a bad argument, since no input is known to cause a panic.
 
 The library's calls are also compared with a plain model (tests/), on drawn files of up to 140 codes in varied layouts. Mistakes are planted in drawn files to test each refusal's line.

@@ -16,16 +16,17 @@ package codesets
 import "C"
 
 import (
-	_ "embed"
+	"embed"
 	"fmt"
 	"runtime"
 	"unsafe"
 )
 
-// Go's build cache ignores an archive in LDFLAGS, so this is what makes it see a new library.
+// Go's tools ignore what cgo reads from a subfolder. This is what makes "go mod vendor" copy the
+// library, and the build cache see a new one. The linker leaves the unused copy out of a program.
 //
-//go:embed lib/libcodesets.a
-var _ string
+//go:embed all:lib
+var _ embed.FS
 
 type (
 	heap   = C.codesets_Heap
