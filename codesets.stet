@@ -9,7 +9,7 @@ import ./src/comparison { SetChanges, compare_sets }
 import ./src/definitions { read_definitions }
 import ./src/definitions_format { are_definitions_in, is_valid_definitions }
 import ./src/expansion { Verdict }
-import ./src/outdated { OutdatedRule, is_outdated, outdated_in }
+import ./src/outdated { OutdatedRule, bear_on, is_outdated, outdated_for, outdated_in }
 import ./src/reasons { Reason, find_reasons }
 import ./src/source { Mistake }
 import ./src/truth { are_complete, is_true }
@@ -62,9 +62,14 @@ export fn check(catalog: Catalog, set: Str, code: Str) -> Verdict fails Unknown 
   catalog.expansions[catalog.find_set(set)].verdict(catalog.find_code(code))
 }
 
-pub data Explanation { code: Code, verdict: Verdict, reasons: List<Reason> }
+pub data Explanation {
+  code: Code,
+  verdict: Verdict,
+  reasons: List<Reason>,
+  outdated_rules: List<OutdatedRule>,
+}
 
-// Whether a code belongs to a set, and why.
+// Whether a code belongs to a set, and why, with the outdated rules that bear on the set.
 export fn explain(catalog: Catalog, set: Str, code: Str) -> Explanation fails Unknown {
   claim succeeds == (catalog.verdict_on(set, code) is not none)
   claim if succeeds { catalog.verdict_on(set, code) == result.verdict }
@@ -82,18 +87,28 @@ export fn explain(catalog: Catalog, set: Str, code: Str) -> Explanation fails Un
     )
   }
 
+  claim if succeeds {
+    bear_on(result.outdated_rules, catalog, catalog.set_numbers[set])
+  }
+
   set_number = catalog.find_set(set)
   code_number = catalog.find_code(code)
   Explanation {
     code: catalog.vocabulary.codes[code_number],
     verdict: catalog.expansions[set_number].verdict(code_number),
     reasons: find_reasons(catalog, set_number, code_number),
+    outdated_rules: outdated_for(catalog, set_number),
   }
 }
 
-pub data Listing { members: List<Code>, needs_review: List<Code> }
+pub data Listing {
+  members: List<Code>,
+  needs_review: List<Code>,
+  outdated_rules: List<OutdatedRule>,
+}
 
 // A set's members, retired ones included, and the codes that need review, each in order of id.
+// The outdated rules that bear on the set come with them.
 export fn list_codes(catalog: Catalog, set: Str) -> Listing fails Unknown {
   claim succeeds == catalog.set_numbers.has(set)
   claim if succeeds {
@@ -111,10 +126,15 @@ export fn list_codes(catalog: Catalog, set: Str) -> Listing fails Unknown {
     }
   }
 
+  claim if succeeds {
+    bear_on(result.outdated_rules, catalog, catalog.set_numbers[set])
+  }
+
   number = catalog.find_set(set)
   Listing {
     members: catalog.vocabulary.sorted_codes(catalog.codes_with(number, :member)),
     needs_review: catalog.vocabulary.sorted_codes(catalog.codes_with(number, :needs_review)),
+    outdated_rules: outdated_for(catalog, number),
   }
 }
 

@@ -45,12 +45,13 @@ func (c *Catalog) Check(set, code string) (Verdict, error) {
 	return askAbout(c, set, code, func() (Verdict, error) { return c.native.check(set, code) })
 }
 
-// Explain says whether a code belongs to a set, and why.
+// Explain says whether a code belongs to a set, and why, with the outdated rules that bear on the set.
 func (c *Catalog) Explain(set, code string) (Explanation, error) {
 	return askAbout(c, set, code, func() (Explanation, error) { return c.native.explain(set, code) })
 }
 
-// List returns the codes that belong to a set, and those that need review.
+// List returns the codes that belong to a set, and those that need review, with the outdated rules
+// that bear on the set.
 func (c *Catalog) List(set string) (Listing, error) {
 	return askAbout(c, set, "", func() (Listing, error) { return c.native.list(set) })
 }

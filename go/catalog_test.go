@@ -86,7 +86,7 @@ func TestExplainGivesEveryCause(t *testing.T) {
 		{Set: "s", Code: "LEAF", Cause: Overruled, Match: &Match{2, inclusion, []string{"TOP", "LEAF"}, "OLD-TOP"}},
 		{Set: "s", Code: "APART", Cause: NotIncluded},
 		{Set: "s", Code: "GONE", Cause: Withdrawn},
-	}})
+	}, []OutdatedRule{{"s", 2, inclusion, []string{"TOP"}}}})
 }
 
 func TestUnknownNames(t *testing.T) {
@@ -112,7 +112,7 @@ func TestListsOutliveTheCatalog(t *testing.T) {
 	catalog.Close()
 	expect(t, catalog.Release(), nil, "1")
 	expect(t, sets, setsErr, []Set{{"s", "Just A"}})
-	expect(t, listing, listErr, Listing{[]Code{{"A", "Sérum", false}}, []Code{{"R", "", true}}})
+	expect(t, listing, listErr, Listing{[]Code{{"A", "Sérum", false}}, []Code{{"R", "", true}}, nil})
 }
 
 func TestCompare(t *testing.T) {
@@ -155,8 +155,13 @@ func TestALapsedExclusionIsReported(t *testing.T) {
 	catalog := mustCompile(t,
 		[]byte("release 2\ncode METER\nretired BEDSIDE"),
 		[]byte("set s\ninclude code METER\nexclude branch BEDSIDE"))
+	want := []OutdatedRule{{"s", 3, "exclude branch BEDSIDE", nil}}
 	got, err := catalog.OutdatedRules()
-	expect(t, got, err, []OutdatedRule{{"s", 3, "exclude branch BEDSIDE", nil}})
+	expect(t, got, err, want)
+	listing, err := catalog.List("s")
+	expect(t, listing.OutdatedRules, err, want)
+	explanation, err := catalog.Explain("s", "METER")
+	expect(t, explanation.OutdatedRules, err, want)
 }
 
 func TestOutdatedRules(t *testing.T) {

@@ -69,9 +69,20 @@ func TestASetNeedsMemoryInProportionToTheFiles(t *testing.T) {
 				fmt.Fprintf(definitions, " include %s\n exclude %[1]s\n", selected)
 			}
 
-			limitHeaps(t, bytesPerByte*(len(vocabulary)+definitions.Len()))
-			listing, err := mustCompile(t, vocabulary, definitions.Bytes()).List("s")
-			expect(t, listing, err, Listing{})
+			allowed := bytesPerByte * (len(vocabulary) + definitions.Len())
+			limitHeaps(t, allowed)
+			catalog := mustCompile(t, vocabulary, definitions.Bytes())
+
+			// A list may also take memory for each code that its warnings name.
+			limitHeaps(t, 0)
+			outdated, err := catalog.OutdatedRules()
+			must(t, err)
+			for _, rule := range outdated {
+				allowed += 64 * len(rule.CurrentCodes)
+			}
+			limitHeaps(t, allowed)
+			listing, err := catalog.List("s")
+			expect(t, listing, err, Listing{OutdatedRules: outdated})
 		})
 	}
 }

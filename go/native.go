@@ -153,8 +153,7 @@ func (n nativeCatalog) list(set string) (Listing, error) {
 			if raw.kind != C.codesets_ListingOrUnknown_ok {
 				return Listing{}, goUnknown(unsafe.Pointer(&raw.anon0), set, "")
 			}
-			listing := (*C.codesets_Listing)(unsafe.Pointer(&raw.anon0))
-			return Listing{Members: goCodes(listing.members), NeedsReview: goCodes(listing.needs_review)}, nil
+			return goListing(*(*C.codesets_Listing)(unsafe.Pointer(&raw.anon0))), nil
 		})
 }
 
@@ -163,9 +162,7 @@ func (n nativeCatalog) outdatedRules() ([]OutdatedRule, error) {
 		func(memory *heap, raw *C.codesets_OutdatedRuleList) status {
 			return C.codesets_try_outdated_rules(memory, n.handle, raw)
 		},
-		func(raw *C.codesets_OutdatedRuleList) ([]OutdatedRule, error) {
-			return goSlice(raw.data, raw.size, goOutdatedRule), nil
-		})
+		func(raw *C.codesets_OutdatedRuleList) ([]OutdatedRule, error) { return goOutdatedRules(*raw), nil })
 }
 
 func compareNative(before, after nativeCatalog) ([]SetChanges, error) {
@@ -255,11 +252,20 @@ func goCodes(codes C.codesets_CodeList) []Code { return goSlice(codes.data, code
 
 func goStrings(texts C.codesets_TextList) []string { return goSlice(texts.data, texts.size, goString) }
 
+func goListing(listing C.codesets_Listing) Listing {
+	return Listing{
+		Members:       goCodes(listing.members),
+		NeedsReview:   goCodes(listing.needs_review),
+		OutdatedRules: goOutdatedRules(listing.outdated_rules),
+	}
+}
+
 func goExplanation(explanation C.codesets_Explanation) Explanation {
 	return Explanation{
-		Code:    goCode(explanation.code),
-		Verdict: verdicts[explanation.verdict],
-		Reasons: goSlice(explanation.reasons.data, explanation.reasons.size, goReason),
+		Code:          goCode(explanation.code),
+		Verdict:       verdicts[explanation.verdict],
+		Reasons:       goSlice(explanation.reasons.data, explanation.reasons.size, goReason),
+		OutdatedRules: goOutdatedRules(explanation.outdated_rules),
 	}
 }
 
@@ -310,6 +316,10 @@ func goVerdict(verdict C.codesets_VerdictOrNone) Verdict {
 		return Absent
 	}
 	return verdicts[verdict.value]
+}
+
+func goOutdatedRules(rules C.codesets_OutdatedRuleList) []OutdatedRule {
+	return goSlice(rules.data, rules.size, goOutdatedRule)
 }
 
 func goOutdatedRule(rule C.codesets_OutdatedRule) OutdatedRule {

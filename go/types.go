@@ -32,16 +32,18 @@ type Set struct {
 
 // A Listing has a set's codes, in order of ID.
 type Listing struct {
-	Members     []Code // These include retired codes whose replacements all belong.
-	NeedsReview []Code
+	Members       []Code // These include retired codes whose replacements all belong.
+	NeedsReview   []Code
+	OutdatedRules []OutdatedRule // Those that bear on the set, in order of line.
 }
 
 // An Explanation is a verdict and the facts behind it. The first reason decides the verdict, and
 // the others go on through the code's replacements and the sets that the set uses.
 type Explanation struct {
-	Code    Code
-	Verdict Verdict
-	Reasons []Reason
+	Code          Code
+	Verdict       Verdict
+	Reasons       []Reason
+	OutdatedRules []OutdatedRule // Those that bear on the set, whatever the code, in order of line.
 }
 
 // A Cause is the kind of fact that a Reason states.
@@ -103,9 +105,10 @@ type Change struct {
 	After  Verdict
 }
 
-// An OutdatedRule names a retired code.
+// An OutdatedRule names a retired code, so it may no longer mean what its author meant. It bears on
+// its own set, and on each set that includes or excludes that one, directly or through others.
 type OutdatedRule struct {
-	Set          string
+	Set          string // The set that holds the rule.
 	Line         int
 	Rule         string
 	CurrentCodes []string // What it applies to instead. With none, the rule has no effect.

@@ -21,6 +21,12 @@ pub type Catalog {
     set < @definitions.size and @definitions[set].name == name
   }
   claim every set, definition in @definitions { @set_numbers.get(definition.name) == set }
+  claim @used_sets.targets.size == @definitions.size
+  claim every set, definition in @definitions {
+    every used: Size {
+      @used_sets.has_link(set, used) == any rule in definition.rules { rule.selector == :set(used) }
+    }
+  }
   claim every set, expanded in @expansions {
     obeys(expanded, @definitions[set].rules, @vocabulary, @expansions[..set])
   }

@@ -1,6 +1,7 @@
 // The rules that name a retired code. Nothing else warns that such a rule has changed its meaning,
 // or lapsed.
 
+import ./catalog { Catalog }
 import ./definitions { Definition, Rule }
 import ./vocabulary { Vocabulary, is_ascending }
 
@@ -28,6 +29,35 @@ pub spec fn OutdatedRule.reports(
       @current_codes.has(id)
         == (vocabulary.numbers.get(id) is some(code) and vocabulary.stands_for(code, named))
     }
+}
+
+// Whether these are just the outdated rules that bear on a set, in order of line. Those are its
+// own, and the ones of each set that it includes or excludes, at any remove.
+pub spec fn bear_on(entries: [OutdatedRule], catalog: Catalog, set: Size) -> Bool {
+  (every holder, definition in catalog.definitions {
+    every rule in definition.rules {
+      if catalog.used_sets.reaches(set, holder) and is_outdated(catalog.vocabulary, rule) {
+        any entry in entries { entry.reports(catalog.vocabulary, definition, rule) }
+      }
+    }
+  })
+    and (every entry in entries {
+      any holder, definition in catalog.definitions {
+        catalog.used_sets.reaches(set, holder)
+          and any rule in definition.rules { entry.reports(catalog.vocabulary, definition, rule) }
+      }
+    })
+    and every at in 1..entries.size { entries[at - 1].line <= entries[at].line }
+}
+
+// The outdated rules that bear on a set. It looks only at the sets that this one uses.
+pub fn outdated_for(catalog: Catalog, set: Size) -> List<OutdatedRule> {
+  proved require set < catalog.definitions.size
+  claim bear_on(result, catalog, set)
+
+  catalog.used_sets.walk(set).nodes
+    .flat_map(holder => outdated_in(catalog.vocabulary, catalog.definitions[holder]))
+    .sorted_by(entry => entry.line)
 }
 
 pub fn outdated_in(vocabulary: Vocabulary, set: Definition) -> List<OutdatedRule> {

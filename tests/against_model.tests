@@ -86,8 +86,7 @@ test "comparisons" (older_seed: u64, newer_seed: u64, scale: Scale) {
   }
 }
 
-test "outdated rules" (seed: u64, scale: Scale) {
-  sample = Sample.draw(seed, scale)
+fn all_outdated(sample: Sample) -> List<OutdatedRule> {
   world = sample.world
   var expected = List<OutdatedRule>()
   for at, rule in world.rules {
@@ -101,7 +100,26 @@ test "outdated rules" (seed: u64, scale: Scale) {
     })
   }
 
-  expect outdated_rules(sample.compiled()) == expected
+  expected
+}
+
+fn bearing_on(sample: Sample, set: Str) -> List<OutdatedRule> {
+  all_outdated(sample).filter(entry => sample.world.depends_on(set, entry.set))
+}
+
+test "outdated rules" (seed: u64, scale: Scale) {
+  sample = Sample.draw(seed, scale)
+  expect outdated_rules(sample.compiled()) == all_outdated(sample)
+}
+
+test "an answer has the outdated rules that bear on its set" (seed: u64, scale: Scale) {
+  sample = Sample.draw(seed, scale)
+  hospital = sample.compiled()
+  for set, _ in sample.world.sets {
+    expected = bearing_on(sample, set)
+    expect list_codes(hospital, set).outdated_rules == expected
+    for id, _ in sample.world.codes { expect explain(hospital, set, id).outdated_rules == expected }
+  }
 }
 
 test "every reason is true, and no matching rule is left out" (seed: u64, scale: Scale) {

@@ -1,0 +1,87 @@
+// Which outdated rules come with an answer, after a release that splits one code and renames
+// another.
+
+import ../codesets { compile, explain, list_codes }
+import ../src/outdated { OutdatedRule }
+
+const definitions = """
+  set lab-blood
+    include descendants BLOOD
+    exclude set bedside
+  set bedside
+    include descendants BEDSIDE
+  set billable
+    include set lab-blood
+    include set bedside
+  set urine
+    include descendants URINE
+  set counts
+    include code CBC
+  """
+
+const release_2 = """
+  release 2
+  code BLOOD
+  code URINE
+  code FBC
+    parent BLOOD
+  code METER
+    parent BLOOD
+  code DIP
+    parent URINE
+  retired BEDSIDE
+    replacement METER
+  retired CBC
+    replacement FBC
+  """
+
+const line_5 = OutdatedRule {
+  set: "bedside",
+  line: 5,
+  rule: "include descendants BEDSIDE",
+  current_codes: ["METER"],
+}
+
+const line_12 = OutdatedRule {
+  set: "counts",
+  line: 12,
+  rule: "include code CBC",
+  current_codes: ["FBC"],
+}
+
+test "a code that an exclusion no longer keeps out is explained with a warning" {
+  explanation = explain(compile(release_2, definitions), "lab-blood", "METER")
+  expect explanation.verdict == :member and explanation.outdated_rules == [line_5]
+}
+
+test "another set's rule doesn't bear on a set, even if it names the code that's asked about" {
+  hospital = compile(release_2, definitions)
+  expect list_codes(hospital, "urine").outdated_rules.is_empty()
+  explanation = explain(hospital, "urine", "CBC")
+  expect explanation.verdict == :not_member and explanation.outdated_rules.is_empty()
+}
+
+test "a rule that's reached in two ways is given once, whatever the code" {
+  hospital = compile(release_2, definitions)
+  expect list_codes(hospital, "billable").outdated_rules == [line_5]
+  explanation = explain(hospital, "billable", "DIP")
+  expect explanation.verdict == :not_member and explanation.outdated_rules == [line_5]
+}
+
+test "the rules come in order of line, and not in the order that they're reached" {
+  hospital = compile(
+    release_2,
+    definitions + "\nset all\nexclude code CBC\ninclude set counts\ninclude set billable",
+  )
+
+  line_14 = OutdatedRule { set: "all", line: 14, rule: "exclude code CBC", current_codes: ["FBC"] }
+  listing = list_codes(hospital, "all")
+  expect listing.members.map(code => code.id) == ["BEDSIDE", "METER"]
+  expect listing.outdated_rules == [line_5, line_12, line_14]
+  expect list_codes(hospital, "counts").outdated_rules == [line_12]
+}
+
+test "a rule that's written twice is given for each of its lines" {
+  hospital = compile(release_2, "set s\ninclude code CBC\ninclude code CBC")
+  expect list_codes(hospital, "s").outdated_rules.map(entry => entry.line) == [2, 3]
+}
