@@ -9,7 +9,7 @@ import ./src/comparison { SetChanges, compare_sets }
 import ./src/definitions { read_definitions }
 import ./src/definitions_format { are_definitions_in, is_valid_definitions }
 import ./src/expansion { Verdict }
-import ./src/outdated { OutdatedRule, bear_on, is_outdated, outdated_for, outdated_in }
+import ./src/outdated { OutdatedRule, all_outdated, bear_on, is_outdated, outdated_for }
 import ./src/reasons { Reason, find_reasons }
 import ./src/source { Mistake }
 import ./src/truth { are_complete, is_true }
@@ -141,6 +141,7 @@ export fn list_codes(catalog: Catalog, set: Str) -> Listing fails Unknown {
 // How each set of either catalog differs between them, in order of name.
 export fn compare(before: Catalog, after: Catalog) -> List<SetChanges> {
   claim every changes in result { changes.is_exact(before, after) }
+  claim every changes in result { changes.has_its_warnings(after) }
   claim every name: Text {
     (any changes in result { changes.set == name })
       == (before.set_numbers.has(name) or after.set_numbers.has(name))
@@ -169,7 +170,5 @@ export fn outdated_rules(catalog: Catalog) -> List<OutdatedRule> {
 
   claim every at in 1..result.size { result[at - 1].line <= result[at].line }
 
-  catalog.definitions
-    .flat_map(set => outdated_in(catalog.vocabulary, set))
-    .sorted_by(entry => entry.line)
+  all_outdated(catalog)
 }

@@ -134,6 +134,8 @@ func TestCompare(t *testing.T) {
 		},
 		Flagged: []Change{lactate},
 		Retired: []Change{{Code{"CBC", "Complete blood count", true}, Member, Member}},
+
+		OutdatedRules: []OutdatedRule{{"bedside", 6, "include descendants BEDSIDE", []string{"POC"}}},
 	})
 
 	changes, err = Compare(after, before)

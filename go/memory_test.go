@@ -136,3 +136,19 @@ func TestASetKeepsMemoryInProportionToItsCodes(t *testing.T) {
 		})
 	}
 }
+
+// To gather the other sets' rules, a call would need far more memory than these are given.
+func TestOtherSetsOutdatedRulesCostAnAnswerNothing(t *testing.T) {
+	definitions := bytes.NewBufferString("set s\n include code MERGED0\n")
+	for n := range 20_000 {
+		fmt.Fprintf(definitions, "set other%d\n include set s\n exclude code SPLIT\n", n)
+	}
+	catalog := mustCompile(t, crowdedVocabulary(10, 0), definitions.Bytes())
+	want := []OutdatedRule{{"s", 2, "include code MERGED0", []string{"HUB"}}}
+
+	limitHeaps(t, 128<<10)
+	listing, err := catalog.List("s")
+	expect(t, listing.OutdatedRules, err, want)
+	explanation, err := catalog.Explain("s", "HUB")
+	expect(t, explanation.OutdatedRules, err, want)
+}

@@ -295,13 +295,14 @@ func goMatch(raw C.codesets_Match) *Match {
 
 func goSetChanges(changes C.codesets_SetChanges) SetChanges {
 	return SetChanges{
-		Set:      goString(changes.set),
-		Presence: presences[changes.presence],
-		Entered:  goChanges(changes.entered),
-		Left:     goChanges(changes.left),
-		Flagged:  goChanges(changes.flagged),
-		Cleared:  goChanges(changes.cleared),
-		Retired:  goChanges(changes.retired),
+		Set:           goString(changes.set),
+		Presence:      presences[changes.presence],
+		Entered:       goChanges(changes.entered),
+		Left:          goChanges(changes.left),
+		Flagged:       goChanges(changes.flagged),
+		Cleared:       goChanges(changes.cleared),
+		Retired:       goChanges(changes.retired),
+		OutdatedRules: goOutdatedRules(changes.outdated_rules),
 	}
 }
 

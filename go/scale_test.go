@@ -89,3 +89,27 @@ func TestLongChains(t *testing.T) {
 	explanation, err = catalog.Explain(fmt.Sprint("s", depth), "C0")
 	expect(t, len(explanation.Reasons), err, depth+1)
 }
+
+// A walk from each of these sets would take minutes.
+func TestAWarningPassesUpALongChain(t *testing.T) {
+	const depth = 50_000
+	nested := bytes.NewBufferString("set s0\n include code OLD\n")
+	for n := 1; n <= depth; n++ {
+		fmt.Fprintf(nested, "set s%d\n include set s%d\n", n, n-1)
+	}
+	catalog := mustCompile(t, []byte("release 2\ncode NEW\nretired OLD\n replacement NEW"), nested.Bytes())
+	want := []OutdatedRule{{"s0", 2, "include code OLD", []string{"NEW"}}}
+
+	listing, err := catalog.List(fmt.Sprint("s", depth))
+	expect(t, listing.OutdatedRules, err, want)
+
+	start := time.Now()
+	changes, err := Compare(catalog, catalog)
+	if elapsed := time.Since(start); elapsed > 10*time.Second {
+		t.Errorf("the comparison took %v", elapsed)
+	}
+	expect(t, len(changes), err, depth+1)
+	for _, set := range changes {
+		expect(t, set.OutdatedRules, nil, want)
+	}
+}

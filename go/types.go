@@ -78,7 +78,7 @@ type Match struct {
 	RetiredCode string
 }
 
-// SetChanges says how one set differs between two catalogs. Each list is in order of ID.
+// SetChanges says how one set differs between two catalogs. Each list of changes is in order of ID.
 type SetChanges struct {
 	Set      string
 	Presence Presence
@@ -87,6 +87,9 @@ type SetChanges struct {
 	Flagged  []Change // Codes that now need review. One that was a member is in Left too.
 	Cleared  []Change // Codes that no longer need review. One that's a member is in Entered too.
 	Retired  []Change // Members that have been retired, and still belong through their replacements.
+
+	// OutdatedRules are those that bear on the set in the second catalog, in order of line.
+	OutdatedRules []OutdatedRule
 }
 
 // A Presence says which of two catalogs define a set.

@@ -2,6 +2,7 @@
 
 import ./catalog { Catalog }
 import ./expansion { Verdict }
+import ./outdated { OutdatedRule, bear_on, outdated_for_each }
 import ./vocabulary { Code, is_ascending }
 
 // `code` is from the newer release, unless that has dropped it. A verdict is none where the catalog
@@ -11,7 +12,7 @@ pub data Change { code: Code, before: Verdict?, after: Verdict? }
 // Whether the set is defined in both catalogs, only the newer or only the older.
 pub type Presence = kept | added | removed
 
-// Each list is in order of id.
+// Each list of changes is in order of id.
 pub data SetChanges {
   set: Text,
   presence: Presence,
@@ -23,6 +24,8 @@ pub data SetChanges {
   cleared: List<Change>,
   // Members that have been retired, and still belong through their replacements.
   retired: List<Change>,
+  // Those that bear on the set in the newer catalog, in order of line.
+  outdated_rules: List<OutdatedRule>,
 }
 
 // Whether `changes` has just the codes that get this verdict in one catalog and not in the other.
@@ -75,9 +78,15 @@ pub spec fn SetChanges.is_exact(self, before: Catalog, after: Catalog) -> Bool {
     and is_accurate(@retired, @set, before, after)
 }
 
+pub spec fn SetChanges.has_its_warnings(self, after: Catalog) -> Bool {
+  set = after.set_numbers.get(@set) else return @outdated_rules.is_empty()
+  bear_on(@outdated_rules, after, set)
+}
+
 // The changes to every set of either catalog, even one that has none, in order of name.
 pub fn compare_sets(before: Catalog, after: Catalog) -> List<SetChanges> {
   claim every changes in result { changes.is_exact(before, after) }
+  claim every changes in result { changes.has_its_warnings(after) }
   claim every name: Text {
     (any changes in result { changes.set == name })
       == (before.set_numbers.has(name) or after.set_numbers.has(name))
@@ -87,15 +96,19 @@ pub fn compare_sets(before: Catalog, after: Catalog) -> List<SetChanges> {
 
   older = Side(before, after)
   newer = Side(after, before)
+  outdated = outdated_for_each(after)
   names = Set.of(before.set_numbers.keys() + after.set_numbers.keys()).keys().sorted()
   prove names.all_distinct(name => name)
   prove is_ascending(names)
-  names.map(name => compare_set(name, older, newer))
+  names.map(name => compare_set(name, older, newer, outdated))
 }
 
-fn compare_set(set: Str, older: Side, newer: Side) -> SetChanges {
+// `outdated` has the rules that bear on each set of the newer catalog.
+fn compare_set(set: Str, older: Side, newer: Side, outdated: [List<OutdatedRule>]) -> SetChanges {
   proved require older.here.set_numbers.has(set) or newer.here.set_numbers.has(set)
-  claim result.set == set
+  proved require outdated.size == newer.here.definitions.size
+  proved require every number, entries in outdated { bear_on(entries, newer.here, number) }
+  claim result.set == set and result.has_its_warnings(newer.here)
   claim if identical(older.here, newer.there) and identical(older.there, newer.here) {
     result.is_exact(older.here, newer.here)
   }
@@ -110,6 +123,7 @@ fn compare_set(set: Str, older: Side, newer: Side) -> SetChanges {
     flagged: describe(newer.only_here(set, :needs_review), set, before, after),
     cleared: describe(older.only_here(set, :needs_review), set, before, after),
     retired: describe(newer.retired_only_here(set), set, before, after),
+    outdated_rules: if after.set_numbers.get(set) is some(number) { outdated[number] } else { [] },
   }
 }
 

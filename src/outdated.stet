@@ -60,7 +60,30 @@ pub fn outdated_for(catalog: Catalog, set: Size) -> List<OutdatedRule> {
     .sorted_by(entry => entry.line)
 }
 
-pub fn outdated_in(vocabulary: Vocabulary, set: Definition) -> List<OutdatedRule> {
+// The same for every set, by its number. Each rule is handed to the sets that it bears on, since a
+// walk from each set would take quadratic time on a long chain of sets.
+pub fn outdated_for_each(catalog: Catalog) -> List<List<OutdatedRule>> {
+  claim result.size == catalog.definitions.size
+  claim every set, entries in result { bear_on(entries, catalog, set) }
+
+  var lists = List.filled(catalog.definitions.size, List<OutdatedRule>())
+  for entry in all_outdated(catalog) {
+    for set in catalog.used_sets.reaching([catalog.set_numbers[entry.set]]).list() {
+      lists[set].push(entry)
+    }
+  }
+
+  lists
+}
+
+// The outdated rules of all the sets, in order of line.
+pub fn all_outdated(catalog: Catalog) -> List<OutdatedRule> {
+  catalog.definitions
+    .flat_map(set => outdated_in(catalog.vocabulary, set))
+    .sorted_by(entry => entry.line)
+}
+
+fn outdated_in(vocabulary: Vocabulary, set: Definition) -> List<OutdatedRule> {
   claim every rule in set.rules {
     if is_outdated(vocabulary, rule) {
       any entry in result { entry.reports(vocabulary, set, rule) }

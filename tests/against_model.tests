@@ -64,6 +64,7 @@ test "comparisons" (older_seed: u64, newer_seed: u64, scale: Scale) {
   for changes in report {
     expect (changes.presence == :added) == not older.sets.has(changes.set)
     expect (changes.presence == :removed) == not newer.sets.has(changes.set)
+    expect changes.outdated_rules == bearing_on(second, changes.set)
     rows = all_ids.filter_map(id => {
       entry = try (newer.codes.get(id) else older.codes.get(id))
       some(Change {

@@ -1,7 +1,8 @@
 // Which outdated rules come with an answer, after a release that splits one code and renames
 // another.
 
-import ../codesets { compile, explain, list_codes }
+import ../codesets { compare, compile, explain, list_codes }
+import ../src/catalog { Catalog }
 import ../src/outdated { OutdatedRule }
 
 const definitions = """
@@ -84,4 +85,31 @@ test "the rules come in order of line, and not in the order that they're reached
 test "a rule that's written twice is given for each of its lines" {
   hospital = compile(release_2, "set s\ninclude code CBC\ninclude code CBC")
   expect list_codes(hospital, "s").outdated_rules.map(entry => entry.line) == [2, 3]
+}
+
+fn warnings(before: Catalog, after: Catalog) -> List<(Text, List<OutdatedRule>)> {
+  compare(before, after).map(changes => (changes.set, changes.outdated_rules))
+}
+
+test "a comparison has the second catalog's outdated rules, even for a set that's unchanged" {
+  hospital = compile(release_2, definitions)
+  mended = compile(
+    release_2,
+    definitions
+      .replace("include descendants BEDSIDE", "include code METER")
+      .replace("set counts\n  include code CBC", ""),
+  )
+
+  expect compare(hospital, mended)[2].presence == :removed
+  expect warnings(hospital, mended)
+    == [("bedside", []), ("billable", []), ("counts", []), ("lab-blood", []), ("urine", [])]
+
+  expect compare(mended, hospital)[2].presence == :added
+  expect warnings(each(mended, hospital), hospital) == [
+    ("bedside", [line_5]),
+    ("billable", [line_5]),
+    ("counts", [line_12]),
+    ("lab-blood", [line_5]),
+    ("urine", []),
+  ]
 }
