@@ -27,31 +27,24 @@ func main() {
 }
 
 func run(out io.Writer, args []string) error {
-	var vocabularyPath string
-	var command func(*codesets.Catalog) error
 	switch {
 	case len(args) == 5 && args[0] == "why":
-		vocabularyPath = args[2]
-		command = func(catalog *codesets.Catalog) error { return why(out, catalog, args[3], args[4]) }
+		return withCatalog(args[1], args[2], func(catalog *codesets.Catalog) error {
+			return why(out, catalog, args[3], args[4])
+		})
 	case len(args) == 4 && args[0] == "list":
-		vocabularyPath = args[2]
-		command = func(catalog *codesets.Catalog) error { return list(out, catalog, args[3]) }
+		return withCatalog(args[1], args[2], func(catalog *codesets.Catalog) error {
+			return list(out, catalog, args[3])
+		})
 	case len(args) == 4 && args[0] == "compare":
-		vocabularyPath = args[3]
-		command = func(after *codesets.Catalog) error {
+		return withCatalog(args[1], args[3], func(after *codesets.Catalog) error {
 			return withCatalog(args[1], args[2], func(before *codesets.Catalog) error {
 				return compare(out, before, after)
 			})
-		}
+		})
 	default:
 		return errUsage
 	}
-	return withCatalog(args[1], vocabularyPath, func(catalog *codesets.Catalog) error {
-		if err := command(catalog); err != nil {
-			return err
-		}
-		return warnOfOutdatedRules(out, catalog)
-	})
 }
 
 func withCatalog(definitionsPath, vocabularyPath string, use func(*codesets.Catalog) error) error {
@@ -80,6 +73,7 @@ func why(out io.Writer, catalog *codesets.Catalog, set, code string) error {
 	for _, reason := range explanation.Reasons {
 		fmt.Fprintf(out, "  %s\n", reason.Text)
 	}
+	printWarnings(out, "", explanation.OutdatedRules)
 	return nil
 }
 
@@ -98,6 +92,7 @@ func list(out io.Writer, catalog *codesets.Catalog, set string) error {
 	for _, code := range listing.NeedsReview {
 		fmt.Fprintf(out, "%s: needs review\n", label(code))
 	}
+	printWarnings(out, "", listing.OutdatedRules)
 	return nil
 }
 
@@ -113,20 +108,15 @@ func compare(out io.Writer, before, after *codesets.Catalog) error {
 	return nil
 }
 
-// Nothing in an answer shows that an exclusion has lapsed, so this follows each one.
-func warnOfOutdatedRules(out io.Writer, catalog *codesets.Catalog) error {
-	outdated, err := catalog.OutdatedRules()
-	if err != nil {
-		return err
-	}
+func printWarnings(out io.Writer, indent string, outdated []codesets.OutdatedRule) {
 	for _, rule := range outdated {
 		targets := "nothing"
 		if len(rule.CurrentCodes) > 0 {
 			targets = strings.Join(rule.CurrentCodes, ", ")
 		}
-		fmt.Fprintf(out, "Line %d, %q, names a retired code and now applies to %s\n", rule.Line, rule.Rule, targets)
+		fmt.Fprintf(out, "%sLine %d of %s, %q, names a retired code and now applies to %s\n",
+			indent, rule.Line, rule.Set, rule.Rule, targets)
 	}
-	return nil
 }
 
 func printChanges(out io.Writer, changes codesets.SetChanges) {
@@ -146,6 +136,7 @@ func printChanges(out io.Writer, changes codesets.SetChanges) {
 	if unchanged {
 		fmt.Fprintln(out, "  unchanged")
 	}
+	printWarnings(out, "  ", changes.OutdatedRules)
 }
 
 func label(code codesets.Code) string {

@@ -36,7 +36,7 @@ func Example_list() {
 	// TROP (Troponin)
 	// GLU (Glucose, by any method): needs review
 	// LAC (Lactate): needs review
-	// Line 6, "include descendants BEDSIDE", names a retired code and now applies to POC
+	// Line 6 of bedside, "include descendants BEDSIDE", names a retired code and now applies to POC
 }
 
 func Example_compare() {
@@ -47,6 +47,7 @@ func Example_compare() {
 	//   entered GAS (Blood gases): not a member -> member
 	//   entered LAC-METER (Lactate, by meter): absent -> member
 	//   flagged LAC (Lactate): not a member -> needs review
+	//   Line 6 of bedside, "include descendants BEDSIDE", names a retired code and now applies to POC
 	// lab-blood
 	//   entered FBC (Full blood count): absent -> member
 	//   entered LAC-LAB (Lactate, by analyzer): absent -> member
@@ -56,9 +57,9 @@ func Example_compare() {
 	//   left    LAC (Lactate): member -> needs review
 	//   flagged LAC (Lactate): member -> needs review
 	//   retired CBC (Complete blood count): member -> member
+	//   Line 6 of bedside, "include descendants BEDSIDE", names a retired code and now applies to POC
 	// urine
 	//   unchanged
-	// Line 6, "include descendants BEDSIDE", names a retired code and now applies to POC
 }
 
 func Example_mistakes() {

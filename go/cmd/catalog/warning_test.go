@@ -21,7 +21,7 @@ func lapsedFiles(t *testing.T) (definitions, vocabulary string) {
 		write(t, "release 2\ncode METER\nretired BEDSIDE")
 }
 
-const lapseWarning = `Line 3, "exclude branch BEDSIDE", names a retired code and now applies to nothing` + "\n"
+const lapseWarning = `Line 3 of s, "exclude branch BEDSIDE", names a retired code and now applies to nothing` + "\n"
 
 func TestListWarnsOfALapsedExclusion(t *testing.T) {
 	definitions, vocabulary := lapsedFiles(t)
@@ -54,4 +54,101 @@ func TestEveryCommandWarnsOfALapsedExclusion(t *testing.T) {
 			t.Errorf("%s gave %q, %v", args[0], out.String(), err)
 		}
 	}
+}
+
+const wardSets = `set lab-blood
+  include descendants BLOOD
+  exclude set bedside
+set bedside
+  include descendants BEDSIDE
+set billable
+  include set lab-blood
+  include set bedside
+set urine
+  include descendants URINE
+set counts
+  include code CBC
+`
+
+const wardRelease1 = `release 1
+code BLOOD
+code URINE
+code BEDSIDE
+code CBC
+  parent BLOOD
+code METER
+  parent BLOOD
+  parent BEDSIDE
+code DIP
+  parent URINE
+`
+
+const wardRelease2 = `release 2
+code BLOOD
+code URINE
+code FBC
+  parent BLOOD
+code METER
+  parent BLOOD
+code DIP
+  parent URINE
+retired BEDSIDE
+  replacement METER
+retired CBC
+  replacement FBC
+`
+
+const (
+	line5  = `Line 5 of bedside, "include descendants BEDSIDE", names a retired code and now applies to METER`
+	line12 = `Line 12 of counts, "include code CBC", names a retired code and now applies to FBC`
+)
+
+func TestAnAnswerHasJustItsOwnWarnings(t *testing.T) {
+	definitions, first, second := write(t, wardSets), write(t, wardRelease1), write(t, wardRelease2)
+	expectLines := func(args []string, lines ...string) {
+		t.Helper()
+		var out strings.Builder
+		err := run(&out, args)
+		if want := strings.Join(lines, "\n") + "\n"; err != nil || out.String() != want {
+			t.Errorf("%s gave %v and\n%s\nwant\n%s", args[0], err, out.String(), want)
+		}
+	}
+
+	expectLines([]string{"why", definitions, second, "lab-blood", "METER"},
+		"METER: member",
+		`  METER is in lab-blood by "include descendants BLOOD" (line 2): BLOOD > METER`,
+		line5)
+
+	expectLines([]string{"list", definitions, second, "urine"}, "DIP")
+
+	expectLines([]string{"compare", definitions, first, second},
+		"From release 1 to 2",
+		"bedside",
+		"  left    METER: member -> not a member",
+		"  "+line5,
+		"billable",
+		"  entered BEDSIDE: not a member -> member",
+		"  entered FBC: absent -> member",
+		"  retired CBC: member -> member",
+		"  "+line5,
+		"counts",
+		"  entered FBC: absent -> member",
+		"  retired CBC: member -> member",
+		"  "+line12,
+		"lab-blood",
+		"  entered BEDSIDE: not a member -> member",
+		"  entered FBC: absent -> member",
+		"  entered METER: not a member -> member",
+		"  retired CBC: member -> member",
+		"  "+line5,
+		"urine",
+		"  unchanged")
+
+	expectLines([]string{"compare", definitions, second, second},
+		"From release 2 to 2",
+		"bedside", "  unchanged", "  "+line5,
+		"billable", "  unchanged", "  "+line5,
+		"counts", "  unchanged", "  "+line12,
+		"lab-blood", "  unchanged", "  "+line5,
+		"urine", "  unchanged")
 }
