@@ -9,7 +9,9 @@ import ./src/comparison { SetChanges, compare_sets }
 import ./src/definitions { read_definitions }
 import ./src/definitions_format { are_definitions_in, is_valid_definitions }
 import ./src/expansion { Verdict }
-import ./src/outdated { OutdatedRule, all_outdated, bear_on, is_outdated, outdated_for }
+import ./src/outdated {
+  OutdatedRule, all_outdated, are_all_outdated, bear_on, is_outdated, outdated_for,
+}
 import ./src/reasons { Reason, find_reasons }
 import ./src/source { Mistake }
 import ./src/truth { are_complete, is_true }
@@ -154,21 +156,7 @@ export fn compare(before: Catalog, after: Catalog) -> List<SetChanges> {
 
 // The rules that name a retired code, in the order that they're written.
 export fn outdated_rules(catalog: Catalog) -> List<OutdatedRule> {
-  claim every set in catalog.definitions {
-    every rule in set.rules {
-      if is_outdated(catalog.vocabulary, rule) {
-        any entry in result { entry.reports(catalog.vocabulary, set, rule) }
-      }
-    }
-  }
-
-  claim every entry in result {
-    any set in catalog.definitions {
-      any rule in set.rules { entry.reports(catalog.vocabulary, set, rule) }
-    }
-  }
-
-  claim every at in 1..result.size { result[at - 1].line <= result[at].line }
+  claim are_all_outdated(result, catalog)
 
   all_outdated(catalog)
 }

@@ -31,6 +31,23 @@ pub spec fn OutdatedRule.reports(
     }
 }
 
+// Whether these are just the outdated rules of all the sets, in order of line.
+pub spec fn are_all_outdated(entries: [OutdatedRule], catalog: Catalog) -> Bool {
+  (every set in catalog.definitions {
+    every rule in set.rules {
+      if is_outdated(catalog.vocabulary, rule) {
+        any entry in entries { entry.reports(catalog.vocabulary, set, rule) }
+      }
+    }
+  })
+    and (every entry in entries {
+      any set in catalog.definitions {
+        any rule in set.rules { entry.reports(catalog.vocabulary, set, rule) }
+      }
+    })
+    and every at in 1..entries.size { entries[at - 1].line <= entries[at].line }
+}
+
 // Whether these are just the outdated rules that bear on a set, in order of line. Those are its
 // own, and the ones of each set that it includes or excludes, at any remove.
 pub spec fn bear_on(entries: [OutdatedRule], catalog: Catalog, set: Size) -> Bool {
@@ -55,9 +72,23 @@ pub fn outdated_for(catalog: Catalog, set: Size) -> List<OutdatedRule> {
   proved require set < catalog.definitions.size
   claim bear_on(result, catalog, set)
 
-  catalog.used_sets.walk(set).nodes
-    .flat_map(holder => outdated_in(catalog.vocabulary, catalog.definitions[holder]))
-    .sorted_by(entry => entry.line)
+  holders = catalog.used_sets.walk(set).nodes
+  prove every holder, _ in catalog.definitions {
+    if catalog.used_sets.reaches(set, holder) { holders.has(holder) }
+  }
+
+  entries = holders.flat_map(holder => outdated_in(catalog.vocabulary, catalog.definitions[holder]))
+  prove every holder in holders {
+    every rule in catalog.definitions[holder].rules {
+      if is_outdated(catalog.vocabulary, rule) {
+        any entry in entries {
+          entry.reports(catalog.vocabulary, catalog.definitions[holder], rule)
+        }
+      }
+    }
+  }
+
+  entries.sorted_by(entry => entry.line)
 }
 
 // The same for every set, by its number. Each rule is handed to the sets that it bears on, since a
@@ -66,18 +97,65 @@ pub fn outdated_for_each(catalog: Catalog) -> List<List<OutdatedRule>> {
   claim result.size == catalog.definitions.size
   claim every set, entries in result { bear_on(entries, catalog, set) }
 
+  outdated = all_outdated(catalog)
   var lists = List.filled(catalog.definitions.size, List<OutdatedRule>())
-  for entry in all_outdated(catalog) {
-    for set in catalog.used_sets.reaching([catalog.set_numbers[entry.set]]).list() {
-      lists[set].push(entry)
-    }
+  for done, entry in outdated {
+    invariant lists.size == catalog.definitions.size
+    invariant every set, entries in lists { is_share_of(entries, outdated[..done], catalog, set) }
+
+    users = catalog.used_sets.reaching([catalog.set_numbers[entry.set]]).list()
+    push_to_each(edit lists, users, entry)
+  }
+
+  prove every set, entries in lists { is_share_of(entries, outdated, catalog, set) }
+  prove every set, entries in lists { bear_on(entries, catalog, set) } by {
+    share_bears_on(entries, outdated, catalog, set)
   }
 
   lists
 }
 
-// The outdated rules of all the sets, in order of line.
+// Whether `entries` has just those of `outdated` whose set this one reaches, in order of line.
+spec fn is_share_of(
+  entries: [OutdatedRule],
+  outdated: [OutdatedRule],
+  catalog: Catalog,
+  set: Size,
+) -> Bool {
+  (every entry in outdated {
+    if is_reached(entry, catalog, set) { entries.has(entry) }
+  })
+    and (every entry in entries { outdated.has(entry) and is_reached(entry, catalog, set) })
+    and every at in 1..entries.size { entries[at - 1].line <= entries[at].line }
+}
+
+spec fn is_reached(entry: OutdatedRule, catalog: Catalog, set: Size) -> Bool {
+  catalog.set_numbers.get(entry.set) is some(holder) and catalog.used_sets.reaches(set, holder)
+}
+
+fn push_to_each(edit lists: List<List<OutdatedRule>>, sets: [Size], entry: OutdatedRule) {
+  proved require sets.all_distinct(set => set)
+  claim lists.size == (old lists).size
+  claim every set, entries in lists {
+    entries == if sets.has(set) { (old lists)[set] + [entry] } else { (old lists)[set] }
+  }
+
+  for set in sets { lists[set].push(entry) }
+}
+
+proof fn share_bears_on(
+  entries: [OutdatedRule],
+  outdated: [OutdatedRule],
+  catalog: Catalog,
+  set: Size,
+) {
+  require are_all_outdated(outdated, catalog), is_share_of(entries, outdated, catalog, set)
+  claim bear_on(entries, catalog, set)
+}
+
 pub fn all_outdated(catalog: Catalog) -> List<OutdatedRule> {
+  claim are_all_outdated(result, catalog)
+
   catalog.definitions
     .flat_map(set => outdated_in(catalog.vocabulary, set))
     .sorted_by(entry => entry.line)
