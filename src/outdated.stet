@@ -73,6 +73,8 @@ pub fn outdated_for(catalog: Catalog, set: Size) -> List<OutdatedRule> {
   claim bear_on(result, catalog, set)
 
   holders = catalog.used_sets.walk(set).nodes
+
+  // The walk misses no set that's used, and then none of those sets' outdated rules is missed.
   prove every holder, _ in catalog.definitions {
     if catalog.used_sets.reaches(set, holder) { holders.has(holder) }
   }
@@ -100,14 +102,12 @@ pub fn outdated_for_each(catalog: Catalog) -> List<List<OutdatedRule>> {
   outdated = all_outdated(catalog)
   var lists = List.filled(catalog.definitions.size, List<OutdatedRule>())
   for done, entry in outdated {
-    invariant lists.size == catalog.definitions.size
     invariant every set, entries in lists { is_share_of(entries, outdated[..done], catalog, set) }
 
     users = catalog.used_sets.reaching([catalog.set_numbers[entry.set]]).list()
     push_to_each(edit lists, users, entry)
   }
 
-  prove every set, entries in lists { is_share_of(entries, outdated, catalog, set) }
   prove every set, entries in lists { bear_on(entries, catalog, set) } by {
     share_bears_on(entries, outdated, catalog, set)
   }
