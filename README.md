@@ -38,15 +38,17 @@ verdict, err := catalog.Check("lab-blood", "GLU") // Member, NotMember or NeedsR
 | Call | What it returns |
 |-|-|
 | `catalog.Check(set, code)` | The verdict. An unknown name is `ErrUnknownSet` or `ErrUnknownCode`. |
-| `catalog.Explain(set, code)` | The verdict and its reasons, both as data and as sentences |
-| `catalog.List(set)` | The members, and the codes that need review |
+| `catalog.Explain(set, code)` | The verdict and its reasons, both as data and as sentences, and the set's warnings |
+| `catalog.List(set)` | The members, the codes that need review, and the set's warnings |
 | `catalog.Sets()`, `catalog.Release()` | The sets' names and titles, and the release's name |
-| `catalog.OutdatedRules()` | The rules that name a retired code. Read these after each release, since no other call shows that an exclusion has lapsed. |
-| `codesets.Compare(before, after)` | For each set, the codes that entered or left, those that gained or lost a flag for review, and the members that were retired but still belong |
+| `catalog.OutdatedRules()` | The outdated rules of all the sets, which are those that name a retired code |
+| `codesets.Compare(before, after)` | For each set, the codes that entered or left, those that gained or lost a flag for review, and the members that were retired but still belong, and its warnings in `after` |
 
-Any number of goroutines may share a catalog, and it's safe to close one that they're still using. With 500,000 codes and 2,000 large sets, compiling takes about 3 seconds and 330 MB, and a comparison half a second. A check takes about a microsecond. A small set takes memory only for its own codes.
+A set's warnings are in the result's field `OutdatedRules`. They're the outdated rules that bear on the set: its own, and those of every set that it includes or excludes, directly or through others. They come in order of line, once each, whichever code is asked about and whether or not they changed a verdict. A set that `after` lacks has none. `Check` gives no warning, even if an exclusion has lapsed.
 
-Each rule that names a retired code follows its replacements afresh, which is slow if they run to thousands. Explaining a code that has 8,000 replacements takes 3 seconds if a rule names it, against 3 ms for one that has 200.
+Any number of goroutines may share a catalog, and it's safe to close one that they're still using. With 500,000 codes and 2,000 large sets, compiling takes about 3 seconds and 330 MB, and a comparison half a second. A check takes about a microsecond. A small set takes memory only for its own codes. `Explain` and `List` read the rules of the set and of those that it uses, and no others.
+
+Each rule that names a retired code follows its replacements afresh, which is slow if they run to thousands. Explaining a code that has 8,000 replacements takes 3 seconds if a rule names it, against 3 ms for one that has 200. Each warning also has its own copy of the codes that its rule now applies to.
 
 ## The files
 A vocabulary names its release, and then lists its codes:
@@ -100,8 +102,8 @@ The proofs cover the Stet library, from the bytes of the two files to its answer
 - **Reviews.** A retired code that isn't flagged has the same verdict as every code that its replacements lead to, however long the chain.
 - **Reasons.** Each reason's data is true, and agrees with its own set's verdict. It quotes a rule that selects the code, by a real path that's as short as any, or says rightly that no rule includes the code, or lists just its replacements. The first reason decides the verdict. None of the set's own rules is left out if it selects the code, or an active code that replaces it. Only tests check the sentences, that the reasons go on through the sets that the set uses and every retired replacement, and that none is repeated or unrelated.
 - **Comparisons.** A comparison covers every set of both catalogs, and says which were added or removed. It names exactly the codes that entered, left, were flagged, were cleared or were retired but still belong, each with its entry and its verdicts before and after.
-- **Outdated rules.** The list has every rule that names a retired code and no other, in order of line, with just the codes that it now applies to. That no rule is listed twice is only tested.
-- **Lists.** `Sets` has just the catalog's sets. It, `List` and a comparison's lists are in order, with no repeats.
+- **Outdated rules.** `OutdatedRules` has every rule that names a retired code and no other. An explanation, a list and a set's part of a comparison each have every such rule that bears on that set and no other, and a removed set has none. They're all in order of line, each with its set and just the codes that it now applies to. That no rule is listed twice is only tested.
+- **Lists.** `Sets` has just the catalog's sets. It, and the codes in `List` and in a comparison, are in order, with no repeats.
 
 Two things are checked at run time, where only a bug could fail them, and cause a panic if one does: that a cycle is real before a file is refused for it, and that each code and set is numbered once, after those that it refers to.
 
