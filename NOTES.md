@@ -1,7 +1,7 @@
 # Notes
 
 ## Open questions
-None.
+- When a path's first missing link leads to a retired code that the other release doesn't have at all, is that code "retired in only one release"? It's taken not to be, since a dropped code would then be called reinstated. The cause is the link, as in `X lost the replacement R`.
 
 ## Rules that must always hold
 1. A code that my set excludes is never in it, whichever parent or other set also leads to it.
@@ -13,6 +13,8 @@ None.
 7. A valid file is accepted, and all that I wrote in it reaches the catalog.
 8. Every rule that names a retired code is reported as outdated, so no exclusion lapses without a warning.
 9. An explanation, a list and a set's part of a comparison each have every outdated rule that bears on that set, and no other. A rule bears on its own set, and on each set that includes or excludes that one, directly or through others.
+10. When changes are grouped by cause, every change is under at least one cause, and nothing else is listed. A change is a set and a code that a comparison lists as entered, left, flagged or cleared.
+11. Every cause is a real difference between the two catalogs.
 
 ## Other rules
 - An exclusion doesn't reach into a set that includes its set. `include set B` brings in B's members, so a code that B excludes can still get into the outer set by another rule of that set.
@@ -29,3 +31,7 @@ None.
 - In a comparison, a set that only one catalog defines gains or loses all of its members, and a member that a release drops altogether has left.
 - `catalog why` and `catalog list` end with the outdated rules that bear on the set. `catalog compare` ends each set's lines with that set's own, indented by two spaces. A warning names the set that holds the rule.
 - Asking about one set doesn't get slower because unrelated sets have outdated rules.
+- A change's causes come from the first of these that fits: only one catalog has the set; only one release has the code; it's retired in only one; it's retired in both, and its replacements or their verdicts differ; it's active in both, and the deciding rules give the causes.
+- A cause can name a code that only one release has. A code that moves under a new code has `gained the parent`, and the new code's `was added` covers only that code's own changes.
+- `catalog causes` prints no warnings. An exclusion that lapses shows there as its code's retirement, if that changed a verdict.
+- Asking for one set's causes traces only that set's changed codes, there and in the sets that it uses.
