@@ -30,6 +30,17 @@ pub spec fn Dag.has_link(self, from: Int, to: Size) -> Bool {
   0 <= from < @targets.size and @targets[from].has(to)
 }
 
+// It searches the shorter list, since a node can have thousands of links.
+pub fn Dag.links(self, from: Size, to: Size) -> Bool {
+  claim result == @has_link(from, to)
+
+  if @targets[from].size <= @sources[to].size {
+    @targets[from].has(to)
+  } else {
+    @sources[to].has(from)
+  }
+}
+
 // Whether any number of links, or none, lead from one node to the other.
 pub spec fn Dag.reaches(self, from: Int, to: Int) -> Bool {
   claim if result { to <= from }
@@ -84,6 +95,22 @@ pub fn Dag.reaching(self, goals: [Size]) -> BitSet {
     }
   } by {
     closed_set_has(self, found, node, goal)
+  }
+
+  found
+}
+
+// The starts, and every node that one of them leads to.
+pub fn Dag.reached_from(self, starts: [Size]) -> Set<Size> {
+  var found = Set.of(starts), queue = found.keys(), done = 0
+  while done < queue.size {
+    decreases @targets.size - done
+
+    for target in @targets[queue[done]] {
+      if found.add(target) { queue.push(target) }
+    }
+
+    done += 1
   }
 
   found
