@@ -94,8 +94,8 @@ pub fn compare_sets(before: Catalog, after: Catalog) -> List<SetChanges> {
 
   claim is_ascending(result.map(changes => changes.set))
 
-  older = Side(before, after)
-  newer = Side(after, before)
+  older = Side(before, after, is_newer: false)
+  newer = Side(after, before, is_newer: true)
   outdated = outdated_for_each(after)
   names = Set.of(before.set_numbers.keys() + after.set_numbers.keys()).keys().sorted()
   prove names.all_distinct(name => name)
@@ -135,16 +135,21 @@ table presence(was_defined: Bool, is_defined: Bool) -> Presence {
 
 // One catalog, set against the other. Each code's number over there is looked up once, since doing
 // that for every member of every set would take most of a comparison's time.
-type Side { here: read Catalog, there: read Catalog, counterparts: List<Size?> }
+pub type Side {
+  pub readonly here: read Catalog,
+  pub readonly there: read Catalog,
+  pub readonly is_newer: Bool,
+  pub readonly counterparts: List<Size?>,
+}
   claim @counterparts.size == @here.vocabulary.codes.size
   claim every number, code in @here.vocabulary.codes {
     @counterparts[number] == @there.vocabulary.numbers.get(code.id)
   }
 
-fn Side.new(here: Catalog, there: Catalog) -> Side {
+pub fn Side.new(here: Catalog, there: Catalog, is_newer: Bool) -> Side {
   counterparts: List<Size?> =
     here.vocabulary.codes.map(code => there.vocabulary.numbers.get(code.id))
-  Side { here, there, counterparts }
+  Side { here, there, is_newer, counterparts }
 }
 
 // `set` is a number in the other catalog, and `code` a number in this one.
