@@ -5,6 +5,7 @@
 must terminate
 
 import ./src/catalog { Catalog, Unknown }
+import ./src/causes { CauseGroup, trace_all }
 import ./src/comparison { SetChanges, compare_sets }
 import ./src/definitions { read_definitions }
 import ./src/definitions_format { are_definitions_in, is_valid_definitions }
@@ -152,6 +153,11 @@ export fn compare(before: Catalog, after: Catalog) -> List<SetChanges> {
   claim is_ascending(result.map(changes => changes.set))
 
   compare_sets(before, after)
+}
+
+// The changes to every set, grouped by cause. The cause with the most changes comes first.
+export fn trace_changes(before: Catalog, after: Catalog) -> List<CauseGroup> {
+  trace_all(before, after)
 }
 
 // The rules that name a retired code, in the order that they're written.

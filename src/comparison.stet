@@ -97,10 +97,29 @@ pub fn compare_sets(before: Catalog, after: Catalog) -> List<SetChanges> {
   older = Side(before, after, is_newer: false)
   newer = Side(after, before, is_newer: true)
   outdated = outdated_for_each(after)
+  set_names(before, after).map(name => compare_set(name, older, newer, outdated))
+}
+
+// The sets of either catalog, in order.
+pub fn set_names(before: Catalog, after: Catalog) -> List<Text> {
+  claim every name: Text {
+    result.has(name) == (before.set_numbers.has(name) or after.set_numbers.has(name))
+  }
+
+  claim is_ascending(result)
+
   names = Set.of(before.set_numbers.keys() + after.set_numbers.keys()).keys().sorted()
   prove names.all_distinct(name => name)
-  prove is_ascending(names)
-  names.map(name => compare_set(name, older, newer, outdated))
+  names
+}
+
+// The codes that entered, left, were flagged or were cleared, once each and in order of id.
+pub fn changes_in(set: Str, older: Side, newer: Side) -> List<Change> {
+  ids = newer.only_here(set, :member)
+    + older.only_here(set, :member)
+    + newer.only_here(set, :needs_review)
+    + older.only_here(set, :needs_review)
+  describe(Set.of(ids).keys().sorted(), set, older.here, newer.here)
 }
 
 // `outdated` has the rules that bear on each set of the newer catalog.
@@ -153,7 +172,7 @@ pub fn Side.new(here: Catalog, there: Catalog, is_newer: Bool) -> Side {
 }
 
 // `set` is a number in the other catalog, and `code` a number in this one.
-fn Side.verdict_there(self, set: Size?, code: Size) -> Verdict? {
+pub fn Side.verdict_there(self, set: Size?, code: Size) -> Verdict? {
   @there.expansions[try set].verdict(try @counterparts[code])
 }
 

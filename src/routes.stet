@@ -21,7 +21,8 @@ type Routes = Map<Size, List<Route>>
 
 // The routes of each of these active codes, to the set's rules that have this effect. A code that
 // none of them selects has none. Both catalogs must have the set.
-pub fn find_routes(side: Side, set: Str, effect: Effect, codes: [Size]) -> List<List<Route>> {
+pub fn find_routes(side: Side, set: Str, effect: Effect, ids: [Text]) -> List<List<Route>> {
+  codes = ids.map(id => side.here.vocabulary.numbers[id])
   rules = compared_rules(side, set, effect)
   for_itself = through_replacements(side, starts(rules, except: :descendants))
   for_descendants = through_replacements(side, starts(rules, except: :code))
