@@ -5,7 +5,7 @@
 must terminate
 
 import ./src/catalog { Catalog, Unknown }
-import ./src/causes { CauseGroup, trace_all }
+import ./src/causes { CauseGroup, trace_all, trace_one }
 import ./src/comparison { SetChanges, compare_sets }
 import ./src/definitions { read_definitions }
 import ./src/definitions_format { are_definitions_in, is_valid_definitions }
@@ -155,9 +155,13 @@ export fn compare(before: Catalog, after: Catalog) -> List<SetChanges> {
   compare_sets(before, after)
 }
 
-// The changes to every set, grouped by cause. The cause with the most changes comes first.
-export fn trace_changes(before: Catalog, after: Catalog) -> List<CauseGroup> {
-  trace_all(before, after)
+// The changes to one set, or to every set if none is named, grouped by cause. The cause with the
+// most changes comes first.
+export fn trace_changes(before: Catalog, after: Catalog, set: Str?) -> List<CauseGroup>
+    fails Unknown {
+  name = set else return trace_all(before, after)
+  if not before.set_numbers.has(name) and not after.set_numbers.has(name) { fail Unknown.set }
+  trace_one(before, after, name)
 }
 
 // The rules that name a retired code, in the order that they're written.

@@ -27,6 +27,22 @@ pub fn trace_all(before: Catalog, after: Catalog) -> List<CauseGroup> {
   group(tracer, changes)
 }
 
+// The sets that this one uses are traced only for the codes that changed in it.
+pub fn trace_one(before: Catalog, after: Catalog, name: Str) -> List<CauseGroup> {
+  var tracer = Tracer(before, after)
+  changes = set_changes(tracer, name)
+  if after.set_numbers.get(name) is some(set) and before.set_numbers.has(name) {
+    codes = changes.filter_map(changed => after.vocabulary.numbers.get(changed.change.code.id))
+
+    // A retired code's causes come from its replacements in the same set, and from no other set.
+    active = codes.filter(code => not after.vocabulary.codes[code].is_retired)
+    for used in after.used_sets.walk(set).nodes[1..].sorted() { tracer.trace(used, active) }
+    tracer.trace(set, codes)
+  }
+
+  group(tracer, changes)
+}
+
 fn set_changes(tracer: Tracer, set: Str) -> List<SetChange> {
   changes_in(set, tracer.older, tracer.newer).map(change => SetChange { set, change })
 }
