@@ -16,6 +16,10 @@ pub data Sample { world: World, vocabulary: File, definitions: File }
 pub fn Sample.draw(seed: u64, scale: Scale) -> Sample {
   var rng = random.new(seed)
   world = World.draw(scale, edit rng)
+  Sample.of(world, edit rng)
+}
+
+pub fn Sample.of(world: World, edit rng: Rng) -> Sample {
   vocabulary = lay_out(vocabulary_statements(world, edit rng), edit rng)
   definitions = lay_out(definitions_statements(world), edit rng)
   Sample { world, vocabulary, definitions }
