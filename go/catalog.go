@@ -71,6 +71,24 @@ func Compare(before, after *Catalog) ([]SetChanges, error) {
 	})
 }
 
+// Causes groups the changes to every set by cause. A change with several causes is under each. The
+// cause with the most changes comes first, and ties are in byte order of their sentences.
+func Causes(before, after *Catalog) ([]CauseGroup, error) { return traceChanges(before, after, nil) }
+
+// CausesIn is Causes for the changes to one set, whose causes may lie in the sets that it uses. A
+// name that neither catalog has is ErrUnknownSet.
+func CausesIn(before, after *Catalog, set string) ([]CauseGroup, error) {
+	return askAbout(before, set, "", func() ([]CauseGroup, error) { return traceChanges(before, after, &set) })
+}
+
+func traceChanges(before, after *Catalog, set *string) ([]CauseGroup, error) {
+	return whileOpen(before, func() ([]CauseGroup, error) {
+		return whileOpen(after, func() ([]CauseGroup, error) {
+			return traceNative(before.native, after.native, set)
+		})
+	})
+}
+
 // Close frees the catalog as soon as the calls that are running have finished. Later calls return
 // ErrClosed, and closing it again does nothing.
 func (c *Catalog) Close() {

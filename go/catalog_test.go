@@ -100,6 +100,8 @@ func TestUnknownNames(t *testing.T) {
 		expectError(t, err, ErrUnknownCode)
 		_, err = catalog.List(name)
 		expectError(t, err, ErrUnknownSet)
+		_, err = CausesIn(catalog, catalog, name)
+		expectError(t, err, ErrUnknownSet)
 	}
 }
 
@@ -186,6 +188,8 @@ func TestCloseWhileOthersAsk(t *testing.T) {
 		func() (any, error) { return Compare(before, after) },
 		func() (any, error) { return Compare(after, before) },
 		func() (any, error) { return Compare(after, after) },
+		func() (any, error) { return Causes(before, after) },
+		func() (any, error) { return CausesIn(after, before, "lab-blood") },
 	}
 	var busy, finished sync.WaitGroup
 	for _, ask := range append(questions, questions...) {

@@ -175,6 +175,25 @@ func compareNative(before, after nativeCatalog) ([]SetChanges, error) {
 		})
 }
 
+// traceNative traces every set if set is nil.
+func traceNative(before, after nativeCatalog, set *string) ([]CauseGroup, error) {
+	var name C.codesets_StrOrNone
+	if set != nil {
+		name = C.codesets_StrOrNone{is_some: true, value: cStr(*set)}
+	}
+	return query(
+		func(memory *heap, raw *C.codesets_CauseGroupListOrUnknown) status {
+			return C.codesets_try_trace_changes(memory, before.handle, after.handle, name, raw)
+		},
+		func(raw *C.codesets_CauseGroupListOrUnknown) ([]CauseGroup, error) {
+			if raw.kind != C.codesets_CauseGroupListOrUnknown_ok {
+				return nil, unknown(ErrUnknownSet, *set)
+			}
+			groups := (*C.codesets_CauseGroupList)(unsafe.Pointer(&raw.anon0))
+			return goSlice(groups.data, groups.size, goCauseGroup), nil
+		})
+}
+
 func unknown(kind error, name string) error { return fmt.Errorf("%w %q", kind, name) }
 
 func cBytes(data []byte) C.codesets_Bytes {
@@ -206,6 +225,21 @@ var presences = [...]Presence{
 	C.codesets_Presence_kept:    Kept,
 	C.codesets_Presence_added:   Added,
 	C.codesets_Presence_removed: Removed,
+}
+
+var differenceKinds = [...]DifferenceKind{
+	C.codesets_Difference_set_added:          SetAdded,
+	C.codesets_Difference_set_removed:        SetRemoved,
+	C.codesets_Difference_code_added:         CodeAdded,
+	C.codesets_Difference_code_dropped:       CodeDropped,
+	C.codesets_Difference_code_retired:       CodeRetired,
+	C.codesets_Difference_code_reinstated:    CodeReinstated,
+	C.codesets_Difference_parent_gained:      ParentGained,
+	C.codesets_Difference_parent_lost:        ParentLost,
+	C.codesets_Difference_replacement_gained: ReplacementGained,
+	C.codesets_Difference_replacement_lost:   ReplacementLost,
+	C.codesets_Difference_rule_gained:        RuleGained,
+	C.codesets_Difference_rule_lost:          RuleLost,
 }
 
 var files = [...]File{
@@ -307,9 +341,38 @@ func goSetChanges(changes C.codesets_SetChanges) SetChanges {
 }
 
 func goChanges(changes C.codesets_ChangeList) []Change {
-	return goSlice(changes.data, changes.size, func(change C.codesets_Change) Change {
-		return Change{Code: goCode(change.code), Before: goVerdict(change.before), After: goVerdict(change.after)}
-	})
+	return goSlice(changes.data, changes.size, goChange)
+}
+
+func goChange(change C.codesets_Change) Change {
+	return Change{Code: goCode(change.code), Before: goVerdict(change.before), After: goVerdict(change.after)}
+}
+
+func goCauseGroup(group C.codesets_CauseGroup) CauseGroup {
+	return CauseGroup{
+		Cause: goDifference(group.cause),
+		Text:  goString(group.text),
+		Changes: goSlice(group.changes.data, group.changes.size, func(changed C.codesets_SetChange) SetChange {
+			return SetChange{Set: goString(changed.set), Change: goChange(changed.change)}
+		}),
+	}
+}
+
+func goDifference(raw C.codesets_Difference) Difference {
+	difference := Difference{Kind: differenceKinds[raw.kind]}
+	switch details := unsafe.Pointer(&raw.anon0); difference.Kind {
+	case SetAdded, SetRemoved:
+		difference.Set = goString(*(*C.codesets_Text)(details))
+	case CodeAdded, CodeDropped, CodeRetired, CodeReinstated:
+		difference.Code = goString(*(*C.codesets_Text)(details))
+	case ParentGained, ParentLost, ReplacementGained, ReplacementLost:
+		link := (*C.codesets_Link)(details)
+		difference.Code, difference.Target = goString(link.code), goString(link.target)
+	case RuleGained, RuleLost:
+		held := (*C.codesets_SetRule)(details)
+		difference.Set, difference.Rule = goString(held.set), goString(held.rule)
+	}
+	return difference
 }
 
 func goVerdict(verdict C.codesets_VerdictOrNone) Verdict {

@@ -51,6 +51,8 @@ func TestRunningOutOfMemoryIsAnError(t *testing.T) {
 		"Explain":       func() (any, error) { return catalog.Explain("all", "ALL") },
 		"OutdatedRules": func() (any, error) { return catalog.OutdatedRules() },
 		"Compare":       func() (any, error) { return Compare(other, catalog) },
+		"Causes":        func() (any, error) { return Causes(other, catalog) },
+		"CausesIn":      func() (any, error) { return CausesIn(other, catalog, "all") },
 		"release":       func() (any, error) { return catalog.native.release() },
 		"Compile": func() (any, error) {
 			compiled, err := Compile(vocabulary, definitions)

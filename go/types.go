@@ -108,6 +108,47 @@ type Change struct {
 	After  Verdict
 }
 
+// A CauseGroup is one difference between two catalogs, with the changes that it caused.
+type CauseGroup struct {
+	Cause   Difference
+	Text    string      // The cause, as a sentence.
+	Changes []SetChange // In order of set, and then of ID.
+}
+
+// A SetChange is a code that entered or left a set, or was flagged or cleared in it.
+type SetChange struct {
+	Set string
+	Change
+}
+
+// A Difference is one edit to the definitions or the vocabulary. A field that its kind doesn't use
+// is empty.
+type Difference struct {
+	Kind   DifferenceKind
+	Set    string // The set that was added or removed, or that gained or lost the rule.
+	Rule   string
+	Code   string
+	Target string // The parent or the replacement that Code gained or lost.
+}
+
+// A DifferenceKind says what was edited, and how.
+type DifferenceKind string
+
+const (
+	SetAdded          DifferenceKind = "set added"
+	SetRemoved        DifferenceKind = "set removed"
+	CodeAdded         DifferenceKind = "code added"
+	CodeDropped       DifferenceKind = "code dropped"
+	CodeRetired       DifferenceKind = "code retired"
+	CodeReinstated    DifferenceKind = "code reinstated"
+	ParentGained      DifferenceKind = "parent gained"
+	ParentLost        DifferenceKind = "parent lost"
+	ReplacementGained DifferenceKind = "replacement gained"
+	ReplacementLost   DifferenceKind = "replacement lost"
+	RuleGained        DifferenceKind = "rule gained"
+	RuleLost          DifferenceKind = "rule lost"
+)
+
 // An OutdatedRule names a retired code, so it may no longer mean what its author meant. It bears on
 // its own set, and on each set that includes or excludes that one, directly or through others.
 type OutdatedRule struct {
