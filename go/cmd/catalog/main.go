@@ -16,7 +16,8 @@ import (
 var errUsage = errors.New(`usage:
   catalog why     DEFINITIONS VOCABULARY SET CODE
   catalog list    DEFINITIONS VOCABULARY SET
-  catalog compare DEFINITIONS OLD-VOCABULARY NEW-VOCABULARY`)
+  catalog compare DEFINITIONS OLD-VOCABULARY NEW-VOCABULARY
+  catalog causes  OLD-DEFINITIONS OLD-VOCABULARY NEW-DEFINITIONS NEW-VOCABULARY [SET]`)
 
 func main() {
 	out := bufio.NewWriter(os.Stdout)
@@ -40,6 +41,12 @@ func run(out io.Writer, args []string) error {
 		return withCatalog(args[1], args[3], func(after *codesets.Catalog) error {
 			return withCatalog(args[1], args[2], func(before *codesets.Catalog) error {
 				return compare(out, before, after)
+			})
+		})
+	case (len(args) == 5 || len(args) == 6) && args[0] == "causes":
+		return withCatalog(args[1], args[2], func(before *codesets.Catalog) error {
+			return withCatalog(args[3], args[4], func(after *codesets.Catalog) error {
+				return causes(out, before, after, args[5:])
 			})
 		})
 	default:
@@ -104,6 +111,30 @@ func compare(out io.Writer, before, after *codesets.Catalog) error {
 	fmt.Fprintf(out, "From release %s to %s\n", before.Release(), after.Release())
 	for _, changes := range sets {
 		printChanges(out, changes)
+	}
+	return nil
+}
+
+// causes traces the set that's named, or every set if none is.
+func causes(out io.Writer, before, after *codesets.Catalog, named []string) (err error) {
+	var groups []codesets.CauseGroup
+	if len(named) == 0 {
+		groups, err = codesets.Causes(before, after)
+	} else {
+		groups, err = codesets.CausesIn(before, after, named[0])
+	}
+	if err != nil {
+		return err
+	}
+	fmt.Fprintf(out, "From release %s to %s\n", before.Release(), after.Release())
+	for _, group := range groups {
+		fmt.Fprintln(out, group.Text)
+		for _, change := range group.Changes {
+			fmt.Fprintf(out, "  %s %s: %s -> %s\n", change.Set, label(change.Code), change.Before, change.After)
+		}
+	}
+	if len(groups) == 0 {
+		fmt.Fprintln(out, "unchanged")
 	}
 	return nil
 }

@@ -62,6 +62,47 @@ func Example_compare() {
 	//   unchanged
 }
 
+func Example_causes() {
+	catalog("causes", sets, release2026, sets, release2027)
+	// Output:
+	// From release 2026 to 2027
+	// GAS gained the parent POC
+	//   bedside GAS (Blood gases): not a member -> member
+	//   lab-blood GAS (Blood gases): member -> not a member
+	// LAC was retired
+	//   bedside LAC (Lactate): not a member -> needs review
+	//   lab-blood LAC (Lactate): member -> needs review
+	// BLEED was retired
+	//   lab-blood BLEED (Bleeding time): member -> not a member
+	// FBC was added
+	//   lab-blood FBC (Full blood count): absent -> member
+	// LAC-LAB was added
+	//   lab-blood LAC-LAB (Lactate, by analyzer): absent -> member
+	// LAC-METER was added
+	//   bedside LAC-METER (Lactate, by meter): absent -> member
+	// TROP was added
+	//   lab-blood TROP (Troponin): absent -> member
+}
+
+func Example_causesInOneSet() {
+	catalog("causes", sets, release2027, sets, release2026, "bedside")
+	catalog("causes", sets, release2026, sets, release2027, "urine")
+	catalog("causes", sets, release2026, sets, release2027, "Urine")
+	catalog("causes", sets, release2026, sets, release2027, "")
+	// Output:
+	// From release 2027 to 2026
+	// GAS lost the parent POC
+	//   bedside GAS (Blood gases): member -> not a member
+	// LAC was reinstated
+	//   bedside LAC (Lactate): needs review -> not a member
+	// LAC-METER was dropped
+	//   bedside LAC-METER (Lactate, by meter): member -> absent
+	// From release 2026 to 2027
+	// unchanged
+	// error: unknown set "Urine"
+	// error: unknown set ""
+}
+
 func Example_mistakes() {
 	catalog("why", sets, release2026, "lab-blood", "TROP")
 	catalog("list", sets, sets, "lab-blood")

@@ -36,12 +36,15 @@ func TestListWarnsOfALapsedExclusion(t *testing.T) {
 func TestEveryCommandWarnsOfALapsedExclusion(t *testing.T) {
 	definitions, vocabulary := lapsedFiles(t)
 	values := map[string]string{
-		"DEFINITIONS":    definitions,
-		"VOCABULARY":     vocabulary,
-		"OLD-VOCABULARY": write(t, "release 1\ncode BEDSIDE\ncode METER\nparent BEDSIDE"),
-		"NEW-VOCABULARY": vocabulary,
-		"SET":            "s",
-		"CODE":           "METER",
+		"DEFINITIONS":     definitions,
+		"VOCABULARY":      vocabulary,
+		"OLD-DEFINITIONS": definitions,
+		"NEW-DEFINITIONS": definitions,
+		"[SET]":           "s",
+		"OLD-VOCABULARY":  write(t, "release 1\ncode BEDSIDE\ncode METER\nparent BEDSIDE"),
+		"NEW-VOCABULARY":  vocabulary,
+		"SET":             "s",
+		"CODE":            "METER",
 	}
 	for _, usage := range strings.Split(errUsage.Error(), "\n")[1:] {
 		args := strings.Fields(usage)[1:]
@@ -50,7 +53,11 @@ func TestEveryCommandWarnsOfALapsedExclusion(t *testing.T) {
 		}
 		var out strings.Builder
 		err := run(&out, args)
-		if err != nil || strings.Count(out.String(), lapseWarning) != 1 {
+		isRight := strings.Count(out.String(), lapseWarning) == 1
+		if args[0] == "causes" { // It prints no warnings, and shows the lapse by its cause.
+			isRight = out.String() == "From release 1 to 2\nBEDSIDE was retired\n  s METER: not a member -> member\n"
+		}
+		if err != nil || !isRight {
 			t.Errorf("%s gave %q, %v", args[0], out.String(), err)
 		}
 	}
