@@ -121,3 +121,22 @@ func TestCausesAlongLadders(t *testing.T) {
 	groups = timedCauses(t, func() ([]CauseGroup, error) { return CausesIn(after, before, fmt.Sprint("sA", depth)) })
 	expect(t, counts(groups), nil, map[string]int{"X lost the parent SPARE": 1})
 }
+
+// Each code has thousands of new paths to BLOOD, and none of them decides anything.
+func TestEditsThatDecideNothingArentTraced(t *testing.T) {
+	const depth = 20_000
+	older := bytes.NewBufferString("release 1\ncode BLOOD\ncode BEDSIDE\ncode C0\n parent BLOOD\n")
+	newer := bytes.NewBufferString(older.String() + " parent BEDSIDE\n")
+	for n := 1; n < depth; n++ {
+		fmt.Fprintf(older, "code C%d\n parent C%d\n", n, n-1)
+		fmt.Fprintf(newer, "code C%d\n parent C%d\n parent BLOOD\n", n, n-1)
+	}
+	definitions := []byte("set lab\n include branch BLOOD\n exclude branch BEDSIDE")
+	before, after := mustCompile(t, older.Bytes(), definitions), mustCompile(t, newer.Bytes(), definitions)
+
+	limitHeaps(t, 64<<20)
+	groups, err := Causes(before, after)
+	expect(t, counts(groups), err, map[string]int{"C0 gained the parent BEDSIDE": depth})
+	groups, err = Causes(after, before)
+	expect(t, counts(groups), err, map[string]int{"C0 lost the parent BEDSIDE": depth})
+}

@@ -21,16 +21,20 @@ type Routes = Map<Size, List<Route>>
 
 // The routes of each of these active codes, to the set's rules that have this effect. A code that
 // none of them selects has none. Both catalogs must have the set.
-pub fn find_routes(side: Side, set: Str, effect: Effect, ids: [Text]) -> List<List<Route>> {
+pub fn find_routes(side: Side, set: Str, effect: Effect, ids: [Text]) -> Map<Text, List<Route>> {
   codes = ids.map(id => side.here.vocabulary.numbers[id])
   rules = compared_rules(side, set, effect)
   for_itself = through_replacements(side, starts(rules, except: :descendants))
   for_descendants = through_replacements(side, starts(rules, except: :code))
   inherited = through_parents(side, for_descendants, codes)
   set_rules = rules.filter(((selector, _)) => selector is :set(_))
-  codes.map(code => {
-    routes_of(for_itself, code) + inherited[code] + through_sets(side, set_rules, code)
-  })
+  var found = Map<Text, List<Route>>()
+  for at, code in codes {
+    found[ids[at]] =
+      routes_of(for_itself, code) + inherited[code] + through_sets(side, set_rules, code)
+  }
+
+  found
 }
 
 fn routes_of(routes: Routes, code: Size) -> List<Route> { routes.get(code) else [] }

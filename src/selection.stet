@@ -63,7 +63,8 @@ pub fn choose(vocabulary: Vocabulary, sets: [Expansion], rules: [Rule]) -> List<
   chosen.list().filter(code => not vocabulary.codes[code].is_retired)
 }
 
-fn select(vocabulary: Vocabulary, sets: [Expansion], rules: [Rule], effect: Effect) -> BitSet {
+// The codes that the rules with one effect select.
+pub fn select(vocabulary: Vocabulary, sets: [Expansion], rules: [Rule], effect: Effect) -> BitSet {
   claim every code: Size {
     result.has(code) == any_rule_selects(vocabulary, sets, rules, effect, code)
   }

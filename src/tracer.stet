@@ -5,6 +5,7 @@ import ./comparison { Side }
 import ./definitions { Effect }
 import ./difference { Difference, missing_replacement, retirement }
 import ./routes { Route, distinct, find_routes }
+import ./selection { select }
 
 // One change's causes can come from others: the same code's in a set that's used, or a
 // replacement's in the same set. So `traced` keeps them, by the set's and the code's numbers in the
@@ -77,12 +78,14 @@ fn Tracer.trace_active(edit self, set: Size, codes: [Size], have_entered: Bool) 
 
 // The routes to the deciding rules of each of these codes, which are members only on the inside.
 fn deciding_routes(inside: Side, outside: Side, set: Str, ids: [Text]) -> List<List<Route>> {
+  catalog = outside.here
+  rules = catalog.definitions[catalog.set_numbers[set]].rules
+  included = select(catalog.vocabulary, catalog.expansions, rules, :include)
+  not_included = ids.filter(id => not included.has(catalog.vocabulary.numbers[id]))
+
   exclusions = find_routes(outside, set, :exclude, ids)
-  overruled = find_routes(outside, set, :include, ids)
-  inclusions = find_routes(inside, set, :include, ids)
-  List.filled_by(ids.size, at => {
-    if overruled[at].is_empty() { exclusions[at] + inclusions[at] } else { exclusions[at] }
-  })
+  inclusions = find_routes(inside, set, :include, not_included)
+  ids.map(id => exclusions[id] + (inclusions.get(id) else []))
 }
 
 fn Tracer.route_causes(self, route: Route, id: Str) -> List<Difference> {
