@@ -5,6 +5,7 @@
 must terminate
 
 import ./src/catalog { Catalog, Unknown }
+import ./src/cause_truth { are_in_order, are_true, is_change, lists }
 import ./src/causes { CauseGroup, trace_all, trace_one }
 import ./src/comparison { SetChanges, compare_sets }
 import ./src/definitions { read_definitions }
@@ -159,6 +160,20 @@ export fn compare(before: Catalog, after: Catalog) -> List<SetChanges> {
 // most changes comes first.
 export fn trace_changes(before: Catalog, after: Catalog, set: Str?) -> List<CauseGroup>
     fails Unknown {
+  claim fails
+    == (set is some(asked)
+      and not before.set_numbers.has(asked)
+      and not after.set_numbers.has(asked))
+  claim if succeeds { are_true(result, before, after) and are_in_order(result) }
+  claim if succeeds {
+    every changed_set: Text {
+      every id: Text {
+        lists(result, changed_set, id)
+          == (is_change(changed_set, id, before, after) and (set else changed_set) == changed_set)
+      }
+    }
+  }
+
   name = set else return trace_all(before, after)
   if not before.set_numbers.has(name) and not after.set_numbers.has(name) { fail Unknown.set }
   trace_one(before, after, name)

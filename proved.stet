@@ -1,8 +1,10 @@
 // What must never happen to someone who writes an exclusion. These hold for every code of every
-// catalog, retired or not, whatever else the set's rules say.
+// catalog, retired or not, whatever else the set's rules say. The last two are for someone who
+// reviews a release by its causes.
 
-import ./codesets { compile, explain, list_codes, outdated_rules }
+import ./codesets { compare, compile, explain, list_codes, outdated_rules, trace_changes }
 import ./src/catalog { Catalog }
+import ./src/cause_truth { lists }
 import ./src/definitions { Rule, Scope, Selector }
 import ./src/definitions_format { RuleWords, WrittenSet, is_set_as_written, sets_in }
 import ./src/expansion { disagreement_is_flagged }
@@ -132,6 +134,29 @@ pub proof fn written_exclusion_holds(
         prove vocabulary.is_active(parent)
         excluded_code_stays_out(catalog, number, :branch, parent, parent, child, child)
       }
+    }
+  }
+}
+
+// Reading the causes in place of the comparison misses nothing that it lists as a change.
+pub proof fn no_change_goes_unreviewed(before: Catalog, after: Catalog) {
+  claim if trace_changes(before, after, none) returns groups {
+    if compare(before, after) returns comparison {
+      every changes in comparison {
+        every listed in [changes.entered, changes.left, changes.flagged, changes.cleared] {
+          every change in listed { lists(groups, changes.set, change.code.id) }
+        }
+      }
+    }
+  }
+}
+
+// If only the definitions were edited, the vocabulary is never blamed.
+pub proof fn an_unchanged_release_is_no_cause(before: Catalog, after: Catalog, set: Str?) {
+  require identical(before.vocabulary, after.vocabulary)
+  claim if trace_changes(before, after, set) returns groups {
+    every group in groups {
+      group.cause is :set_added(_) | :set_removed(_) | :rule_gained(_) | :rule_lost(_)
     }
   }
 }

@@ -1,6 +1,7 @@
 // How each set differs between two catalogs. Sets are matched by name, and codes by id.
 
 import ./catalog { Catalog }
+import ./cause_truth { is_change }
 import ./expansion { Verdict }
 import ./outdated { OutdatedRule, bear_on, outdated_for_each }
 import ./vocabulary { Code, is_ascending }
@@ -108,18 +109,34 @@ pub fn set_names(before: Catalog, after: Catalog) -> List<Text> {
 
   claim is_ascending(result)
 
-  names = Set.of(before.set_numbers.keys() + after.set_numbers.keys()).keys().sorted()
-  prove names.all_distinct(name => name)
-  names
+  in_order(before.set_numbers.keys() + after.set_numbers.keys())
+}
+
+// Sorted, with no repeats.
+fn in_order(names: [Text]) -> List<Text> {
+  claim every name: Text { result.has(name) == names.has(name) }
+  claim is_ascending(result)
+
+  sorted = Set.of(names).keys().sorted()
+  prove sorted.all_distinct(name => name)
+  sorted
 }
 
 // The codes that entered, left, were flagged or were cleared, once each and in order of id.
 pub fn changes_in(set: Str, older: Side, newer: Side) -> List<Change> {
+  proved require identical(older.here, newer.there) and identical(older.there, newer.here)
+  claim every id: Text {
+    (any change in result { change.code.id == id }) == is_change(set, id, older.here, newer.here)
+  }
+
+  claim is_accurate(result, set, older.here, newer.here)
+
   ids = newer.only_here(set, :member)
     + older.only_here(set, :member)
     + newer.only_here(set, :needs_review)
     + older.only_here(set, :needs_review)
-  describe(Set.of(ids).keys().sorted(), set, older.here, newer.here)
+  prove every id: Text { ids.has(id) == is_change(set, id, older.here, newer.here) }
+  describe(in_order(ids), set, older.here, newer.here)
 }
 
 // `outdated` has the rules that bear on each set of the newer catalog.

@@ -102,15 +102,35 @@ pub fn Dag.reaching(self, goals: [Size]) -> BitSet {
 
 // The starts, and every node that one of them leads to.
 pub fn Dag.reached_from(self, starts: [Size]) -> Set<Size> {
+  claim every start in starts { result.has(start) }
+  claim every node in result {
+    node < @targets.size and every target in @targets[node] { result.has(target) }
+  }
+
   var found = Set.of(starts), queue = found.keys(), done = 0
   while done < queue.size {
     decreases @targets.size - done
+    invariant queue.all_distinct(node => node) and done <= @targets.size
+    invariant every node: Size { found.has(node) == queue.has(node) }
 
-    for target in @targets[queue[done]] {
+    // Nothing is missed, since every link out of a finished node has been followed.
+    invariant every at in 0..done {
+      queue[at] < @targets.size and every target in @targets[queue[at]] { found.has(target) }
+    }
+
+    current = queue[done]
+    for visited, target in @targets[current] {
+      invariant queue.all_distinct(node => node)
+      invariant every node: Size { found.has(node) == queue.has(node) }
+      invariant every other in @targets[current][..visited] { found.has(other) }
+
       if found.add(target) { queue.push(target) }
     }
 
     done += 1
+
+    // No node is finished twice, so the loop ends.
+    proof pigeonhole_in_range(queue[..done], node => node, 0, @targets.size)
   }
 
   found

@@ -1,6 +1,7 @@
 // The ways in which two catalogs can differ, so far as they change a verdict.
 
 import ./catalog { Catalog }
+import ./cause_truth { is_real }
 import ./comparison { Side }
 import ./dag { Dag }
 import ./definitions { Effect, Rule, Selector }
@@ -44,8 +45,33 @@ pub fn Difference.sentence(self) -> Text {
 // The rest of this file takes something that one side has, and says how the other side differs, if
 // it does. Codes go by their numbers on the first side.
 
+pub spec fn shows(side: Side, difference: Difference) -> Bool {
+  if side.is_newer {
+    is_real(difference, side.there, side.here)
+  } else {
+    is_real(difference, side.here, side.there)
+  }
+}
+
+// `graph` is one of the other release's.
+pub spec fn has_link_there(side: Side, graph: Dag, code: Size, target: Size) -> Bool {
+  code < side.counterparts.size
+    and target < side.counterparts.size
+    and side.counterparts[code] is some(from)
+    and side.counterparts[target] is some(to)
+    and graph.has_link(from, to)
+}
+
 // A code that the other release lacks was neither retired nor reinstated.
 pub fn retirement(side: Side, code: Size) -> Difference? {
+  claim if result is some(difference) { shows(side, difference) }
+  claim (result is none)
+    == if side.counterparts[code] is some(other) {
+      side.there.vocabulary.is_retired(other) == side.here.vocabulary.is_retired(code)
+    } else {
+      true
+    }
+
   entry = side.here.vocabulary.codes[code]
   other = side.there.vocabulary.codes[try side.counterparts[code]]
   if entry.is_retired == other.is_retired { return none }
@@ -57,15 +83,40 @@ pub fn retirement(side: Side, code: Size) -> Difference? {
 }
 
 pub fn missing_parent(side: Side, code: Size, parent: Size) -> Difference? {
+  proved require side.here.vocabulary.parents.has_link(code, parent)
+  claim if result is some(difference) { shows(side, difference) }
+  claim (result is none) == has_link_there(side, side.there.vocabulary.parents, code, parent)
+
   if is_linked_there(side, side.there.vocabulary.parents, code, parent) { return none }
   link = named_link(side, code, parent)
   if side.is_newer { :parent_gained(link) } else { :parent_lost(link) }
 }
 
 pub fn missing_replacement(side: Side, code: Size, replacement: Size) -> Difference? {
+  proved require side.here.vocabulary.replacements.has_link(code, replacement)
+  claim if result is some(difference) { shows(side, difference) }
+  claim (result is none)
+    == has_link_there(side, side.there.vocabulary.replacements, code, replacement)
+
   if is_linked_there(side, side.there.vocabulary.replacements, code, replacement) { return none }
   link = named_link(side, code, replacement)
   if side.is_newer { :replacement_gained(link) } else { :replacement_lost(link) }
+}
+
+pub spec fn keeps_replacements(side: Side, code: Size) -> Bool {
+  replacements = side.here.vocabulary.replacements
+  code < replacements.targets.size and every next in replacements.targets[code] {
+    has_link_there(side, side.there.vocabulary.replacements, code, next)
+  }
+}
+
+pub fn missing_replacements(side: Side, code: Size) -> List<Difference> {
+  claim every difference in result { shows(side, difference) }
+  claim if result.is_empty() { keeps_replacements(side, code) }
+
+  side.here.vocabulary.replacements.targets[code].filter_map(
+    replacement => missing_replacement(side, code, replacement)
+  )
 }
 
 fn is_linked_there(side: Side, graph: Dag, code: Size, target: Size) -> Bool {
@@ -79,20 +130,84 @@ fn named_link(side: Side, code: Size, target: Size) -> Link {
   Link { code: codes[code].id, target: codes[target].id }
 }
 
-// A set's rules with one effect. Each has a difference if the other side's set lacks it.
-pub fn compared_rules(side: Side, set: Str, effect: Effect) -> List<(Selector, Difference?)> {
-  others = Set.of(rules_of(side.there, set, effect).map(rule => rule.selector))
-  rules_of(side.here, set, effect).map(rule => {
-    if selector_there(side, rule.selector) is some(selector) and others.has(selector) {
-      return (rule.selector, none)
+spec fn has_rule_there(side: Side, set: Str, effect: Effect, selector: Selector) -> Bool {
+  side.there.set_numbers.get(set) is some(number)
+    and any rule in side.there.definitions[number].rules {
+      rule.effect == effect and match selector {
+        :codes(scope, named) => rule.selector is :codes(other_scope, other)
+          and other_scope == scope
+          and named < side.counterparts.size
+          and side.counterparts[named] == other
+        :set(_) => true
+      }
     }
+}
 
-    held = SetRule { set, rule: rule.text }
-    (
-      rule.selector,
-      some(if side.is_newer { Difference.rule_gained(held) } else { Difference.rule_lost(held) }),
-    )
+// `missing` says so if the other side's set has no rule with the same three words.
+pub data ComparedRule { selector: Selector, missing: Difference? }
+
+pub spec fn are_compared(rules: [ComparedRule], side: Side, set: Str, effect: Effect) -> Bool {
+  number = side.here.set_numbers.get(set) else return false
+  (every rule in rules { is_compared(side, set, effect, rule.selector, rule.missing) })
+    and every rule in side.here.definitions[number].rules {
+      if rule.effect == effect {
+        any compared in rules { compared.selector == rule.selector }
+      }
+    }
+}
+
+// A set's rules with one effect.
+pub fn compared_rules(side: Side, set: Str, effect: Effect) -> List<ComparedRule> {
+  claim are_compared(result, side, set, effect)
+
+  others = Set.of(rules_of(side.there, set, effect).map(rule => rule.selector))
+  prove are_selectors_of(others, side.there, set, effect)
+  rules_of(side.here, set, effect).map(rule => ComparedRule {
+    selector: rule.selector,
+    missing: missing_rule(side, set, rule, others),
   })
+}
+
+spec fn is_compared(
+  side: Side,
+  set: Str,
+  effect: Effect,
+  selector: Selector,
+  missing: Difference?,
+) -> Bool {
+  if missing is some(difference) {
+    shows(side, difference)
+  } else {
+    has_rule_there(side, set, effect, selector)
+  }
+}
+
+spec fn are_selectors_of(
+  selectors: Set<Selector>,
+  catalog: Catalog,
+  set: Str,
+  effect: Effect,
+) -> Bool {
+  number = catalog.set_numbers.get(set) else return false
+  rules = catalog.definitions[number].rules
+  (every rule in rules {
+    if rule.effect == effect { selectors.has(rule.selector) }
+  })
+    and every selector in selectors {
+      any rule in rules { rule.effect == effect and rule.selector == selector }
+    }
+}
+
+// `others` are what the other side's set selects, by its rules with the same effect.
+fn missing_rule(side: Side, set: Str, rule: Rule, others: Set<Selector>) -> Difference? {
+  proved require side.here.set_numbers.get(set) is some(number)
+    and side.here.definitions[number].rules.has(rule)
+  proved require are_selectors_of(others, side.there, set, rule.effect)
+  claim is_compared(side, set, rule.effect, rule.selector, result)
+
+  if selector_there(side, rule.selector) is some(selector) and others.has(selector) { return none }
+  held = SetRule { set, rule: rule.text }
+  if side.is_newer { :rule_gained(held) } else { :rule_lost(held) }
 }
 
 fn rules_of(catalog: Catalog, set: Str, effect: Effect) -> List<Rule> {

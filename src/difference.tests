@@ -71,7 +71,7 @@ test "a rule is matched by its three words, whatever its line or spacing" {
     """)
 
   rules = compared_rules(Side(before, after, is_newer: false), "s", :include)
-  expect rules.map(((_, difference)) => said(difference) else "kept") == [
+  expect rules.map(rule => said(rule.missing) else "kept") == [
     "kept",
     `set s lost the rule "include branch B"`,
     `set s lost the rule "include code C"`,

@@ -3,8 +3,15 @@
 // Each code takes its routes from the codes above it, and those that end alike are merged.
 
 import ./comparison { Side }
-import ./definitions { Effect, Scope, Selector }
-import ./difference { Difference, compared_rules, missing_parent, missing_replacement, retirement }
+import ./definitions { Effect, Scope }
+import ./difference {
+  ComparedRule, Difference, compared_rules, missing_parent, missing_replacement, retirement, shows,
+}
+import ./route_laws {
+  account_for, are_all_real, are_real, are_real_rules, cover_sets, follows_retired, follow_parents,
+  follow_replacements, follows_parents, go_on_as, routes_at, start_from, takes_from_parent,
+  takes_from_retired,
+}
 
 // What the other catalog makes of a route from a code to a rule that selects it.
 pub type Route =
@@ -17,95 +24,197 @@ pub type Route =
   | through_set(Text)
 
 // Some codes, each with its routes.
-type Routes = Map<Size, List<Route>>
+pub type Routes = Map<Size, List<Route>>
 
 // The routes of each of these active codes, to the set's rules that have this effect. A code that
 // none of them selects has none. Both catalogs must have the set.
 pub fn find_routes(side: Side, set: Str, effect: Effect, ids: [Text]) -> Map<Text, List<Route>> {
+  claim every id in ids { result.has(id) }
+  claim every id, routes in result { account_for(routes, side, set, effect, id) }
+
   codes = ids.map(id => side.here.vocabulary.numbers[id])
   rules = compared_rules(side, set, effect)
-  for_itself = through_replacements(side, starts(rules, except: :descendants))
-  for_descendants = through_replacements(side, starts(rules, except: :code))
+  for_itself = through_replacements(side, rules, except: :descendants)
+  for_descendants = through_replacements(side, rules, except: :code)
   inherited = through_parents(side, for_descendants, codes)
-  set_rules = rules.filter(((selector, _)) => selector is :set(_))
+  set_rules = rules.filter(rule => rule.selector is :set(_))
   var found = Map<Text, List<Route>>()
   for at, code in codes {
-    found[ids[at]] =
-      routes_of(for_itself, code) + inherited[code] + through_sets(side, set_rules, code)
+    invariant every id in ids[..at] { found.has(id) }
+    invariant every id, routes in found { account_for(routes, side, set, effect, id) }
+
+    by_sets = through_sets(side, set_rules, code)
+    proof route_laws.rules_are_accounted_for(
+      side, set, effect, rules, for_itself, for_descendants, inherited, by_sets, code,
+    )
+    found[ids[at]] = routes_of(for_itself, code) + inherited[code] + by_sets
   }
 
   found
 }
 
-fn routes_of(routes: Routes, code: Size) -> List<Route> { routes.get(code) else [] }
+fn routes_of(routes: Routes, code: Size) -> List<Route> {
+  claim result == routes_at(routes, code)
+
+  routes.get(code) else []
+}
 
 // The codes that the rules name, leaving out the rules with one scope.
-fn starts(rules: [(Selector, Difference?)], except: Scope) -> Routes {
+fn starts(side: Side, rules: [ComparedRule], except: Scope) -> Routes {
+  claim start_from(result, rules, except)
+  claim if are_real_rules(side, rules) { are_all_real(side, result) }
+
   var routes = Routes()
-  for (selector, missing) in rules {
-    if selector is :codes(scope, named) and scope != except {
+  for at, rule in rules {
+    invariant start_from(routes, rules[..at], except)
+    invariant if are_real_rules(side, rules) { are_all_real(side, routes) }
+
+    if rule.selector is :codes(scope, named) and scope != except {
       routes.get_or_insert(named, [])
-        .push(if missing is some(rule) { :missing_rule(rule) } else { :intact })
+        .push(if rule.missing is some(difference) { :missing_rule(difference) } else { :intact })
     }
   }
 
   routes
 }
 
-// Hands each retired code's routes on to its replacements, which have lower numbers.
-fn through_replacements(side: Side, named: Routes) -> Routes {
-  replacements = side.here.vocabulary.replacements
-  reached = replacements.reached_from(named.keys())
-  var routes = Routes()
-  for code in reverse reached.keys().sorted() {
-    handed_on = replacements.sources[code]
-      .filter(retired => reached.has(retired))
-      .flat_map(retired => {
-        across(
-          routes[retired],
-          missing_replacement(side, retired, code).map(link => retirement(side, retired) else link),
-        )
-      })
+// The routes of the codes that the rules name, and of all that replace them. A replacement has a
+// lower number than the codes that it replaces.
+fn through_replacements(side: Side, rules: [ComparedRule], except: Scope) -> Routes {
+  proved require are_real_rules(side, rules)
+  claim start_from(result, rules, except)
+  claim are_all_real(side, result) and follow_replacements(side, result)
 
-    routes[code] = distinct(routes_of(named, code) + handed_on)
+  replacements = side.here.vocabulary.replacements
+  named = starts(side, rules, except)
+  reached = replacements.reached_from(named.keys())
+  codes = reached.keys().sorted().reversed()
+  prove codes.all_distinct(code => code)
+  var routes = Routes()
+  for at, code in codes {
+    invariant are_all_real(side, routes)
+    invariant every other: Size { routes.has(other) == codes[..at].has(other) }
+    invariant every done, listed in routes {
+      go_on_as(routes_at(named, done), listed, true)
+        and follows_retired(side, reached, routes, done, listed)
+    }
+
+    routes[code] = from_retired(side, reached, routes, routes_of(named, code), code)
   }
 
+  prove every code: Size { routes.has(code) == reached.has(code) }
+  proof route_laws.every_link_is_followed(side, reached, routes)
+
   routes
+}
+
+// A code's own routes, and those of the codes that it replaces, so far as they were reached.
+fn from_retired(
+  side: Side,
+  reached: Set<Size>,
+  routes: Routes,
+  own: [Route],
+  code: Size,
+) -> List<Route> {
+  proved require are_all_real(side, routes) and are_real(side, own)
+  claim are_real(side, result) and go_on_as(own, result, true)
+  claim follows_retired(side, reached, routes, code, result)
+
+  vocabulary = side.here.vocabulary
+  var found = copy own
+  for at, retired in vocabulary.replacements.sources[code] {
+    invariant are_real(side, found) and go_on_as(own, found, true)
+    invariant every done in vocabulary.replacements.sources[code][..at] {
+      not reached.has(done) or takes_from_retired(side, routes, done, code, found)
+    }
+
+    if not reached.has(retired) { continue }
+    add_across(edit found, side, routes[retired], missing_replacement(side, retired, code), retired)
+  }
+
+  distinct(found)
 }
 
 // The routes that these codes and their ancestors have by way of their parents, which have lower
 // numbers. `roots` has the codes whose descendants are selected.
 fn through_parents(side: Side, roots: Routes, codes: [Size]) -> Routes {
-  parents = side.here.vocabulary.parents
+  proved require are_all_real(side, roots)
+  claim are_all_real(side, result) and follow_parents(side, roots, result)
+  claim every code in codes { result.has(code) }
+
+  lineage = side.here.vocabulary.parents.reached_from(codes).keys().sorted()
+  prove lineage.all_distinct(code => code)
   var routes = Routes()
-  for code in parents.reached_from(codes).keys().sorted() {
-    routes[code] = distinct(parents.targets[code].flat_map(parent => {
-      across(
-        routes_of(roots, parent) + routes[parent],
-        missing_parent(side, code, parent).map(link => retirement(side, parent) else link),
-      )
-    }))
+  for at, code in lineage {
+    invariant every other: Size { routes.has(other) == lineage[..at].has(other) }
+    invariant are_all_real(side, routes) and follow_parents(side, roots, routes)
+
+    routes[code] = from_parents(side, roots, routes, code)
   }
 
   routes
 }
 
-// Extends some routes by a link that's nearer to the code than their others.
-fn across(routes: [Route], missing: Difference?) -> List<Route> {
-  link = missing else return routes
-  routes.map(route => if route is :missing_rule(_) { route } else { :missing_link(link) })
+fn from_parents(side: Side, roots: Routes, routes: Routes, code: Size) -> List<Route> {
+  proved require are_all_real(side, roots) and are_all_real(side, routes)
+  claim are_real(side, result) and follows_parents(side, roots, routes, code, result)
+
+  parents = side.here.vocabulary.parents.targets[code]
+  var found = List<Route>()
+  for at, parent in parents {
+    invariant are_real(side, found)
+    invariant every done in parents[..at] {
+      takes_from_parent(side, roots, routes, done, code, found)
+    }
+
+    missing = missing_parent(side, code, parent)
+    add_across(edit found, side, routes_of(roots, parent), missing, parent)
+    add_across(edit found, side, routes[parent], missing, parent)
+  }
+
+  distinct(found)
 }
 
-fn through_sets(side: Side, rules: [(Selector, Difference?)], code: Size) -> List<Route> {
-  rules.filter_map(((selector, missing)) => {
-    :set(used) = selector else return none
+// Extends some routes by a link that leads to `end`, and is nearer to the code than their others.
+fn add_across(
+  edit found: List<Route>,
+  side: Side,
+  routes: [Route],
+  missing: Difference?,
+  end: Size,
+) {
+  proved require are_real(side, routes) and are_real(side, found)
+  proved require if missing is some(link) { shows(side, link) } else { true }
+  claim are_real(side, found)
+  claim go_on_as(routes, found, missing is none) and go_on_as(old found, found, true)
+
+  link = missing else return found.extend(routes)
+  cause = retirement(side, end) else link
+  found.append(routes.map(route => if route is :missing_rule(_) {
+    route
+  } else {
+    :missing_link(cause)
+  }))
+}
+
+fn through_sets(side: Side, rules: [ComparedRule], code: Size) -> List<Route> {
+  proved require are_real_rules(side, rules)
+  claim are_real(side, result) and cover_sets(result, side, rules, code)
+
+  rules.filter_map(rule => {
+    :set(used) = rule.selector else return none
     if side.here.expansions[used].verdict(code) is not :member { return none }
-    if missing is some(rule) {
-      Route.missing_rule(rule)
+    if rule.missing is some(difference) {
+      Route.missing_rule(difference)
     } else {
       Route.through_set(side.here.definitions[used].name)
     }
   })
 }
 
-pub fn distinct<T: Key + Copy>(items: [T]) -> List<T> { Set.of(items).into_list() }
+pub fn distinct<T: Key + Copy>(items: [T]) -> List<T> {
+  claim every item in items { result.has(item) }
+  claim every item in result { items.has(item) }
+
+  Set.of(items).keys()
+}

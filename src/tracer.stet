@@ -1,9 +1,12 @@
 // Works out why a code's verdict in a set differs between two catalogs. README.md has the steps.
 
 import ./catalog { Catalog }
+import ./cause_truth { has_active, is_real }
 import ./comparison { Side }
-import ./definitions { Effect }
-import ./difference { Difference, missing_replacement, retirement }
+import ./difference {
+  Difference, keeps_replacements, missing_replacement, missing_replacements, retirement,
+}
+import ./route_laws { are_real, give_a_cause }
 import ./routes { Route, distinct, find_routes }
 import ./selection { select }
 
@@ -15,8 +18,18 @@ pub type Tracer {
   pub readonly newer: Side,
   traced: Map<(Size, Size), List<Difference>>,
 }
+  claim identical(@older.here, @newer.there) and identical(@older.there, @newer.here)
+  claim @newer.is_newer and not @older.is_newer
+  claim every _, causes in @traced { are_causes(causes, @older.here, @newer.here) }
+
+// Whether there's at least one, and they're all real.
+pub spec fn are_causes(causes: [Difference], before: Catalog, after: Catalog) -> Bool {
+  not causes.is_empty() and every cause in causes { is_real(cause, before, after) }
+}
 
 pub fn Tracer.new(before: Catalog, after: Catalog) -> Tracer {
+  claim identical(result.older.here, before) and identical(result.newer.here, after)
+
   Tracer {
     older: Side(before, after, is_newer: false),
     newer: Side(after, before, is_newer: true),
@@ -26,11 +39,22 @@ pub fn Tracer.new(before: Catalog, after: Catalog) -> Tracer {
 
 // The causes of a change, once it's been traced.
 pub fn Tracer.causes_of(self, set: Str, id: Str) -> List<Difference> {
+  claim are_causes(result, @older.here, @newer.here)
+
   (before, after) = (@older.here, @newer.here)
-  if not before.set_numbers.has(set) { return [:set_added(set)] }
-  if not after.set_numbers.has(set) { return [:set_removed(set)] }
-  if not before.vocabulary.numbers.has(id) { return [:code_added(id)] }
-  code = after.vocabulary.numbers.get(id) else return [:code_dropped(id)]
+  match (before.set_numbers.has(set), after.set_numbers.has(set)) {
+    (false, true) => return [:set_added(set)]
+    (true, false) => return [:set_removed(set)]
+    else => {}
+  }
+
+  match (before.vocabulary.numbers.has(id), after.vocabulary.numbers.has(id)) {
+    (false, true) => return [:code_added(id)]
+    (true, false) => return [:code_dropped(id)]
+    else => {}
+  }
+
+  code = after.vocabulary.numbers[id]
   if retirement(@newer, code) is some(difference) { return [difference] }
   @traced.get((after.set_numbers[set], code)) else panic("a change is traced before it's needed")
 }
@@ -39,45 +63,72 @@ pub fn Tracer.causes_of(self, set: Str, id: Str) -> List<Difference> {
 // retired in both. The sets that it uses must be traced first. The numbers are the newer catalog's.
 pub fn Tracer.trace(edit self, set: Size, codes: [Size]) {
   after = @newer.here
-  older_set = @older.here.set_numbers.get(after.definitions[set].name) else return
-  var entered = List<Size>(), left = List<Size>(), retired = List<Size>()
-  for code in codes {
-    was = @newer.verdict_there(older_set, code) else continue
-    verdict = after.expansions[set].verdict(code)
-    if verdict == was or retirement(@newer, code) is not none { continue }
-    if after.vocabulary.codes[code].is_retired {
-      retired.push(code)
-    } else if verdict is :member {
-      entered.push(code)
-    } else {
-      left.push(code)
-    }
-  }
+  name = after.definitions[set].name
+  older_set = @older.here.set_numbers.get(name) else return
+  changed = codes.filter(code => {
+    @newer.verdict_there(older_set, code) is some(was)
+      and was != after.expansions[set].verdict(code)
+      and retirement(@newer, code) is none
+  })
 
-  @trace_active(set, entered, have_entered: true)
-  @trace_active(set, left, have_entered: false)
+  prove every code in changed { has_new_verdict(name, code, @older.here, after) }
+  active = changed.filter(code => not after.vocabulary.codes[code].is_retired)
+  entered = active.filter(code => after.expansions[set].verdict(code) is :member)
+  left = active.filter(code => after.expansions[set].verdict(code) is not :member)
+  retired = changed.filter(code => after.vocabulary.codes[code].is_retired)
+  @trace_active(name, entered, have_entered: true)
+  @trace_active(name, left, have_entered: false)
 
   // A code's replacements have lower numbers, so they're traced before it is.
-  for code in retired.sorted() { @traced[(set, code)] = @replacement_causes(set, code) }
+  for code in retired.sorted() { @traced[(set, code)] = @replacement_causes(name, code) }
 }
 
-fn Tracer.trace_active(edit self, set: Size, codes: [Size], have_entered: Bool) {
+// Whether both catalogs have the set and the code, and differ in the verdict but not in whether the
+// code is retired.
+spec fn has_new_verdict(set: Str, code: Size, before: Catalog, after: Catalog) -> Bool {
+  entry = after.vocabulary.codes.get(code) else return false
+  before.vocabulary.code_with(entry.id)?.is_retired == entry.is_retired
+    and before.verdict_on(set, entry.id) is some(was)
+    and after.verdict_on(set, entry.id) is some(now)
+    and was != now
+}
+
+fn Tracer.trace_active(edit self, set: Str, codes: [Size], have_entered: Bool) {
+  proved require every code in codes {
+    has_new_verdict(set, code, @older.here, @newer.here)
+      and @newer.here.vocabulary.is_active(code)
+      and (@newer.here.verdict_on(set, @newer.here.vocabulary.codes[code].id) == :member)
+        == have_entered
+  }
+
   if codes.is_empty() { return }
-  name = @newer.here.definitions[set].name
   ids = @newer.here.vocabulary.ids(codes)
   routes = if have_entered {
-    deciding_routes(@newer, @older, name, ids)
+    deciding_routes(@newer, @older, set, ids)
   } else {
-    deciding_routes(@older, @newer, name, ids)
+    deciding_routes(@older, @newer, set, ids)
   }
 
-  for at, code in codes {
-    @traced[(set, code)] = distinct(routes[at].flat_map(route => @route_causes(route, ids[at])))
-  }
+  number = @newer.here.set_numbers[set]
+  for at, code in codes { @traced[(number, code)] = @route_causes(routes[at], ids[at]) }
 }
 
-// The routes to the deciding rules of each of these codes, which are members only on the inside.
+// Whether a code is active in both releases, and a member only on the inside.
+spec fn is_only_inside(set: Str, id: Str, inside: Catalog, outside: Catalog) -> Bool {
+  has_active(inside.vocabulary, id)
+    and has_active(outside.vocabulary, id)
+    and inside.verdict_on(set, id) == :member
+    and outside.verdict_on(set, id) is some(verdict)
+    and verdict is not :member
+}
+
+// The routes to the deciding rules of each of these codes.
 fn deciding_routes(inside: Side, outside: Side, set: Str, ids: [Text]) -> List<List<Route>> {
+  proved require identical(inside.here, outside.there) and identical(inside.there, outside.here)
+  proved require inside.is_newer != outside.is_newer
+  proved require every id in ids { is_only_inside(set, id, inside.here, outside.here) }
+  claim every routes in result { give_a_cause(routes) and are_real(inside, routes) }
+
   catalog = outside.here
   rules = catalog.definitions[catalog.set_numbers[set]].rules
   included = select(catalog.vocabulary, catalog.expansions, rules, :include)
@@ -85,30 +136,120 @@ fn deciding_routes(inside: Side, outside: Side, set: Str, ids: [Text]) -> List<L
 
   exclusions = find_routes(outside, set, :exclude, ids)
   inclusions = find_routes(inside, set, :include, not_included)
-  ids.map(id => exclusions[id] + (inclusions.get(id) else []))
+  ids.map(id => {
+    proof route_laws.rules_decide(inside.here, set, id)
+    proof route_laws.rules_decide(outside.here, set, id)
+    if inclusions.get(id) is some(routes) { exclusions[id] + routes } else { exclusions[id] }
+  })
 }
 
-fn Tracer.route_causes(self, route: Route, id: Str) -> List<Difference> {
-  match route {
+fn Tracer.route_causes(self, routes: [Route], id: Str) -> List<Difference> {
+  proved require give_a_cause(routes) and are_real(@newer, routes)
+  claim are_causes(result, @older.here, @newer.here)
+
+  distinct(routes.flat_map(route => match route {
     :intact => []
     :missing_link(difference) | :missing_rule(difference) => [difference]
     :through_set(used) => @causes_of(used, id)
-  }
+  }))
 }
 
 // For a code that's retired in both releases.
-fn Tracer.replacement_causes(self, set: Size, code: Size) -> List<Difference> {
-  (before, after) = (@older.here, @newer.here)
-  name = after.definitions[set].name
-  older_code = before.vocabulary.numbers[after.vocabulary.codes[code].id]
-  lost = before.vocabulary.replacements.targets[older_code].filter_map(
-    replacement => missing_replacement(@older, older_code, replacement)
-  )
-  gained_or_changed = after.vocabulary.replacements.targets[code].flat_map(replacement => {
-    if missing_replacement(@newer, code, replacement) is some(gained) { return [gained] }
-    id = after.vocabulary.codes[replacement].id
-    if before.look_up(name, id) == after.look_up(name, id) { [] } else { @causes_of(name, id) }
-  })
+fn Tracer.replacement_causes(self, set: Str, code: Size) -> List<Difference> {
+  proved require has_new_verdict(set, code, @older.here, @newer.here)
+  proved require @newer.here.vocabulary.is_retired(code)
+  claim are_causes(result, @older.here, @newer.here)
 
-  distinct(lost + gained_or_changed)
+  (before, after) = (@older.here, @newer.here)
+  older_code = before.vocabulary.numbers[after.vocabulary.codes[code].id]
+  edits = missing_replacements(@older, older_code) + missing_replacements(@newer, code)
+  changed = @changed_replacements(set, code)
+
+  // With the same replacements, and the same verdict on each, the code's verdict would be the same.
+  prove if edits.is_empty() and changed.is_empty() {
+    before.expansions[before.set_numbers[set]].verdict(older_code)
+      == after.expansions[after.set_numbers[set]].verdict(code)
+  } by {
+    same_replacements_agree(@older, @newer, set, older_code, code)
+  }
+
+  prove not (edits.is_empty() and changed.is_empty())
+  inherited = changed.flat_map(id => @causes_of(set, id))
+  prove changed.is_empty() or not inherited.is_empty()
+  prove edits.is_empty() or are_causes(edits, before, after)
+  prove inherited.is_empty() or are_causes(inherited, before, after)
+  causes = edits + inherited
+  prove are_causes(causes, before, after)
+  distinct(causes)
+}
+
+// The replacements that a code kept, and whose verdicts in the set changed.
+fn Tracer.changed_replacements(self, set: Str, code: Size) -> List<Text> {
+  claim if result.is_empty() and keeps_replacements(@newer, code) {
+    have_same_verdicts(
+      set,
+      @newer.here.vocabulary.replacements.targets[code],
+      @older.here,
+      @newer.here,
+    )
+  }
+
+  (before, after) = (@older.here, @newer.here)
+  replacements = after.vocabulary.replacements.targets[code]
+  var changed = List<Text>()
+  for at, replacement in replacements {
+    invariant if changed.is_empty() and keeps_replacements(@newer, code) {
+      have_same_verdicts(set, replacements[..at], before, after)
+    }
+
+    if missing_replacement(@newer, code, replacement) is not none { continue }
+    id = after.vocabulary.codes[replacement].id
+    if before.look_up(set, id) != after.look_up(set, id) { changed.push(id) }
+  }
+
+  changed
+}
+
+spec fn have_same_verdicts(set: Str, codes: [Size], before: Catalog, after: Catalog) -> Bool {
+  every code in codes {
+    after.vocabulary.codes.get(code) is some(entry)
+      and before.verdict_on(set, entry.id) == after.verdict_on(set, entry.id)
+  }
+}
+
+proof fn same_replacements_agree(older: Side, newer: Side, set: Str, older_code: Size, code: Size) {
+  spec before = older.here
+  spec after = newer.here
+
+  require identical(before, newer.there) and identical(after, older.there)
+  require before.vocabulary.is_retired(older_code) and after.vocabulary.is_retired(code)
+  require newer.counterparts[code] == older_code
+  require before.set_numbers.has(set) and after.set_numbers.has(set)
+  require keeps_replacements(older, older_code) and keeps_replacements(newer, code)
+
+  spec was = before.expansions[before.set_numbers[set]]
+  spec now = after.expansions[after.set_numbers[set]]
+  spec older_replacements = before.vocabulary.replacements.targets[older_code]
+  spec replacements = after.vocabulary.replacements.targets[code]
+
+  require have_same_verdicts(set, replacements, before, after)
+
+  claim was.verdict(older_code) == now.verdict(code)
+
+  prove older.counterparts[older_code] == code
+  prove every next in replacements {
+    newer.counterparts[next] is some(other)
+      and older_replacements.has(other)
+      and was.verdict(other) == now.verdict(next)
+  }
+
+  prove every other in older_replacements {
+    older.counterparts[other] is some(next)
+      and replacements.has(next)
+      and newer.counterparts[next] == other
+      and was.verdict(other) == now.verdict(next)
+  }
+
+  prove was.consensus(older_replacements) == now.consensus(replacements)
+  prove was.follows_replacements(before.vocabulary) and now.follows_replacements(after.vocabulary)
 }
