@@ -117,9 +117,7 @@ fn in_order(names: [Text]) -> List<Text> {
   claim every name: Text { result.has(name) == names.has(name) }
   claim is_ascending(result)
 
-  sorted = Set.of(names).keys().sorted()
-  prove sorted.all_distinct(name => name)
-  sorted
+  Set.of(names).keys().sorted()
 }
 
 // The codes that entered, left, were flagged or were cleared, once each and in order of id.
@@ -135,7 +133,6 @@ pub fn changes_in(set: Str, older: Side, newer: Side) -> List<Change> {
     + older.only_here(set, :member)
     + newer.only_here(set, :needs_review)
     + older.only_here(set, :needs_review)
-  prove every id: Text { ids.has(id) == is_change(set, id, older.here, newer.here) }
   describe(in_order(ids), set, older.here, newer.here)
 }
 

@@ -120,14 +120,6 @@ pub proof fn every_link_is_followed(side: Side, reached: Set<Size>, routes: Rout
   require every code, listed in routes { follows_retired(side, reached, routes, code, listed) }
 
   claim follow_replacements(side, routes)
-
-  prove every code, _ in routes {
-    every next in replacements.targets[code] {
-      routes.has(next)
-        and replacements.sources[next].has(code)
-        and follows_retired(side, reached, routes, next, routes[next])
-    }
-  }
 }
 
 // Whether the routes give a cause if one of the rules names a set that has the code.

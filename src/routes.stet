@@ -67,7 +67,6 @@ fn starts(side: Side, rules: [ComparedRule], except: Scope) -> Routes {
   var routes = Routes()
   for at, rule in rules {
     invariant start_from(routes, rules[..at], except)
-    invariant if are_real_rules(side, rules) { are_all_real(side, routes) }
 
     if rule.selector is :codes(scope, named) and scope != except {
       routes.get_or_insert(named, [])

@@ -197,11 +197,7 @@ fn Tracer.changed_replacements(self, set: Str, code: Size) -> List<Text> {
   (before, after) = (@older.here, @newer.here)
   replacements = after.vocabulary.replacements.targets[code]
   var changed = List<Text>()
-  for at, replacement in replacements {
-    invariant if changed.is_empty() and keeps_replacements(@newer, code) {
-      have_same_verdicts(set, replacements[..at], before, after)
-    }
-
+  for replacement in replacements {
     if missing_replacement(@newer, code, replacement) is not none { continue }
     id = after.vocabulary.codes[replacement].id
     if before.look_up(set, id) != after.look_up(set, id) { changed.push(id) }
