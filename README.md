@@ -1,5 +1,5 @@
 # codesets
-A library for Go programs that compiles named sets over a hierarchy of medical codes, such as "all blood tests except bedside ones". It says whether a code belongs and why, follows the replacements of retired codes, and shows how a new release of the vocabulary changes each set. The caller keeps the files, and passes in their contents.
+A library for Go programs that compiles named sets over a hierarchy of medical codes, such as "all blood tests except bedside ones". It says whether a code belongs and why, follows the replacements of retired codes, and shows how a new release of the vocabulary changes each set, and why. The caller keeps the files, and passes in their contents.
 
 ## Try it
 The library is written in Stet and called through cgo, so it needs Stet, Go 1.24 and a C compiler. go/cmd/catalog is a small caller.
@@ -10,6 +10,7 @@ cd go
 go run ./cmd/catalog why ../examples/hospital.sets ../examples/2026.vocab lab-blood GLU-METER
 go run ./cmd/catalog list ../examples/hospital.sets ../examples/2027.vocab lab-blood
 go run ./cmd/catalog compare ../examples/hospital.sets ../examples/2026.vocab ../examples/2027.vocab
+go run ./cmd/catalog causes ../examples/hospital.sets ../examples/2026.vocab ../examples/hospital.sets ../examples/2027.vocab
 ```
 The first of those questions prints:
 ```text
@@ -43,12 +44,16 @@ verdict, err := catalog.Check("lab-blood", "GLU") // Member, NotMember or NeedsR
 | `catalog.Sets()`, `catalog.Release()` | The sets' names and titles, and the release's name |
 | `catalog.OutdatedRules()` | The outdated rules of all the sets, which are those that name a retired code |
 | `codesets.Compare(before, after)` | For each set, the codes that entered or left, those that gained or lost a flag for review, and the members that were retired but still belong, and its warnings in `after` |
+| `codesets.Causes(before, after)` | Every set's changes, grouped by cause. Each cause is given both as data and as a sentence. |
+| `codesets.CausesIn(before, after, set)` | The same for one set's changes. A name that neither catalog has is `ErrUnknownSet`. |
 
-A set's warnings are in the result's field `OutdatedRules`. They're the outdated rules that bear on the set: its own, and those of every set that it includes or excludes, directly or through others. They come in order of line, once each, whichever code is asked about and whether or not they changed a verdict. A set that `after` lacks has none. `Check` gives no warning, even if an exclusion has lapsed.
+A set's warnings are in the result's field `OutdatedRules`. They're the outdated rules that bear on the set: its own, and those of every set that it includes or excludes, directly or through others. They come in order of line, once each, whichever code is asked about and whether or not they changed a verdict. A set that `after` lacks has none. `Check`, `Causes` and `CausesIn` give no warning, even if an exclusion has lapsed.
 
 Any number of goroutines may share a catalog, and it's safe to close one that they're still using. With 500,000 codes and 2,000 large sets, compiling takes about 3 seconds and 330 MB, and a comparison half a second. A check takes about a microsecond. A small set takes memory only for its own codes. `Explain` and `List` read the rules of the set and of those that it uses, and no others.
 
 Each rule that names a retired code follows its replacements afresh, which is slow if they run to thousands. Explaining a code that has 8,000 replacements takes 3 seconds if a rule names it, against 3 ms for one that has 200. Each warning also has its own copy of the codes that its rule now applies to.
+
+With 400,000 codes and 1,500 sets, `Causes` traces 320,000 changes to 5,000 causes in about 2 seconds, and `CausesIn` takes 50 ms for a small set. Paths aren't followed one by one, so it doesn't matter how they multiply. But each ancestor of a changed code keeps its own list of causes, which takes a lot of memory if a hierarchy is thousands of levels deep and has a cause at each level.
 
 ## The files
 A vocabulary names its release, and then lists its codes:
@@ -91,6 +96,27 @@ Codes and sets' names are single words, and their case matters. Order and indent
 
 **A rule on a retired code can change its meaning after a merge or a split.** If GLU is merged into BLOOD, `include branch GLU` brings in every blood test. If BEDSIDE is replaced by its own children, `exclude descendants BEDSIDE` lets them in. With no replacement the rule selects nothing, which can let codes in too. Such a rule isn't refused, so read the warnings and mend it.
 
+## Why a set changed
+A **change** is a set and a code that a comparison lists as entered, left, flagged or cleared. The first step that fits gives its causes.
+1. Only one catalog has the set: `set S was added` or `was removed`.
+2. Only one release has the code: `X was added` or `was dropped`.
+3. It's retired in only one: `X was retired` or `was reinstated`.
+4. It's retired in both: `X gained the replacement R`, or `lost`, for each that differs, and the causes of each replacement that it kept whose verdict in this set changed.
+5. It's active in both: the causes from every deciding rule.
+
+The **deciding rules** are the set's exclusions that select the code in the catalog where it isn't a member. If no inclusion selects it there, the inclusions that select it in the other catalog are deciding too. Each gives its causes by the first of these that fits:
+- Only one catalog's set has a rule with those three words: `set S gained the rule "exclude code X"`, or `lost`.
+- It names a set: the causes of the code's change in that set.
+- It names a code. In the catalog where it selects our code, take every path by which it does so, up through parents and then back through replacements. On each, the cause is the first link that the other release lacks: `X gained the parent P` or `X gained the replacement R`, or `lost`. But if that link leads to a code that's retired in one release and active in the other, the cause is that this code `was retired` or `was reinstated`.
+
+A change with several causes is under each, in order of set and then of code. The cause with the most changes comes first, and ties are in byte order of the sentence. An edit that decides nothing isn't listed. `catalog causes` takes a set's name as an optional last argument, and prints like this:
+```text
+From release 2026 to 2027
+GAS gained the parent POC
+  bedside GAS (Blood gases): not a member -> member
+  lab-blood GAS (Blood gases): member -> not a member
+```
+
 NOTES.md has the rules on which the specification is silent.
 
 ## What's proved
@@ -102,11 +128,12 @@ The proofs cover the Stet library, from the bytes of the two files to its answer
 - **Reviews.** A retired code that isn't flagged has the same verdict as every code that its replacements lead to, however long the chain.
 - **Reasons.** Each reason's data is true, and agrees with its own set's verdict. It quotes a rule that selects the code, by a real path that's as short as any, or says rightly that no rule includes the code, or lists just its replacements. The first reason decides the verdict. None of the set's own rules is left out if it selects the code, or an active code that replaces it. Only tests check the sentences, that the reasons go on through the sets that the set uses and every retired replacement, and that none is repeated or unrelated.
 - **Comparisons.** A comparison covers every set of both catalogs, and says which were added or removed. It names exactly the codes that entered, left, were flagged, were cleared or were retired but still belong, each with its entry and its verdicts before and after.
+- **Causes.** Every change is under at least one cause, with its code's entry and its two verdicts, and nothing else is listed. For one named set, those are just that set's changes, and the name is refused exactly when neither catalog has it. Each cause's data is a real difference between the catalogs. It comes once, with at least one change, and the causes are in the order above. Only tests check that a change is under just the causes that the steps above give it, the sentences' wording, and that a cause's changes are in order and not repeated.
 - **Outdated rules.** `OutdatedRules` has every rule that names a retired code and no other. An explanation, a list and a set's part of a comparison each have every such rule that bears on that set and no other, and a removed set has none. They're all in order of line, each with its set and just the codes that it now applies to. That no rule is listed twice is only tested.
 - **Lists.** `Sets` has just the catalog's sets. It, and the codes in `List` and in a comparison, are in order, with no repeats.
 
-Two things are checked at run time, where only a bug could fail them, and cause a panic if one does: that a cycle is real before a file is refused for it, and that each code and set is numbered once, after those that it refers to.
+Three things are checked at run time, where only a bug could fail them, and cause a panic if one does: that a cycle is real before a file is refused for it, that each code and set is numbered once, after those that it refers to, and that each change has been traced before its causes are needed.
 
 All of the Go code is only tested, by test/hosts.sh. That includes building from a vendor folder, calls at the same time, the sizes above and the memory that sets take. If the library stops, Go gets an error and the catalog still works. The tests cause that by a lack of memory and by a bad argument, since no input is known to cause a panic.
 
-The library's calls are also compared with a plain model (tests/), on drawn files of up to 140 codes in varied layouts. Mistakes are planted in drawn files to test each refusal's line.
+The library's calls are also compared with a plain model (tests/), on drawn files of up to 140 codes in varied layouts. The model of causes lists every path, and is tried on edited catalogs and on unrelated ones. Mistakes are planted in drawn files to test each refusal's line.
