@@ -158,6 +158,7 @@ pub spec fn are_compared(rules: [ComparedRule], side: Side, set: Str, effect: Ef
 
 // A set's rules with one effect.
 pub fn compared_rules(side: Side, set: Str, effect: Effect) -> List<ComparedRule> {
+  require side.here.set_numbers.has(set) and side.there.set_numbers.has(set)
   claim are_compared(result, side, set, effect)
 
   others = Set.of(rules_of(side.there, set, effect).map(rule => rule.selector))

@@ -27,8 +27,10 @@ pub type Route =
 pub type Routes = Map<Size, List<Route>>
 
 // The routes of each of these active codes, to the set's rules that have this effect. A code that
-// none of them selects has none. Both catalogs must have the set.
+// none of them selects has none.
 pub fn find_routes(side: Side, set: Str, effect: Effect, ids: [Text]) -> Map<Text, List<Route>> {
+  require side.here.set_numbers.has(set) and side.there.set_numbers.has(set)
+  require ids.all(id => side.here.vocabulary.numbers.has(id))
   claim every id in ids { result.has(id) }
   claim every id, routes in result { account_for(routes, side, set, effect, id) }
 
