@@ -113,7 +113,7 @@ pub proof fn written_exclusion_holds(
   id: Str,
 ) {
   require sets_in(statements_in(rows(definitions_file))).has(set) and set.name == name
-  require set.rules.has(rule) and rule.effect == "exclude" and rule.kind == "branch"
+  require set.rules.has(rule) and rule.verb == "exclude" and rule.kind == "branch"
   require codes_in_file(vocabulary_file).has(code) and code.node.name == id
   require not code.is_retired and code.node.targets.has(rule.target)
   claim if compile(vocabulary_file, definitions_file) returns catalog {

@@ -55,7 +55,7 @@ spec fn is_only_here(held: SetRule, here: Catalog, there: Catalog) -> Bool {
 }
 
 spec fn say_the_same(here: Catalog, rule: Rule, there: Catalog, other: Rule) -> Bool {
-  rule.effect == other.effect and match rule.selector {
+  rule.effect == other.effect and rule.is_keep == other.is_keep and match rule.selector {
     :codes(scope, named) => other.selector is :codes(other_scope, other_named)
       and scope == other_scope
       and here.vocabulary.codes.get(named)?.id == there.vocabulary.codes.get(other_named)?.id

@@ -18,7 +18,9 @@ pub type Scope = code | descendants | branch
 // A code goes by its number in the vocabulary, and a set by its position among the definitions.
 pub type Selector = codes(Scope, Size) | set(Size)
 
-pub data Rule { effect: Effect, selector: Selector, line: Int, text: Text }
+// "keep code X" is "include code X" with `is_keep`, which only matters once X is withdrawn.
+pub data Rule { effect: Effect, selector: Selector, is_keep: Bool = false, line: Int, text: Text }
+
 pub data Definition { name: Text, title: Text, rules: List<Rule> }
 
 pub fn Definition.used_sets(self) -> List<Size> {
@@ -27,7 +29,14 @@ pub fn Definition.used_sets(self) -> List<Size> {
 
 // A set as it's written, before its names are looked up. A rule with no scope names a set.
 type Entry { heading: Mention, title: Str, rules: List<WrittenRule> }
-type WrittenRule { effect: Effect, scope: Scope?, target: Mention }
+type WrittenRule { verb: Verb, scope: Scope?, target: Mention }
+
+// A rule's first word.
+table Verb | effect: Effect {
+  include  | :include
+  exclude  | :exclude
+  keep     | :include
+}
 
 spec fn Entry.written(self) -> WrittenSet {
   WrittenSet {
@@ -41,7 +50,7 @@ spec fn WrittenRule.words(self) -> RuleWords {
   kind = @scope?.name else "set"
   RuleWords {
     line: @target.line,
-    effect: @effect.name.bytes,
+    verb: @verb.name.bytes,
     kind: kind.bytes,
     target: @target.name.bytes,
   }
@@ -82,7 +91,7 @@ fn number_sets(entries: [Entry], order: [u32], vocabulary: Vocabulary) -> List<D
     Entry { heading, title, rules } = entries[position]
 
     // Such a set would be empty, when its author probably meant "everything except these".
-    if not rules.any(rule => rule.effect is :include) {
+    if not rules.any(rule => rule.verb.effect is :include) {
       fail mistake_at(heading, "set {heading.name} has no include rule")
     }
 
@@ -143,10 +152,10 @@ fn read_line(take line: Line, edit entries: List<Entry>) {
     return
   }
 
-  effect = Effect.from_name(word)
-    else fail line.mistake("expected set, include or exclude, not \"{word}\"")
+  verb = Verb.from_name(word)
+    else fail line.mistake("expected set, include, exclude or keep, not \"{word}\"")
   if entries.is_empty() { fail line.mistake("a rule belongs under a \"set\" line") }
-  entries[entries.size - 1].rules.push(read_rule(effect, line))
+  entries[entries.size - 1].rules.push(read_rule(verb, line))
 }
 
 // What one more statement makes of the sets so far.
@@ -159,15 +168,16 @@ spec fn with_statement(sets: [WrittenSet], statement: Statement) -> [WrittenSet]
   sets[..sets.size - 1] + [WrittenSet { ..open, rules: open.rules + [rule_in(statement)] }]
 }
 
-fn read_rule(effect: Effect, take line: Line) -> WrittenRule {
-  choices = "code, descendants, branch or set"
+fn read_rule(verb: Verb, take line: Line) -> WrittenRule {
+  choices = if verb is :keep { "code" } else { "code, descendants, branch or set" }
   word = line.word(choices)
   scope = Scope.from_name(word)
-  if scope is none and word != "set" { fail line.mistake("expected {choices}, not \"{word}\"") }
+  is_allowed = if verb is :keep { scope == :code } else { scope is not none or word == "set" }
+  if not is_allowed { fail line.mistake("expected {choices}, not \"{word}\"") }
 
   target = line.mention(if scope is none { "a set's name" } else { "a code" })
   line.finish()
-  WrittenRule { effect, scope, target }
+  WrittenRule { verb, scope, target }
 }
 
 fn Entry.outline(self) -> Outline {
@@ -195,5 +205,11 @@ fn WrittenRule.resolve(self, vocabulary: Vocabulary, set_numbers: Map<Text, Size
   }
 
   kind = @scope?.name else "set"
-  Rule { effect: @effect, selector, line: @target.line, text: "{@effect.name} {kind} {name}" }
+  Rule {
+    effect: @verb.effect,
+    selector,
+    is_keep: @verb is :keep,
+    line: @target.line,
+    text: "{@verb.name} {kind} {name}",
+  }
 }

@@ -31,7 +31,8 @@ fn refusal(contents: Str) -> Text {
 test "a rule that can't be read is refused, and never skipped" {
   expect refusal("set") == "1: expected the set's name"
   expect refusal("include code A") == `1: a rule belongs under a "set" line`
-  expect refusal("set s\nexlude code A") == `2: expected set, include or exclude, not "exlude"`
+  expect refusal("set s\nexlude code A")
+    == `2: expected set, include, exclude or keep, not "exlude"`
   expect refusal("set s\nexclude A") == `2: expected code, descendants, branch or set, not "A"`
   expect refusal("set s\nexclude code") == "2: expected a code"
   expect refusal("set s\nexclude code A B") == `2: expected the end of the line, not "B"`

@@ -8,13 +8,13 @@ import ./outline { Node, fit_together }
 import ./vocabulary { Vocabulary }
 
 // A rule's three words, as in "exclude branch BEDSIDE".
-pub spec data RuleWords { line: Int, effect: List<u8>, kind: List<u8>, target: List<u8> }
+pub spec data RuleWords { line: Int, verb: List<u8>, kind: List<u8>, target: List<u8> }
 pub spec data WrittenSet { name: List<u8>, title: List<u8>, rules: List<RuleWords> }
 
 pub spec fn rule_in(statement: Statement) -> RuleWords {
   RuleWords {
     line: statement.line,
-    effect: statement.word(0),
+    verb: statement.word(0),
     kind: statement.word(1),
     target: statement.word(2),
   }
@@ -58,16 +58,18 @@ pub spec fn is_rule(statement: Statement) -> Bool {
   statement.has_two_words()
     and has_word(statement.after(2))
     and is_over(statement.after(3))
-    and (rule.effect == "include" or rule.effect == "exclude")
+    and (rule.verb == "include"
+      or rule.verb == "exclude"
+      or (rule.verb == "keep" and rule.kind == "code"))
     and (rule.kind == "code"
       or rule.kind == "descendants"
       or rule.kind == "branch"
       or rule.kind == "set")
 }
 
-// Whether a set has an include rule, and names only these codes.
+// Whether a set has a rule that includes or keeps, and names only these codes.
 pub spec fn WrittenSet.is_usable(self, ids: [List<u8>]) -> Bool {
-  (any rule in @rules { rule.effect == "include" })
+  (any rule in @rules { rule.verb == "include" or rule.verb == "keep" })
     and every rule in @rules { rule.kind == "set" or ids.has(rule.target) }
 }
 
@@ -114,8 +116,9 @@ pub spec fn is_rule_as_written(
   words: RuleWords,
 ) -> Bool {
   rule.line == words.line
-    and rule.text == words.effect + " " + words.kind + " " + words.target
-    and rule.effect.name == words.effect
+    and rule.text == words.verb + " " + words.kind + " " + words.target
+    and rule.is_keep == (words.verb == "keep")
+    and if rule.is_keep { rule.effect is :include } else { rule.effect.name == words.verb }
     and match rule.selector {
       :set(used) =>
         words.kind == "set" and used < definitions.size and definitions[used].name == words.target

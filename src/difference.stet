@@ -130,10 +130,10 @@ fn named_link(side: Side, code: Size, target: Size) -> Link {
   Link { code: codes[code].id, target: codes[target].id }
 }
 
-spec fn has_rule_there(side: Side, set: Str, effect: Effect, selector: Selector) -> Bool {
+spec fn has_rule_there(side: Side, set: Str, effect: Effect, compared: ComparedRule) -> Bool {
   side.there.set_numbers.get(set) is some(number)
     and any rule in side.there.definitions[number].rules {
-      rule.effect == effect and match selector {
+      rule.effect == effect and rule.is_keep == compared.is_keep and match compared.selector {
         :codes(scope, named) => rule.selector is :codes(other_scope, other)
           and other_scope == scope
           and named < side.counterparts.size
@@ -144,14 +144,16 @@ spec fn has_rule_there(side: Side, set: Str, effect: Effect, selector: Selector)
 }
 
 // `missing` says so if the other side's set has no rule with the same three words.
-pub data ComparedRule { selector: Selector, missing: Difference? }
+pub data ComparedRule { selector: Selector, is_keep: Bool, missing: Difference? }
 
 pub spec fn are_compared(rules: [ComparedRule], side: Side, set: Str, effect: Effect) -> Bool {
   number = side.here.set_numbers.get(set) else return false
-  (every rule in rules { is_compared(side, set, effect, rule.selector, rule.missing) })
+  (every rule in rules { is_compared(side, set, effect, rule) })
     and every rule in side.here.definitions[number].rules {
       if rule.effect == effect {
-        any compared in rules { compared.selector == rule.selector }
+        any compared in rules {
+          compared.selector == rule.selector and compared.is_keep == rule.is_keep
+        }
       }
     }
 }
@@ -161,30 +163,21 @@ pub fn compared_rules(side: Side, set: Str, effect: Effect) -> List<ComparedRule
   require side.here.set_numbers.has(set) and side.there.set_numbers.has(set)
   claim are_compared(result, side, set, effect)
 
-  others = Set.of(rules_of(side.there, set, effect).map(rule => rule.selector))
+  others = Set.of(rules_of(side.there, set, effect).map(rule => (rule.selector, rule.is_keep)))
   prove are_selectors_of(others, side.there, set, effect)
-  rules_of(side.here, set, effect).map(rule => ComparedRule {
-    selector: rule.selector,
-    missing: missing_rule(side, set, rule, others),
-  })
+  rules_of(side.here, set, effect).map(rule => compare_rule(side, set, rule, others))
 }
 
-spec fn is_compared(
-  side: Side,
-  set: Str,
-  effect: Effect,
-  selector: Selector,
-  missing: Difference?,
-) -> Bool {
-  if missing is some(difference) {
+spec fn is_compared(side: Side, set: Str, effect: Effect, rule: ComparedRule) -> Bool {
+  if rule.missing is some(difference) {
     shows(side, difference)
   } else {
-    has_rule_there(side, set, effect, selector)
+    has_rule_there(side, set, effect, rule)
   }
 }
 
 spec fn are_selectors_of(
-  selectors: Set<Selector>,
+  selectors: Set<(Selector, Bool)>,
   catalog: Catalog,
   set: Str,
   effect: Effect,
@@ -192,23 +185,32 @@ spec fn are_selectors_of(
   number = catalog.set_numbers.get(set) else return false
   rules = catalog.definitions[number].rules
   (every rule in rules {
-    if rule.effect == effect { selectors.has(rule.selector) }
+    if rule.effect == effect { selectors.has((rule.selector, rule.is_keep)) }
   })
     and every selector in selectors {
-      any rule in rules { rule.effect == effect and rule.selector == selector }
+      any rule in rules {
+        rule.effect == effect and (rule.selector, rule.is_keep) == selector
+      }
     }
 }
 
-// `others` are what the other side's set selects, by its rules with the same effect.
-fn missing_rule(side: Side, set: Str, rule: Rule, others: Set<Selector>) -> Difference? {
+// `others` has the selector and `is_keep` of each rule with the same effect in the other side's
+// set.
+fn compare_rule(side: Side, set: Str, rule: Rule, others: Set<(Selector, Bool)>) -> ComparedRule {
   proved require side.here.set_numbers.get(set) is some(number)
     and side.here.definitions[number].rules.has(rule)
   proved require are_selectors_of(others, side.there, set, rule.effect)
-  claim is_compared(side, set, rule.effect, rule.selector, result)
+  claim result.selector == rule.selector and result.is_keep == rule.is_keep
+  claim is_compared(side, set, rule.effect, result)
 
-  if selector_there(side, rule.selector) is some(selector) and others.has(selector) { return none }
+  Rule { selector, is_keep, .. } = rule
+  if selector_there(side, selector) is some(other) and others.has((other, is_keep)) {
+    return ComparedRule { selector, is_keep, missing: none }
+  }
+
   held = SetRule { set, rule: rule.text }
-  if side.is_newer { :rule_gained(held) } else { :rule_lost(held) }
+  missing: Difference = if side.is_newer { :rule_gained(held) } else { :rule_lost(held) }
+  ComparedRule { selector, is_keep, missing }
 }
 
 fn rules_of(catalog: Catalog, set: Str, effect: Effect) -> List<Rule> {

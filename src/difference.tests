@@ -56,6 +56,8 @@ test "a rule is matched by its three words, whatever its line or spacing" {
       include branch B
       include code C
       include set t
+      keep code A
+      keep code B
     set t
       include code A
     """)
@@ -68,6 +70,7 @@ test "a rule is matched by its three words, whatever its line or spacing" {
       exclude code C
       include descendants B
       include   code   A  # As before.
+      keep code B
     """)
 
   rules = compared_rules(Side(before, after, is_newer: false), "s", :include)
@@ -75,6 +78,8 @@ test "a rule is matched by its three words, whatever its line or spacing" {
     "kept",
     `set s lost the rule "include branch B"`,
     `set s lost the rule "include code C"`,
+    "kept",
+    `set s lost the rule "keep code A"`,
     "kept",
   ]
 }

@@ -25,8 +25,13 @@ const vocabulary_mistakes: List<(Text, Text)> = [
 ]
 
 const definitions_mistakes: List<(Text, Text)> = [
-  ("set new; include set OLD; !exlude set OLD", `expected set, include or exclude, not "exlude"`),
+  (
+    "set new; include set OLD; !exlude set OLD",
+    `expected set, include, exclude or keep, not "exlude"`,
+  ),
   ("set new; include set OLD; !exclude sets OLD", "expected code, descendants, branch or set"),
+  ("set new; include set OLD; !keep set OLD", `expected code, not "set"`),
+  ("set new; !keep code NEW", "unknown code NEW"),
   ("set new; include set OLD; !exclude branch", "expected a code"),
   ("set new; include set OLD; !exclude set OLD OLD", "expected the end of the line"),
   ("set new; include set OLD; !exclude descendants NEW", "unknown code NEW"),
