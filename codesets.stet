@@ -179,7 +179,8 @@ export fn trace_changes(before: Catalog, after: Catalog, set: Str?) -> List<Caus
   trace_one(before, after, name)
 }
 
-// The rules that name a retired code, in the order that they're written.
+// The rules that name a retired code, in the order that they're written, except for those that keep
+// a withdrawn one.
 export fn outdated_rules(catalog: Catalog) -> List<OutdatedRule> {
   claim are_all_outdated(result, catalog)
 

@@ -60,11 +60,13 @@ pub proof fn exclusion_holds_or_is_reported(catalog: Catalog, set: Size, rule: R
 }
 
 // Nobody is told that a code belongs, with no hint that one of the set's rules has lost its code.
+// An inclusion that keeps a withdrawn code still has it.
 pub proof fn no_warning_means_no_lapse(catalog: Catalog, set: Size, rule: Rule, id: Str) {
   require set < catalog.definitions.size and catalog.definitions[set].rules.has(rule)
   claim if explain(catalog, catalog.definitions[set].name, id) returns explanation {
     if explanation.outdated_rules.is_empty() and rule.selector is :codes(_, named) {
       not catalog.vocabulary.is_retired(named)
+        or (rule.is_keep and catalog.vocabulary.is_withdrawn(named))
     }
   }
 }
@@ -96,7 +98,7 @@ pub proof fn excluded_set_stays_out(catalog: Catalog, set: Size, other: Size, co
   decreases code
 
   vocabulary = catalog.vocabulary
-  if vocabulary.is_retired(code) and vocabulary.replacements.targets[code].first() is some(next) {
+  if vocabulary.is_replaced(code) and vocabulary.replacements.targets[code].first() is some(next) {
     excluded_set_stays_out(catalog, set, other, next)
   }
 }

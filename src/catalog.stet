@@ -46,7 +46,7 @@ pub spec fn obeys(
   earlier: [Expansion],
 ) -> Bool {
   set.follows_replacements(vocabulary) and every code: Size {
-    vocabulary.is_retired(code)
+    vocabulary.is_replaced(code)
       or (set.verdict(code) is :member) == is_chosen(vocabulary, earlier, rules, code)
   }
 }

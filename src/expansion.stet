@@ -1,4 +1,4 @@
-// A set's verdict on every code of a release. A retired code's comes from its replacements.
+// A set's verdict on every code of a release. A replaced code's comes from its replacements.
 
 import bitset { BitSet }
 import ./code_set { CodeSet }
@@ -26,7 +26,7 @@ pub spec fn Expansion.consensus(self, codes: [Size]) -> Verdict {
 
 pub spec fn Expansion.follows_replacements(self, vocabulary: Vocabulary) -> Bool {
   every code: Size {
-    if vocabulary.is_retired(code) {
+    if vocabulary.is_replaced(code) {
       @verdict(code) == @consensus(vocabulary.replacements.targets[code])
         and not (@members.has(code) and @flagged.has(code))
     } else {
@@ -35,11 +35,14 @@ pub spec fn Expansion.follows_replacements(self, vocabulary: Vocabulary) -> Bool
   }
 }
 
-// Extends a set's active members with a verdict on each retired code.
-pub fn expand(vocabulary: Vocabulary, active: [Size]) -> Expansion {
-  proved require every code in active { vocabulary.is_active(code) }
+// Extends the members that a set's rules chose with a verdict on each replaced code.
+pub fn expand(vocabulary: Vocabulary, chosen: [Size]) -> Expansion {
+  proved require every code in chosen {
+    vocabulary.is_active(code) or vocabulary.is_withdrawn(code)
+  }
+
   claim every code: Size {
-    vocabulary.is_retired(code) or result.members.has(code) == active.has(code)
+    vocabulary.is_replaced(code) or result.members.has(code) == chosen.has(code)
   }
 
   claim result.follows_replacements(vocabulary)
@@ -47,13 +50,13 @@ pub fn expand(vocabulary: Vocabulary, active: [Size]) -> Expansion {
   // Only a code that leads to a member can belong or be in doubt. These are in ascending order, so
   // each one's replacements are settled before it is.
   replacements = vocabulary.replacements
-  leading = replacements.reaching(active)
+  leading = replacements.reaching(chosen)
   candidates = leading.list()
 
-  var members = BitSet.of(active)
+  var members = BitSet.of(chosen)
   for at, code in candidates {
     invariant every other: Size {
-      vocabulary.is_retired(other) or members.has(other) == active.has(other)
+      vocabulary.is_replaced(other) or members.has(other) == chosen.has(other)
     }
 
     invariant every other: Size {
@@ -61,7 +64,7 @@ pub fn expand(vocabulary: Vocabulary, active: [Size]) -> Expansion {
     }
 
     invariant every other: Size {
-      if vocabulary.is_retired(other) {
+      if vocabulary.is_replaced(other) {
         members.has(other)
           == (leading.has(other)
             and (at == candidates.size or other < candidates[at])
@@ -69,17 +72,17 @@ pub fn expand(vocabulary: Vocabulary, active: [Size]) -> Expansion {
       }
     }
 
-    // An active candidate has no replacements, and is a member already.
+    // A candidate with no replacements was chosen, so it's a member already.
     if replacements.targets[code].all(next => members.has(next)) { members.add(code) }
   }
 
   var flagged = copy leading
   flagged.remove_all(members)
   prove every code: Size {
-    if vocabulary.is_retired(code) {
+    if vocabulary.is_replaced(code) {
       leading.has(code) == any next in replacements.targets[code] { leading.has(next) }
     } else {
-      leading.has(code) == active.has(code)
+      leading.has(code) == chosen.has(code)
     }
   }
 

@@ -1,18 +1,21 @@
 // The rules that name a retired code. Nothing else warns that such a rule has changed its meaning,
-// or lapsed.
+// or lapsed. A rule that keeps a withdrawn code isn't among them, since its author meant it.
 
 import ./catalog { Catalog }
 import ./definitions { Definition, Rule }
 import ./vocabulary { Vocabulary, is_ascending }
 
-// A rule that names a retired code. It applies to `current_codes` instead, which may be empty.
+// A rule that names a retired code. `current_codes` are the active codes that it applies to
+// instead.
 pub data OutdatedRule { set: Text, line: Int, rule: Text, current_codes: List<Text> }
 
 pub spec fn is_outdated(vocabulary: Vocabulary, rule: Rule) -> Bool {
-  rule.selector is :codes(_, named) and vocabulary.is_retired(named)
+  rule.selector is :codes(_, named)
+    and vocabulary.is_retired(named)
+    and not (rule.is_keep and vocabulary.is_withdrawn(named))
 }
 
-// Whether this cites an outdated rule, with just the codes that it now applies to.
+// Whether this cites an outdated rule, with just the active codes that it now applies to.
 pub spec fn OutdatedRule.reports(
   self,
   vocabulary: Vocabulary,
@@ -22,8 +25,8 @@ pub spec fn OutdatedRule.reports(
   @set == set.name
     and @line == rule.line
     and @rule == rule.text
+    and is_outdated(vocabulary, rule)
     and rule.selector is :codes(_, named)
-    and vocabulary.is_retired(named)
     and is_ascending(@current_codes)
     and every id: Text {
       @current_codes.has(id)
@@ -181,6 +184,7 @@ fn report(vocabulary: Vocabulary, set: Definition, rule: Rule) -> OutdatedRule? 
 
   :codes(_, named) = rule.selector else return none
   if not vocabulary.codes[named].is_retired { return none }
+  if rule.is_keep and vocabulary.is_final(named) { return none }
   current_codes = vocabulary.sorted_ids(vocabulary.current_codes(named))
   OutdatedRule { set: set.name, line: rule.line, rule: rule.text, current_codes }
 }

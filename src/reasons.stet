@@ -98,7 +98,7 @@ fn causes(catalog: Catalog, set: Size, ancestors: Walk) -> List<Cause> {
   claim every cause in result { is_true_cause(catalog, cause, set, ancestors.start) }
   claim result.first() is some(first) and first is not :overruled(_)
   claim every rule in catalog.definitions[set].rules {
-    if selects(catalog.vocabulary, catalog.expansions, rule.selector, ancestors.start) {
+    if selects(catalog.vocabulary, catalog.expansions, rule, ancestors.start) {
       any cause in result { is_citation(catalog, cause, rule, ancestors.start) }
     }
   }
@@ -125,7 +125,7 @@ fn matches(catalog: Catalog, rules: [Rule], effect: Effect, ancestors: Walk) -> 
   claim every cited in result { cites_one(catalog, cited, rules, effect, ancestors.start) }
   claim every rule in rules {
     if rule.effect == effect
-        and selects(catalog.vocabulary, catalog.expansions, rule.selector, ancestors.start) {
+        and selects(catalog.vocabulary, catalog.expansions, rule, ancestors.start) {
       any cited in result { cites(catalog, cited, rule, ancestors.start) }
     }
   }
@@ -138,7 +138,7 @@ fn matches(catalog: Catalog, rules: [Rule], effect: Effect, ancestors: Walk) -> 
 fn match_rule(catalog: Catalog, rule: Rule, ancestors: Walk) -> Match? {
   proved require is_ancestry(catalog, ancestors)
   claim (result is not none)
-    == selects(catalog.vocabulary, catalog.expansions, rule.selector, ancestors.start)
+    == selects(catalog.vocabulary, catalog.expansions, rule, ancestors.start)
   claim if result is some(cited) { cites(catalog, cited, rule, ancestors.start) }
 
   vocabulary = catalog.vocabulary

@@ -1,8 +1,8 @@
-// Which active codes a set's rules choose.
+// Which active and withdrawn codes a set's rules choose.
 
 import bitset { BitSet }
 import ./dag { Dag }
-import ./definitions { Effect, Rule, Scope, Selector }
+import ./definitions { Effect, Rule, Scope }
 import ./expansion { Expansion }
 import ./vocabulary { Vocabulary }
 
@@ -15,18 +15,39 @@ pub spec fn covers(parents: Dag, scope: Scope, root: Size, code: Size) -> Bool {
   }
 }
 
-// `sets` are the sets that a rule may use. A rule that names a retired code applies to its
-// replacements, or else an exclusion would lapse when its code was renamed.
-pub spec fn selects(
-  vocabulary: Vocabulary,
-  sets: [Expansion],
-  selector: Selector,
-  code: Size,
-) -> Bool {
-  match selector {
+// Whether a rule's scope starts at `root`. A rule that names a retired code applies to its
+// replacements, or else an exclusion would lapse when its code was renamed. An exclusion applies to
+// withdrawn ones too, or the code that it names could follow a kept replacement into the set.
+pub spec fn applies_to(vocabulary: Vocabulary, rule: Rule, root: Size) -> Bool {
+  rule.selector is :codes(_, named)
+    and if not vocabulary.is_withdrawn(root) {
+      vocabulary.stands_for(root, named)
+    } else if rule.effect is :exclude {
+      vocabulary.replacements.reaches(named, root)
+    } else {
+      rule.is_keep and root == named
+    }
+}
+
+// The codes that a rule applies to, given the one that it names.
+pub fn roots_of(vocabulary: Vocabulary, rule: Rule, named: Size) -> List<Size> {
+  proved require rule.selector is :codes(_, code) and code == named
+  claim every root: Size { result.has(root) == applies_to(vocabulary, rule, root) }
+
+  if rule.effect is :exclude { return vocabulary.final_codes(named) }
+  if rule.is_keep and vocabulary.is_final(named) {
+    [named]
+  } else {
+    vocabulary.current_codes(named)
+  }
+}
+
+// `sets` are the sets that a rule may use.
+pub spec fn selects(vocabulary: Vocabulary, sets: [Expansion], rule: Rule, code: Size) -> Bool {
+  match rule.selector {
     :set(other) => other < sets.size and sets[other].verdict(code) is :member
-    :codes(scope, named) => any root: Size {
-      vocabulary.stands_for(root, named) and covers(vocabulary.parents, scope, root, code)
+    :codes(scope, _) => any root: Size {
+      applies_to(vocabulary, rule, root) and covers(vocabulary.parents, scope, root, code)
     }
   }
 }
@@ -39,7 +60,7 @@ pub spec fn any_rule_selects(
   code: Size,
 ) -> Bool {
   any rule in rules {
-    rule.effect == effect and selects(vocabulary, sets, rule.selector, code)
+    rule.effect == effect and selects(vocabulary, sets, rule, code)
   }
 }
 
@@ -49,18 +70,18 @@ pub spec fn is_chosen(
   rules: [Rule],
   code: Size,
 ) -> Bool {
-  vocabulary.is_active(code)
+  (vocabulary.is_active(code) or vocabulary.is_withdrawn(code))
     and any_rule_selects(vocabulary, sets, rules, :include, code)
     and not any_rule_selects(vocabulary, sets, rules, :exclude, code)
 }
 
-// The active codes that some rule includes and no rule excludes.
+// The active and withdrawn codes that some rule includes and no rule excludes.
 pub fn choose(vocabulary: Vocabulary, sets: [Expansion], rules: [Rule]) -> List<Size> {
   claim every code: Size { result.has(code) == is_chosen(vocabulary, sets, rules, code) }
 
   var chosen = select(vocabulary, sets, rules, :include)
   chosen.remove_all(select(vocabulary, sets, rules, :exclude))
-  chosen.list().filter(code => not vocabulary.codes[code].is_retired)
+  chosen.list().filter(code => vocabulary.is_final(code))
 }
 
 // The codes that the rules with one effect select.
@@ -76,7 +97,7 @@ pub fn select(vocabulary: Vocabulary, sets: [Expansion], rules: [Rule], effect: 
         == any_rule_selects(vocabulary, sets, rules[..at], effect, code)
     }
 
-    if rule.effect == effect { selection.add(vocabulary, sets, rule.selector) }
+    if rule.effect == effect { selection.add(vocabulary, sets, rule) }
   }
 
   selection.all(vocabulary.parents)
@@ -109,17 +130,16 @@ fn Selection.all(self, parents: Dag) -> BitSet {
   selected
 }
 
-fn Selection.add(edit self, vocabulary: Vocabulary, sets: [Expansion], selector: Selector) {
+fn Selection.add(edit self, vocabulary: Vocabulary, sets: [Expansion], rule: Rule) {
   spec parents = vocabulary.parents
   claim every code: Size {
-    @has(parents, code)
-      == ((old self).has(parents, code) or selects(vocabulary, sets, selector, code))
+    @has(parents, code) == ((old self).has(parents, code) or selects(vocabulary, sets, rule, code))
   }
 
-  match selector {
+  match rule.selector {
     :set(other) => sets[other].members.add_to(edit @codes)
     :codes(scope, named) => {
-      roots = vocabulary.current_codes(named)
+      roots = roots_of(vocabulary, rule, named)
       for at, root in roots {
         invariant every code: Size {
           @has(parents, code)

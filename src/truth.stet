@@ -57,7 +57,7 @@ pub spec fn cites(catalog: Catalog, cited: Match, rule: Rule, code: Size) -> Boo
   vocabulary = catalog.vocabulary
   cited.line == rule.line
     and cited.rule == rule.text
-    and selects(vocabulary, catalog.expansions, rule.selector, code)
+    and selects(vocabulary, catalog.expansions, rule, code)
     and match rule.selector {
       :set(_) => cited.path.is_empty() and cited.retired_code is none
       :codes(scope, named) => is_shortest_path(vocabulary, cited.path, scope, named, code)
@@ -115,7 +115,7 @@ pub spec fn starts_with_decision(
 // Whether each of a set's rules that selects the code is cited.
 pub spec fn cites_every_rule(catalog: Catalog, reasons: [Reason], set: Size, code: Size) -> Bool {
   set < catalog.definitions.size and every rule in catalog.definitions[set].rules {
-    if selects(catalog.vocabulary, catalog.expansions, rule.selector, code) {
+    if selects(catalog.vocabulary, catalog.expansions, rule, code) {
       any reason in reasons {
         is_about(catalog, reason, set, code) and is_citation(catalog, reason.cause, rule, code)
       }

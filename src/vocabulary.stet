@@ -42,6 +42,21 @@ pub spec fn Vocabulary.is_retired(self, code: Int) -> Bool {
   0 <= code < @codes.size and @codes[code].is_retired
 }
 
+pub spec fn Vocabulary.is_withdrawn(self, code: Int) -> Bool {
+  @is_retired(code) and @replacements.targets[code].is_empty()
+}
+
+pub spec fn Vocabulary.is_replaced(self, code: Int) -> Bool {
+  @is_retired(code) and not @replacements.targets[code].is_empty()
+}
+
+// Whether a code is active or withdrawn. A set's rules decide the verdict on such a code.
+pub fn Vocabulary.is_final(self, code: Size) -> Bool {
+  claim result == (@is_active(code) or @is_withdrawn(code))
+
+  @replacements.targets[code].is_empty()
+}
+
 // Whether `current` is an active code that is `code`, or that replaces it at any remove.
 pub spec fn Vocabulary.stands_for(self, current: Int, code: Int) -> Bool {
   @is_active(current) and @replacements.reaches(code, current)
@@ -53,6 +68,16 @@ pub fn Vocabulary.current_codes(self, code: Size) -> List<Size> {
   claim result.all_distinct(current => current)
 
   @replacements.walk(code).nodes.filter(found => not @codes[found].is_retired)
+}
+
+// The same, with the withdrawn codes too.
+pub fn Vocabulary.final_codes(self, code: Size) -> List<Size> {
+  claim every last: Size {
+    result.has(last)
+      == ((@is_active(last) or @is_withdrawn(last)) and @replacements.reaches(code, last))
+  }
+
+  @replacements.walk(code).nodes.filter(found => @is_final(found))
 }
 
 pub spec fn Vocabulary.id_list(self) -> [List<u8>] { @codes.map(code => code.id.bytes) }

@@ -1,6 +1,6 @@
 // The rule "keep code X", in a release that has withdrawn BLEED and CLOT.
 
-import ../codesets { compile, list_codes, outdated_rules }
+import ../codesets { compare, compile, list_codes, outdated_rules }
 import ../src/catalog { Catalog }
 import ../src/outdated { OutdatedRule }
 
@@ -63,4 +63,42 @@ test "any other form of keep is refused with its line" {
   expect refusal("keep code") == "3: expected a code"
   expect refusal("keep code BLEED CLOT") == `3: expected the end of the line, not "CLOT"`
   expect refusal("keep code NOPE") == "3: unknown code NOPE"
+}
+
+test "a withdrawn code belongs where it's kept, and the codes that it replaces follow it" {
+  hospital = with_lab("keep code BLEED")
+  set = each("lab", "all")
+  expect listed(hospital, set) == ["BLEED", "GAS", "IVY", "COAG?"]
+  expect listed(hospital, "other") == ["BLOOD", "GAS"]
+  expect outdated_rules(hospital).is_empty()
+  expect listed(with_lab("keep code BLEED\nkeep code CLOT"), set)
+    == ["BLEED", "CLOT", "COAG", "GAS", "IVY"]
+}
+
+test "no other rule brings in a withdrawn code, and each is still outdated" {
+  rule = each("include code BLEED", "include branch BLEED", "include code IVY", "keep code COAG")
+  expect listed(with_lab(rule), "all") == ["GAS"]
+  expect outdated_rules(with_lab("keep code BLEED\n{rule}"))
+    == [OutdatedRule { set: "lab", line: 4, rule, current_codes: [] }]
+}
+
+test "an exclusion wins over keep, in the set that keeps the code or in one that includes it" {
+  exclusion = "exclude {each("code BLEED", "branch BLEED", "code IVY", "branch COAG", "set ward")}"
+  rules = "{exclusion}\nset ward\nkeep code BLEED"
+  expect listed(with_lab("keep code BLEED\n{rules}"), "all") == ["GAS"]
+  expect listed(with_lab("include set ward\n{rules}"), "all") == ["GAS"]
+}
+
+test "an exclusion that doesn't cover a kept code leaves it in" {
+  exclusion = "exclude {each("descendants BLEED", "descendants IVY", "code CLOT", "code CBC")}"
+  expect listed(with_lab("keep code BLEED\n{exclusion}"), "lab") == ["BLEED", "GAS", "IVY", "COAG?"]
+}
+
+test "a member that's withdrawn and kept is compared as retired, and hasn't left" {
+  before = with_lab("keep code BLEED", release_2.replace("retired BLEED", "code BLEED"))
+  [all, lab, _] = compare(before, with_lab("keep code BLEED")) else panic("there are three sets")
+  for changes in [all, lab] {
+    expect changes.retired.map(change => change.code.id) == ["BLEED"]
+    expect changes.left.is_empty() and changes.entered.is_empty()
+  }
 }
