@@ -14,6 +14,8 @@ pub type Catalog {
   pub readonly set_numbers: Map<Text, Size>,
   // Each set links to those that its rules name.
   pub readonly used_sets: Dag,
+  // The sets that keep each code, so that no rule need be read to explain one that isn't kept.
+  pub readonly keepers: Keepers,
 }
   claim @expansions.size == @definitions.size
   claim are_in_order(@definitions)
@@ -27,9 +29,38 @@ pub type Catalog {
       @used_sets.has_link(set, used) == any rule in definition.rules { rule.selector == :set(used) }
     }
   }
+  claim are_keepers(@keepers, @definitions)
   claim every set, expanded in @expansions {
     obeys(expanded, @definitions[set].rules, @vocabulary, @expansions[..set])
   }
+
+pub type Keepers = Map<Size, List<Size>>
+
+spec fn are_keepers(keepers: Keepers, definitions: [Definition]) -> Bool {
+  every code: Size {
+    every set: Size {
+      (keepers.has(code) and keepers[code].has(set))
+        == (set < definitions.size and definitions[set].keeps(code))
+    }
+  }
+}
+
+fn find_keepers(definitions: [Definition]) -> Keepers {
+  claim are_keepers(result, definitions)
+
+  var keepers = Keepers()
+  for set, definition in definitions {
+    invariant are_keepers(keepers, definitions[..set])
+
+    for rule in definition.rules {
+      if rule.is_keep and rule.selector is :codes(_, named) {
+        keepers.get_or_insert(named, []).push(set)
+      }
+    }
+  }
+
+  keepers
+}
 
 // Whether each set uses only the sets that come before it.
 fn are_in_order(definitions: [Definition]) -> Bool {
@@ -65,7 +96,8 @@ pub fn Catalog.new(take vocabulary: Vocabulary, take definitions: List<Definitio
   }
 
   used_sets = Dag(definitions.map(definition => definition.used_sets()))
-  Catalog { vocabulary, definitions, expansions, set_numbers, used_sets }
+  keepers = find_keepers(definitions)
+  Catalog { vocabulary, definitions, expansions, set_numbers, used_sets, keepers }
 }
 
 fn compile_set(rules: [Rule], vocabulary: Vocabulary, earlier: [Expansion]) -> Expansion {

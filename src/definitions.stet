@@ -27,6 +27,12 @@ pub fn Definition.used_sets(self) -> List<Size> {
   @rules.filter_map(rule => if rule.selector is :set(used) { used } else { none })
 }
 
+pub spec fn Definition.keeps(self, code: Size) -> Bool {
+  any rule in @rules {
+    rule.is_keep and rule.selector is :codes(_, named) and named == code
+  }
+}
+
 // A set as it's written, before its names are looked up. A rule with no scope names a set.
 type Entry { heading: Mention, title: Str, rules: List<WrittenRule> }
 type WrittenRule { verb: Verb, scope: Scope?, target: Mention }

@@ -4,10 +4,10 @@ import ./catalog { Catalog }
 import ./dag { Walk }
 import ./definitions { Effect, Rule, Scope }
 import ./expansion { Verdict }
-import ./selection { any_rule_selects, selects }
+import ./selection { any_rule_selects, roots_of, selects }
 import ./truth {
-  are_complete, cites, cites_every_rule, cites_one, is_about, is_citation, is_root, is_true,
-  is_true_cause, starts_with_decision,
+  are_complete, cites, cites_every_rule, cites_one, is_about, is_citation, is_explained_by_rules,
+  is_root, is_true, is_true_cause, starts_with_decision,
 }
 
 // A rule that selects a code.
@@ -16,12 +16,12 @@ pub data Match {
   rule: Text,
   // From the rule's code down to the one that it selects. It's empty if the rule names a set.
   path: List<Text>,
-  // The rule's code, if that's retired. The path then starts at a replacement.
+  // The rule's code, if that's been replaced. The path then starts at a replacement.
   retired_code: Text?,
 }
 
-// `overruled` is an inclusion that lost to an exclusion, and `withdrawn` is a retirement with no
-// replacement.
+// `overruled` is an inclusion that lost to an exclusion, and `withdrawn` stands in for
+// `not_included` if the code is retired with no replacement.
 pub type Cause =
   | included(Match)
   | excluded(Match)
@@ -41,7 +41,7 @@ pub fn find_reasons(catalog: Catalog, set: Size, code: Size) -> List<Reason> {
   claim every reason in result { is_true(catalog, reason) }
   claim are_complete(catalog, result, set, code)
 
-  sets = catalog.used_sets.walk(set).nodes
+  sets = catalog.used_sets.walk(set)
   codes = catalog.vocabulary.replacements.walk(code).nodes
   var reasons = List<Reason>()
   for at, current in codes {
@@ -52,47 +52,58 @@ pub fn find_reasons(catalog: Catalog, set: Size, code: Size) -> List<Reason> {
     }
 
     invariant every done in codes[..at] {
-      if catalog.vocabulary.is_active(done) { cites_every_rule(catalog, reasons, set, done) }
+      if is_explained_by_rules(catalog, set, done) { cites_every_rule(catalog, reasons, set, done) }
     }
 
-    reasons.append(reasons_about(catalog, set, sets[1..], current))
+    reasons.append(reasons_about(catalog, sets, current))
   }
 
   reasons
 }
 
-// The facts about one code. `others` are the sets that `set` uses, at any remove.
-fn reasons_about(catalog: Catalog, set: Size, others: [Size], code: Size) -> List<Reason> {
-  proved require set < catalog.definitions.size
+// The facts about one code. `sets` goes from the set that's asked about to those that it uses.
+fn reasons_about(catalog: Catalog, sets: Walk, code: Size) -> List<Reason> {
+  proved require identical(sets.dag, catalog.used_sets) and sets.start < catalog.definitions.size
   claim every reason in result { is_true(catalog, reason) }
-  claim starts_with_decision(catalog, result, set, code)
-  claim if catalog.vocabulary.is_active(code) { cites_every_rule(catalog, result, set, code) }
+  claim starts_with_decision(catalog, result, sets.start, code)
+  claim if is_explained_by_rules(catalog, sets.start, code) {
+    cites_every_rule(catalog, result, sets.start, code)
+  }
 
   vocabulary = catalog.vocabulary
-  if vocabulary.codes[code].is_retired {
+  set = sets.start
+  if not vocabulary.is_final(code) {
     replacements = vocabulary.ids(vocabulary.replacements.targets[code])
-    cause: Cause = if replacements.is_empty() { :withdrawn } else { :replaced(replacements) }
-    return [state(catalog, set, code, cause)]
+    return [state(catalog, set, code, :replaced(replacements))]
+  }
+
+  if vocabulary.codes[code].is_retired and not is_kept_in(catalog, sets, code) {
+    return [state(catalog, set, code, :withdrawn)]
   }
 
   ancestors = vocabulary.parents.walk(code)
   var reasons = causes(catalog, set, ancestors).map(cause => state(catalog, set, code, cause))
-  for used in others {
+  for used in sets.nodes[1..] {
     for cause in causes(catalog, used, ancestors) {
       // Most of the sets that a large set uses have nothing to do with any one code.
-      if cause is not :not_included { reasons.push(state(catalog, used, code, cause)) }
+      if cause is not :not_included | :withdrawn { reasons.push(state(catalog, used, code, cause)) }
     }
   }
 
   reasons
 }
 
-spec fn is_ancestry(catalog: Catalog, ancestors: Walk) -> Bool {
-  identical(ancestors.dag, catalog.vocabulary.parents)
-    and catalog.vocabulary.is_active(ancestors.start)
+fn is_kept_in(catalog: Catalog, sets: Walk, code: Size) -> Bool {
+  catalog.keepers.get(code) is some(keepers) and keepers.any(set => sets.has(set))
 }
 
-// What one set's rules say about the active code that `ancestors` starts from.
+spec fn is_ancestry(catalog: Catalog, ancestors: Walk) -> Bool {
+  identical(ancestors.dag, catalog.vocabulary.parents)
+    and (catalog.vocabulary.is_active(ancestors.start)
+      or catalog.vocabulary.is_withdrawn(ancestors.start))
+}
+
+// What one set's rules say about the active or withdrawn code that `ancestors` starts from.
 fn causes(catalog: Catalog, set: Size, ancestors: Walk) -> List<Cause> {
   proved require is_ancestry(catalog, ancestors)
   claim every cause in result { is_true_cause(catalog, cause, set, ancestors.start) }
@@ -115,7 +126,11 @@ fn causes(catalog: Catalog, set: Size, ancestors: Walk) -> List<Cause> {
     == if is_included and not is_excluded { Verdict.member } else { Verdict.not_member }
 
   excluded = exclusions.map(rule => Cause.excluded(rule))
-  if inclusions.is_empty() { return excluded + [:not_included] }
+  if inclusions.is_empty() {
+    is_withdrawn = catalog.vocabulary.codes[ancestors.start].is_retired
+    return excluded + [if is_withdrawn { Cause.withdrawn } else { Cause.not_included }]
+  }
+
   if exclusions.is_empty() { return inclusions.map(rule => Cause.included(rule)) }
   excluded + inclusions.map(rule => Cause.overruled(rule))
 }
@@ -148,9 +163,9 @@ fn match_rule(catalog: Catalog, rule: Rule, ancestors: Walk) -> Match? {
       Match { line: rule.line, rule: rule.text, path: [], retired_code: none }
     }
     :codes(scope, named) => {
-      roots = vocabulary.current_codes(named).filter(root => is_in_scope(scope, root, ancestors))
+      roots = roots_of(vocabulary, rule, named).filter(root => is_in_scope(scope, root, ancestors))
       prove every root: Size {
-        roots.has(root) == is_root(vocabulary, root, scope, named, ancestors.start)
+        roots.has(root) == is_root(vocabulary, root, rule, ancestors.start)
       }
 
       path = try ancestors.path_from_nearest(roots)

@@ -1,9 +1,9 @@
 // What it means for a reason to be true. These are for claims, and share no code with reasons.stet.
 
 import ./catalog { Catalog }
-import ./definitions { Effect, Rule, Scope }
+import ./definitions { Effect, Rule }
 import ./reasons { Cause, Match, Reason }
-import ./selection { any_rule_selects, covers, selects }
+import ./selection { any_rule_selects, applies_to, covers, selects }
 import ./vocabulary { Vocabulary }
 
 // Whether a reason names a real set and code, and its cause is true of them.
@@ -27,15 +27,15 @@ pub spec fn is_true_cause(catalog: Catalog, cause: Cause, set: Size, code: Size)
   rules = catalog.definitions[set].rules
   verdict = catalog.expansions[set].verdict(code)
   replacements = vocabulary.replacements.targets[code]
-  vocabulary.is_retired(code) == (cause is :replaced(_) | :withdrawn) and match cause {
+  vocabulary.is_replaced(code) == (cause is :replaced(_)) and match cause {
     :included(cited) => verdict is :member and cites_one(catalog, cited, rules, :include, code)
     :excluded(cited) => verdict is :not_member and cites_one(catalog, cited, rules, :exclude, code)
     :overruled(cited) => verdict is :not_member
       and cites_one(catalog, cited, rules, :include, code)
       and any_rule_selects(vocabulary, catalog.expansions, rules, :exclude, code)
-    :not_included => verdict is :not_member
+    :not_included | :withdrawn => verdict is :not_member
+      and vocabulary.is_withdrawn(code) == (cause is :withdrawn)
       and not any_rule_selects(vocabulary, catalog.expansions, rules, :include, code)
-    :withdrawn => verdict is :not_member and replacements.is_empty()
     :replaced(ids) => not ids.is_empty()
       and ids.size == replacements.size
       and every at, id in ids { vocabulary.numbers.get(id) == replacements[at] }
@@ -60,8 +60,8 @@ pub spec fn cites(catalog: Catalog, cited: Match, rule: Rule, code: Size) -> Boo
     and selects(vocabulary, catalog.expansions, rule, code)
     and match rule.selector {
       :set(_) => cited.path.is_empty() and cited.retired_code is none
-      :codes(scope, named) => is_shortest_path(vocabulary, cited.path, scope, named, code)
-        and if vocabulary.is_retired(named) {
+      :codes(_, named) => is_shortest_path(vocabulary, cited.path, rule, code)
+        and if vocabulary.is_replaced(named) {
           cited.retired_code == vocabulary.codes[named].id
         } else {
           cited.retired_code is none
@@ -71,33 +71,23 @@ pub spec fn cites(catalog: Catalog, cited: Match, rule: Rule, code: Size) -> Boo
 
 // Whether a path goes from parent to child, from a root of the rule down to the code, and no root
 // has a shorter one.
-pub spec fn is_shortest_path(
-  vocabulary: Vocabulary,
-  path: [Text],
-  scope: Scope,
-  named: Size,
-  code: Size,
-) -> Bool {
+pub spec fn is_shortest_path(vocabulary: Vocabulary, path: [Text], rule: Rule, code: Size) -> Bool {
   path.size > 0
     and vocabulary.numbers.get(path[0]) is some(top)
-    and is_root(vocabulary, top, scope, named, code)
+    and is_root(vocabulary, top, rule, code)
     and vocabulary.numbers.get(path[path.size - 1]) == code
     and every at in 1..path.size { vocabulary.has_parent(path[at], path[at - 1]) }
     and every root: Size {
-      not (is_root(vocabulary, root, scope, named, code)
+      not (is_root(vocabulary, root, rule, code)
         and vocabulary.parents.reaches_within(code, root, path.size - 2))
     }
 }
 
 // Whether `root` is the rule's code or a replacement of it, and makes the rule select `code`.
-pub spec fn is_root(
-  vocabulary: Vocabulary,
-  root: Size,
-  scope: Scope,
-  named: Size,
-  code: Size,
-) -> Bool {
-  vocabulary.stands_for(root, named) and covers(vocabulary.parents, scope, root, code)
+pub spec fn is_root(vocabulary: Vocabulary, root: Size, rule: Rule, code: Size) -> Bool {
+  rule.selector is :codes(scope, _)
+    and applies_to(vocabulary, rule, root)
+    and covers(vocabulary.parents, scope, root, code)
 }
 
 // Whether the first reason is about this set and code, and is one that decides the verdict.
@@ -129,11 +119,20 @@ pub spec fn is_citation(catalog: Catalog, cause: Cause, rule: Rule, code: Size) 
     and cites(catalog, cited, rule, code)
 }
 
+// Whether a code is active, or is withdrawn and kept by the set or by one that it uses.
+pub spec fn is_explained_by_rules(catalog: Catalog, set: Size, code: Size) -> Bool {
+  catalog.vocabulary.is_active(code)
+    or (catalog.vocabulary.is_withdrawn(code) and any holder, definition in catalog.definitions {
+      catalog.used_sets.reaches(set, holder) and definition.keeps(code)
+    })
+}
+
 // Whether the reasons begin with a deciding one, and leave out no rule of the set that selects the
-// code or an active code that replaces it.
+// code or one that replaces it, so long as that's active or kept.
 pub spec fn are_complete(catalog: Catalog, reasons: [Reason], set: Size, code: Size) -> Bool {
   starts_with_decision(catalog, reasons, set, code) and every current: Size {
-    if catalog.vocabulary.stands_for(current, code) {
+    if catalog.vocabulary.replacements.reaches(code, current)
+        and is_explained_by_rules(catalog, set, current) {
       cites_every_rule(catalog, reasons, set, current)
     }
   }

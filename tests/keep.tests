@@ -1,6 +1,6 @@
 // The rule "keep code X", in a release that has withdrawn BLEED and CLOT.
 
-import ../codesets { compare, compile, list_codes, outdated_rules }
+import ../codesets { compare, compile, explain, list_codes, outdated_rules }
 import ../src/catalog { Catalog }
 import ../src/outdated { OutdatedRule }
 
@@ -101,4 +101,37 @@ test "a member that's withdrawn and kept is compared as retired, and hasn't left
     expect changes.retired.map(change => change.code.id) == ["BLEED"]
     expect changes.left.is_empty() and changes.entered.is_empty()
   }
+}
+
+fn why(rules: Str, set: Str, code: Str) -> List<Text> {
+  explain(with_lab(rules), set, code).reasons.map(reason => reason.text)
+}
+
+test "a kept code's reasons cite the rules that bring it in" {
+  expect why("keep code BLEED\ninclude code BLEED", "lab", "COAG") == [
+    "COAG is retired, and replaced by BLEED (member), CLOT (not a member)",
+    `BLEED is in lab by "keep code BLEED" (line 3)`,
+    "CLOT is retired, with no replacement",
+  ]
+
+  expect why("keep code BLEED", "all", "BLEED") == [
+    `BLEED is in all by "include set lab" (line 5)`,
+    `BLEED is in lab by "keep code BLEED" (line 3)`,
+  ]
+}
+
+test "a withdrawn code has one reason if no set that's used keeps it" {
+  expect why("keep code BLEED", "other", "BLEED") == ["BLEED is retired, with no replacement"]
+  expect why("exclude code BLEED", "all", "BLEED") == ["BLEED is retired, with no replacement"]
+}
+
+test "a kept code's reasons cite the exclusion that wins" {
+  rules = "keep code BLEED\nexclude code IVY"
+  in_lab: List<Text> = [
+    `BLEED is kept out of lab by "exclude code IVY" (line 4), where BLEED replaces IVY`,
+    `BLEED would otherwise be in lab by "keep code BLEED" (line 3)`,
+  ]
+
+  expect why(rules, "lab", "BLEED") == in_lab
+  expect why(rules, "all", "BLEED") == ["BLEED is retired, with no replacement"] + in_lab
 }
