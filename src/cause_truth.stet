@@ -29,12 +29,22 @@ pub spec fn is_real(cause: Difference, before: Catalog, after: Catalog) -> Bool 
   }
 }
 
-pub spec fn has_active(vocabulary: Vocabulary, id: Str) -> Bool {
+spec fn has_active(vocabulary: Vocabulary, id: Str) -> Bool {
   vocabulary.numbers.get(id) is some(code) and vocabulary.is_active(code)
 }
 
 spec fn has_retired(vocabulary: Vocabulary, id: Str) -> Bool {
   vocabulary.numbers.get(id) is some(code) and vocabulary.is_retired(code)
+}
+
+spec fn has_withdrawn(vocabulary: Vocabulary, id: Str) -> Bool {
+  vocabulary.numbers.get(id) is some(code) and vocabulary.is_withdrawn(code)
+}
+
+// Whether a code is active in both releases, or withdrawn in both.
+pub spec fn is_ruled_in_both(id: Str, one: Vocabulary, other: Vocabulary) -> Bool {
+  (has_active(one, id) and has_active(other, id))
+    or (has_withdrawn(one, id) and has_withdrawn(other, id))
 }
 
 spec fn has_replacement(vocabulary: Vocabulary, link: Link) -> Bool {

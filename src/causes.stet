@@ -47,9 +47,9 @@ pub fn trace_one(before: Catalog, after: Catalog, name: Str) -> List<CauseGroup>
   if after.set_numbers.get(name) is some(set) and before.set_numbers.has(name) {
     codes = changes.filter_map(changed => after.vocabulary.numbers.get(changed.change.code.id))
 
-    // A retired code's causes come from its replacements in the same set, and from no other set.
-    active = codes.filter(code => not after.vocabulary.codes[code].is_retired)
-    for used in after.used_sets.walk(set).nodes[1..].sorted() { tracer.trace(used, active) }
+    // A replaced code's causes come from its replacements in the same set, and from no other set.
+    final = codes.filter(code => after.vocabulary.is_final(code))
+    for used in after.used_sets.walk(set).nodes[1..].sorted() { tracer.trace(used, final) }
     tracer.trace(set, codes)
   }
 

@@ -3,7 +3,7 @@
 // code's routes are intact, the rule selects it in both.
 
 import ./catalog { Catalog }
-import ./cause_truth { has_active }
+import ./cause_truth { is_ruled_in_both }
 import ./comparison { Side }
 import ./dag { Dag }
 import ./definitions { Effect, Scope }
@@ -58,7 +58,7 @@ pub spec fn is_selected(catalog: Catalog, set: Str, effect: Effect, id: Str) -> 
 pub spec fn account_for(routes: [Route], side: Side, set: Str, effect: Effect, id: Str) -> Bool {
   are_real(side, routes)
     and (give_a_cause(routes)
-      or not has_active(side.there.vocabulary, id)
+      or not is_ruled_in_both(id, side.here.vocabulary, side.there.vocabulary)
       or not is_selected(side.here, set, effect, id)
       or is_selected(side.there, set, effect, id))
 }
@@ -129,6 +129,15 @@ pub spec fn cover_sets(routes: [Route], side: Side, rules: [ComparedRule], code:
         and used < side.here.expansions.size
         and side.here.expansions[used].verdict(code) is :member {
       give_a_cause(routes)
+    }
+  }
+}
+
+// Whether the routes give a cause if one of the rules keeps the code, and is missing.
+pub spec fn cover_keeping(routes: [Route], rules: [ComparedRule], code: Size) -> Bool {
+  every rule in rules {
+    if rule.is_keep and rule.selector is :codes(scope, named) and scope is not :descendants {
+      named != code or rule.missing is none or give_a_cause(routes)
     }
   }
 }
@@ -265,6 +274,7 @@ pub proof fn rules_are_accounted_for(
   for_itself: Routes,
   for_descendants: Routes,
   inherited: Routes,
+  by_name: [Route],
   by_sets: [Route],
   code: Size,
 ) {
@@ -275,9 +285,16 @@ pub proof fn rules_are_accounted_for(
 
   require code < side.here.vocabulary.codes.size
 
+  require if effect is :include and side.here.vocabulary.is_retired(code) {
+    cover_keeping(by_name, rules, code)
+  } else {
+    by_name == routes_at(for_itself, code)
+  }
+
   spec id = side.here.vocabulary.codes[code].id
-  claim if has_active(side.there.vocabulary, id) and is_selected(side.here, set, effect, id) {
-    give_a_cause(routes_at(for_itself, code))
+  spec is_ruled = is_ruled_in_both(id, side.here.vocabulary, side.there.vocabulary)
+  claim if is_ruled and is_selected(side.here, set, effect, id) {
+    give_a_cause(by_name)
       or give_a_cause(inherited[code])
       or give_a_cause(by_sets)
       or is_selected(side.there, set, effect, id)
@@ -289,7 +306,7 @@ pub proof fn rules_are_accounted_for(
       if rule.selector is :codes(scope, named)
           and vocabulary.stands_for(root, named)
           and covers(vocabulary.parents, scope, root, code)
-          and has_active(side.there.vocabulary, id) {
+          and is_ruled {
         give_a_cause(routes_at(for_itself, code))
           or give_a_cause(inherited[code])
           or is_selected(side.there, set, effect, id)
@@ -300,11 +317,27 @@ pub proof fn rules_are_accounted_for(
       side, rules, for_itself, for_descendants, inherited, rule, root, code,
     )
   }
+
+  // An exclusion can reach a withdrawn code through replacements.
+  prove every rule in rules {
+    if rule.selector is :codes(scope, named)
+        and scope is not :descendants
+        and vocabulary.replacements.reaches(named, code) {
+      give_a_cause(routes_at(for_itself, code))
+        or (rule.missing is none
+          and (named == code
+            or reaches_there(side, side.there.vocabulary.replacements, named, code)))
+    }
+  } by {
+    if rule.selector is :codes(_, named) {
+      replacements_pass_routes_on(side, for_itself, named, code)
+    }
+  }
 }
 
-// An active code's verdict, in terms of names.
+// An active or withdrawn code's verdict, in terms of names.
 pub proof fn rules_decide(catalog: Catalog, set: Str, id: Str) {
-  require catalog.set_numbers.has(set), has_active(catalog.vocabulary, id)
+  require catalog.set_numbers.has(set), is_ruled_in_both(id, catalog.vocabulary, catalog.vocabulary)
   claim (catalog.verdict_on(set, id) == :member)
     == (is_selected(catalog, set, :include, id) and not is_selected(catalog, set, :exclude, id))
 }

@@ -26,8 +26,8 @@ pub type Route =
 // Some codes, each with its routes.
 pub type Routes = Map<Size, List<Route>>
 
-// The routes of each of these active codes, to the set's rules that have this effect. A code that
-// none of them selects has none.
+// The routes of each of these active or withdrawn codes, to the set's rules that have this effect.
+// A code that none of them selects has none.
 pub fn find_routes(side: Side, set: Str, effect: Effect, ids: [Text]) -> Map<Text, List<Route>> {
   require side.here.set_numbers.has(set) and side.there.set_numbers.has(set)
   require ids.all(id => side.here.vocabulary.numbers.has(id))
@@ -39,17 +39,21 @@ pub fn find_routes(side: Side, set: Str, effect: Effect, ids: [Text]) -> Map<Tex
   for_itself = through_replacements(side, rules, except: :descendants)
   for_descendants = through_replacements(side, rules, except: :code)
   inherited = through_parents(side, for_descendants, codes)
+  kept = starts(side, rules.filter(rule => rule.is_keep), except: :descendants)
   set_rules = rules.filter(rule => rule.selector is :set(_))
   var found = Map<Text, List<Route>>()
   for at, code in codes {
     invariant every id in ids[..at] { found.has(id) }
     invariant every id, routes in found { account_for(routes, side, set, effect, id) }
 
+    // No inclusion selects a withdrawn code by its name or an older one, unless it keeps it.
+    needs_keeping = effect is :include and side.here.vocabulary.codes[code].is_retired
+    by_name = if needs_keeping { routes_of(kept, code) } else { routes_of(for_itself, code) }
     by_sets = through_sets(side, set_rules, code)
     proof route_laws.rules_are_accounted_for(
-      side, set, effect, rules, for_itself, for_descendants, inherited, by_sets, code,
+      side, set, effect, rules, for_itself, for_descendants, inherited, by_name, by_sets, code,
     )
-    found[ids[at]] = routes_of(for_itself, code) + inherited[code] + by_sets
+    found[ids[at]] = by_name + inherited[code] + by_sets
   }
 
   found

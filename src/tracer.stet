@@ -1,7 +1,7 @@
 // Works out why a code's verdict in a set differs between two catalogs. README.md has the steps.
 
 import ./catalog { Catalog }
-import ./cause_truth { has_active, is_real }
+import ./cause_truth { is_real, is_ruled_in_both }
 import ./comparison { Side }
 import ./difference {
   Difference, keeps_replacements, missing_replacement, missing_replacements, retirement,
@@ -72,15 +72,20 @@ pub fn Tracer.trace(edit self, set: Size, codes: [Size]) {
   })
 
   prove every code in changed { has_new_verdict(name, code, @older.here, after) }
-  active = changed.filter(code => not after.vocabulary.codes[code].is_retired)
-  entered = active.filter(code => after.expansions[set].verdict(code) is :member)
-  left = active.filter(code => after.expansions[set].verdict(code) is not :member)
-  retired = changed.filter(code => after.vocabulary.codes[code].is_retired)
-  @trace_active(name, entered, have_entered: true)
-  @trace_active(name, left, have_entered: false)
+  ruled = changed.filter(code => not @is_replaced_in_either(code))
+  entered = ruled.filter(code => after.expansions[set].verdict(code) is :member)
+  left = ruled.filter(code => after.expansions[set].verdict(code) is not :member)
+  replaced = changed.filter(code => @is_replaced_in_either(code))
+  @trace_by_rules(name, entered, have_entered: true)
+  @trace_by_rules(name, left, have_entered: false)
 
   // A code's replacements have lower numbers, so they're traced before it is.
-  for code in retired.sorted() { @traced[(set, code)] = @replacement_causes(name, code) }
+  for code in replaced.sorted() { @traced[(set, code)] = @replacement_causes(name, code) }
+}
+
+fn Tracer.is_replaced_in_either(self, code: Size) -> Bool {
+  not @newer.here.vocabulary.is_final(code)
+    or (@newer.counterparts[code] is some(other) and not @older.here.vocabulary.is_final(other))
 }
 
 // Whether both catalogs have the set and the code, and differ in the verdict but not in whether the
@@ -93,10 +98,14 @@ spec fn has_new_verdict(set: Str, code: Size, before: Catalog, after: Catalog) -
     and was != now
 }
 
-fn Tracer.trace_active(edit self, set: Str, codes: [Size], have_entered: Bool) {
+fn Tracer.trace_by_rules(edit self, set: Str, codes: [Size], have_entered: Bool) {
   proved require every code in codes {
     has_new_verdict(set, code, @older.here, @newer.here)
-      and @newer.here.vocabulary.is_active(code)
+      and is_ruled_in_both(
+        @newer.here.vocabulary.codes[code].id,
+        @older.here.vocabulary,
+        @newer.here.vocabulary,
+      )
       and (@newer.here.verdict_on(set, @newer.here.vocabulary.codes[code].id) == :member)
         == have_entered
   }
@@ -113,10 +122,9 @@ fn Tracer.trace_active(edit self, set: Str, codes: [Size], have_entered: Bool) {
   for at, code in codes { @traced[(number, code)] = @route_causes(routes[at], ids[at]) }
 }
 
-// Whether a code is active in both releases, and a member only on the inside.
+// Whether a code is active in both releases or withdrawn in both, and a member only on the inside.
 spec fn is_only_inside(set: Str, id: Str, inside: Catalog, outside: Catalog) -> Bool {
-  has_active(inside.vocabulary, id)
-    and has_active(outside.vocabulary, id)
+  is_ruled_in_both(id, inside.vocabulary, outside.vocabulary)
     and inside.verdict_on(set, id) == :member
     and outside.verdict_on(set, id) is some(verdict)
     and verdict is not :member
@@ -154,10 +162,10 @@ fn Tracer.route_causes(self, routes: [Route], id: Str) -> List<Difference> {
   }))
 }
 
-// For a code that's retired in both releases.
+// For a code that's retired in both releases, and has replacements in either.
 fn Tracer.replacement_causes(self, set: Str, code: Size) -> List<Difference> {
   proved require has_new_verdict(set, code, @older.here, @newer.here)
-  proved require @newer.here.vocabulary.is_retired(code)
+  proved require @newer.here.vocabulary.is_retired(code) and @is_replaced_in_either(code)
   claim are_causes(result, @older.here, @newer.here)
 
   (before, after) = (@older.here, @newer.here)
@@ -219,6 +227,7 @@ proof fn same_replacements_agree(older: Side, newer: Side, set: Str, older_code:
 
   require identical(before, newer.there) and identical(after, older.there)
   require before.vocabulary.is_retired(older_code) and after.vocabulary.is_retired(code)
+  require before.vocabulary.is_replaced(older_code) or after.vocabulary.is_replaced(code)
   require newer.counterparts[code] == older_code
   require before.set_numbers.has(set) and after.set_numbers.has(set)
   require keeps_replacements(older, older_code) and keeps_replacements(newer, code)

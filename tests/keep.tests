@@ -1,6 +1,6 @@
 // The rule "keep code X", in a release that has withdrawn BLEED and CLOT.
 
-import ../codesets { compare, compile, explain, list_codes, outdated_rules }
+import ../codesets { compare, compile, explain, list_codes, outdated_rules, trace_changes }
 import ../src/catalog { Catalog }
 import ../src/outdated { OutdatedRule }
 
@@ -134,4 +134,37 @@ test "a kept code's reasons cite the exclusion that wins" {
 
   expect why(rules, "lab", "BLEED") == in_lab
   expect why(rules, "all", "BLEED") == ["BLEED is retired, with no replacement"] + in_lab
+}
+
+// Each cause, with the codes that it changed in the set.
+fn causes_in(set: Str, before: Catalog, after: Catalog) -> List<Text> {
+  trace_changes(before, after, set).map(group => {
+    "{group.text}: {group.changes.map(changed => changed.change.code.id).join(" ")}"
+  })
+}
+
+test "the rule that keeps a code is the cause, and not one that only includes it" {
+  (without, kept) = (with_lab("include code BLEED"), with_lab("keep code BLEED\nkeep code IVY"))
+  set = each("lab", "all")
+  expect causes_in(set, without, kept)
+    == [`set lab gained the rule "keep code BLEED": BLEED COAG IVY`]
+  expect causes_in(set, kept, without)
+    == [`set lab lost the rule "keep code BLEED": BLEED COAG IVY`]
+}
+
+test "an exclusion is the cause if it comes to cover a kept code" {
+  rules = "keep code BLEED\nexclude code CBC"
+  expect causes_in("all", with_lab(rules), with_lab("keep code BLEED\nexclude code IVY"))
+    == [`set lab gained the rule "exclude code IVY": BLEED COAG IVY`]
+
+  relinked = release_2.replace("replacement FBC", "replacement BLEED")
+  expect causes_in("all", with_lab(rules), with_lab(rules, relinked))
+    == ["CBC gained the replacement BLEED: BLEED COAG IVY"]
+}
+
+test "a kept code that's withdrawn in only one release changes by its replacements" {
+  replaced = release_2.replace("retired BLEED", "retired BLEED\nreplacement FBC")
+  (before, after) = (with_lab("keep code BLEED"), with_lab("", replaced))
+  expect causes_in("all", before, after) == ["BLEED gained the replacement FBC: BLEED COAG IVY"]
+  expect causes_in("all", after, before) == ["BLEED lost the replacement FBC: BLEED COAG IVY"]
 }
