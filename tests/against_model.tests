@@ -92,6 +92,7 @@ fn all_outdated(sample: Sample) -> List<OutdatedRule> {
   var expected = List<OutdatedRule>()
   for at, rule in world.rules {
     if rule.kind is :set or not world.codes[rule.target].is_retired { continue }
+    if rule.is_keep and world.is_withdrawn(rule.target) { continue }
     active = world.final_codes(rule.target).filter(id => not world.codes[id].is_retired)
     expected.push(OutdatedRule {
       set: rule.set,
@@ -141,7 +142,12 @@ test "every reason is true, and no matching rule is left out" (seed: u64, scale:
 
       for last in world.final_codes(id) {
         expect given.any(reason => reason.set == set and reason.code == last)
-        if not world.codes[last].is_retired { expect_cited(world, given, set, last) }
+        if not world.codes[last].is_retired or world.keeps(set, last) {
+          expect_cited(world, given, set, last)
+        } else {
+          expect given.filter(reason => reason.code == last).map(reason => reason.cause)
+            == [:withdrawn]
+        }
       }
     }
   }
@@ -165,17 +171,19 @@ fn expect_true(sample: Sample, reason: Reason) {
   world = sample.world
   entry = world.codes[reason.code]
   verdict = world.verdict(reason.set, reason.code)
-  expect entry.is_retired == (reason.cause is :replaced(_) | :withdrawn)
+  expect (entry.is_retired and not entry.links.is_empty()) == (reason.cause is :replaced(_))
   match reason.cause {
     :included(cited) | :excluded(cited) | :overruled(cited) => {
       expect (verdict == :member) == (reason.cause is :included(_))
       expect_true_match(sample, reason, cited)
     }
-    :not_included => expect world.rules.all(
-      rule => rule.set != reason.set or rule.is_exclusion or not world.selects(rule, entry.id)
-    )
+    :not_included | :withdrawn => {
+      expect entry.is_retired == (reason.cause is :withdrawn)
+      expect world.rules.all(
+        rule => rule.set != reason.set or rule.is_exclusion or not world.selects(rule, entry.id)
+      )
+    }
     :replaced(replacements) => expect replacements == entry.links and not replacements.is_empty()
-    :withdrawn => expect entry.links.is_empty()
   }
 }
 

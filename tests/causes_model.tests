@@ -21,7 +21,7 @@ fn causes_of(older: World, newer: World, set: Str, id: Str) -> List<Text> {
   if retirement(older, newer, id) is some(cause) { return [cause] }
 
   var found = List<Text>()
-  if now.is_retired {
+  if now.is_retired and not (older.is_withdrawn(id) and newer.is_withdrawn(id)) {
     for other in was.links + now.links {
       if not was.links.has(other) {
         found.push("{id} gained the replacement {other}")

@@ -9,12 +9,14 @@ pub fn with_edits(world: World, edit rng: Rng) -> World {
   for _ in 0..=rng.below(4 + world.codes.size / 4) {
     // The first codes are the ones with many descendants.
     id = one_of(edited.codes.keys().first_items(10 << rng.below(5)), edit rng)
-    match rng.below(10) {
+    match rng.below(12) {
       0..=3 => toggle_link(edit edited, id, edit rng)
       4 | 5 => toggle_retirement(edit edited, id)
       6 => drop_code(edit edited, id)
       7 => add_rule(edit edited, id, edit rng)
       8 => drop_rule(edit edited, edit rng)
+      9 => edited.rules.push(edited.draw_keep(one_of(edited.sets.keys(), edit rng), edit rng))
+      10 => toggle_keep(edit edited, edit rng)
       else => drop_set(edit edited, edit rng)
     }
   }
@@ -63,6 +65,12 @@ fn add_rule(edit world: World, id: Str, edit rng: Rng) {
   kind = Kind.all[rng.below(if world.depends_on(other, set) { 3 } else { 4 })]
   target: Text = if kind is :set { other } else { id }
   world.rules.push(Rule { set, is_exclusion: rng.below(2) == 0, kind, target })
+}
+
+fn toggle_keep(edit world: World, edit rng: Rng) {
+  at = rng.below(world.rules.size)
+  edit rule = world.rules[at]
+  if rule.kind is :code and not rule.is_exclusion { rule.is_keep = not rule.is_keep }
 }
 
 fn drop_rule(edit world: World, edit rng: Rng) {

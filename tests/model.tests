@@ -8,7 +8,7 @@ import ../src/expansion { Verdict }
 pub data Entry { id: Text, name: Text, is_retired: Bool, links: List<Text> }
 
 pub type Kind = code | descendants | branch | set
-pub data Rule { set: Text, is_exclusion: Bool, kind: Kind, target: Text }
+pub data Rule { set: Text, is_exclusion: Bool, kind: Kind, target: Text, is_keep: Bool = false }
 
 // `sets` has each set's title. The sets and rules are in the order that they're written.
 pub data World { codes: Map<Text, Entry>, sets: Map<Text, Text>, rules: List<Rule> }
@@ -27,7 +27,7 @@ const labels: List<Text> = ["", "Blood test", "two  spaces", "a\tb", "# 1", "par
 
 pub fn World.verdict(self, set: Str, id: Str) -> Verdict? {
   if not @sets.has(set) or not @codes.has(id) { return none }
-  answers = @final_codes(id).map(last => not @codes[last].is_retired and @belongs(set, last))
+  answers = @final_codes(id).map(last => @belongs(set, last))
   if not answers.has(true) {
     :not_member
   } else if answers.has(false) {
@@ -42,7 +42,19 @@ fn World.belongs(self, set: Str, id: Str) -> Bool {
   matching.any(rule => not rule.is_exclusion) and not matching.any(rule => rule.is_exclusion)
 }
 
+pub fn World.is_withdrawn(self, id: Str) -> Bool {
+  @codes[id].is_retired and @codes[id].links.is_empty()
+}
+
+pub fn World.keeps(self, set: Str, id: Str) -> Bool {
+  @rules.any(rule => rule.is_keep and rule.target == id and @depends_on(set, rule.set))
+}
+
 pub fn World.selects(self, rule: Rule, id: Str) -> Bool {
+  if @is_withdrawn(id) and not rule.is_exclusion and rule.kind is not :set {
+    return rule.is_keep and rule.target == id
+  }
+
   match rule.kind {
     :set => @belongs(rule.target, id)
     :code => @final_codes(rule.target).has(id)
@@ -105,6 +117,7 @@ pub fn World.draw(scale: Scale, edit rng: Rng) -> World {
       rules.push(Rule { set, is_exclusion, kind, target: one_of(targets, edit rng) })
     }
 
+    for _ in 0..rng.below(3) { rules.push(world.draw_keep(set, edit rng)) }
     sets.push(set)
   }
 
@@ -118,6 +131,14 @@ pub fn World.draw(scale: Scale, edit rng: Rng) -> World {
   world
 }
 
+// Most of these name one of a few withdrawn codes, so that they meet each other and the exclusions.
+pub fn World.draw_keep(self, set: Str, edit rng: Rng) -> Rule {
+  withdrawn = @codes.keys().filter(id => @is_withdrawn(id))
+  codes = if withdrawn.is_empty() or rng.below(3) == 0 { @codes.keys() } else { withdrawn }
+  target = one_of(codes.first_items(3 << rng.below(3)), edit rng)
+  Rule { set, is_exclusion: false, kind: :code, target, is_keep: true }
+}
+
 pub fn one_of(choices: [Text], edit rng: Rng) -> Text { choices[rng.below(choices.size)] }
 
 fn most_of(names: [Text], edit rng: Rng) -> List<Text> {
@@ -128,5 +149,6 @@ fn most_of(names: [Text], edit rng: Rng) -> List<Text> {
 }
 
 pub fn Rule.text(self) -> Text {
-  "{if @is_exclusion { "exclude" } else { "include" }} {@kind.name} {@target}"
+  verb = if @is_exclusion { "exclude" } else if @is_keep { "keep" } else { "include" }
+  "{verb} {@kind.name} {@target}"
 }
