@@ -56,7 +56,8 @@ func (c *Catalog) List(set string) (Listing, error) {
 	return askAbout(c, set, "", func() (Listing, error) { return c.native.list(set) })
 }
 
-// OutdatedRules returns the rules that name a retired code, in the order that they're written.
+// OutdatedRules returns the rules that name a retired code, in the order that they're written,
+// except for those that keep a withdrawn one.
 func (c *Catalog) OutdatedRules() ([]OutdatedRule, error) {
 	return whileOpen(c, c.native.outdatedRules)
 }

@@ -113,3 +113,30 @@ func TestAWarningPassesUpALongChain(t *testing.T) {
 		expect(t, set.OutdatedRules, nil, want)
 	}
 }
+
+// One set keeps 20,000 withdrawn codes, and a long chain of sets passes on another.
+func TestManyKeptCodes(t *testing.T) {
+	const count = 20_000
+	vocabulary := bytes.NewBufferString("release 2\ncode TOP\nretired GONE\n")
+	keeping := bytes.NewBufferString("set by-hand\n")
+	nested := new(bytes.Buffer)
+	for n := range count {
+		fmt.Fprintf(vocabulary, "retired W%d\nretired R%[1]d\n replacement W%[1]d\n", n)
+		fmt.Fprintf(keeping, " keep code W%d\n", n)
+		fmt.Fprintf(nested, "set s%d\n include set s%d\n", n+1, n)
+	}
+	before := mustCompile(t, vocabulary.Bytes(), fmt.Append(nil, "set by-hand\n include code TOP\nset s0\n include code GONE\n", nested))
+	after := mustCompile(t, vocabulary.Bytes(), fmt.Append(nil, keeping, " include code TOP\nset s0\n keep code GONE\n", nested))
+
+	listing, err := after.List("by-hand")
+	expect(t, len(listing.Members), err, 2*count+1)
+	explanation, err := after.Explain(fmt.Sprint("s", count), "GONE")
+	expect(t, len(explanation.Reasons), err, count+1)
+
+	groups := timedCauses(t, func() ([]CauseGroup, error) { return Causes(before, after) })
+	expect(t, len(groups), nil, count+1)
+	expect(t, counts(groups[:2]), nil, map[string]int{
+		`set s0 gained the rule "keep code GONE"`:    count + 1,
+		`set by-hand gained the rule "keep code W0"`: 2,
+	})
+}

@@ -32,7 +32,7 @@ type Set struct {
 
 // A Listing has a set's codes, in order of ID.
 type Listing struct {
-	Members       []Code // These include retired codes whose replacements all belong.
+	Members       []Code // These include retired codes whose replacements all belong, and kept ones.
 	NeedsReview   []Code
 	OutdatedRules []OutdatedRule // Those that bear on the set, in order of line.
 }
@@ -55,7 +55,7 @@ const (
 	Overruled   Cause = "overruled" // A rule includes the code, but an exclusion wins.
 	NotIncluded Cause = "not included"
 	Replaced    Cause = "replaced"
-	Withdrawn   Cause = "withdrawn" // The code is retired, with no replacement.
+	Withdrawn   Cause = "withdrawn" // The code is retired, with no replacement, and no rule brings it in.
 )
 
 // A Reason is one fact about a code and a set.
@@ -74,7 +74,7 @@ type Match struct {
 	Rule string
 	// Path goes from the rule's code down to the selected one. It's empty if the rule names a set.
 	Path []string
-	// RetiredCode is the rule's code, if that's retired. Path then starts at a replacement.
+	// RetiredCode is the rule's code, if that's been replaced. Path then starts at a replacement.
 	RetiredCode string
 }
 
@@ -86,7 +86,7 @@ type SetChanges struct {
 	Left     []Change // Codes that were members, and aren't.
 	Flagged  []Change // Codes that now need review. One that was a member is in Left too.
 	Cleared  []Change // Codes that no longer need review. One that's a member is in Entered too.
-	Retired  []Change // Members that have been retired, and still belong through their replacements.
+	Retired  []Change // Members that have been retired, and still belong through their replacements or by being kept.
 
 	// OutdatedRules are those that bear on the set in the second catalog, in order of line.
 	OutdatedRules []OutdatedRule
@@ -151,11 +151,12 @@ const (
 
 // An OutdatedRule names a retired code, so it may no longer mean what its author meant. It bears on
 // its own set, and on each set that includes or excludes that one, directly or through others.
+// A rule that keeps a withdrawn code isn't outdated.
 type OutdatedRule struct {
 	Set          string // The set that holds the rule.
 	Line         int
 	Rule         string
-	CurrentCodes []string // What it applies to instead. With none, the rule has no effect.
+	CurrentCodes []string // The active codes that it applies to instead. An exclusion covers withdrawn ones too.
 }
 
 // A File is one of Compile's two inputs.

@@ -23,7 +23,7 @@ pub data SetChanges {
   flagged: List<Change>,
   // Codes that needed review, and no longer do. One that's now a member is in `entered` too.
   cleared: List<Change>,
-  // Members that have been retired, and still belong through their replacements.
+  // Members that have been retired, and still belong through their replacements or by being kept.
   retired: List<Change>,
   // Those that bear on the set in the newer catalog, in order of line.
   outdated_rules: List<OutdatedRule>,

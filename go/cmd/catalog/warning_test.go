@@ -15,6 +15,15 @@ func write(t *testing.T, contents string) string {
 	return path
 }
 
+func expectLines(t *testing.T, args []string, lines ...string) {
+	t.Helper()
+	var out strings.Builder
+	err := run(&out, args)
+	if want := strings.Join(lines, "\n") + "\n"; err != nil || out.String() != want {
+		t.Errorf("%s gave %v and\n%s\nwant\n%s", args[0], err, out.String(), want)
+	}
+}
+
 // lapsedFiles have an exclusion that lets METER in, since its code was withdrawn.
 func lapsedFiles(t *testing.T) (definitions, vocabulary string) {
 	return write(t, "set s\ninclude code METER\nexclude branch BEDSIDE"),
@@ -112,23 +121,15 @@ const (
 
 func TestAnAnswerHasJustItsOwnWarnings(t *testing.T) {
 	definitions, first, second := write(t, wardSets), write(t, wardRelease1), write(t, wardRelease2)
-	expectLines := func(args []string, lines ...string) {
-		t.Helper()
-		var out strings.Builder
-		err := run(&out, args)
-		if want := strings.Join(lines, "\n") + "\n"; err != nil || out.String() != want {
-			t.Errorf("%s gave %v and\n%s\nwant\n%s", args[0], err, out.String(), want)
-		}
-	}
 
-	expectLines([]string{"why", definitions, second, "lab-blood", "METER"},
+	expectLines(t, []string{"why", definitions, second, "lab-blood", "METER"},
 		"METER: member",
 		`  METER is in lab-blood by "include descendants BLOOD" (line 2): BLOOD > METER`,
 		line5)
 
-	expectLines([]string{"list", definitions, second, "urine"}, "DIP")
+	expectLines(t, []string{"list", definitions, second, "urine"}, "DIP")
 
-	expectLines([]string{"compare", definitions, first, second},
+	expectLines(t, []string{"compare", definitions, first, second},
 		"From release 1 to 2",
 		"bedside",
 		"  left    METER: member -> not a member",
@@ -151,7 +152,7 @@ func TestAnAnswerHasJustItsOwnWarnings(t *testing.T) {
 		"urine",
 		"  unchanged")
 
-	expectLines([]string{"compare", definitions, second, second},
+	expectLines(t, []string{"compare", definitions, second, second},
 		"From release 2 to 2",
 		"bedside", "  unchanged", "  "+line5,
 		"billable", "  unchanged", "  "+line5,
