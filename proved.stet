@@ -1,15 +1,18 @@
 // What must never happen to someone who writes an exclusion. These hold for every code of every
-// catalog, retired or not, whatever else the set's rules say. The last two are for someone who
-// reviews a release by its causes.
+// catalog, retired or not, whatever else the set's rules say. The later ones are for someone who
+// keeps a withdrawn code, and the last two for someone who reviews a release by its causes.
 
 import ./codesets { compare, compile, explain, list_codes, outdated_rules, trace_changes }
 import ./src/catalog { Catalog }
 import ./src/cause_truth { lists }
+import ./src/dag
 import ./src/definitions { Rule, Scope, Selector }
 import ./src/definitions_format { RuleWords, WrittenSet, is_set_as_written, sets_in }
 import ./src/expansion { disagreement_is_flagged }
+import ./src/keeping { is_kept_for, members_are_kept }
 import ./src/layout { rows, statements_in }
 import ./src/selection { covers }
+import ./src/vocabulary { ancestors_are_active }
 import ./src/vocabulary_format { WrittenCode, codes_in_file, is_at }
 
 pub spec fn excludes(catalog: Catalog, set: Size, selector: Selector) -> Bool {
@@ -41,6 +44,27 @@ pub proof fn excluded_code_stays_out(
   disagreement_is_flagged(catalog.vocabulary, catalog.expansions[set], code, current)
 }
 
+// The code that an exclusion names is never a member, and nor is any that replaces it, even if
+// they're withdrawn and kept.
+pub proof fn keeping_never_beats_an_exclusion(
+  catalog: Catalog,
+  set: Size,
+  scope: Scope,
+  named: Size,
+  code: Size,
+) {
+  require excludes(catalog, set, :codes(scope, named)), scope is not :descendants
+  require catalog.vocabulary.replacements.reaches(named, code)
+  claim not is_member(catalog, set, code)
+  decreases code
+
+  vocabulary = catalog.vocabulary
+  if vocabulary.is_replaced(code) and vocabulary.replacements.targets[code].first() is some(next) {
+    dag.reaches_is_transitive(vocabulary.replacements, named, code, next)
+    keeping_never_beats_an_exclusion(catalog, set, scope, named, next)
+  }
+}
+
 // An exclusion never lapses in silence. Either all that it names stays out, or it's listed as
 // outdated.
 pub proof fn exclusion_holds_or_is_reported(catalog: Catalog, set: Size, rule: Rule, code: Size) {
@@ -54,7 +78,8 @@ pub proof fn exclusion_holds_or_is_reported(catalog: Catalog, set: Size, rule: R
       or any entry in outdated { entry.line == rule.line and entry.rule == rule.text }
   }
 
-  if rule.selector is :codes(scope, named) and catalog.vocabulary.is_active(named) {
+  if rule.selector is :codes(scope, named) {
+    ancestors_are_active(catalog.vocabulary, code, named)
     excluded_code_stays_out(catalog, set, scope, named, named, code, code)
   }
 }
@@ -138,6 +163,28 @@ pub proof fn written_exclusion_holds(
       }
     }
   }
+}
+
+// A withdrawn code is in a set only if that set keeps it, or a set that it includes does, directly
+// or through others.
+pub proof fn withdrawn_code_needs_keeping(catalog: Catalog, set: Str, id: Str) {
+  require catalog.vocabulary.numbers.has(id) and catalog.set_numbers.has(set)
+  require catalog.vocabulary.is_withdrawn(catalog.vocabulary.numbers[id])
+  claim catalog.verdict_on(set, id) == :not_member
+    or is_kept_for(catalog, catalog.set_numbers[set], catalog.vocabulary.numbers[id])
+
+  members_are_kept(catalog, catalog.set_numbers[set], catalog.vocabulary.numbers[id])
+}
+
+// A set with no exclusions never loses a withdrawn code that it keeps, or that's in a set that it
+// includes.
+pub proof fn kept_code_isnt_lost(catalog: Catalog, set: Size, rule: Rule, code: Size) {
+  require set < catalog.definitions.size and catalog.definitions[set].rules.has(rule)
+  require every other in catalog.definitions[set].rules { other.effect is :include }
+  require catalog.vocabulary.is_withdrawn(code)
+  require (rule.is_keep and rule.selector == :codes(:code, code))
+    or (rule.selector is :set(used) and is_member(catalog, used, code))
+  claim is_member(catalog, set, code)
 }
 
 // Reading the causes in place of the comparison misses nothing that it lists as a change.

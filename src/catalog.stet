@@ -52,7 +52,18 @@ fn find_keepers(definitions: [Definition]) -> Keepers {
   for set, definition in definitions {
     invariant are_keepers(keepers, definitions[..set])
 
-    for rule in definition.rules {
+    for at, rule in definition.rules {
+      invariant every code: Size {
+        every other: Size {
+          (keepers.has(code) and keepers[code].has(other))
+            == if other == set {
+              any done in definition.rules[..at] { done.keeps(code) }
+            } else {
+              other < set and definitions[other].keeps(code)
+            }
+        }
+      }
+
       if rule.is_keep and rule.selector is :codes(_, named) {
         keepers.get_or_insert(named, []).push(set)
       }

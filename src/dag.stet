@@ -290,7 +290,7 @@ proof fn distance_is_least(walk: Walk, from: Size, to: Size, links: Int) {
   }
 }
 
-proof fn reaches_is_transitive(dag: Dag, from: Int, via: Int, to: Int) {
+pub proof fn reaches_is_transitive(dag: Dag, from: Int, via: Int, to: Int) {
   require dag.reaches(from, via), dag.reaches(via, to)
   claim dag.reaches(from, to)
   decreases from

@@ -27,10 +27,12 @@ pub fn Definition.used_sets(self) -> List<Size> {
   @rules.filter_map(rule => if rule.selector is :set(used) { used } else { none })
 }
 
+pub spec fn Rule.keeps(self, code: Size) -> Bool {
+  @is_keep and @selector is :codes(_, named) and named == code
+}
+
 pub spec fn Definition.keeps(self, code: Size) -> Bool {
-  any rule in @rules {
-    rule.is_keep and rule.selector is :codes(_, named) and named == code
-  }
+  any rule in @rules { rule.keeps(code) }
 }
 
 // A set as it's written, before its names are looked up. A rule with no scope names a set.

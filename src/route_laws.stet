@@ -3,13 +3,14 @@
 // code's routes are intact, the rule selects it in both.
 
 import ./catalog { Catalog }
-import ./cause_truth { is_ruled_in_both }
+import ./cause_truth { has_active, has_withdrawn, is_ruled_in_both }
 import ./comparison { Side }
 import ./dag { Dag }
 import ./definitions { Effect, Scope }
 import ./difference { ComparedRule, are_compared, has_link_there, shows }
 import ./routes { Route, Routes }
 import ./selection { any_rule_selects, covers }
+import ./vocabulary { ancestors_are_active }
 
 pub spec fn are_real(side: Side, routes: [Route]) -> Bool {
   every route in routes {
@@ -129,15 +130,6 @@ pub spec fn cover_sets(routes: [Route], side: Side, rules: [ComparedRule], code:
         and used < side.here.expansions.size
         and side.here.expansions[used].verdict(code) is :member {
       give_a_cause(routes)
-    }
-  }
-}
-
-// Whether the routes give a cause if one of the rules keeps the code, and is missing.
-pub spec fn cover_keeping(routes: [Route], rules: [ComparedRule], code: Size) -> Bool {
-  every rule in rules {
-    if rule.is_keep and rule.selector is :codes(scope, named) and scope is not :descendants {
-      named != code or rule.missing is none or give_a_cause(routes)
     }
   }
 }
@@ -274,7 +266,6 @@ pub proof fn rules_are_accounted_for(
   for_itself: Routes,
   for_descendants: Routes,
   inherited: Routes,
-  by_name: [Route],
   by_sets: [Route],
   code: Size,
 ) {
@@ -285,16 +276,11 @@ pub proof fn rules_are_accounted_for(
 
   require code < side.here.vocabulary.codes.size
 
-  require if effect is :include and side.here.vocabulary.is_retired(code) {
-    cover_keeping(by_name, rules, code)
-  } else {
-    by_name == routes_at(for_itself, code)
-  }
-
   spec id = side.here.vocabulary.codes[code].id
-  spec is_ruled = is_ruled_in_both(id, side.here.vocabulary, side.there.vocabulary)
-  claim if is_ruled and is_selected(side.here, set, effect, id) {
-    give_a_cause(by_name)
+  claim if side.here.vocabulary.is_active(code)
+      and has_active(side.there.vocabulary, id)
+      and is_selected(side.here, set, effect, id) {
+    give_a_cause(routes_at(for_itself, code))
       or give_a_cause(inherited[code])
       or give_a_cause(by_sets)
       or is_selected(side.there, set, effect, id)
@@ -306,7 +292,7 @@ pub proof fn rules_are_accounted_for(
       if rule.selector is :codes(scope, named)
           and vocabulary.stands_for(root, named)
           and covers(vocabulary.parents, scope, root, code)
-          and is_ruled {
+          and has_active(side.there.vocabulary, id) {
         give_a_cause(routes_at(for_itself, code))
           or give_a_cause(inherited[code])
           or is_selected(side.there, set, effect, id)
@@ -318,15 +304,49 @@ pub proof fn rules_are_accounted_for(
     )
   }
 
-  // An exclusion can reach a withdrawn code through replacements.
+  // An active code is covered only from an active root, so it doesn't matter which rules keep.
+  prove every root: Size {
+    if vocabulary.is_active(code) and vocabulary.parents.reaches(code, root) {
+      vocabulary.is_active(root)
+    }
+  } by {
+    ancestors_are_active(vocabulary, code, root)
+  }
+}
+
+// Like rules_are_accounted_for, for a code that's withdrawn in both releases, and so has no
+// parents.
+pub proof fn withdrawn_code_is_accounted_for(
+  side: Side,
+  set: Str,
+  effect: Effect,
+  rules: [ComparedRule],
+  for_itself: Routes,
+  kept: Routes,
+  by_sets: [Route],
+  code: Size,
+) {
+  require are_compared(rules, side, set, effect), cover_sets(by_sets, side, rules, code)
+  require start_from(for_itself, rules, :descendants), follow_replacements(side, for_itself)
+  require start_from(kept, rules.filter(rule => rule.is_keep), :descendants)
+
+  require code < side.here.vocabulary.codes.size
+
+  spec id = side.here.vocabulary.codes[code].id
+  spec by_name = routes_at(if effect is :include { kept } else { for_itself }, code)
+  spec is_withdrawn =
+    side.here.vocabulary.is_withdrawn(code) and has_withdrawn(side.there.vocabulary, id)
+  claim if is_withdrawn and is_selected(side.here, set, effect, id) {
+    give_a_cause(by_name) or give_a_cause(by_sets) or is_selected(side.there, set, effect, id)
+  }
+
   prove every rule in rules {
-    if rule.selector is :codes(scope, named)
+    if is_withdrawn
+        and rule.selector is :codes(scope, named)
         and scope is not :descendants
-        and vocabulary.replacements.reaches(named, code) {
-      give_a_cause(routes_at(for_itself, code))
-        or (rule.missing is none
-          and (named == code
-            or reaches_there(side, side.there.vocabulary.replacements, named, code)))
+        and side.here.vocabulary.replacements.reaches(named, code)
+        and (effect is :exclude or (rule.is_keep and named == code)) {
+      give_a_cause(by_name) or is_selected(side.there, set, effect, id)
     }
   } by {
     if rule.selector is :codes(_, named) {

@@ -51,7 +51,10 @@ pub fn find_routes(side: Side, set: Str, effect: Effect, ids: [Text]) -> Map<Tex
     by_name = if needs_keeping { routes_of(kept, code) } else { routes_of(for_itself, code) }
     by_sets = through_sets(side, set_rules, code)
     proof route_laws.rules_are_accounted_for(
-      side, set, effect, rules, for_itself, for_descendants, inherited, by_name, by_sets, code,
+      side, set, effect, rules, for_itself, for_descendants, inherited, by_sets, code,
+    )
+    proof route_laws.withdrawn_code_is_accounted_for(
+      side, set, effect, rules, for_itself, kept, by_sets, code,
     )
     found[ids[at]] = by_name + inherited[code] + by_sets
   }

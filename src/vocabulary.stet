@@ -80,6 +80,18 @@ pub fn Vocabulary.final_codes(self, code: Size) -> List<Size> {
   @replacements.walk(code).nodes.filter(found => @is_final(found))
 }
 
+pub proof fn ancestors_are_active(vocabulary: Vocabulary, code: Size, ancestor: Size) {
+  require vocabulary.is_active(code), vocabulary.parents.reaches(code, ancestor)
+  claim vocabulary.is_active(ancestor)
+  decreases code
+
+  parents = vocabulary.parents
+  if code != ancestor
+      and parents.targets[code].first_where(next => parents.reaches(next, ancestor)) is some(next) {
+    ancestors_are_active(vocabulary, next, ancestor)
+  }
+}
+
 pub spec fn Vocabulary.id_list(self) -> [List<u8>] { @codes.map(code => code.id.bytes) }
 
 pub spec fn Vocabulary.code_with(self, id: Str) -> Code? { @codes.get(try @numbers.get(id)) }

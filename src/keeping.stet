@@ -1,0 +1,44 @@
+// Why a withdrawn code is only in the sets that it's kept for. These are for claims.
+
+import ./catalog { Catalog }
+import ./selection { any_rule_selects, selects }
+
+// Whether a set keeps a code, or a set that it includes does, directly or through others.
+pub spec fn is_kept_for(catalog: Catalog, set: Size, code: Size) -> Bool {
+  decreases set
+
+  definition = catalog.definitions.get(set) else return false
+  definition.keeps(code) or any rule in definition.rules {
+    rule.effect is :include
+      and rule.selector is :set(used)
+      and used < set
+      and is_kept_for(catalog, used, code)
+  }
+}
+
+// The same, but by way of exclusions too.
+pub spec fn is_kept_within(catalog: Catalog, set: Size, code: Size) -> Bool {
+  any holder, definition in catalog.definitions {
+    catalog.used_sets.reaches(set, holder) and definition.keeps(code)
+  }
+}
+
+pub proof fn members_are_kept(catalog: Catalog, set: Size, code: Size) {
+  require set < catalog.definitions.size and catalog.vocabulary.is_withdrawn(code)
+
+  spec rules = catalog.definitions[set].rules
+  spec is_included = any_rule_selects(catalog.vocabulary, catalog.expansions, rules, :include, code)
+  claim is_included or catalog.expansions[set].verdict(code) is :not_member
+  claim if is_included {
+    is_kept_for(catalog, set, code) and is_kept_within(catalog, set, code)
+  }
+
+  decreases set
+
+  if rules.first_where(rule => {
+    rule.effect is :include and selects(catalog.vocabulary, catalog.expansions, rule, code)
+  }) is some(rule) and rule.selector is :set(used) {
+    members_are_kept(catalog, used, code)
+    prove catalog.used_sets.has_link(set, used)
+  }
+}
