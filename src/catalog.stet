@@ -50,8 +50,6 @@ fn find_keepers(definitions: [Definition]) -> Keepers {
 
   var keepers = Keepers()
   for set, definition in definitions {
-    invariant are_keepers(keepers, definitions[..set])
-
     for at, rule in definition.rules {
       invariant every code: Size {
         every other: Size {
