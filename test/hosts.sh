@@ -5,4 +5,11 @@ set -e
 stet build codesets.stet --lib c -o go/lib
 cd go
 go vet ./...
-go test -race -count=1 ./...
+
+# These take about half of the time, so they run beside the others.
+large='Large|Ladders'
+go test -race -count=1 -run "$large" . &
+status=0
+go test -race -count=1 -skip "$large" ./... || status=$?
+wait $!
+exit $status
