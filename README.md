@@ -42,7 +42,7 @@ verdict, err := catalog.Check("lab-blood", "GLU") // Member, NotMember or NeedsR
 | `catalog.Explain(set, code)` | The verdict and its reasons, both as data and as sentences, and the set's warnings |
 | `catalog.List(set)` | The members, the codes that need review, and the set's warnings |
 | `catalog.Sets()`, `catalog.Release()` | The sets' names and titles, and the release's name |
-| `catalog.OutdatedRules()` | The outdated rules of all the sets, which are those that name a retired code |
+| `catalog.OutdatedRules()` | The outdated rules of all the sets, which are those that name a retired code and don't keep a withdrawn one |
 | `codesets.Compare(before, after)` | For each set, the codes that entered or left, those that gained or lost a flag for review, and the members that were retired but still belong, and its warnings in `after` |
 | `codesets.Causes(before, after)` | Every set's changes, grouped by cause. Each cause is given both as data and as a sentence. |
 | `codesets.CausesIn(before, after, set)` | The same for one set's changes. A name that neither catalog has is `ErrUnknownSet`. |
@@ -71,13 +71,14 @@ retired GLU Glucose, by any method
   replacement GLU-LAB
   replacement GLU-METER
 ```
-A retired code is outside the hierarchy, so it neither has a parent nor is one. Its replacements may be retired too.
+A retired code is outside the hierarchy, so it neither has a parent nor is one. Its replacements may be retired too. One with no replacement is **withdrawn**.
 
-The definitions give each set a name, a title and rules, of which at least one is an `include`:
+The definitions give each set a name, a title and rules, of which at least one is an `include` or a `keep`:
 ```text
 set lab-blood All blood tests except bedside ones
   include descendants BLOOD
   exclude branch BEDSIDE  # These are reported by the wards.
+  keep code BLEED  # Years of results carry this code.
 ```
 
 | After `include` or `exclude` | It selects |
@@ -87,24 +88,27 @@ set lab-blood All blood tests except bedside ones
 | `branch X` | X and its descendants |
 | `set S` | The members of another set |
 
+`keep code X` works just as `include code X` does, except that it still brings in X once X is withdrawn. So it can be written before that release arrives. `keep` has no other form.
+
 Codes and sets' names are single words, and their case matters. Order and indentation don't, as long as each line is under its own code or set. A word that begins with `#` starts a comment, except in a code's name or a set's title, which are optional and run to the end of the line. Repeated names, unknown names and cycles are refused.
 
 ## What belongs
 - **An active code** belongs if a rule of the set includes it and none excludes it. So an exclusion wins, even if another parent leads to the same code.
-- **A retired code** gets the verdict that its replacements agree on, and needs review if they disagree or one of them needs review. With no replacement, it belongs to no set. A code that needs review isn't a member, so a member that gets flagged has left the set.
-- **A rule that names a retired code** applies to that code's replacements, and is reported as outdated.
+- **A withdrawn code** belongs if the set keeps it or includes a set that has it, and no rule excludes it. `exclude code` and `exclude branch` exclude it if they name it or an older code that it replaces, and `exclude set` does if that set has it. It has no parents, so excluding a branch that it used to be in doesn't keep it out.
+- **Any other retired code** gets the verdict that its replacements agree on, and needs review if they disagree or one of them needs review. A code that needs review isn't a member, so a member that gets flagged has left the set.
+- **A rule that names a retired code** applies to that code's replacements, and is reported as outdated, unless it keeps a withdrawn code. The warning names only active codes, so an exclusion that "applies to nothing" may still be keeping out a kept one. Only the code that a `keep` names is kept, and not a withdrawn replacement of it.
 
-**A rule on a retired code can change its meaning after a merge or a split.** If GLU is merged into BLOOD, `include branch GLU` brings in every blood test. If BEDSIDE is replaced by its own children, `exclude descendants BEDSIDE` lets them in. With no replacement the rule selects nothing, which can let codes in too. Such a rule isn't refused, so read the warnings and mend it.
+**A rule on a retired code can change its meaning after a merge or a split.** If GLU is merged into BLOOD, `include branch GLU` brings in every blood test. If BEDSIDE is replaced by its own children, `exclude descendants BEDSIDE` lets them in. With no replacement the rule selects no active code, which can let codes in too. Such a rule isn't refused, so read the warnings and mend it.
 
 ## Why a set changed
 A **change** is a set and a code that a comparison lists as entered, left, flagged or cleared. The first step that fits gives its causes.
 1. Only one catalog has the set: `set S was added` or `was removed`.
 2. Only one release has the code: `X was added` or `was dropped`.
 3. It's retired in only one: `X was retired` or `was reinstated`.
-4. It's retired in both: `X gained the replacement R`, or `lost`, for each that differs, and the causes of each replacement that it kept whose verdict in this set changed.
-5. It's active in both: the causes from every deciding rule.
+4. It's retired in both, and has replacements in either: `X gained the replacement R`, or `lost`, for each that differs, and the causes of each replacement that it kept whose verdict in this set changed.
+5. It's active in both, or withdrawn in both: the causes from every deciding rule.
 
-The **deciding rules** are the set's exclusions that select the code in the catalog where it isn't a member. If no inclusion selects it there, the inclusions that select it in the other catalog are deciding too. Each gives its causes by the first of these that fits:
+The **deciding rules** are the set's exclusions that select the code in the catalog where it isn't a member. If no inclusion selects it there, the inclusions that select it in the other catalog are deciding too. A `keep` counts as an inclusion. Each gives its causes by the first of these that fits:
 - Only one catalog's set has a rule with those three words: `set S gained the rule "exclude code X"`, or `lost`.
 - It names a set: the causes of the code's change in that set.
 - It names a code. In the catalog where it selects our code, take every path by which it does so, up through parents and then back through replacements. On each, the cause is the first link that the other release lacks: `X gained the parent P` or `X gained the replacement R`, or `lost`. But if that link leads to a code that's retired in one release and active in the other, the cause is that this code `was retired` or `was reinstated`.
@@ -123,13 +127,14 @@ NOTES.md has the rules on which the specification is silent.
 The proofs cover the Stet library, from the bytes of the two files to its answers. Every call is proved to end, though not how soon. The rest is about calls that return, since none is proved never to panic.
 
 - **Reading.** A pair of files is refused exactly when one of them breaks the format above. Otherwise the catalog has every code, name, parent, replacement, set, title and rule that was written, with each rule's line, and nothing else. src/layout.stet and src/*_format.stet state the format for the proofs. Which characters count as invisible or as a line break is only tested, and so are a refusal's file, line and wording.
-- **Verdicts.** Every verdict follows the three rules above, and `Check`, `Explain` and `List` all give that verdict. They refuse a set or a code exactly when the catalog lacks it.
-- **Exclusions.** If a set excludes a code, a branch or some descendants, none of those is a member, and nor is a retired code whose replacements lead to one. A set shares no member with a set that it excludes.
+- **Verdicts.** Every verdict follows the four rules above, and `Check`, `Explain` and `List` all give that verdict. They refuse a set or a code exactly when the catalog lacks it.
+- **Exclusions.** If a set excludes a code, a branch or some descendants, none of those is a member, and nor is a retired code whose replacements lead to one. Nor is the code that `exclude code` or `exclude branch` names, or any that replaces it, even one that's kept. A set shares no member with a set that it excludes.
+- **Keeping.** A withdrawn code is in a set only if that set keeps it, or a set that it includes does, directly or through others. That definitions with no `keep` give the same answers as they did before it existed is only tested, and their speed was only measured.
 - **Reviews.** A retired code that isn't flagged has the same verdict as every code that its replacements lead to, however long the chain.
-- **Reasons.** Each reason's data is true, and agrees with its own set's verdict. It quotes a rule that selects the code, by a real path that's as short as any, or says rightly that no rule includes the code, or lists just its replacements. The first reason decides the verdict. None of the set's own rules is left out if it selects the code, or an active code that replaces it. Only tests check the sentences, that the reasons go on through the sets that the set uses and every retired replacement, and that none is repeated or unrelated.
+- **Reasons.** Each reason's data is true, and agrees with its own set's verdict. It quotes a rule that selects the code, by a real path that's as short as any, or says rightly that no rule includes the code, or lists just its replacements. The first reason decides the verdict. None of the set's own rules is left out if it selects the code, or a code that replaces it, so long as that code is active or is kept by the set or one that it uses. Only tests check the sentences, that the reasons go on through the sets that the set uses and every retired replacement, and that none is repeated or unrelated.
 - **Comparisons.** A comparison covers every set of both catalogs, and says which were added or removed. It names exactly the codes that entered, left, were flagged, were cleared or were retired but still belong, each with its entry and its verdicts before and after.
 - **Causes.** Every change is under at least one cause, with its code's entry and its two verdicts, and nothing else is listed. For one named set, those are just that set's changes, and the name is refused exactly when neither catalog has it. Each cause's data is a real difference between the catalogs. It comes once, with at least one change, and the causes are in the order above. Only tests check that a change is under just the causes that the steps above give it, the sentences' wording, and that a cause's changes are in order and not repeated.
-- **Outdated rules.** `OutdatedRules` has every rule that names a retired code and no other. An explanation, a list and a set's part of a comparison each have every such rule that bears on that set and no other, and a removed set has none. They're all in order of line, each with its set and just the codes that it now applies to. That no rule is listed twice is only tested.
+- **Outdated rules.** `OutdatedRules` has every rule that names a retired code, except those that keep a withdrawn one, and no other. An explanation, a list and a set's part of a comparison each have every such rule that bears on that set and no other, and a removed set has none. They're all in order of line, each with its set and just the active codes that it now applies to. That no rule is listed twice is only tested.
 - **Lists.** `Sets` has just the catalog's sets. It, and the codes in `List` and in a comparison, are in order, with no repeats.
 
 Three things are checked at run time, where only a bug could fail them, and cause a panic if one does: that a cycle is real before a file is refused for it, that each code and set is numbered once, after those that it refers to, and that each change has been traced before its causes are needed.
