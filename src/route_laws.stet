@@ -211,9 +211,10 @@ proof fn parents_pass_routes_on(side: Side, roots: Routes, routes: Routes, root:
   decreases code
 
   parents = side.here.vocabulary.parents
-  if parents.targets[code].first_where(next => parents.reaches(next, root)) is some(next)
-      and next != root {
-    parents_pass_routes_on(side, roots, routes, root, next)
+  if parents.targets[code].first_where(next => parents.reaches(next, root)) is some(next) {
+    // The prover finds this by itself, but only in its longer search.
+    prove takes_from_parent(side, roots, routes, next, code, routes[code])
+    if next != root { parents_pass_routes_on(side, roots, routes, root, next) }
   }
 }
 
