@@ -124,21 +124,21 @@ GAS gained the parent POC
 NOTES.md has the rules on which the specification is silent.
 
 ## What's proved
-The proofs cover the Stet library, from the bytes of the two files to its answers. Every call is proved to end, though not how soon. The rest is about calls that return, since none is proved never to panic.
+The proofs cover the Stet library, from the bytes of the two files to its answers. Every call is proved to end, though not how soon. No call is proved never to panic, so the rules below are about calls that return. They cover an answer's data, and the wording of every sentence and message is only tested.
 
-- **Reading.** A pair of files is refused exactly when one of them breaks the format above. Otherwise the catalog has every code, name, parent, replacement, set, title and rule that was written, with each rule's line, and nothing else. src/layout.stet and src/*_format.stet state the format for the proofs. Which characters count as invisible or as a line break is only tested, and so are a refusal's file, line and wording.
-- **Verdicts.** Every verdict follows the four rules above, and `Check`, `Explain` and `List` all give that verdict. They refuse a set or a code exactly when the catalog lacks it.
-- **Exclusions.** If a set excludes a code, a branch or some descendants, none of those is a member, and nor is a retired code whose replacements lead to one. Nor is the code that `exclude code` or `exclude branch` names, or any that replaces it, even one that's kept. A set shares no member with a set that it excludes.
-- **Keeping.** A withdrawn code is in a set only if that set keeps it, or a set that it includes does, directly or through others. That definitions with no `keep` give the same answers as they did before it existed is only tested, and their speed was only measured.
+- **Reading.** A pair of files is refused exactly when one of them breaks the format in "The files", or the rules on characters in NOTES.md. Otherwise the catalog has every code, name, parent, replacement, set, title and rule that was written, with each rule's line, and nothing else. Only tests check which characters count as invisible or as a line break, and that a refusal names the right file and line.
+- **Verdicts.** Every verdict follows the four rules in "What belongs", and `Check`, `Explain` and `List` all give that verdict. They refuse a set or a code exactly when the catalog lacks it.
+- **Exclusions.** No code that a set's exclusion selects in this release is a member of that set, and nor is a retired code whose replacements lead to one. `exclude code X` and `exclude branch X` also keep out X and every code that replaces it, even a kept one. A set shares no member with a set that it excludes. This doesn't mean that a code stays out in the next release: it can get in if the rule's code is retired, or if it's withdrawn and kept, since it's then in no branch.
+- **Keeping.** A withdrawn code is in a set only if that set keeps it, or a set that it includes does, directly or through others. Only tests check that definitions with no `keep` give the same answers as they did before it existed.
 - **Reviews.** A retired code that isn't flagged has the same verdict as every code that its replacements lead to, however long the chain.
-- **Reasons.** Each reason's data is true, and agrees with its own set's verdict. It quotes a rule that selects the code, by a real path that's as short as any, or says rightly that no rule includes the code, or lists just its replacements. The first reason decides the verdict. None of the set's own rules is left out if it selects the code, or a code that replaces it, so long as that code is active or is kept by the set or one that it uses. Only tests check the sentences, that the reasons go on through the sets that the set uses and every retired replacement, and that none is repeated or unrelated.
-- **Comparisons.** A comparison covers every set of both catalogs, and says which were added or removed. It names exactly the codes that entered, left, were flagged, were cleared or were retired but still belong, each with its entry and its verdicts before and after.
-- **Causes.** Every change is under at least one cause, with its code's entry and its two verdicts, and nothing else is listed. For one named set, those are just that set's changes, and the name is refused exactly when neither catalog has it. Each cause's data is a real difference between the catalogs. It comes once, with at least one change, and the causes are in the order above. Only tests check that a change is under just the causes that the steps above give it, the sentences' wording, and that a cause's changes are in order and not repeated.
-- **Outdated rules.** `OutdatedRules` has every rule that names a retired code, except those that keep a withdrawn one, and no other. An explanation, a list and a set's part of a comparison each have every such rule that bears on that set and no other, and a removed set has none. They're all in order of line, each with its set and just the active codes that it now applies to. That no rule is listed twice is only tested.
-- **Lists.** `Sets` has just the catalog's sets. It, and the codes in `List` and in a comparison, are in order, with no repeats.
+- **Reasons.** Each reason is true, and agrees with the verdict of the set that it's about. A rule that it quotes does select the code, and a path that it shows is real and as short as any. The first reason decides the verdict. Every rule of the set itself that selects the code, or a code that replaces it, is quoted. The exception is a withdrawn code that neither the set nor any that it uses keeps, which is only said to be withdrawn. Only tests check that the reasons go on through the sets that the set uses and through every retired replacement, and that none is repeated or unrelated.
+- **Comparisons.** A comparison covers every set of both catalogs, and says which were added or removed. It names exactly the codes that entered, left, were flagged, were cleared or were retired but still belong, each with the right name and the right verdicts before and after.
+- **Causes.** Every change is under at least one cause, with the right name and verdicts, and nothing else is listed. For one named set, those are just that set's changes, and the name is refused exactly when neither catalog has it. Each cause is a real difference between the catalogs. It comes once, with at least one change, and the causes are in the order given in "Why a set changed". It isn't proved that a cause is what made the changes under it. Only tests check that, and that its changes are in order and not repeated.
+- **Outdated rules.** `OutdatedRules` has exactly the rules that name a retired code, except those that keep a withdrawn one. An explanation, a list and a set's part of a comparison each have exactly those of them that bear on that set, and a removed set has none. They're in order of line, each with its set and just the active codes that it now applies to. Only tests check that no rule is listed twice.
+- **Lists.** `Sets` has just the catalog's sets. The sets, and the codes in `List` and in a comparison, are in order, with no repeats.
 
-Three things are checked at run time, where only a bug could fail them, and cause a panic if one does: that a cycle is real before a file is refused for it, that each code and set is numbered once, after those that it refers to, and that each change has been traced before its causes are needed.
+These proofs rely on some checks that are made on every call, and that cause a panic if a bug fails them. The main ones are that a cycle is real before a file is refused for it, that each code and set is numbered once and after those that it refers to, and that a cause was found for each change.
 
-All of the Go code is only tested, by test/hosts.sh. That includes building from a vendor folder, calls at the same time, the sizes above and the memory that sets take. If the library stops, Go gets an error and the catalog still works. The tests cause that by a lack of memory and by a bad argument, since no input is known to cause a panic.
+All of the Go code is only tested, by test/hosts.sh, and that goes for the `catalog` command too. The tests include building from a vendor folder, calls at the same time, catalogs of the sizes above and the memory that sets take. Speed was only measured. If the library stops, Go gets an error and the catalog still works. The tests cause that by a lack of memory and by a bad argument, since no input is known to cause a panic.
 
 The library's calls are also compared with a plain model (tests/), on drawn files of up to 140 codes in varied layouts. The model of causes lists every path, and is tried on edited catalogs and on unrelated ones. Mistakes are planted in drawn files to test each refusal's line.
