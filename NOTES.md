@@ -18,6 +18,7 @@
 11. Every cause is a real difference between the two catalogs.
 12. A withdrawn code is in a set only if that set keeps it, or a set that it includes does, directly or through others.
 13. Definitions with no `keep` rule give the same answers as they did before there was one, and as fast.
+14. A command prints the same for the same contents, whether they come from files or pipes.
 
 ## Other rules
 - `keep code X` is `include code X` in every way, unless X is withdrawn. Then it brings in X itself. Any other form of `keep` is refused.
@@ -35,6 +36,7 @@
 - A parent or a replacement that's given twice counts once.
 - A reason shows one of the shortest paths to the rule's code, and not every path. If that code is retired, the path starts at the nearest replacement that makes the rule apply.
 - In a comparison, a set that only one catalog defines gains or loses all of its members, and a member that a release drops altogether has left.
+- A file that's named twice in one command has the same contents both times, even under two paths. A command's pipes may be filled in any order.
 - `catalog why` and `catalog list` end with the outdated rules that bear on the set. `catalog compare` ends each set's lines with that set's own, indented by two spaces. A warning names the set that holds the rule.
 - Asking about one set doesn't get slower because unrelated sets have outdated rules.
 - A change's causes come from the first of these that fits: only one catalog has the set; only one release has the code; it's retired in only one; it's retired in both and has replacements in either, and those or their verdicts differ; it's active in both or withdrawn in both, and the deciding rules give the causes.

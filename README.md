@@ -12,7 +12,7 @@ go run ./cmd/catalog list ../examples/hospital.sets ../examples/2027.vocab lab-b
 go run ./cmd/catalog compare ../examples/hospital.sets ../examples/2026.vocab ../examples/2027.vocab
 go run ./cmd/catalog causes ../examples/hospital.sets ../examples/2026.vocab ../examples/hospital.sets ../examples/2027.vocab
 ```
-The first of those questions prints:
+Any of the files may be a pipe, such as /dev/stdin. The first of those questions prints:
 ```text
 GLU-METER (Glucose, by meter): not a member
   GLU-METER is kept out of lab-blood by "exclude set bedside" (line 3)

@@ -30,22 +30,26 @@ func main() {
 func run(out io.Writer, args []string) error {
 	switch {
 	case len(args) == 5 && args[0] == "why":
-		return withCatalog(args[1], args[2], func(catalog *codesets.Catalog) error {
+		files := startReading(args[1:3])
+		return withCatalog(files[0], files[1], func(catalog *codesets.Catalog) error {
 			return why(out, catalog, args[3], args[4])
 		})
 	case len(args) == 4 && args[0] == "list":
-		return withCatalog(args[1], args[2], func(catalog *codesets.Catalog) error {
+		files := startReading(args[1:3])
+		return withCatalog(files[0], files[1], func(catalog *codesets.Catalog) error {
 			return list(out, catalog, args[3])
 		})
 	case len(args) == 4 && args[0] == "compare":
-		return withCatalog(args[1], args[3], func(after *codesets.Catalog) error {
-			return withCatalog(args[1], args[2], func(before *codesets.Catalog) error {
+		files := startReading(args[1:4])
+		return withCatalog(files[0], files[2], func(after *codesets.Catalog) error {
+			return withCatalog(files[0], files[1], func(before *codesets.Catalog) error {
 				return compare(out, before, after)
 			})
 		})
 	case (len(args) == 5 || len(args) == 6) && args[0] == "causes":
-		return withCatalog(args[1], args[2], func(before *codesets.Catalog) error {
-			return withCatalog(args[3], args[4], func(after *codesets.Catalog) error {
+		files := startReading(args[1:5])
+		return withCatalog(files[0], files[1], func(before *codesets.Catalog) error {
+			return withCatalog(files[2], files[3], func(after *codesets.Catalog) error {
 				return causes(out, before, after, args[5:])
 			})
 		})
@@ -54,18 +58,18 @@ func run(out io.Writer, args []string) error {
 	}
 }
 
-func withCatalog(definitionsPath, vocabularyPath string, use func(*codesets.Catalog) error) error {
-	definitions, err := os.ReadFile(definitionsPath)
+func withCatalog(definitionsFile, vocabularyFile file, use func(*codesets.Catalog) error) error {
+	definitions, err := definitionsFile.contents()
 	if err != nil {
 		return err
 	}
-	vocabulary, err := os.ReadFile(vocabularyPath)
+	vocabulary, err := vocabularyFile.contents()
 	if err != nil {
 		return err
 	}
 	catalog, err := codesets.Compile(vocabulary, definitions)
 	if err != nil {
-		return fmt.Errorf("compiling %s against %s: %w", definitionsPath, vocabularyPath, err)
+		return fmt.Errorf("compiling %s against %s: %w", definitionsFile.path, vocabularyFile.path, err)
 	}
 	defer catalog.Close()
 	return use(catalog)
