@@ -3,6 +3,7 @@ package main
 import (
 	"os"
 	"path/filepath"
+	"slices"
 	"strings"
 	"testing"
 )
@@ -159,4 +160,15 @@ func TestAnAnswerHasJustItsOwnWarnings(t *testing.T) {
 		"counts", "  unchanged", "  "+line12,
 		"lab-blood", "  unchanged", "  "+line5,
 		"urine", "  unchanged")
+}
+
+func TestAWarningQuotesItsRuleAsWritten(t *testing.T) {
+	for _, code := range []string{`\LAB\OLD`, `A"B`} {
+		definitions := write(t, "set lab\ninclude code "+code)
+		vocabulary := write(t, "release 2\ncode \\LAB\\NEW\nretired "+code+"\nreplacement \\LAB\\NEW")
+		members := []string{`\LAB\NEW`, code + ": retired"}
+		slices.Sort(members)
+		expectLines(t, []string{"list", definitions, vocabulary, "lab"}, members[0], members[1],
+			`Line 2 of lab, "include code `+code+`", names a retired code and now applies to \LAB\NEW`)
+	}
 }
