@@ -172,3 +172,31 @@ func TestAWarningQuotesItsRuleAsWritten(t *testing.T) {
 			`Line 2 of lab, "include code `+code+`", names a retired code and now applies to \LAB\NEW`)
 	}
 }
+
+// The ids have every visible ASCII character, and others that Go would escape or that it wouldn't.
+func TestEveryCommandQuotesARuleAsWritten(t *testing.T) {
+	chars := []rune("É血\U000F0000\u0378\u0600")
+	for char := '!'; char <= '~'; char++ {
+		chars = append(chars, char)
+	}
+	for _, char := range chars {
+		code := "A" + string(char) + "d"
+		rule := "include code " + code
+		definitions, other := write(t, "set s\n"+rule), write(t, "set s\ninclude code OTHER")
+		vocabulary := write(t, "release 2\ncode OTHER\ncode NEW\nretired "+code+"\nreplacement NEW")
+		for _, command := range []struct {
+			args   []string
+			quotes int
+		}{
+			{[]string{"why", definitions, vocabulary, "s", "NEW"}, 2}, // A reason and a warning.
+			{[]string{"list", definitions, vocabulary, "s"}, 1},
+			{[]string{"compare", definitions, vocabulary, vocabulary}, 1},
+			{[]string{"causes", other, vocabulary, definitions, vocabulary}, 1},
+		} {
+			var out strings.Builder
+			if err := run(&out, command.args); err != nil || strings.Count(out.String(), `"`+rule+`"`) != command.quotes {
+				t.Errorf("%s gave %v and\n%s", command.args[0], err, out.String())
+			}
+		}
+	}
+}
