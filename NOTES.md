@@ -37,7 +37,7 @@
 - A reason shows one of the shortest paths to the rule's code, and not every path. If that code is retired, the path starts at the nearest replacement that makes the rule apply.
 - In a comparison, a set that only one catalog defines gains or loses all of its members, and a member that a release drops altogether has left.
 - A file that's named twice in one command has the same contents both times, even under two paths. A command's pipes may be filled in any order.
-- `catalog why` and `catalog list` end with the outdated rules that bear on the set. `catalog compare` ends each set's lines with that set's own, indented by two spaces. A warning names the set that holds the rule.
+- `catalog why` and `catalog list` end with the outdated rules that bear on the set. `catalog compare` ends each set's lines with that set's own, indented by two spaces. A warning names the set that holds the rule, and quotes the rule as a reason does, with nothing escaped.
 - Asking about one set doesn't get slower because unrelated sets have outdated rules.
 - A change's causes come from the first of these that fits: only one catalog has the set; only one release has the code; it's retired in only one; it's retired in both and has replacements in either, and those or their verdicts differ; it's active in both or withdrawn in both, and the deciding rules give the causes.
 - A code that the other release lacks altogether isn't "retired in only one release". If a path's first missing link leads to such a code, the cause is the link, as in `X lost the replacement R`.

@@ -149,7 +149,7 @@ func printWarnings(out io.Writer, indent string, outdated []codesets.OutdatedRul
 		if len(rule.CurrentCodes) > 0 {
 			targets = strings.Join(rule.CurrentCodes, ", ")
 		}
-		fmt.Fprintf(out, "%sLine %d of %s, %q, names a retired code and now applies to %s\n",
+		fmt.Fprintf(out, "%sLine %d of %s, \"%s\", names a retired code and now applies to %s\n",
 			indent, rule.Line, rule.Set, rule.Rule, targets)
 	}
 }
