@@ -10,7 +10,7 @@ pub spec fn rows(contents: [u8]) -> [List<u8>] {
 }
 
 pub spec fn is_readable(row: [u8]) -> Bool {
-  row.utf8() is some(text) and not has_line_break(text.trim())
+  not row.has(0) and row.utf8() is some(text) and not has_line_break(text.trim())
 }
 
 pub spec fn statements_in(rows: [List<u8>]) -> [Statement] {

@@ -82,6 +82,33 @@ test "a byte that isn't UTF-8 is refused with its file and line" (seed: u64, at:
   expect refusal(files[0], files[1]) == "{file.name}, line {line}: this isn't valid UTF-8"
 }
 
+// The zeros may run past the file's end, as they do if a crash leaves a file longer than its data.
+test "zeros over any part of a file are refused at the line where they begin" (
+  seed: u64,
+  size: u8,
+) {
+  sample = Sample.draw(seed, :small)
+  file = each(File.all)
+  texts = [sample.vocabulary.text, sample.definitions.text]
+  whole = texts[Int(file)].bytes
+  zeros = List.filled(Int(size) + 1, u8(0))
+  for start in 0..=whole.size {
+    var files = [copy texts[0].bytes, copy texts[1].bytes]
+    files[Int(file)] = concat([whole[..start], zeros, whole[min(start + zeros.size, whole.size)..]])
+    line = whole[..start].count(byte => byte == '\n') + 1
+    problem = if files[Int(file)].utf8() is none { "isn't valid UTF-8" } else { "has a zero byte" }
+    expect refusal(files[0], files[1]) == "{file.name}, line {line}: this {problem}"
+  }
+}
+
+test "a name, a title or a comment may hold any ASCII character but a zero or a line break" {
+  byte = each(1..128)
+  if byte is 0xa..=0xd { return }
+  text = "a{Char(u8(byte))}b"
+  vocabulary_file = "release 1 # {text}\n# {text}\ncode A {text}"
+  expect refusal(vocabulary_file, "set s {text}\n# {text}\ninclude code A # {text}") == "accepted"
+}
+
 // The new link is the only line that can be at fault, whatever the others make of it.
 test "one more link between any two codes is accepted, or refused for what's wrong with it" (
   seed: u64,
