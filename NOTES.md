@@ -32,6 +32,7 @@
 - Ids aren't limited to ASCII, so two codes can look alike, such as a Latin and a Cyrillic A, or É written as one character and as two.
 - One mistake is reported at a time, and the vocabulary's come before the definitions'.
 - Files are UTF-8, with LF or CR LF line endings, and may begin with a byte order mark. Any other line break within a line, such as a vertical tab or U+2028, is refused, even in a comment or a name. A CR or a form feed at either end of a line counts as a space.
+- A zero byte is refused anywhere in either file, even in a name, a title or a comment. Other control characters may be in those three.
 - A code or a set's name can't begin with `#`, or hold an invisible character such as a no-break space or a variation selector.
 - A parent or a replacement that's given twice counts once.
 - A reason shows one of the shortest paths to the rule's code, and not every path. If that code is retired, the path starts at the nearest replacement that makes the rule apply.

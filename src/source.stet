@@ -37,6 +37,9 @@ pub fn lines(file: File, contents: [u8]) -> List<Line> {
     text = bytes.utf8() else fail Mistake { file, line: number, message: "this isn't valid UTF-8" }
     line = Line { file, number, rest: text.trim() }
 
+    // A crash can leave zeros in place of lines, which would be lost in a title or a comment.
+    if bytes.has(0) { fail line.mistake("this has a zero byte") }
+
     // An editor may show two lines here, and the second would be lost in a title or a comment.
     if has_line_break(line.rest) { fail line.mistake("a line has to end with LF or CR LF") }
     if not line.is_finished() { found.push(line) }
