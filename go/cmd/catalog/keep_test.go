@@ -142,3 +142,32 @@ func TestOtherFormsOfKeepAreRefused(t *testing.T) {
 		}
 	}
 }
+
+const mixedRelease = `release 2
+code FBC
+retired BLEED
+retired CLOT
+retired IVY
+  replacement BLEED
+retired COAG
+  replacement BLEED
+  replacement CLOT
+retired MIX
+  replacement FBC
+  replacement BLEED
+`
+
+func TestAWarningNamesTheKeptCodeThatItsExclusionKeepsOut(t *testing.T) {
+	definitions := write(t, "set lab\n  keep code BLEED\nset all\n  include set lab\n  exclude code BLEED\n")
+	vocabulary := write(t, mixedRelease)
+	const warning = `Line 5 of all, "exclude code BLEED", names a retired code and now applies to BLEED`
+	expectLines(t, []string{"why", definitions, vocabulary, "all", "BLEED"},
+		"BLEED: not a member",
+		`  BLEED is kept out of all by "exclude code BLEED" (line 5)`,
+		`  BLEED would otherwise be in all by "include set lab" (line 4)`,
+		`  BLEED is in lab by "keep code BLEED" (line 2)`,
+		warning)
+	expectLines(t, []string{"list", definitions, vocabulary, "all"}, warning)
+	expectLines(t, []string{"compare", definitions, vocabulary, vocabulary},
+		"From release 2 to 2", "all", "  unchanged", "  "+warning, "lab", "  unchanged")
+}
