@@ -11,6 +11,7 @@ import ./src/definitions_format { RuleWords, WrittenSet, is_set_as_written, sets
 import ./src/expansion { disagreement_is_flagged }
 import ./src/keeping { is_kept_for, members_are_kept }
 import ./src/layout { rows, statements_in }
+import ./src/outdated { OutdatedRule, are_all_outdated, is_outdated }
 import ./src/selection { covers }
 import ./src/vocabulary { ancestors_are_active }
 import ./src/vocabulary_format { WrittenCode, codes_in_file, is_at }
@@ -113,6 +114,76 @@ pub proof fn warnings_are_passed_on(catalog: Catalog, set: Size, rule: Rule, oth
   prove catalog.used_sets.has_link(set, other)
   prove every holder: Size {
     if catalog.used_sets.reaches(other, holder) { catalog.used_sets.reaches(set, holder) }
+  }
+}
+
+// Whether this is an exclusion of a retired code, and its warning says that it applies to nothing.
+pub spec fn is_called_dead(catalog: Catalog, rule: Rule, warnings: [OutdatedRule]) -> Bool {
+  rule.effect is :exclude and is_outdated(catalog.vocabulary, rule) and every warning in warnings {
+    warning.line != rule.line or warning.current_codes.is_empty()
+  }
+}
+
+// Whether one of these rules is the same as this one, on whatever line.
+pub spec fn has_like(rules: [Rule], rule: Rule) -> Bool {
+  any other in rules {
+    other.effect == rule.effect
+      and other.selector == rule.selector
+      and other.is_keep == rule.is_keep
+  }
+}
+
+// Whether two catalogs differ only in that some exclusions that were called dead have been deleted.
+pub spec fn is_tidied(before: Catalog, after: Catalog, warnings: [OutdatedRule]) -> Bool {
+  identical(before.vocabulary, after.vocabulary)
+    and before.definitions.size == after.definitions.size
+    and every set, definition in before.definitions {
+      (every rule in after.definitions[set].rules { has_like(definition.rules, rule) })
+        and every rule in definition.rules {
+          has_like(after.definitions[set].rules, rule) or is_called_dead(before, rule, warnings)
+        }
+    }
+}
+
+// Exclusions that are said to apply to nothing can be deleted without changing any verdict.
+pub proof fn dead_exclusions_can_go(before: Catalog, after: Catalog, set: Size, code: Size) {
+  require set < before.definitions.size
+  claim if outdated_rules(before) returns warnings {
+    if is_tidied(before, after, warnings) {
+      before.expansions[set].verdict(code) == after.expansions[set].verdict(code)
+    }
+  }
+
+  if outdated_rules(before) returns warnings {
+    if is_tidied(before, after, warnings) { verdict_stays(before, after, warnings, set, code) }
+  }
+}
+
+proof fn verdict_stays(
+  before: Catalog,
+  after: Catalog,
+  warnings: [OutdatedRule],
+  set: Size,
+  code: Size,
+) {
+  require are_all_outdated(warnings, before), is_tidied(before, after, warnings)
+  require set < before.definitions.size
+  claim before.expansions[set].verdict(code) == after.expansions[set].verdict(code)
+  decreases set + code
+
+  vocabulary = before.vocabulary
+  if vocabulary.is_replaced(code) {
+    prove every next in vocabulary.replacements.targets[code] {
+      before.expansions[set].verdict(next) == after.expansions[set].verdict(next)
+    } by {
+      verdict_stays(before, after, warnings, set, next)
+    }
+  } else {
+    prove every used in 0..set {
+      before.expansions[used].verdict(code) == after.expansions[used].verdict(code)
+    } by {
+      verdict_stays(before, after, warnings, used, code)
+    }
   }
 }
 

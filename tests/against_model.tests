@@ -93,12 +93,18 @@ fn all_outdated(sample: Sample) -> List<OutdatedRule> {
   for at, rule in world.rules {
     if rule.kind is :set or not world.codes[rule.target].is_retired { continue }
     if rule.is_keep and world.is_withdrawn(rule.target) { continue }
-    active = world.final_codes(rule.target).filter(id => not world.codes[id].is_retired)
+    named = world.final_codes(rule.target).filter(id => {
+      not world.codes[id].is_retired
+        or (rule.is_exclusion and world.selects(rule, id) and world.rules.any(other => {
+          other.set == rule.set and not other.is_exclusion and world.selects(other, id)
+        }))
+    })
+
     expected.push(OutdatedRule {
       set: rule.set,
       line: sample.rule_lines()[at],
       rule: rule.text(),
-      current_codes: Set.of(active).keys().sorted(),
+      current_codes: Set.of(named).keys().sorted(),
     })
   }
 
@@ -112,6 +118,22 @@ fn bearing_on(sample: Sample, set: Str) -> List<OutdatedRule> {
 test "outdated rules" (seed: u64, scale: Scale) {
   sample = Sample.draw(seed, scale)
   expect outdated_rules(sample.compiled()) == all_outdated(sample)
+}
+
+test "deleting the exclusions that apply to nothing changes no verdict" (seed: u64, scale: Scale) {
+  sample = Sample.draw(seed, scale)
+  hospital = sample.compiled()
+  var rows = sample.definitions.text.split('\n').list()
+  for entry in outdated_rules(hospital) {
+    if entry.rule.starts_with("exclude") and entry.current_codes.is_empty() {
+      rows[entry.line - 1] = ""
+    }
+  }
+
+  tidied = compile(sample.vocabulary.text, rows.join("\n"))
+  for set, _ in sample.world.sets {
+    for id, _ in sample.world.codes { expect check(tidied, set, id) == check(hospital, set, id) }
+  }
 }
 
 test "an answer has the outdated rules that bear on its set" (seed: u64, scale: Scale) {
