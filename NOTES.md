@@ -1,8 +1,7 @@
 # Notes
 
 ## Open questions
-- Does an exclusion win over `keep`? The ticket puts a kept code in its set and in every set that includes that one, and doesn't mention exclusions. Rule 1 outranks that, so the exclusion wins. That goes for `exclude code` or `exclude branch` on the withdrawn code, and for `exclude set` on a set that has it. It also goes for those first two on an older code that it replaces, which would otherwise follow it into the set.
-- Should the warning for such an exclusion name the withdrawn code? A warning names only active codes, as it did before `keep`. So `exclude code BLEED` is said to apply to nothing, even where it keeps a kept BLEED out. The reasons for BLEED do cite it.
+None.
 
 ## Rules that must always hold
 1. A code that my set excludes is never in it, whichever parent or other set also leads to it.
@@ -19,9 +18,11 @@
 12. A withdrawn code is in a set only if that set keeps it, or a set that it includes does, directly or through others.
 13. Definitions with no `keep` rule give the same answers as they did before there was one, and as fast.
 14. A command prints the same for the same contents, whether they come from files or pipes.
+15. An exclusion that's said to apply to nothing can be deleted without changing any verdict.
 
 ## Other rules
 - `keep code X` is `include code X` in every way, unless X is withdrawn. Then it brings in X itself. Any other form of `keep` is refused.
+- An exclusion's warning names a withdrawn code even if another exclusion keeps it out too. So deleting a rule that applies to something may still change no verdict.
 - An exclusion doesn't reach into a set that includes its set. `include set B` brings in B's members, so a code that B excludes can still get into the outer set by another rule of that set.
 - A code doesn't leave a set just by being retired. While all of its replacements belong, or it's withdrawn and kept, it belongs too, and a comparison lists it as retired and not as having left.
 - A rule that names a retired code applies to the replacements, even where that changes its meaning, and selects no active code if there are none. It's reported as outdated and isn't refused, since one such rule would stop every set from loading.

@@ -96,7 +96,7 @@ Codes and sets' names are single words, and their case matters. Order and indent
 - **An active code** belongs if a rule of the set includes it and none excludes it. So an exclusion wins, even if another parent leads to the same code.
 - **A withdrawn code** belongs if the set keeps it or includes a set that has it, and no rule excludes it. `exclude code` and `exclude branch` exclude it if they name it or an older code that it replaces, and `exclude set` does if that set has it. It has no parents, so excluding a branch that it used to be in doesn't keep it out.
 - **Any other retired code** gets the verdict that its replacements agree on, and needs review if they disagree or one of them needs review. A code that needs review isn't a member, so a member that gets flagged has left the set.
-- **A rule that names a retired code** applies to that code's replacements, and is reported as outdated, unless it keeps a withdrawn code. The warning names only active codes, so an exclusion that "applies to nothing" may still be keeping out a kept one. Only the code that a `keep` names is kept, and not a withdrawn replacement of it.
+- **A rule that names a retired code** applies to that code's replacements, and is reported as outdated, unless it keeps a withdrawn code. The warning names the active codes that it applies to. An exclusion's also names each withdrawn code that it selects, if an `include` or a `keep` of the same set selects that code too. So an exclusion that "applies to nothing" can be deleted without changing any verdict. Only the code that a `keep` names is kept, and not a withdrawn replacement of it.
 
 **A rule on a retired code can change its meaning after a merge or a split.** If GLU is merged into BLOOD, `include branch GLU` brings in every blood test. If BEDSIDE is replaced by its own children, `exclude descendants BEDSIDE` lets them in. With no replacement the rule selects no active code, which can let codes in too. Such a rule isn't refused, so read the warnings and mend it.
 
@@ -134,7 +134,7 @@ The proofs cover the Stet library, from the bytes of the two files to its answer
 - **Reasons.** Each reason is true, and agrees with the verdict of the set that it's about. A rule that it quotes does select the code, and a path that it shows is real and as short as any. The first reason decides the verdict. Every rule of the set itself that selects the code, or a code that replaces it, is quoted. The exception is a withdrawn code that neither the set nor any that it uses keeps, which is only said to be withdrawn. Only tests check that the reasons go on through the sets that the set uses and through every retired replacement, and that none is repeated or unrelated.
 - **Comparisons.** A comparison covers every set of both catalogs, and says which were added or removed. It names exactly the codes that entered, left, were flagged, were cleared or were retired but still belong, each with the right name and the right verdicts before and after.
 - **Causes.** Every change is under at least one cause, with the right name and verdicts, and nothing else is listed. For one named set, those are just that set's changes, and the name is refused exactly when neither catalog has it. Each cause is a real difference between the catalogs. It comes once, with at least one change, and the causes are in the order given in "Why a set changed". It isn't proved that a cause is what made the changes under it. Only tests check that, and that its changes are in order and not repeated.
-- **Outdated rules.** `OutdatedRules` has exactly the rules that name a retired code, except those that keep a withdrawn one. An explanation, a list and a set's part of a comparison each have exactly those of them that bear on that set, and a removed set has none. They're in order of line, each with its set and just the active codes that it now applies to. Only tests check that no rule is listed twice.
+- **Outdated rules.** `OutdatedRules` has exactly the rules that name a retired code, except those that keep a withdrawn one. An explanation, a list and a set's part of a comparison each have exactly those of them that bear on that set, and a removed set has none. They're in order of line, each with its set and just the codes that "What belongs" says it names. A catalog that differs only by lacking exclusions that apply to nothing has the same verdicts. Only tests check that deleting those lines from a file gives such a catalog, and that no rule is listed twice.
 - **Lists.** `Sets` has just the catalog's sets. The sets, and the codes in `List` and in a comparison, are in order, with no repeats.
 
 These proofs rely on some checks that are made on every call, and that cause a panic if a bug fails them. The main ones are that a cycle is real before a file is refused for it, that each code and set is numbered once and after those that it refers to, and that a cause was found for each change.

@@ -11,8 +11,8 @@ import ./src/definitions_format { RuleWords, WrittenSet, is_set_as_written, sets
 import ./src/expansion { disagreement_is_flagged }
 import ./src/keeping { is_kept_for, members_are_kept }
 import ./src/layout { rows, statements_in }
-import ./src/outdated { OutdatedRule, are_all_outdated, is_outdated }
-import ./src/selection { covers }
+import ./src/outdated { OutdatedRule, are_all_outdated, is_outdated, keeps_out }
+import ./src/selection { any_rule_selects, applies_to, covers, is_chosen, selects }
 import ./src/vocabulary { ancestors_are_active }
 import ./src/vocabulary_format { WrittenCode, codes_in_file, is_at }
 
@@ -184,6 +184,57 @@ proof fn verdict_stays(
     } by {
       verdict_stays(before, after, warnings, used, code)
     }
+
+    (rules, remaining) = (before.definitions[set].rules, after.definitions[set].rules)
+    (earlier, tidied) = (before.expansions[..set], after.expansions[..set])
+    prove every rule in rules {
+      if is_called_dead(before, rule, warnings) {
+        not (selects(vocabulary, earlier, rule, code)
+          and any_rule_selects(vocabulary, earlier, rules, :include, code))
+      }
+    } by {
+      dead_exclusion_overrules_nothing(before, warnings, set, rule, code)
+    }
+
+    prove any_rule_selects(vocabulary, earlier, rules, :include, code)
+      == any_rule_selects(vocabulary, tidied, remaining, :include, code)
+    prove is_chosen(vocabulary, earlier, rules, code)
+      == is_chosen(vocabulary, tidied, remaining, code)
+  }
+}
+
+proof fn dead_exclusion_overrules_nothing(
+  catalog: Catalog,
+  warnings: [OutdatedRule],
+  set: Size,
+  rule: Rule,
+  code: Size,
+) {
+  require are_all_outdated(warnings, catalog), is_called_dead(catalog, rule, warnings)
+  require set < catalog.definitions.size and catalog.definitions[set].rules.has(rule)
+
+  spec vocabulary = catalog.vocabulary
+  spec definition = catalog.definitions[set]
+  spec earlier = catalog.expansions[..set]
+  claim not (selects(vocabulary, earlier, rule, code)
+    and any_rule_selects(vocabulary, earlier, definition.rules, :include, code))
+
+  // Its warning would name any active code that it applies to, and this code if it kept that out.
+  prove any warning in warnings {
+    warning.reports(catalog, definition, rule) and warning.current_codes.is_empty()
+  }
+
+  prove every root, listed in vocabulary.codes {
+    vocabulary.numbers.get(listed.id) == root
+      and not keeps_out(catalog, definition, rule, root)
+      and (vocabulary.is_withdrawn(root) or not applies_to(vocabulary, rule, root))
+  }
+
+  // A withdrawn code has nothing below it.
+  prove every root: Size {
+    if vocabulary.is_withdrawn(root) and vocabulary.parents.reaches(code, root) { code == root }
+  } by {
+    if vocabulary.is_active(code) { ancestors_are_active(vocabulary, code, root) }
   }
 }
 

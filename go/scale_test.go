@@ -140,3 +140,24 @@ func TestManyKeptCodes(t *testing.T) {
 		`set by-hand gained the rule "keep code W0"`: 2,
 	})
 }
+
+// To search the set's inclusions for each of these exclusions would take quadratic time.
+func TestManyKeptCodesThatAreExcluded(t *testing.T) {
+	const count = 50_000
+	vocabulary, definitions := bytes.NewBufferString("release 2\n"), bytes.NewBufferString("set s\n")
+	var want []OutdatedRule
+	for n := range count {
+		code := fmt.Sprint("W", n)
+		fmt.Fprintf(vocabulary, "retired %s\n", code)
+		fmt.Fprintf(definitions, " keep code %s\n exclude code %[1]s\n", code)
+		want = append(want, OutdatedRule{"s", 2*n + 3, "exclude code " + code, []string{code}})
+	}
+	catalog := mustCompile(t, vocabulary.Bytes(), definitions.Bytes())
+
+	start := time.Now()
+	outdated, err := catalog.OutdatedRules()
+	if elapsed := time.Since(start); elapsed > 5*time.Second {
+		t.Errorf("the warnings took %v", elapsed)
+	}
+	expect(t, outdated, err, want)
+}

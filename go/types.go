@@ -156,7 +156,7 @@ type OutdatedRule struct {
 	Set          string // The set that holds the rule.
 	Line         int
 	Rule         string
-	CurrentCodes []string // The active codes that it applies to instead. An exclusion covers withdrawn ones too.
+	CurrentCodes []string // The active codes that it applies to instead, and the withdrawn ones that it keeps out, in order.
 }
 
 // A File is one of Compile's two inputs.

@@ -1,12 +1,14 @@
 // Set definitions compiled against one release. Each verdict is worked out here, once.
 
+import bitset { BitSet }
+import ./code_set { CodeSet }
 import ./dag { Dag }
 import ./definitions { Definition, Rule }
 import ./expansion { Expansion, Verdict, expand }
-import ./selection { choose, is_chosen }
+import ./selection { choose, is_chosen, is_overruled }
 import ./vocabulary { Vocabulary }
 
-// Inside the library, a set goes by its number, which is its position in both lists.
+// Inside the library, a set goes by its number, which is its position in each list.
 pub type Catalog {
   pub readonly vocabulary: Vocabulary,
   pub readonly definitions: List<Definition>,
@@ -16,6 +18,8 @@ pub type Catalog {
   pub readonly used_sets: Dag,
   // The sets that keep each code, so that no rule need be read to explain one that isn't kept.
   pub readonly keepers: Keepers,
+  // The withdrawn codes that each set both includes and excludes, which its warnings name.
+  pub readonly kept_out: List<CodeSet>,
 }
   claim @expansions.size == @definitions.size
   claim are_in_order(@definitions)
@@ -32,6 +36,10 @@ pub type Catalog {
   claim are_keepers(@keepers, @definitions)
   claim every set, expanded in @expansions {
     obeys(expanded, @definitions[set].rules, @vocabulary, @expansions[..set])
+  }
+  claim @kept_out.size == @definitions.size
+  claim every set, codes in @kept_out {
+    are_kept_out(codes, @definitions[set].rules, @vocabulary, @expansions[..set])
   }
 
 pub type Keepers = Map<Size, List<Size>>
@@ -91,28 +99,54 @@ pub spec fn obeys(
   }
 }
 
+spec fn are_kept_out(
+  codes: CodeSet,
+  rules: [Rule],
+  vocabulary: Vocabulary,
+  earlier: [Expansion],
+) -> Bool {
+  every code: Size {
+    codes.has(code)
+      == (vocabulary.is_withdrawn(code) and is_overruled(vocabulary, earlier, rules, code))
+  }
+}
+
 pub fn Catalog.new(take vocabulary: Vocabulary, take definitions: List<Definition>) -> Catalog {
   require are_in_order(definitions)
   proved require definitions.all_distinct(definition => definition.name)
   claim identical(result.vocabulary, old vocabulary) and result.definitions == old definitions
 
-  var expansions = List<Expansion>(), set_numbers = Map<Text, Size>()
+  withdrawn = vocabulary.withdrawn_codes()
+  var expansions = List<Expansion>(), kept_out = List<CodeSet>(), set_numbers = Map<Text, Size>()
   for set, definition in definitions {
-    invariant expansions.size == set
+    invariant expansions.size == set and kept_out.size == set
 
-    expansions.push(compile_set(definition.rules, vocabulary, expansions))
+    (expansion, codes) = compile_set(definition.rules, vocabulary, withdrawn, expansions)
+    expansions.push(expansion)
+    kept_out.push(codes)
     set_numbers[definition.name] = set
   }
 
   used_sets = Dag(definitions.map(definition => definition.used_sets()))
   keepers = find_keepers(definitions)
-  Catalog { vocabulary, definitions, expansions, set_numbers, used_sets, keepers }
+  Catalog { vocabulary, definitions, expansions, set_numbers, used_sets, keepers, kept_out }
 }
 
-fn compile_set(rules: [Rule], vocabulary: Vocabulary, earlier: [Expansion]) -> Expansion {
-  claim obeys(result, rules, vocabulary, earlier)
+// A set's verdicts, and the withdrawn codes that it keeps out.
+fn compile_set(
+  rules: [Rule],
+  vocabulary: Vocabulary,
+  withdrawn: BitSet,
+  earlier: [Expansion],
+) -> (Expansion, CodeSet) {
+  proved require every code: Size { withdrawn.has(code) == vocabulary.is_withdrawn(code) }
+  claim obeys(result.0, rules, vocabulary, earlier)
+  claim are_kept_out(result.1, rules, vocabulary, earlier)
 
-  expand(vocabulary, choose(vocabulary, earlier, rules))
+  (chosen, overruled) = choose(vocabulary, earlier, rules)
+  var kept_out = overruled
+  kept_out.retain_all(withdrawn)
+  (expand(vocabulary, chosen), CodeSet(kept_out, vocabulary.codes.size))
 }
 
 // What a question named that the catalog doesn't have.

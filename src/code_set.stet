@@ -11,6 +11,8 @@ const bits_per_item = 256
 pub fn CodeSet.new(take codes: BitSet, release_size: Size) -> CodeSet {
   claim every code: Size { result.has(code) == (old codes).has(code) }
 
+  // Most sets flag no code and keep none out, and this test is quicker than a count.
+  if codes.is_empty() { return :few(Set()) }
   if codes.count() <= release_size / bits_per_item {
     :few(Set.of(codes.list()))
   } else {

@@ -3,10 +3,11 @@
 
 import ./catalog { Catalog }
 import ./definitions { Definition, Rule }
+import ./selection { any_rule_selects, selects }
 import ./vocabulary { Vocabulary, is_ascending }
 
 // A rule that names a retired code. `current_codes` are the active codes that it applies to
-// instead.
+// instead, and the withdrawn ones that it keeps out.
 pub data OutdatedRule { set: Text, line: Int, rule: Text, current_codes: List<Text> }
 
 pub spec fn is_outdated(vocabulary: Vocabulary, rule: Rule) -> Bool {
@@ -15,13 +16,17 @@ pub spec fn is_outdated(vocabulary: Vocabulary, rule: Rule) -> Bool {
     and not (rule.is_keep and vocabulary.is_withdrawn(named))
 }
 
-// Whether this cites an outdated rule, with just the active codes that it now applies to.
-pub spec fn OutdatedRule.reports(
-  self,
-  vocabulary: Vocabulary,
-  set: Definition,
-  rule: Rule,
-) -> Bool {
+// Whether an exclusion selects a withdrawn code that another rule of its set would bring in.
+pub spec fn keeps_out(catalog: Catalog, set: Definition, rule: Rule, code: Size) -> Bool {
+  rule.effect is :exclude
+    and catalog.vocabulary.is_withdrawn(code)
+    and selects(catalog.vocabulary, catalog.expansions, rule, code)
+    and any_rule_selects(catalog.vocabulary, catalog.expansions, set.rules, :include, code)
+}
+
+// Whether this cites an outdated rule, with just the codes that it now applies to.
+pub spec fn OutdatedRule.reports(self, catalog: Catalog, set: Definition, rule: Rule) -> Bool {
+  vocabulary = catalog.vocabulary
   @set == set.name
     and @line == rule.line
     and @rule == rule.text
@@ -30,7 +35,8 @@ pub spec fn OutdatedRule.reports(
     and is_ascending(@current_codes)
     and every id: Text {
       @current_codes.has(id)
-        == (vocabulary.numbers.get(id) is some(code) and vocabulary.stands_for(code, named))
+        == (vocabulary.numbers.get(id) is some(code)
+          and (vocabulary.stands_for(code, named) or keeps_out(catalog, set, rule, code)))
     }
 }
 
@@ -39,13 +45,13 @@ pub spec fn are_all_outdated(entries: [OutdatedRule], catalog: Catalog) -> Bool 
   (every set in catalog.definitions {
     every rule in set.rules {
       if is_outdated(catalog.vocabulary, rule) {
-        any entry in entries { entry.reports(catalog.vocabulary, set, rule) }
+        any entry in entries { entry.reports(catalog, set, rule) }
       }
     }
   })
     and (every entry in entries {
       any set in catalog.definitions {
-        any rule in set.rules { entry.reports(catalog.vocabulary, set, rule) }
+        any rule in set.rules { entry.reports(catalog, set, rule) }
       }
     })
     and every at in 1..entries.size { entries[at - 1].line <= entries[at].line }
@@ -57,14 +63,14 @@ pub spec fn bear_on(entries: [OutdatedRule], catalog: Catalog, set: Size) -> Boo
   (every holder, definition in catalog.definitions {
     every rule in definition.rules {
       if catalog.used_sets.reaches(set, holder) and is_outdated(catalog.vocabulary, rule) {
-        any entry in entries { entry.reports(catalog.vocabulary, definition, rule) }
+        any entry in entries { entry.reports(catalog, definition, rule) }
       }
     }
   })
     and (every entry in entries {
       any holder, definition in catalog.definitions {
         catalog.used_sets.reaches(set, holder)
-          and any rule in definition.rules { entry.reports(catalog.vocabulary, definition, rule) }
+          and any rule in definition.rules { entry.reports(catalog, definition, rule) }
       }
     })
     and every at in 1..entries.size { entries[at - 1].line <= entries[at].line }
@@ -77,23 +83,12 @@ pub fn outdated_for(catalog: Catalog, set: Size) -> List<OutdatedRule> {
 
   holders = catalog.used_sets.walk(set).nodes
 
-  // The walk misses no set that's used, and then none of those sets' outdated rules is missed.
+  // The walk misses no set that's used.
   prove every holder, _ in catalog.definitions {
     if catalog.used_sets.reaches(set, holder) { holders.has(holder) }
   }
 
-  entries = holders.flat_map(holder => outdated_in(catalog.vocabulary, catalog.definitions[holder]))
-  prove every holder in holders {
-    every rule in catalog.definitions[holder].rules {
-      if is_outdated(catalog.vocabulary, rule) {
-        any entry in entries {
-          entry.reports(catalog.vocabulary, catalog.definitions[holder], rule)
-        }
-      }
-    }
-  }
-
-  entries.sorted_by(entry => entry.line)
+  outdated_among(catalog, holders)
 }
 
 // The same for every set, by its number. Each rule is handed to the sets that it bears on, since a
@@ -159,32 +154,72 @@ proof fn share_bears_on(
 pub fn all_outdated(catalog: Catalog) -> List<OutdatedRule> {
   claim are_all_outdated(result, catalog)
 
-  catalog.definitions
-    .flat_map(set => outdated_in(catalog.vocabulary, set))
-    .sorted_by(entry => entry.line)
+  holders: List<Size> = List.filled_by(catalog.definitions.size, set => set)
+  prove every set, _ in catalog.definitions { holders[set] == set and holders.has(set) }
+  outdated_among(catalog, holders)
 }
 
-fn outdated_in(vocabulary: Vocabulary, set: Definition) -> List<OutdatedRule> {
-  claim every rule in set.rules {
-    if is_outdated(vocabulary, rule) {
-      any entry in result { entry.reports(vocabulary, set, rule) }
+// The outdated rules that these sets hold, in order of line.
+fn outdated_among(catalog: Catalog, holders: [Size]) -> List<OutdatedRule> {
+  proved require every holder in holders { holder < catalog.definitions.size }
+  claim every holder in holders {
+    every rule in catalog.definitions[holder].rules {
+      if is_outdated(catalog.vocabulary, rule) {
+        any entry in result { entry.reports(catalog, catalog.definitions[holder], rule) }
+      }
     }
   }
 
   claim every entry in result {
-    any rule in set.rules { entry.reports(vocabulary, set, rule) }
+    any holder in holders {
+      any rule in catalog.definitions[holder].rules {
+        entry.reports(catalog, catalog.definitions[holder], rule)
+      }
+    }
   }
 
-  set.rules.filter_map(rule => report(vocabulary, set, rule))
+  claim every at in 1..result.size { result[at - 1].line <= result[at].line }
+
+  holders.flat_map(holder => outdated_in(catalog, holder)).sorted_by(entry => entry.line)
 }
 
-fn report(vocabulary: Vocabulary, set: Definition, rule: Rule) -> OutdatedRule? {
-  claim (result is not none) == is_outdated(vocabulary, rule)
-  claim if result is some(entry) { entry.reports(vocabulary, set, rule) }
+fn outdated_in(catalog: Catalog, set: Size) -> List<OutdatedRule> {
+  proved require set < catalog.definitions.size
+  spec definition = catalog.definitions[set]
+  claim every rule in definition.rules {
+    if is_outdated(catalog.vocabulary, rule) {
+      any entry in result { entry.reports(catalog, definition, rule) }
+    }
+  }
 
-  :codes(_, named) = rule.selector else return none
+  claim every entry in result {
+    any rule in definition.rules { entry.reports(catalog, definition, rule) }
+  }
+
+  catalog.definitions[set].rules.filter_map(rule => report(catalog, set, rule))
+}
+
+fn report(catalog: Catalog, set: Size, rule: Rule) -> OutdatedRule? {
+  proved require set < catalog.definitions.size and catalog.definitions[set].rules.has(rule)
+  claim (result is not none) == is_outdated(catalog.vocabulary, rule)
+  claim if result is some(entry) { entry.reports(catalog, catalog.definitions[set], rule) }
+
+  vocabulary = catalog.vocabulary
+  :codes(scope, named) = rule.selector else return none
   if not vocabulary.codes[named].is_retired { return none }
   if rule.is_keep and vocabulary.is_final(named) { return none }
-  current_codes = vocabulary.sorted_ids(vocabulary.current_codes(named))
-  OutdatedRule { set: set.name, line: rule.line, rule: rule.text, current_codes }
+
+  // A withdrawn code is no code's descendant.
+  excludes_withdrawn = rule.effect is :exclude and scope is not :descendants
+  codes = vocabulary.replacements.walk(named).nodes.filter(code => {
+    not vocabulary.codes[code].is_retired
+      or (excludes_withdrawn and catalog.kept_out[set].has(code))
+  })
+
+  OutdatedRule {
+    set: catalog.definitions[set].name,
+    line: rule.line,
+    rule: rule.text,
+    current_codes: vocabulary.sorted_ids(codes),
+  }
 }

@@ -75,13 +75,32 @@ pub spec fn is_chosen(
     and not any_rule_selects(vocabulary, sets, rules, :exclude, code)
 }
 
-// The active and withdrawn codes that some rule includes and no rule excludes.
-pub fn choose(vocabulary: Vocabulary, sets: [Expansion], rules: [Rule]) -> List<Size> {
-  claim every code: Size { result.has(code) == is_chosen(vocabulary, sets, rules, code) }
+pub spec fn is_overruled(
+  vocabulary: Vocabulary,
+  sets: [Expansion],
+  rules: [Rule],
+  code: Size,
+) -> Bool {
+  any_rule_selects(vocabulary, sets, rules, :include, code)
+    and any_rule_selects(vocabulary, sets, rules, :exclude, code)
+}
+
+// The active and withdrawn codes that some rule includes and no rule excludes, and then the codes
+// that one rule includes and another excludes.
+pub fn choose(vocabulary: Vocabulary, sets: [Expansion], rules: [Rule]) -> (List<Size>, BitSet) {
+  claim every code: Size {
+    result.0.has(code) == is_chosen(vocabulary, sets, rules, code)
+  }
+
+  claim every code: Size {
+    result.1.has(code) == is_overruled(vocabulary, sets, rules, code)
+  }
 
   var chosen = select(vocabulary, sets, rules, :include)
-  chosen.remove_all(select(vocabulary, sets, rules, :exclude))
-  chosen.list().filter(code => vocabulary.is_final(code))
+  var overruled = select(vocabulary, sets, rules, :exclude)
+  overruled.retain_all(chosen)
+  chosen.remove_all(overruled)
+  (chosen.list().filter(code => vocabulary.is_final(code)), overruled)
 }
 
 // The codes that the rules with one effect select.

@@ -1,5 +1,6 @@
 // One release of a vocabulary, and the reader of its file. README.md describes the format.
 
+import bitset { BitSet }
 import ./dag { Dag }
 import ./layout { Section, Statement, rows, statements_in }
 import ./outline { Node, Outline, are_positions, dependency_order, is_complete, positions_by_name }
@@ -55,6 +56,17 @@ pub fn Vocabulary.is_final(self, code: Size) -> Bool {
   claim result == (@is_active(code) or @is_withdrawn(code))
 
   @replacements.targets[code].is_empty()
+}
+
+pub fn Vocabulary.withdrawn_codes(self) -> BitSet {
+  claim every code: Size { result.has(code) == @is_withdrawn(code) }
+
+  var withdrawn = BitSet.new()
+  for number, code in @codes {
+    if code.is_retired and @is_final(number) { withdrawn.add(number) }
+  }
+
+  withdrawn
 }
 
 // Whether `current` is an active code that is `code`, or that replaces it at any remove.
