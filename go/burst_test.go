@@ -8,6 +8,7 @@ import (
 	"fmt"
 	"os"
 	"os/exec"
+	"runtime/pprof"
 	"slices"
 	"sync"
 	"sync/atomic"
@@ -119,5 +120,49 @@ func TestClosingDuringABurst(t *testing.T) {
 		})()
 		_, err = catalog.List("s")
 		expectError(t, err, ErrClosed)
+	})
+}
+
+// A running call holds a thread, so the threads show how many ran at once, even if they were small.
+func TestABurstOfEachCall(t *testing.T) {
+	inLittleMemory(t, func() {
+		vocabulary, definitions := wideFiles()
+		catalog := mustCompile(t, vocabulary, definitions)
+		empty := mustCompile(t, []byte("release 0"), nil)
+		threads := pprof.Lookup("threadcreate")
+		for name, call := range queuedCalls(empty, catalog, "all", "ALL") {
+			want, err := call()
+			must(t, err)
+			before := threads.Count()
+			startBurst(1_000, func() {
+				got, err := call()
+				expect(t, got, err, want)
+			})()
+			if added := threads.Count() - before; added > 24 {
+				t.Errorf("a burst of %s took %d more threads", name, added)
+			}
+		}
+	})
+}
+
+// Each comparison and each trace takes megabytes to match the codes of these two catalogs.
+func TestABurstOfEveryCallTogether(t *testing.T) {
+	inLittleMemory(t, func() {
+		before, after := nationalCatalog(t), nationalCatalog(t)
+		var waits []func()
+		for name, call := range queuedCalls(before, after, "s", "C0") {
+			goroutines := 100
+			if name == "Explain" {
+				goroutines = crowd
+			}
+			waits = append(waits, startBurst(goroutines, func() {
+				if _, err := call(); err != nil {
+					t.Error(name, err)
+				}
+			}))
+		}
+		for _, wait := range waits {
+			wait()
+		}
 	})
 }
