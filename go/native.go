@@ -89,9 +89,16 @@ func (n nativeCatalog) free() {
 	C.return_free_pages()
 }
 
-// query makes a call that only reads catalogs, and converts its result before that's freed. Each
+// query is queryAtOnce for a call that has to wait its turn, since its cost can grow with a catalog.
+func query[Raw, Result any](turns queue, call func(*heap, *Raw) status, convert func(*Raw) (Result, error)) (Result, error) {
+	turns.enter()
+	defer turns.leave()
+	return queryAtOnce(call, convert)
+}
+
+// queryAtOnce makes a call that only reads catalogs, and converts its result before that's freed. Each
 // call has a heap of its own, so calls can overlap, and one that stops leaves its catalogs whole.
-func query[Raw, Result any](call func(*heap, *Raw) status, convert func(*Raw) (Result, error)) (Result, error) {
+func queryAtOnce[Raw, Result any](call func(*heap, *Raw) status, convert func(*Raw) (Result, error)) (Result, error) {
 	memory := newHeap()
 	defer freeHeap(memory)
 	var raw Raw
@@ -103,7 +110,7 @@ func query[Raw, Result any](call func(*heap, *Raw) status, convert func(*Raw) (R
 }
 
 func (n nativeCatalog) release() (string, error) {
-	return query(
+	return queryAtOnce(
 		func(memory *heap, raw *C.codesets_Text) status {
 			return C.codesets_try_release(memory, n.handle, raw)
 		},
@@ -111,7 +118,7 @@ func (n nativeCatalog) release() (string, error) {
 }
 
 func (n nativeCatalog) sets() ([]Set, error) {
-	return query(
+	return query(setsQueue,
 		func(memory *heap, raw *C.codesets_SetInfoList) status {
 			return C.codesets_try_list_sets(memory, n.handle, raw)
 		},
@@ -119,7 +126,7 @@ func (n nativeCatalog) sets() ([]Set, error) {
 }
 
 func (n nativeCatalog) check(set, code string) (Verdict, error) {
-	return query(
+	return queryAtOnce(
 		func(memory *heap, raw *C.codesets_VerdictOrUnknown) status {
 			return C.codesets_try_check(memory, n.handle, cStr(set), cStr(code), raw)
 		},
@@ -132,7 +139,7 @@ func (n nativeCatalog) check(set, code string) (Verdict, error) {
 }
 
 func (n nativeCatalog) explain(set, code string) (Explanation, error) {
-	return query(
+	return query(explainQueue,
 		func(memory *heap, raw *C.codesets_ExplanationOrUnknown) status {
 			return C.codesets_try_explain(memory, n.handle, cStr(set), cStr(code), raw)
 		},
@@ -145,7 +152,7 @@ func (n nativeCatalog) explain(set, code string) (Explanation, error) {
 }
 
 func (n nativeCatalog) list(set string) (Listing, error) {
-	return query(
+	return query(listQueue,
 		func(memory *heap, raw *C.codesets_ListingOrUnknown) status {
 			return C.codesets_try_list_codes(memory, n.handle, cStr(set), raw)
 		},
@@ -158,7 +165,7 @@ func (n nativeCatalog) list(set string) (Listing, error) {
 }
 
 func (n nativeCatalog) outdatedRules() ([]OutdatedRule, error) {
-	return query(
+	return query(outdatedQueue,
 		func(memory *heap, raw *C.codesets_OutdatedRuleList) status {
 			return C.codesets_try_outdated_rules(memory, n.handle, raw)
 		},
@@ -166,7 +173,7 @@ func (n nativeCatalog) outdatedRules() ([]OutdatedRule, error) {
 }
 
 func compareNative(before, after nativeCatalog) ([]SetChanges, error) {
-	return query(
+	return query(compareQueue,
 		func(memory *heap, raw *C.codesets_SetChangesList) status {
 			return C.codesets_try_compare(memory, before.handle, after.handle, raw)
 		},
@@ -178,10 +185,12 @@ func compareNative(before, after nativeCatalog) ([]SetChanges, error) {
 // traceNative traces every set if set is nil.
 func traceNative(before, after nativeCatalog, set *string) ([]CauseGroup, error) {
 	var name C.codesets_StrOrNone
+	turns := causesQueue
 	if set != nil {
 		name = C.codesets_StrOrNone{is_some: true, value: cStr(*set)}
+		turns = causesInQueue
 	}
-	return query(
+	return query(turns,
 		func(memory *heap, raw *C.codesets_CauseGroupListOrUnknown) status {
 			return C.codesets_try_trace_changes(memory, before.handle, after.handle, name, raw)
 		},
