@@ -3,20 +3,20 @@
 package codesets
 
 import (
-	"sync"
+	"sync/atomic"
 	"unicode/utf8"
 )
 
 // A Catalog is a file of set definitions, compiled against one release of a vocabulary. It never
-// changes, and any number of goroutines may use it at once. What its methods return is the
-// caller's own, and outlives it.
+// changes, and any number of goroutines may use it at once, though calls other than Check may have
+// to wait their turn. What its methods return is the caller's own, and outlives it.
 type Catalog struct {
 	native  nativeCatalog
 	release string
 
-	mutex sync.Mutex
-	open  bool
-	users int // Each running call counts, and so does being open.
+	// There's no lock, since a check would wait for it behind a whole burst of other calls.
+	closed atomic.Bool
+	users  atomic.Int64 // Each call that's running or queued counts, and so does being open.
 }
 
 // Compile builds a catalog from the contents of two files, and keeps neither slice. A mistake in a
@@ -31,7 +31,9 @@ func Compile(vocabulary, definitions []byte) (*Catalog, error) {
 		native.free()
 		return nil, err
 	}
-	return &Catalog{native: native, release: release, open: true, users: 1}, nil
+	catalog := &Catalog{native: native, release: release}
+	catalog.users.Store(1)
+	return catalog, nil
 }
 
 // Release returns the name of the vocabulary's release.
@@ -40,7 +42,7 @@ func (c *Catalog) Release() string { return c.release }
 // Sets returns the catalog's sets, in order of name.
 func (c *Catalog) Sets() ([]Set, error) { return whileOpen(c, c.native.sets) }
 
-// Check says whether a code belongs to a set.
+// Check says whether a code belongs to a set. It never waits for other calls.
 func (c *Catalog) Check(set, code string) (Verdict, error) {
 	return askAbout(c, set, code, func() (Verdict, error) { return c.native.check(set, code) })
 }
@@ -90,14 +92,10 @@ func traceChanges(before, after *Catalog, set *string) ([]CauseGroup, error) {
 	})
 }
 
-// Close frees the catalog as soon as the calls that are running have finished. Later calls return
-// ErrClosed, and closing it again does nothing.
+// Close frees the catalog as soon as the calls that have begun have finished, even those that are
+// still waiting their turn. Later calls return ErrClosed, and closing it again does nothing.
 func (c *Catalog) Close() {
-	c.mutex.Lock()
-	wasOpen := c.open
-	c.open = false
-	c.mutex.Unlock()
-	if wasOpen {
+	if wasClosed := c.closed.Swap(true); !wasClosed {
 		c.leave()
 	}
 }
@@ -127,20 +125,18 @@ func whileOpen[Result any](c *Catalog, call func() (Result, error)) (Result, err
 	return call()
 }
 
+// enter never raises the count from 0, since the catalog has then been freed.
 func (c *Catalog) enter() bool {
-	c.mutex.Lock()
-	defer c.mutex.Unlock()
-	if c.open {
-		c.users++
+	for !c.closed.Load() {
+		if users := c.users.Load(); users > 0 && c.users.CompareAndSwap(users, users+1) {
+			return true
+		}
 	}
-	return c.open
+	return false
 }
 
 func (c *Catalog) leave() {
-	c.mutex.Lock()
-	defer c.mutex.Unlock()
-	c.users--
-	if c.users == 0 {
+	if c.users.Add(-1) == 0 {
 		c.native.free()
 	}
 }

@@ -214,5 +214,5 @@ func TestCloseWhileOthersAsk(t *testing.T) {
 	before.Close()
 	after.Close()
 	finished.Wait()
-	expect(t, []int{before.users, after.users}, nil, []int{0, 0})
+	expect(t, []int64{before.users.Load(), after.users.Load()}, nil, []int64{0, 0})
 }

@@ -1,9 +1,11 @@
 package codesets
 
 import (
+	"errors"
 	"reflect"
 	"slices"
 	"testing"
+	"time"
 )
 
 // queuedCalls has every question whose cost can grow with a catalog.
@@ -26,5 +28,83 @@ func TestNoMethodIsLeftOutOfQueuedCalls(t *testing.T) {
 		if queuedCalls(nil, nil, "", "")[name] == nil && !slices.Contains([]string{"Check", "Close", "Release"}, name) {
 			t.Error("no burst tests", name)
 		}
+	}
+}
+
+var queues = map[string]queue{
+	"Sets": setsQueue, "List": listQueue, "Explain": explainQueue, "OutdatedRules": outdatedQueue,
+	"Compare": compareQueue, "Causes": causesQueue, "CausesIn": causesInQueue,
+}
+
+// A call that waited for the wrong queue would hang here.
+func TestAFullQueueHoldsUpOnlyItsOwnKindOfCall(t *testing.T) {
+	for held, turns := range queues {
+		t.Run(held, func(t *testing.T) {
+			before, after := example(t, "2026"), example(t, "2027")
+			calls := queuedCalls(before, after, "lab-blood", "LAC")
+			want, err := calls[held]()
+			must(t, err)
+
+			for range cap(turns) {
+				turns.enter()
+			}
+			answered := make(chan struct{})
+			go func() {
+				defer close(answered)
+				got, err := calls[held]()
+				expect(t, got, err, want)
+			}()
+			for after.users.Load() == 1 {
+				time.Sleep(time.Millisecond)
+			}
+
+			verdict, err := after.Check("lab-blood", "LAC")
+			expect(t, verdict, err, NeedsReview)
+			for name, call := range calls {
+				if name != held {
+					_, err := call()
+					expect(t, err, nil, nil)
+				}
+			}
+
+			// The waiting call keeps its catalogs, and a later one is refused without waiting.
+			before.Close()
+			after.Close()
+			_, err = calls[held]()
+			expectError(t, err, ErrClosed)
+			expect(t, after.users.Load(), nil, 1)
+
+			for range cap(turns) {
+				turns.leave()
+			}
+			<-answered
+			expect(t, []int64{before.users.Load(), after.users.Load()}, nil, []int64{0, 0})
+		})
+	}
+}
+
+func TestClosingAsCallsBeginAndEnd(t *testing.T) {
+	for range 500 {
+		catalog := mustCompile(t, []byte("release 1\ncode A"), []byte("set s\ninclude code A"))
+		finished := make(chan struct{})
+		for n := range 4 {
+			go func() {
+				defer func() { finished <- struct{}{} }()
+				for calls := 0; ; calls++ {
+					if n < 2 && calls == 20 {
+						catalog.Close()
+					}
+					verdict, err := catalog.Check("s", "A")
+					if errors.Is(err, ErrClosed) {
+						return
+					}
+					expect(t, verdict, err, Member)
+				}
+			}()
+		}
+		for range 4 {
+			<-finished
+		}
+		expect(t, catalog.users.Load(), nil, 0)
 	}
 }

@@ -85,7 +85,7 @@ func TestRunningOutOfMemoryIsAnError(t *testing.T) {
 	// A call that stopped mustn't keep a catalog from being freed.
 	catalog.Close()
 	other.Close()
-	expect(t, []int{catalog.users, other.users}, nil, []int{0, 0})
+	expect(t, []int64{catalog.users.Load(), other.users.Load()}, nil, []int64{0, 0})
 }
 
 // The library stops at a name that isn't UTF-8. These calls go round the test that prevents that.
