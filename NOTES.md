@@ -19,6 +19,7 @@ None.
 13. Definitions with no `keep` rule give the same answers as they did before there was one, and as fast.
 14. A command prints the same for the same contents, whether they come from files or pipes.
 15. An exclusion that's said to apply to nothing can be deleted without changing any verdict.
+16. A check never waits for other calls. No call is refused because others are running, one that's waiting costs little memory, and it's safe to close a catalog that's in use.
 
 ## Other rules
 - `keep code X` is `include code X` in every way, unless X is withdrawn. Then it brings in X itself. Any other form of `keep` is refused.

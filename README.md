@@ -51,6 +51,8 @@ A set's warnings are in the result's field `OutdatedRules`. They're the outdated
 
 Any number of goroutines may share a catalog, and it's safe to close one that they're still using. With 500,000 codes and 2,000 large sets, compiling takes about 3 seconds and 330 MB, and a comparison half a second. A check takes about a microsecond. A small set takes memory only for its own codes. `Explain` and `List` read the rules of the set and of those that it uses, and no others.
 
+Only `GOMAXPROCS` calls of each kind run at once, across all catalogs, and the rest wait their turn. So a list waits only for other lists, and a comparison for other comparisons. `Check` and `Compile` never wait, and no call is refused. A waiting goroutine costs only its stack, and still gets its answer if the catalog is closed meanwhile. On four cores, with 400,000 codes, 50,000 goroutines that each list 1,300 codes take about 5 seconds, and the process peaks at 640 MB. Each call that's running still needs the memory for its own answer.
+
 Each rule that names a retired code follows its replacements afresh, which is slow if they run to thousands. Explaining a code that has 8,000 replacements takes 3 seconds if a rule names it, against 3 ms for one that has 200. Each warning also has its own copy of the codes that its rule now applies to.
 
 With 400,000 codes and 1,500 sets, `Causes` traces 320,000 changes to 5,000 causes in about 2 seconds, and `CausesIn` takes 50 ms for a small set. Paths aren't followed one by one, so it doesn't matter how they multiply. But each ancestor of a changed code keeps its own list of causes, which takes a lot of memory if a hierarchy is thousands of levels deep and has a cause at each level.
@@ -90,7 +92,7 @@ set lab-blood All blood tests except bedside ones
 
 `keep code X` works just as `include code X` does, except that it still brings in X once X is withdrawn. So it can be written before that release arrives. `keep` has no other form.
 
-Codes and sets' names are single words, and their case matters. Order and indentation don't, as long as each line is under its own code or set. A word that begins with `#` starts a comment, except in a code's name or a set's title, which are optional and run to the end of the line. Repeated names, unknown names and cycles are refused.
+Codes and sets' names are single words, and their case matters. Order and indentation don't, as long as each line is under its own code or set. A word that begins with `#` starts a comment, except in a code's name or a set's title, which are optional and run to the end of the line. Repeated names, unknown names and cycles are refused, and so is a zero byte anywhere.
 
 ## What belongs
 - **An active code** belongs if a rule of the set includes it and none excludes it. So an exclusion wins, even if another parent leads to the same code.
@@ -123,6 +125,12 @@ GAS gained the parent POC
 
 NOTES.md has the rules on which the specification is silent.
 
+## Limits
+- A file that's cut short can load, so the service must see that it's whole.
+- A rule on a set's own line is part of its title.
+- Thousands of outdated rules, merged codes or causes of one change can take minutes and gigabytes, and a call can't be canceled.
+- The project's path can't hold `&`, `'` or parentheses.
+
 ## What's proved
 The proofs cover the Stet library, from the bytes of the two files to its answers. Every call is proved to end, though not how soon. No call is proved never to panic, so the rules below are about calls that return. They cover an answer's data, and the wording of every sentence and message is only tested.
 
@@ -139,6 +147,6 @@ The proofs cover the Stet library, from the bytes of the two files to its answer
 
 These proofs rely on some checks that are made on every call, and that cause a panic if a bug fails them. The main ones are that a cycle is real before a file is refused for it, that each code and set is numbered once and after those that it refers to, and that a cause was found for each change.
 
-All of the Go code is only tested, by test/hosts.sh, and that goes for the `catalog` command too. The tests include building from a vendor folder, calls at the same time, catalogs of the sizes above and the memory that sets take. Speed was only measured. If the library stops, Go gets an error and the catalog still works. The tests cause that by a lack of memory and by a bad argument, since no input is known to cause a panic.
+All of the Go code is only tested, by the scripts in test/, and that goes for the `catalog` command too. The tests include building from a vendor folder, files that come through pipes, calls at the same time, the memory that a burst takes, catalogs of the sizes above and the memory that sets take. Speed was only measured. If the library stops, Go gets an error and the catalog still works. The tests cause that by a lack of memory and by a bad argument, since no input is known to cause a panic.
 
 The library's calls are also compared with a plain model (tests/), on drawn files of up to 140 codes in varied layouts. The model of causes lists every path, and is tried on edited catalogs and on unrelated ones. Mistakes are planted in drawn files to test each refusal's line.
