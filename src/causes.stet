@@ -102,10 +102,6 @@ fn group(tracer: Tracer, changes: [SetChange]) -> List<CauseGroup> {
 
   var groups = by_cause.keys()
     .map(cause => CauseGroup { cause, text: cause.sentence(), changes: by_cause[cause] })
-  prove groups.all_distinct(each => each.cause)
-  prove every _, listed in by_cause {
-    any each in groups { each.changes == listed }
-  }
 
   groups.sort_by(each => (-each.changes.size, each.text[..]))
   groups

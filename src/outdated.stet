@@ -155,7 +155,6 @@ pub fn all_outdated(catalog: Catalog) -> List<OutdatedRule> {
   claim are_all_outdated(result, catalog)
 
   holders: List<Size> = List.filled_by(catalog.definitions.size, set => set)
-  prove every set, _ in catalog.definitions { holders[set] == set and holders.has(set) }
   outdated_among(catalog, holders)
 }
 

@@ -31,6 +31,8 @@ pub fn lines(file: File, contents: [u8]) -> List<Line> {
   for bytes in (contents.strip_prefix("\u{feff}") else contents).split('\n') {
     invariant number <= all.size and _rest.remaining() == all[number..]
     invariant every row in all[..number] { is_readable(row) }
+
+    // No statement of the rows that have been read is lost.
     invariant found.map(line => line.statement()) == statements_in(all[..number])
 
     number += 1
