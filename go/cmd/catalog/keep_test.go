@@ -1,13 +1,9 @@
 package main
 
 import (
-	"errors"
-	"io"
 	"os"
 	"strings"
 	"testing"
-
-	"hospital/codesets"
 )
 
 func TestKeepingACodeBeforeItsWithdrawn(t *testing.T) {
@@ -18,7 +14,7 @@ func TestKeepingACodeBeforeItsWithdrawn(t *testing.T) {
 	kept := write(t, strings.Replace(string(example), "set bedside\n", "set bedside\n  keep code BLEED\n", 1))
 
 	const warning = `  Line 7 of bedside, "include descendants BEDSIDE", names a retired code and now applies to POC`
-	expectLines(t, []string{"compare", kept, release2026, release2027},
+	catalog(t, "compare", kept, release2026, release2027).expectLines(
 		"From release 2026 to 2027",
 		"bedside",
 		"  entered GAS (Blood gases): not a member -> member",
@@ -38,7 +34,7 @@ func TestKeepingACodeBeforeItsWithdrawn(t *testing.T) {
 		"urine",
 		"  unchanged")
 
-	expectLines(t, []string{"causes", kept, release2026, kept, release2027},
+	catalog(t, "causes", kept, release2026, kept, release2027).expectLines(
 		"From release 2026 to 2027",
 		"GAS gained the parent POC",
 		"  bedside GAS (Blood gases): not a member -> member",
@@ -81,25 +77,25 @@ func labWith(t *testing.T, rules string) string {
 func TestListingAndExplainingAKeptCode(t *testing.T) {
 	vocabulary, kept := write(t, withdrawingRelease), labWith(t, "keep code BLEED")
 	for _, set := range []string{"lab", "all"} {
-		expectLines(t, []string{"list", kept, vocabulary, set},
+		catalog(t, "list", kept, vocabulary, set).expectLines(
 			"BLEED: retired", "GAS", "IVY: retired", "COAG: needs review")
-		expectLines(t, []string{"list", labWith(t, "keep code BLEED\nkeep code CLOT"), vocabulary, set},
+		catalog(t, "list", labWith(t, "keep code BLEED\nkeep code CLOT"), vocabulary, set).expectLines(
 			"BLEED: retired", "CLOT: retired", "COAG: retired", "GAS", "IVY: retired")
 	}
-	expectLines(t, []string{"list", kept, vocabulary, "other"}, "BLOOD", "GAS")
+	catalog(t, "list", kept, vocabulary, "other").expectLines("BLOOD", "GAS")
 
-	expectLines(t, []string{"why", kept, vocabulary, "all", "BLEED"},
+	catalog(t, "why", kept, vocabulary, "all", "BLEED").expectLines(
 		"BLEED: member",
 		`  BLEED is in all by "include set lab" (line 5)`,
 		`  BLEED is in lab by "keep code BLEED" (line 3)`)
-	expectLines(t, []string{"why", kept, vocabulary, "other", "BLEED"},
+	catalog(t, "why", kept, vocabulary, "other", "BLEED").expectLines(
 		"BLEED: not a member",
 		"  BLEED is retired, with no replacement")
 }
 
 func TestKeepingCodesThatArentWithdrawn(t *testing.T) {
 	definitions := write(t, "set old\nkeep code GAS\nkeep code CBC\nkeep code IVY\n")
-	expectLines(t, []string{"list", definitions, write(t, withdrawingRelease), "old"},
+	catalog(t, "list", definitions, write(t, withdrawingRelease), "old").expectLines(
 		"CBC: retired",
 		"FBC",
 		"GAS",
@@ -110,7 +106,7 @@ func TestKeepingCodesThatArentWithdrawn(t *testing.T) {
 func TestAKeepRuleAsACause(t *testing.T) {
 	vocabulary := write(t, withdrawingRelease)
 	included, kept := labWith(t, "include code BLEED"), labWith(t, "keep code BLEED")
-	expectLines(t, []string{"causes", included, vocabulary, kept, vocabulary},
+	catalog(t, "causes", included, vocabulary, kept, vocabulary).expectLines(
 		"From release 2 to 2",
 		`set lab gained the rule "keep code BLEED"`,
 		"  all BLEED: not a member -> member",
@@ -119,7 +115,7 @@ func TestAKeepRuleAsACause(t *testing.T) {
 		"  lab BLEED: not a member -> member",
 		"  lab COAG: not a member -> needs review",
 		"  lab IVY: not a member -> member")
-	expectLines(t, []string{"causes", kept, vocabulary, included, vocabulary},
+	catalog(t, "causes", kept, vocabulary, included, vocabulary).expectLines(
 		"From release 2 to 2",
 		`set lab lost the rule "keep code BLEED"`,
 		"  all BLEED: member -> not a member",
@@ -131,15 +127,18 @@ func TestAKeepRuleAsACause(t *testing.T) {
 }
 
 func TestOtherFormsOfKeepAreRefused(t *testing.T) {
-	for _, rule := range []string{
-		"keep BLEED", "keep branch BLEED", "keep descendants BLOOD", "keep set other",
-		"keep code BLEED CLOT", "keep code NOPE",
+	vocabulary := write(t, withdrawingRelease)
+	for rule, message := range map[string]string{
+		"keep BLEED":             `expected code, not "BLEED"`,
+		"keep branch BLEED":      `expected code, not "branch"`,
+		"keep descendants BLOOD": `expected code, not "descendants"`,
+		"keep set other":         `expected code, not "set"`,
+		"keep code BLEED CLOT":   `expected the end of the line, not "CLOT"`,
+		"keep code NOPE":         "unknown code NOPE",
 	} {
-		err := run(io.Discard, []string{"list", labWith(t, rule), write(t, withdrawingRelease), "lab"})
-		var mistake *codesets.CompileError
-		if !errors.As(err, &mistake) || mistake.File != codesets.DefinitionsFile || mistake.Line != 3 {
-			t.Errorf("%s gave %v", rule, err)
-		}
+		definitions := labWith(t, rule)
+		catalog(t, "list", definitions, vocabulary, "lab").expectFailure(
+			refusal(definitions, vocabulary, "definitions, line 3: "+message))
 	}
 }
 
@@ -161,13 +160,13 @@ func TestAWarningNamesTheKeptCodeThatItsExclusionKeepsOut(t *testing.T) {
 	definitions := write(t, "set lab\n  keep code BLEED\nset all\n  include set lab\n  exclude code BLEED\n")
 	vocabulary := write(t, mixedRelease)
 	const warning = `Line 5 of all, "exclude code BLEED", names a retired code and now applies to BLEED`
-	expectLines(t, []string{"why", definitions, vocabulary, "all", "BLEED"},
+	catalog(t, "why", definitions, vocabulary, "all", "BLEED").expectLines(
 		"BLEED: not a member",
 		`  BLEED is kept out of all by "exclude code BLEED" (line 5)`,
 		`  BLEED would otherwise be in all by "include set lab" (line 4)`,
 		`  BLEED is in lab by "keep code BLEED" (line 2)`,
 		warning)
-	expectLines(t, []string{"list", definitions, vocabulary, "all"}, warning)
-	expectLines(t, []string{"compare", definitions, vocabulary, vocabulary},
+	catalog(t, "list", definitions, vocabulary, "all").expectLines(warning)
+	catalog(t, "compare", definitions, vocabulary, vocabulary).expectLines(
 		"From release 2 to 2", "all", "  unchanged", "  "+warning, "lab", "  unchanged")
 }

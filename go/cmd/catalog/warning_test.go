@@ -1,29 +1,10 @@
 package main
 
 import (
-	"os"
-	"path/filepath"
 	"slices"
 	"strings"
 	"testing"
 )
-
-func write(t *testing.T, contents string) string {
-	path := filepath.Join(t.TempDir(), "file")
-	if err := os.WriteFile(path, []byte(contents), 0o600); err != nil {
-		t.Fatal(err)
-	}
-	return path
-}
-
-func expectLines(t *testing.T, args []string, lines ...string) {
-	t.Helper()
-	var out strings.Builder
-	err := run(&out, args)
-	if want := strings.Join(lines, "\n") + "\n"; err != nil || out.String() != want {
-		t.Errorf("%s gave %v and\n%s\nwant\n%s", args[0], err, out.String(), want)
-	}
-}
 
 // lapsedFiles have an exclusion that lets METER in, since its code was withdrawn.
 func lapsedFiles(t *testing.T) (definitions, vocabulary string) {
@@ -35,40 +16,21 @@ const lapseWarning = `Line 3 of s, "exclude branch BEDSIDE", names a retired cod
 
 func TestListWarnsOfALapsedExclusion(t *testing.T) {
 	definitions, vocabulary := lapsedFiles(t)
-	var out strings.Builder
-	err := run(&out, []string{"list", definitions, vocabulary, "s"})
-	if want := "METER\n" + lapseWarning; err != nil || out.String() != want {
-		t.Errorf("got %q, %v\nwant %q", out.String(), err, want)
-	}
+	catalog(t, "list", definitions, vocabulary, "s").expectOutput("METER\n" + lapseWarning)
 }
 
-// The commands are taken from the usage message, so a new one is tested too.
 func TestEveryCommandWarnsOfALapsedExclusion(t *testing.T) {
-	definitions, vocabulary := lapsedFiles(t)
-	values := map[string]string{
-		"DEFINITIONS":     definitions,
-		"VOCABULARY":      vocabulary,
-		"OLD-DEFINITIONS": definitions,
-		"NEW-DEFINITIONS": definitions,
-		"[SET]":           "s",
-		"OLD-VOCABULARY":  write(t, "release 1\ncode BEDSIDE\ncode METER\nparent BEDSIDE"),
-		"NEW-VOCABULARY":  vocabulary,
-		"SET":             "s",
-		"CODE":            "METER",
-	}
-	for _, usage := range strings.Split(errUsage.Error(), "\n")[1:] {
-		args := strings.Fields(usage)[1:]
-		for i, name := range args[1:] {
-			args[i+1] = values[name]
-		}
-		var out strings.Builder
-		err := run(&out, args)
-		isRight := strings.Count(out.String(), lapseWarning) == 1
+	definitions, newer := lapsedFiles(t)
+	older := write(t, "release 1\ncode BEDSIDE\ncode METER\nparent BEDSIDE")
+	for _, args := range everyCommand(question{
+		definitions: definitions, vocabulary: newer, oldVocabulary: older, newVocabulary: newer,
+		set: "s", code: "METER",
+	}) {
+		answer := catalog(t, args...)
 		if args[0] == "causes" { // It prints no warnings, and shows the lapse by its cause.
-			isRight = out.String() == "From release 1 to 2\nBEDSIDE was retired\n  s METER: not a member -> member\n"
-		}
-		if err != nil || !isRight {
-			t.Errorf("%s gave %q, %v", args[0], out.String(), err)
+			answer.expectLines("From release 1 to 2", "BEDSIDE was retired", "  s METER: not a member -> member")
+		} else if got := answer.output(); strings.Count(got, lapseWarning) != 1 {
+			t.Errorf("%s gave\n%s", args[0], got)
 		}
 	}
 }
@@ -123,14 +85,14 @@ const (
 func TestAnAnswerHasJustItsOwnWarnings(t *testing.T) {
 	definitions, first, second := write(t, wardSets), write(t, wardRelease1), write(t, wardRelease2)
 
-	expectLines(t, []string{"why", definitions, second, "lab-blood", "METER"},
+	catalog(t, "why", definitions, second, "lab-blood", "METER").expectLines(
 		"METER: member",
 		`  METER is in lab-blood by "include descendants BLOOD" (line 2): BLOOD > METER`,
 		line5)
 
-	expectLines(t, []string{"list", definitions, second, "urine"}, "DIP")
+	catalog(t, "list", definitions, second, "urine").expectLines("DIP")
 
-	expectLines(t, []string{"compare", definitions, first, second},
+	catalog(t, "compare", definitions, first, second).expectLines(
 		"From release 1 to 2",
 		"bedside",
 		"  left    METER: member -> not a member",
@@ -153,7 +115,7 @@ func TestAnAnswerHasJustItsOwnWarnings(t *testing.T) {
 		"urine",
 		"  unchanged")
 
-	expectLines(t, []string{"compare", definitions, second, second},
+	catalog(t, "compare", definitions, second, second).expectLines(
 		"From release 2 to 2",
 		"bedside", "  unchanged", "  "+line5,
 		"billable", "  unchanged", "  "+line5,
@@ -168,7 +130,7 @@ func TestAWarningQuotesItsRuleAsWritten(t *testing.T) {
 		vocabulary := write(t, "release 2\ncode \\LAB\\NEW\nretired "+code+"\nreplacement \\LAB\\NEW")
 		members := []string{`\LAB\NEW`, code + ": retired"}
 		slices.Sort(members)
-		expectLines(t, []string{"list", definitions, vocabulary, "lab"}, members[0], members[1],
+		catalog(t, "list", definitions, vocabulary, "lab").expectLines(members[0], members[1],
 			`Line 2 of lab, "include code `+code+`", names a retired code and now applies to \LAB\NEW`)
 	}
 }
@@ -193,9 +155,8 @@ func TestEveryCommandQuotesARuleAsWritten(t *testing.T) {
 			{[]string{"compare", definitions, vocabulary, vocabulary}, 1},
 			{[]string{"causes", other, vocabulary, definitions, vocabulary}, 1},
 		} {
-			var out strings.Builder
-			if err := run(&out, command.args); err != nil || strings.Count(out.String(), `"`+rule+`"`) != command.quotes {
-				t.Errorf("%s gave %v and\n%s", command.args[0], err, out.String())
+			if got := catalog(t, command.args...).output(); strings.Count(got, `"`+rule+`"`) != command.quotes {
+				t.Errorf("%s gave\n%s", command.args[0], got)
 			}
 		}
 	}

@@ -1,0 +1,20 @@
+package main
+
+import "testing"
+
+// refusal is what the command says of a mistake in one of these two files.
+func refusal(definitions, vocabulary, mistake string) string {
+	return "compiling " + definitions + " against " + vocabulary + ": " + mistake
+}
+
+const noRelease = `vocabulary, line 1: a vocabulary begins with "release NAME"`
+
+func TestUnknownNames(t *testing.T) {
+	catalog(t, "why", sets, release2026, "lab-blood", "TROP").expectFailure(`unknown code "TROP"`)
+	catalog(t, "causes", sets, release2026, sets, release2027, "Urine").expectFailure(`unknown set "Urine"`)
+	catalog(t, "causes", sets, release2026, sets, release2027, "").expectFailure(`unknown set ""`)
+}
+
+func TestAMistakeInAFile(t *testing.T) {
+	catalog(t, "list", sets, sets, "lab-blood").expectFailure(refusal(sets, sets, noRelease))
+}
