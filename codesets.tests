@@ -31,6 +31,12 @@ test "sets and their codes are listed in order" {
   expect listing.needs_review.map(code => code.id) == ["GLU", "LAC"]
 }
 
+test "a rule on a set's own line is part of its title" {
+  sets = "set lab Blood tests exclude branch BEDSIDE\ninclude code GLU-METER"
+  expect list_sets(compile(release_2026, sets))
+    == [SetInfo { name: "lab", title: "Blood tests exclude branch BEDSIDE" }]
+}
+
 test "an exclusion belongs to its own set, and wins over any set that's included there" {
   hospital = compile(release_2026, concat([
     hospital_sets,

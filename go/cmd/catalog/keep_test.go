@@ -126,6 +126,43 @@ func TestAKeepRuleAsACause(t *testing.T) {
 		"  lab IVY: member -> not a member")
 }
 
+func TestChangingKeepToIncludeIsNoCauseIfItDecidesNothing(t *testing.T) {
+	kept, included := write(t, "set s\nkeep code CBC\n"), write(t, "set s\ninclude code CBC\n")
+	catalog(t, "causes", kept, release2026, included, release2027).expectLines(
+		"From release 2026 to 2027",
+		"FBC was added",
+		"  s FBC (Full blood count): absent -> member")
+}
+
+func TestAKeptCodeLeavesAnExcludedBranchWhenItsWithdrawn(t *testing.T) {
+	older := write(t, "release 1\ncode BLOOD\ncode BEDSIDE\ncode BLEED\nparent BLOOD\nparent BEDSIDE\n")
+	newer := write(t, "release 2\ncode BLOOD\ncode BEDSIDE\nretired BLEED\n")
+	definitions := write(t, "set blood\ninclude descendants BLOOD\nkeep code BLEED\n"+
+		"set lab\ninclude set blood\nexclude branch BEDSIDE\n")
+	catalog(t, "compare", definitions, older, newer).expectLines(
+		"From release 1 to 2",
+		"blood",
+		"  retired BLEED: member -> member",
+		"lab",
+		"  entered BLEED: not a member -> member")
+	catalog(t, "causes", definitions, older, definitions, newer).expectLines(
+		"From release 1 to 2",
+		"BLEED was retired",
+		"  lab BLEED: not a member -> member")
+}
+
+func TestAnExclusionReachesAKeptCodeThroughTwoReplacements(t *testing.T) {
+	vocabulary := write(t, "release 1\nretired OLDEST\nreplacement IVY\nretired IVY\nreplacement BLEED\nretired BLEED\n")
+	definitions := write(t, "set s\nkeep code BLEED\nexclude branch OLDEST\nkeep code OLDEST\n")
+	catalog(t, "why", definitions, vocabulary, "s", "IVY").expectLines(
+		"IVY: not a member",
+		"  IVY is retired, and replaced by BLEED (not a member)",
+		`  BLEED is kept out of s by "exclude branch OLDEST" (line 3), where BLEED replaces OLDEST`,
+		`  BLEED would otherwise be in s by "keep code BLEED" (line 2)`,
+		`Line 3 of s, "exclude branch OLDEST", names a retired code and now applies to BLEED`,
+		`Line 4 of s, "keep code OLDEST", names a retired code and now applies to nothing`)
+}
+
 func TestOtherFormsOfKeepAreRefused(t *testing.T) {
 	vocabulary := write(t, withdrawingRelease)
 	for rule, message := range map[string]string{

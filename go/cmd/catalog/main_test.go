@@ -44,6 +44,25 @@ func TestCompare(t *testing.T) {
 		"  unchanged")
 }
 
+func TestCompareBackward(t *testing.T) {
+	catalog(t, "compare", sets, release2027, release2026).expectLines(
+		"From release 2027 to 2026",
+		"bedside",
+		"  left    GAS (Blood gases): member -> not a member",
+		"  left    LAC-METER (Lactate, by meter): member -> absent",
+		"  cleared LAC (Lactate): needs review -> not a member",
+		"lab-blood",
+		"  entered BLEED (Bleeding time): not a member -> member",
+		"  entered GAS (Blood gases): not a member -> member",
+		"  entered LAC (Lactate): needs review -> member",
+		"  left    FBC (Full blood count): member -> absent",
+		"  left    LAC-LAB (Lactate, by analyzer): member -> absent",
+		"  left    TROP (Troponin): member -> absent",
+		"  cleared LAC (Lactate): needs review -> member",
+		"urine",
+		"  unchanged")
+}
+
 func TestCauses(t *testing.T) {
 	catalog(t, "causes", sets, release2026, sets, release2027).expectLines(
 		"From release 2026 to 2027",
@@ -77,4 +96,18 @@ func TestCausesInOneSet(t *testing.T) {
 	catalog(t, "causes", sets, release2026, sets, release2027, "urine").expectLines(
 		"From release 2026 to 2027",
 		"unchanged")
+}
+
+func TestEmptyDefinitions(t *testing.T) {
+	empty := write(t, "")
+	catalog(t, "compare", empty, release2026, release2027).expectLines("From release 2026 to 2027")
+	catalog(t, "causes", empty, release2026, empty, release2027).expectLines("From release 2026 to 2027", "unchanged")
+	catalog(t, "list", empty, release2026, "urine").expectFailure(`unknown set "urine"`)
+}
+
+func TestARuleOnASetsLineIsPartOfItsTitle(t *testing.T) {
+	definitions := write(t, "set lab Blood tests exclude branch BEDSIDE\ninclude code GLU-METER\n")
+	catalog(t, "list", definitions, release2026, "lab").expectLines(
+		"GLU-METER (Glucose, by meter)",
+		"GLU (Glucose, by any method): needs review")
 }

@@ -18,3 +18,15 @@ func TestUnknownNames(t *testing.T) {
 func TestAMistakeInAFile(t *testing.T) {
 	catalog(t, "list", sets, sets, "lab-blood").expectFailure(refusal(sets, sets, noRelease))
 }
+
+func TestWhichOfTwoCatalogsMistakesIsReported(t *testing.T) {
+	older, newer := write(t, "code A\n"), write(t, "release 2\ncod A\n")
+	catalog(t, "compare", sets, older, newer).expectFailure(
+		refusal(sets, newer, `vocabulary, line 2: expected code, retired, parent or replacement, not "cod"`))
+	catalog(t, "causes", sets, older, sets, newer).expectFailure(refusal(sets, older, noRelease))
+}
+
+func TestMissingArgumentsGetTheUsageMessage(t *testing.T) {
+	catalog(t).expectFailure(errUsage.Error())
+	catalog(t, "list", sets, release2026).expectFailure(errUsage.Error())
+}
