@@ -125,3 +125,25 @@ func contents(t *testing.T, path string) string {
 	}
 	return string(file)
 }
+
+const withdrawingRelease = `release 2
+code BLOOD
+code FBC
+code GAS
+  parent BLOOD
+retired BLEED
+retired CLOT
+retired CBC
+  replacement FBC
+retired IVY
+  replacement BLEED
+retired COAG
+  replacement BLEED
+  replacement CLOT
+`
+
+// labWith writes definitions in which these rules start on line 3.
+func labWith(t *testing.T, rules string) string {
+	return write(t, "set lab\n  include descendants BLOOD\n  "+rules+
+		"\nset all\n  include set lab\nset other\n  include branch BLOOD\n")
+}

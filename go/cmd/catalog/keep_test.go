@@ -1,17 +1,12 @@
 package main
 
 import (
-	"os"
 	"strings"
 	"testing"
 )
 
 func TestKeepingACodeBeforeItsWithdrawn(t *testing.T) {
-	example, err := os.ReadFile(sets)
-	if err != nil {
-		t.Fatal(err)
-	}
-	kept := write(t, strings.Replace(string(example), "set bedside\n", "set bedside\n  keep code BLEED\n", 1))
+	kept := write(t, strings.Replace(contents(t, sets), "set bedside\n", "set bedside\n  keep code BLEED\n", 1))
 
 	const warning = `  Line 7 of bedside, "include descendants BEDSIDE", names a retired code and now applies to POC`
 	catalog(t, "compare", kept, release2026, release2027).expectLines(
@@ -50,28 +45,6 @@ func TestKeepingACodeBeforeItsWithdrawn(t *testing.T) {
 		"  bedside LAC-METER (Lactate, by meter): absent -> member",
 		"TROP was added",
 		"  lab-blood TROP (Troponin): absent -> member")
-}
-
-const withdrawingRelease = `release 2
-code BLOOD
-code FBC
-code GAS
-  parent BLOOD
-retired BLEED
-retired CLOT
-retired CBC
-  replacement FBC
-retired IVY
-  replacement BLEED
-retired COAG
-  replacement BLEED
-  replacement CLOT
-`
-
-// labWith writes definitions in which these rules start on line 3.
-func labWith(t *testing.T, rules string) string {
-	return write(t, "set lab\n  include descendants BLOOD\n  "+rules+
-		"\nset all\n  include set lab\nset other\n  include branch BLOOD\n")
 }
 
 func TestListingAndExplainingAKeptCode(t *testing.T) {
@@ -161,49 +134,4 @@ func TestAnExclusionReachesAKeptCodeThroughTwoReplacements(t *testing.T) {
 		`  BLEED would otherwise be in s by "keep code BLEED" (line 2)`,
 		`Line 3 of s, "exclude branch OLDEST", names a retired code and now applies to BLEED`,
 		`Line 4 of s, "keep code OLDEST", names a retired code and now applies to nothing`)
-}
-
-func TestOtherFormsOfKeepAreRefused(t *testing.T) {
-	vocabulary := write(t, withdrawingRelease)
-	for rule, message := range map[string]string{
-		"keep BLEED":             `expected code, not "BLEED"`,
-		"keep branch BLEED":      `expected code, not "branch"`,
-		"keep descendants BLOOD": `expected code, not "descendants"`,
-		"keep set other":         `expected code, not "set"`,
-		"keep code BLEED CLOT":   `expected the end of the line, not "CLOT"`,
-		"keep code NOPE":         "unknown code NOPE",
-	} {
-		definitions := labWith(t, rule)
-		catalog(t, "list", definitions, vocabulary, "lab").expectFailure(
-			refusal(definitions, vocabulary, "definitions, line 3: "+message))
-	}
-}
-
-const mixedRelease = `release 2
-code FBC
-retired BLEED
-retired CLOT
-retired IVY
-  replacement BLEED
-retired COAG
-  replacement BLEED
-  replacement CLOT
-retired MIX
-  replacement FBC
-  replacement BLEED
-`
-
-func TestAWarningNamesTheKeptCodeThatItsExclusionKeepsOut(t *testing.T) {
-	definitions := write(t, "set lab\n  keep code BLEED\nset all\n  include set lab\n  exclude code BLEED\n")
-	vocabulary := write(t, mixedRelease)
-	const warning = `Line 5 of all, "exclude code BLEED", names a retired code and now applies to BLEED`
-	catalog(t, "why", definitions, vocabulary, "all", "BLEED").expectLines(
-		"BLEED: not a member",
-		`  BLEED is kept out of all by "exclude code BLEED" (line 5)`,
-		`  BLEED would otherwise be in all by "include set lab" (line 4)`,
-		`  BLEED is in lab by "keep code BLEED" (line 2)`,
-		warning)
-	catalog(t, "list", definitions, vocabulary, "all").expectLines(warning)
-	catalog(t, "compare", definitions, vocabulary, vocabulary).expectLines(
-		"From release 2 to 2", "all", "  unchanged", "  "+warning, "lab", "  unchanged")
 }

@@ -30,3 +30,19 @@ func TestMissingArgumentsGetTheUsageMessage(t *testing.T) {
 	catalog(t).expectFailure(errUsage.Error())
 	catalog(t, "list", sets, release2026).expectFailure(errUsage.Error())
 }
+
+func TestOtherFormsOfKeepAreRefused(t *testing.T) {
+	vocabulary := write(t, withdrawingRelease)
+	for rule, message := range map[string]string{
+		"keep BLEED":             `expected code, not "BLEED"`,
+		"keep branch BLEED":      `expected code, not "branch"`,
+		"keep descendants BLOOD": `expected code, not "descendants"`,
+		"keep set other":         `expected code, not "set"`,
+		"keep code BLEED CLOT":   `expected the end of the line, not "CLOT"`,
+		"keep code NOPE":         "unknown code NOPE",
+	} {
+		definitions := labWith(t, rule)
+		catalog(t, "list", definitions, vocabulary, "lab").expectFailure(
+			refusal(definitions, vocabulary, "definitions, line 3: "+message))
+	}
+}

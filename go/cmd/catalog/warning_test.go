@@ -124,6 +124,35 @@ func TestAnAnswerHasJustItsOwnWarnings(t *testing.T) {
 		"urine", "  unchanged")
 }
 
+const mixedRelease = `release 2
+code FBC
+retired BLEED
+retired CLOT
+retired IVY
+  replacement BLEED
+retired COAG
+  replacement BLEED
+  replacement CLOT
+retired MIX
+  replacement FBC
+  replacement BLEED
+`
+
+func TestAnExclusionsWarningNamesTheKeptCodeThatItOverrules(t *testing.T) {
+	definitions := write(t, "set lab\n  keep code BLEED\nset all\n  include set lab\n  exclude code BLEED\n")
+	vocabulary := write(t, mixedRelease)
+	const warning = `Line 5 of all, "exclude code BLEED", names a retired code and now applies to BLEED`
+	catalog(t, "why", definitions, vocabulary, "all", "BLEED").expectLines(
+		"BLEED: not a member",
+		`  BLEED is kept out of all by "exclude code BLEED" (line 5)`,
+		`  BLEED would otherwise be in all by "include set lab" (line 4)`,
+		`  BLEED is in lab by "keep code BLEED" (line 2)`,
+		warning)
+	catalog(t, "list", definitions, vocabulary, "all").expectLines(warning)
+	catalog(t, "compare", definitions, vocabulary, vocabulary).expectLines(
+		"From release 2 to 2", "all", "  unchanged", "  "+warning, "lab", "  unchanged")
+}
+
 func TestAWarningQuotesItsRuleAsWritten(t *testing.T) {
 	for _, code := range []string{`\LAB\OLD`, `A"B`} {
 		definitions := write(t, "set lab\ninclude code "+code)
