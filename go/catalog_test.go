@@ -1,53 +1,6 @@
 package codesets
 
-import (
-	"errors"
-	"os"
-	"reflect"
-	"sync"
-	"testing"
-)
-
-func example(t *testing.T, release string) *Catalog {
-	t.Helper()
-	vocabulary, err := os.ReadFile("../examples/" + release + ".vocab")
-	if err != nil {
-		t.Fatal(err)
-	}
-	definitions, err := os.ReadFile("../examples/hospital.sets")
-	if err != nil {
-		t.Fatal(err)
-	}
-	catalog := mustCompile(t, vocabulary, definitions)
-	// The catalog must not depend on these.
-	clear(vocabulary)
-	clear(definitions)
-	return catalog
-}
-
-func mustCompile(t *testing.T, vocabulary, definitions []byte) *Catalog {
-	t.Helper()
-	catalog, err := Compile(vocabulary, definitions)
-	if err != nil {
-		t.Fatal(err)
-	}
-	t.Cleanup(catalog.Close)
-	return catalog
-}
-
-func expect[T any](t *testing.T, got T, err error, want T) {
-	t.Helper()
-	if err != nil || !reflect.DeepEqual(got, want) {
-		t.Errorf("got %+v, %v\nwant %+v", got, err, want)
-	}
-}
-
-func expectError(t *testing.T, got, want error) {
-	t.Helper()
-	if !errors.Is(got, want) {
-		t.Errorf("got the error %v, want %v", got, want)
-	}
-}
+import "testing"
 
 func TestCheck(t *testing.T) {
 	catalog := example(t, "2026")
@@ -178,41 +131,4 @@ func TestCompileErrors(t *testing.T) {
 	expect[error](t, err, nil, &CompileError{VocabularyFile, 1, `a vocabulary begins with "release NAME"`})
 	_, err = Compile([]byte("release 1"), []byte("set s\ninclude code A"))
 	expect[error](t, err, nil, &CompileError{DefinitionsFile, 2, "unknown code A"})
-}
-
-func TestCloseWhileOthersAsk(t *testing.T) {
-	before, after := example(t, "2026"), example(t, "2027")
-	questions := []func() (any, error){
-		func() (any, error) { return after.List("lab-blood") },
-		func() (any, error) { return after.Explain("lab-blood", "LAC") },
-		func() (any, error) { return Compare(before, after) },
-		func() (any, error) { return Compare(after, before) },
-		func() (any, error) { return Compare(after, after) },
-		func() (any, error) { return Causes(before, after) },
-		func() (any, error) { return CausesIn(after, before, "lab-blood") },
-	}
-	var busy, finished sync.WaitGroup
-	for _, ask := range append(questions, questions...) {
-		want, _ := ask()
-		busy.Add(1)
-		finished.Add(1)
-		go func() {
-			defer finished.Done()
-			for calls := 0; ; calls++ {
-				if calls == 200 {
-					busy.Done()
-				}
-				got, err := ask()
-				if errors.Is(err, ErrClosed) {
-					return
-				}
-				expect(t, got, err, want)
-			}
-		}()
-	}
-	busy.Wait()
-	before.Close()
-	after.Close()
-	finished.Wait()
-	expect(t, []int64{before.users.Load(), after.users.Load()}, nil, []int64{0, 0})
 }

@@ -4,29 +4,7 @@ import (
 	"bytes"
 	"fmt"
 	"testing"
-	"time"
 )
-
-// timedCauses fails if tracing takes anything like as long as following each path would.
-func timedCauses(t *testing.T, trace func() ([]CauseGroup, error)) []CauseGroup {
-	t.Helper()
-	start := time.Now()
-	groups, err := trace()
-	must(t, err)
-	t.Log("traced in", time.Since(start))
-	if elapsed := time.Since(start); elapsed > 30*time.Second {
-		t.Errorf("tracing took %v", elapsed)
-	}
-	return groups
-}
-
-func counts(groups []CauseGroup) map[string]int {
-	counted := map[string]int{}
-	for _, group := range groups {
-		counted[group.Text] = len(group.Changes)
-	}
-	return counted
-}
 
 // In this tree every fourth code has a second parent. The edits give some codes the parent BEDSIDE.
 func tangledVocabulary(isEdited bool) []byte {

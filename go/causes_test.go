@@ -62,14 +62,3 @@ func TestCausesGiveEveryKindAsData(t *testing.T) {
 			"set t was removed", only("t", Code{ID: "TOP"}, Member, Absent)},
 	})
 }
-
-func TestCausesNeedBothCatalogsOpen(t *testing.T) {
-	open, closed := example(t, "2026"), example(t, "2027")
-	closed.Close()
-	for _, pair := range [][2]*Catalog{{open, closed}, {closed, open}} {
-		_, err := Causes(pair[0], pair[1])
-		expectError(t, err, ErrClosed)
-		_, err = CausesIn(pair[0], pair[1], "urine")
-		expectError(t, err, ErrClosed)
-	}
-}

@@ -125,9 +125,7 @@ func TestASetKeepsMemoryInProportionToItsCodes(t *testing.T) {
 			allowed := 0
 			for n := range selectors {
 				listing, err := catalog.List(fmt.Sprint("s", n))
-				if err != nil {
-					t.Fatal(err)
-				}
+				must(t, err)
 				allowed += copies * (1024 + min(64*(len(listing.Members)+len(listing.NeedsReview)), others/2))
 			}
 			if kept := int(catalog.native.memory.size) - baseline; kept > allowed {

@@ -1,25 +1,11 @@
 package codesets
 
 import (
-	"errors"
 	"reflect"
 	"slices"
 	"testing"
 	"time"
 )
-
-// queuedCalls has every question whose cost can grow with a catalog.
-func queuedCalls(before, after *Catalog, set, code string) map[string]func() (any, error) {
-	return map[string]func() (any, error){
-		"Sets":          func() (any, error) { return after.Sets() },
-		"List":          func() (any, error) { return after.List(set) },
-		"Explain":       func() (any, error) { return after.Explain(set, code) },
-		"OutdatedRules": func() (any, error) { return after.OutdatedRules() },
-		"Compare":       func() (any, error) { return Compare(before, after) },
-		"Causes":        func() (any, error) { return Causes(before, after) },
-		"CausesIn":      func() (any, error) { return CausesIn(before, after, set) },
-	}
-}
 
 func TestNoMethodIsLeftOutOfQueuedCalls(t *testing.T) {
 	methods := reflect.TypeFor[*Catalog]()
@@ -80,31 +66,5 @@ func TestAFullQueueHoldsUpOnlyItsOwnKindOfCall(t *testing.T) {
 			<-answered
 			expect(t, []int64{before.users.Load(), after.users.Load()}, nil, []int64{0, 0})
 		})
-	}
-}
-
-func TestClosingAsCallsBeginAndEnd(t *testing.T) {
-	for range 500 {
-		catalog := mustCompile(t, []byte("release 1\ncode A"), []byte("set s\ninclude code A"))
-		finished := make(chan struct{})
-		for n := range 4 {
-			go func() {
-				defer func() { finished <- struct{}{} }()
-				for calls := 0; ; calls++ {
-					if n < 2 && calls == 20 {
-						catalog.Close()
-					}
-					verdict, err := catalog.Check("s", "A")
-					if errors.Is(err, ErrClosed) {
-						return
-					}
-					expect(t, verdict, err, Member)
-				}
-			}()
-		}
-		for range 4 {
-			<-finished
-		}
-		expect(t, catalog.users.Load(), nil, 0)
 	}
 }

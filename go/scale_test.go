@@ -7,13 +7,6 @@ import (
 	"time"
 )
 
-// These are about the size of a national terminology. Run with -v to see the times.
-const (
-	activeCodes  = 400_000
-	retiredCodes = 100_000
-	setCount     = 2_000
-)
-
 // largeVocabulary is a tree in which every tenth code is also under BEDSIDE, as is movedCode.
 func largeVocabulary(movedCode int) []byte {
 	file := bytes.NewBufferString("release large\ncode BEDSIDE\ncode C0\n")

@@ -35,13 +35,6 @@ func main() {
 }
 `
 
-func must(t *testing.T, err error) {
-	t.Helper()
-	if err != nil {
-		t.Fatal(err)
-	}
-}
-
 func runGo(t *testing.T, folder string, args ...string) string {
 	t.Helper()
 	command := exec.Command("go", args...)
