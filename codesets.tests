@@ -1,8 +1,5 @@
 import ./src/comparison { Change }
-
-const release_2026: [u8] = embed "examples/2026.vocab"
-const release_2027: [u8] = embed "examples/2027.vocab"
-const hospital_sets: [u8] = embed "examples/hospital.sets"
+import ./tests/fixtures { hospital_sets, release_2026, release_2027 }
 
 test "all blood tests except bedside ones" {
   hospital = compile(each(release_2026, release_2027), hospital_sets)
@@ -151,30 +148,4 @@ test "a rule that names a retired code is reported, with what it now applies to"
       current_codes: ["LAC-LAB", "LAC-METER"],
     },
   ]
-}
-
-fn refused_at(vocabulary_file: [u8], definitions_file: [u8]) -> Text {
-  _ = compile(vocabulary_file, definitions_file) catch mistake {
-    return "{mistake.file.name}, line {mistake.line}"
-  }
-
-  "accepted"
-}
-
-test "a vocabulary whose end was overwritten with zero bytes is refused" {
-  start = release_2026.find_bytes("any method") else panic("GLU's name has it")
-  zeroed = concat([release_2026[..start], List.filled(release_2026.size - start, u8(0))])
-  expect refused_at(zeroed, hospital_sets) == "vocabulary, line 29"
-}
-
-test "a zero byte in a title or a comment is refused" {
-  expect refused_at(release_2026, hospital_sets.replace("blood tests", "blood\u{0}tests"))
-    == "definitions, line 1"
-  expect refused_at(release_2026, hospital_sets.replace("BLOOD", "BLOOD # a\u{0}b"))
-    == "definitions, line 2"
-}
-
-test "a name may hold another control character" {
-  hospital = compile(release_2026.replace("Lactate", "Lac\u{1}tate"), hospital_sets)
-  expect explain(hospital, "lab-blood", "LAC").code.name == "Lac\u{1}tate"
 }

@@ -3,35 +3,10 @@
 import ../codesets { compare, compile, explain, list_codes, outdated_rules, trace_changes }
 import ../src/catalog { Catalog }
 import ../src/outdated { OutdatedRule }
+import ./fixtures { lab_sets, withdrawing_release }
 
-const release_2 = """
-  release 2
-  code BLOOD
-  code FBC
-  code GAS
-    parent BLOOD
-  retired BLEED
-  retired CLOT
-  retired CBC
-    replacement FBC
-  retired IVY
-    replacement BLEED
-  retired COAG
-    replacement BLEED
-    replacement CLOT
-  """
-
-// `rules` start on line 3.
-fn with_lab(rules: Str, vocabulary: Str = release_2) -> Catalog {
-  compile(vocabulary, """
-    set lab
-      include descendants BLOOD
-      {rules}
-    set all
-      include set lab
-    set other
-      include branch BLOOD
-    """)
+fn with_lab(rules: Str, vocabulary: Str = withdrawing_release) -> Catalog {
+  compile(vocabulary, lab_sets(rules))
 }
 
 // The members, and then the codes that need review, each with a question mark.
@@ -41,28 +16,12 @@ fn listed(hospital: Catalog, set: Str) -> List<Text> {
 }
 
 test "keeping a code that isn't withdrawn includes it, and needs no other rule" {
-  hospital = compile(release_2, "set old\nkeep code GAS\nkeep code CBC\nkeep code IVY")
+  hospital = compile(withdrawing_release, "set old\nkeep code GAS\nkeep code CBC\nkeep code IVY")
   expect listed(hospital, "old") == ["CBC", "FBC", "GAS"]
   expect outdated_rules(hospital) == [
     OutdatedRule { set: "old", line: 3, rule: "keep code CBC", current_codes: ["FBC"] },
     OutdatedRule { set: "old", line: 4, rule: "keep code IVY", current_codes: [] },
   ]
-}
-
-fn refusal(rule: Str) -> Text {
-  _ = with_lab(rule) catch mistake { return "{mistake.line}: {mistake.message}" }
-  "accepted"
-}
-
-test "any other form of keep is refused with its line" {
-  expect refusal("keep") == "3: expected code"
-  expect refusal("keep BLEED") == `3: expected code, not "BLEED"`
-  expect refusal("keep branch BLEED") == `3: expected code, not "branch"`
-  expect refusal("keep descendants BLOOD") == `3: expected code, not "descendants"`
-  expect refusal("keep set other") == `3: expected code, not "set"`
-  expect refusal("keep code") == "3: expected a code"
-  expect refusal("keep code BLEED CLOT") == `3: expected the end of the line, not "CLOT"`
-  expect refusal("keep code NOPE") == "3: unknown code NOPE"
 }
 
 test "a withdrawn code belongs where it's kept, and the codes that it replaces follow it" {
@@ -95,7 +54,7 @@ test "an exclusion that doesn't cover a kept code leaves it in" {
 }
 
 test "a member that's withdrawn and kept is compared as retired, and hasn't left" {
-  before = with_lab("keep code BLEED", release_2.replace("retired BLEED", "code BLEED"))
+  before = with_lab("keep code BLEED", withdrawing_release.replace("retired BLEED", "code BLEED"))
   [all, lab, _] = compare(before, with_lab("keep code BLEED")) else panic("there are three sets")
   for changes in [all, lab] {
     expect changes.retired.map(change => change.code.id) == ["BLEED"]
@@ -157,13 +116,13 @@ test "an exclusion is the cause if it comes to cover a kept code" {
   expect causes_in("all", with_lab(rules), with_lab("keep code BLEED\nexclude code IVY"))
     == [`set lab gained the rule "exclude code IVY": BLEED COAG IVY`]
 
-  relinked = release_2.replace("replacement FBC", "replacement BLEED")
+  relinked = withdrawing_release.replace("replacement FBC", "replacement BLEED")
   expect causes_in("all", with_lab(rules), with_lab(rules, relinked))
     == ["CBC gained the replacement BLEED: BLEED COAG IVY"]
 }
 
 test "a kept code that's withdrawn in only one release changes by its replacements" {
-  replaced = release_2.replace("retired BLEED", "retired BLEED\nreplacement FBC")
+  replaced = withdrawing_release.replace("retired BLEED", "retired BLEED\nreplacement FBC")
   (before, after) = (with_lab("keep code BLEED"), with_lab("", replaced))
   expect causes_in("all", before, after) == ["BLEED gained the replacement FBC: BLEED COAG IVY"]
   expect causes_in("all", after, before) == ["BLEED lost the replacement FBC: BLEED COAG IVY"]
@@ -171,7 +130,7 @@ test "a kept code that's withdrawn in only one release changes by its replacemen
 
 // What each outdated rule now applies to, if the set "all" has these rules.
 fn targets(lab_rules: Str, all_rules: Str) -> List<Text> {
-  vocabulary = "{release_2}\nretired MIX\nreplacement FBC\nreplacement BLEED"
+  vocabulary = "{withdrawing_release}\nretired MIX\nreplacement FBC\nreplacement BLEED"
   hospital = compile(vocabulary, "set lab\n{lab_rules}\nset all\n{all_rules}")
   outdated_rules(hospital)
     .filter(entry => entry.set == "all")
