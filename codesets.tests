@@ -127,25 +127,3 @@ test "a set that only one catalog defines gains or loses all of its members" {
   expect removed.presence == :removed and ids(removed.left) == ["A"]
   expect added.presence == :added and ids(added.entered) == ["A"]
 }
-
-expect outdated_rules(compile(release_2026, hospital_sets)).is_empty()
-
-test "a rule that names a retired code is reported, with what it now applies to" {
-  hospital = compile(release_2027, """
-    set outer
-      include set inner
-      exclude branch BLEED
-    set inner
-      include code LAC
-    """)
-
-  expect outdated_rules(hospital) == [
-    OutdatedRule { set: "outer", line: 3, rule: "exclude branch BLEED", current_codes: [] },
-    OutdatedRule {
-      set: "inner",
-      line: 5,
-      rule: "include code LAC",
-      current_codes: ["LAC-LAB", "LAC-METER"],
-    },
-  ]
-}

@@ -127,40 +127,3 @@ test "a kept code that's withdrawn in only one release changes by its replacemen
   expect causes_in("all", before, after) == ["BLEED gained the replacement FBC: BLEED COAG IVY"]
   expect causes_in("all", after, before) == ["BLEED lost the replacement FBC: BLEED COAG IVY"]
 }
-
-// What each outdated rule now applies to, if the set "all" has these rules.
-fn targets(lab_rules: Str, all_rules: Str) -> List<Text> {
-  vocabulary = "{withdrawing_release}\nretired MIX\nreplacement FBC\nreplacement BLEED"
-  hospital = compile(vocabulary, "set lab\n{lab_rules}\nset all\n{all_rules}")
-  outdated_rules(hospital)
-    .filter(entry => entry.set == "all")
-    .map(entry => { entry.current_codes.join(" ") })
-}
-
-test "an exclusion's warning names the withdrawn codes that it keeps out" {
-  (rule, if_one_is_kept, if_both_are) = each(
-    ("exclude code BLEED", "BLEED", "BLEED"),
-    ("exclude branch BLEED", "BLEED", "BLEED"),
-    ("exclude code IVY", "BLEED", "BLEED"),
-    ("exclude code COAG", "BLEED", "BLEED CLOT"),
-    ("exclude code MIX", "BLEED FBC", "BLEED FBC"),
-    ("exclude code CLOT", "", "CLOT"),
-    ("exclude descendants BLEED", "", ""),
-    ("include code IVY", "", ""),
-  )
-
-  rules = "include set lab\n{rule}"
-  expect targets("keep code BLEED", rules) == [if_one_is_kept]
-  expect targets("keep code BLEED\nkeep code CLOT", rules) == [if_both_are]
-}
-
-test "a warning names a withdrawn code only if a rule of the same set would bring it in" {
-  expect targets("keep code BLEED", "include code FBC\nexclude code BLEED") == [""]
-  expect targets("include code BLEED", "include set lab\nexclude code BLEED") == [""]
-  expect targets("keep code BLEED", "keep code BLEED\nexclude code BLEED") == ["BLEED"]
-}
-
-test "two exclusions of one kept code both name it" {
-  expect targets("keep code BLEED", "include set lab\nexclude code BLEED\nexclude code IVY")
-    == ["BLEED", "BLEED"]
-}

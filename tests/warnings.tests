@@ -1,9 +1,31 @@
-// Which outdated rules come with an answer, after a release that splits one code and renames
-// another.
+// Which rules are outdated, which codes their warnings name, and which answers they come with.
 
-import ../codesets { compare, compile, explain, list_codes }
+import ../codesets { compare, compile, explain, list_codes, outdated_rules }
 import ../src/catalog { Catalog }
 import ../src/outdated { OutdatedRule }
+import ./fixtures { hospital_sets, release_2026, release_2027, withdrawing_release }
+
+expect outdated_rules(compile(release_2026, hospital_sets)).is_empty()
+
+test "a rule that names a retired code is reported, with what it now applies to" {
+  hospital = compile(release_2027, """
+    set outer
+      include set inner
+      exclude branch BLEED
+    set inner
+      include code LAC
+    """)
+
+  expect outdated_rules(hospital) == [
+    OutdatedRule { set: "outer", line: 3, rule: "exclude branch BLEED", current_codes: [] },
+    OutdatedRule {
+      set: "inner",
+      line: 5,
+      rule: "include code LAC",
+      current_codes: ["LAC-LAB", "LAC-METER"],
+    },
+  ]
+}
 
 const definitions = """
   set lab-blood
@@ -20,6 +42,7 @@ const definitions = """
     include code CBC
   """
 
+// This release splits one code and renames another.
 const release_2 = """
   release 2
   code BLOOD
@@ -112,4 +135,41 @@ test "a comparison has the second catalog's outdated rules, even for a set that'
     ("lab-blood", [line_5]),
     ("urine", []),
   ]
+}
+
+// What each outdated rule now applies to, if the set "all" has these rules.
+fn targets(lab_rules: Str, all_rules: Str) -> List<Text> {
+  vocabulary = "{withdrawing_release}\nretired MIX\nreplacement FBC\nreplacement BLEED"
+  hospital = compile(vocabulary, "set lab\n{lab_rules}\nset all\n{all_rules}")
+  outdated_rules(hospital)
+    .filter(entry => entry.set == "all")
+    .map(entry => { entry.current_codes.join(" ") })
+}
+
+test "an exclusion's warning names the withdrawn codes that it keeps out" {
+  (rule, if_one_is_kept, if_both_are) = each(
+    ("exclude code BLEED", "BLEED", "BLEED"),
+    ("exclude branch BLEED", "BLEED", "BLEED"),
+    ("exclude code IVY", "BLEED", "BLEED"),
+    ("exclude code COAG", "BLEED", "BLEED CLOT"),
+    ("exclude code MIX", "BLEED FBC", "BLEED FBC"),
+    ("exclude code CLOT", "", "CLOT"),
+    ("exclude descendants BLEED", "", ""),
+    ("include code IVY", "", ""),
+  )
+
+  rules = "include set lab\n{rule}"
+  expect targets("keep code BLEED", rules) == [if_one_is_kept]
+  expect targets("keep code BLEED\nkeep code CLOT", rules) == [if_both_are]
+}
+
+test "a warning names a withdrawn code only if a rule of the same set would bring it in" {
+  expect targets("keep code BLEED", "include code FBC\nexclude code BLEED") == [""]
+  expect targets("include code BLEED", "include set lab\nexclude code BLEED") == [""]
+  expect targets("keep code BLEED", "keep code BLEED\nexclude code BLEED") == ["BLEED"]
+}
+
+test "two exclusions of one kept code both name it" {
+  expect targets("keep code BLEED", "include set lab\nexclude code BLEED\nexclude code IVY")
+    == ["BLEED", "BLEED"]
 }
