@@ -44,18 +44,18 @@ func (c *Catalog) Sets() ([]Set, error) { return whileOpen(c, c.native.sets) }
 
 // Check says whether a code belongs to a set. It never waits for other calls.
 func (c *Catalog) Check(set, code string) (Verdict, error) {
-	return askAbout(c, set, code, func() (Verdict, error) { return c.native.check(set, code) })
+	return askAboutCode(c, set, code, func() (Verdict, error) { return c.native.check(set, code) })
 }
 
 // Explain says whether a code belongs to a set, and why, with the outdated rules that bear on the set.
 func (c *Catalog) Explain(set, code string) (Explanation, error) {
-	return askAbout(c, set, code, func() (Explanation, error) { return c.native.explain(set, code) })
+	return askAboutCode(c, set, code, func() (Explanation, error) { return c.native.explain(set, code) })
 }
 
 // List returns the codes that belong to a set, and those that need review, with the outdated rules
 // that bear on the set.
 func (c *Catalog) List(set string) (Listing, error) {
-	return askAbout(c, set, "", func() (Listing, error) { return c.native.list(set) })
+	return askAboutSet(c, set, func() (Listing, error) { return c.native.list(set) })
 }
 
 // OutdatedRules returns the rules that name a retired code, in the order that they're written,
@@ -67,10 +67,8 @@ func (c *Catalog) OutdatedRules() ([]OutdatedRule, error) {
 // Compare returns the changes to every set of either catalog, even one that has none, in order of
 // name. To see what a release changes, compile the same definitions against both vocabularies.
 func Compare(before, after *Catalog) ([]SetChanges, error) {
-	return whileOpen(before, func() ([]SetChanges, error) {
-		return whileOpen(after, func() ([]SetChanges, error) {
-			return compareNative(before.native, after.native)
-		})
+	return whileBothOpen(before, after, func() ([]SetChanges, error) {
+		return compareNative(before.native, after.native)
 	})
 }
 
@@ -81,14 +79,13 @@ func Causes(before, after *Catalog) ([]CauseGroup, error) { return traceChanges(
 // CausesIn is Causes for the changes to one set, whose causes may lie in the sets that it uses. A
 // name that neither catalog has is ErrUnknownSet.
 func CausesIn(before, after *Catalog, set string) ([]CauseGroup, error) {
-	return askAbout(before, set, "", func() ([]CauseGroup, error) { return traceChanges(before, after, &set) })
+	return askAboutSet(before, set, func() ([]CauseGroup, error) { return traceChanges(before, after, &set) })
 }
 
+// traceChanges traces every set if set is nil.
 func traceChanges(before, after *Catalog, set *string) ([]CauseGroup, error) {
-	return whileOpen(before, func() ([]CauseGroup, error) {
-		return whileOpen(after, func() ([]CauseGroup, error) {
-			return traceNative(before.native, after.native, set)
-		})
+	return whileBothOpen(before, after, func() ([]CauseGroup, error) {
+		return traceNative(before.native, after.native, set)
 	})
 }
 
@@ -100,14 +97,22 @@ func (c *Catalog) Close() {
 	}
 }
 
-// askAbout refuses a name that isn't UTF-8, which would stop the call. No catalog has such a name.
-func askAbout[Result any](c *Catalog, set, code string, call func() (Result, error)) (Result, error) {
+// askAboutSet refuses a name that isn't UTF-8, which would stop the call. No catalog has such a name.
+func askAboutSet[Result any](c *Catalog, set string, call func() (Result, error)) (Result, error) {
 	return whileOpen(c, func() (Result, error) {
-		var nothing Result
 		if !utf8.ValidString(set) {
+			var nothing Result
 			return nothing, unknown(ErrUnknownSet, set)
 		}
+		return call()
+	})
+}
+
+// askAboutCode does the same for a set and then a code.
+func askAboutCode[Result any](c *Catalog, set, code string, call func() (Result, error)) (Result, error) {
+	return askAboutSet(c, set, func() (Result, error) {
 		if !utf8.ValidString(code) {
+			var nothing Result
 			return nothing, unknown(ErrUnknownCode, code)
 		}
 		return call()
@@ -123,6 +128,10 @@ func whileOpen[Result any](c *Catalog, call func() (Result, error)) (Result, err
 	}
 	defer c.leave()
 	return call()
+}
+
+func whileBothOpen[Result any](before, after *Catalog, call func() (Result, error)) (Result, error) {
+	return whileOpen(before, func() (Result, error) { return whileOpen(after, call) })
 }
 
 // enter never raises the count from 0, since the catalog has then been freed.

@@ -158,7 +158,7 @@ func (n nativeCatalog) list(set string) (Listing, error) {
 		},
 		func(raw *C.codesets_ListingOrUnknown) (Listing, error) {
 			if raw.kind != C.codesets_ListingOrUnknown_ok {
-				return Listing{}, goUnknown(unsafe.Pointer(&raw.anon0), set, "")
+				return Listing{}, unknown(ErrUnknownSet, set)
 			}
 			return goListing(*(*C.codesets_Listing)(unsafe.Pointer(&raw.anon0))), nil
 		})
