@@ -93,7 +93,7 @@ func traceChanges(before, after *Catalog, set *string) ([]CauseGroup, error) {
 // still waiting their turn. Later calls return ErrClosed, and closing it again does nothing.
 func (c *Catalog) Close() {
 	if wasClosed := c.closed.Swap(true); !wasClosed {
-		c.leave()
+		c.removeUser()
 	}
 }
 
@@ -122,11 +122,11 @@ func askAboutCode[Result any](c *Catalog, set, code string, call func() (Result,
 // whileOpen keeps the catalog's memory alive during a call. A count does that where a read lock
 // couldn't, since a call that holds two catalogs could deadlock with a waiting Close.
 func whileOpen[Result any](c *Catalog, call func() (Result, error)) (Result, error) {
-	if !c.enter() {
+	if !c.addUser() {
 		var nothing Result
 		return nothing, ErrClosed
 	}
-	defer c.leave()
+	defer c.removeUser()
 	return call()
 }
 
@@ -134,8 +134,8 @@ func whileBothOpen[Result any](before, after *Catalog, call func() (Result, erro
 	return whileOpen(before, func() (Result, error) { return whileOpen(after, call) })
 }
 
-// enter never raises the count from 0, since the catalog has then been freed.
-func (c *Catalog) enter() bool {
+// addUser never raises the count from 0, since the catalog has then been freed.
+func (c *Catalog) addUser() bool {
 	for !c.closed.Load() {
 		if users := c.users.Load(); users > 0 && c.users.CompareAndSwap(users, users+1) {
 			return true
@@ -144,7 +144,8 @@ func (c *Catalog) enter() bool {
 	return false
 }
 
-func (c *Catalog) leave() {
+// removeUser frees the catalog when its last user has gone.
+func (c *Catalog) removeUser() {
 	if c.users.Add(-1) == 0 {
 		c.native.free()
 	}

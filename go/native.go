@@ -91,8 +91,8 @@ func (n nativeCatalog) free() {
 
 // query is queryAtOnce for a call that has to wait its turn, since its cost can grow with a catalog.
 func query[Raw, Result any](turns queue, call func(*heap, *Raw) status, convert func(*Raw) (Result, error)) (Result, error) {
-	turns.enter()
-	defer turns.leave()
+	turns.waitForTurn()
+	defer turns.endTurn()
 	return queryAtOnce(call, convert)
 }
 

@@ -20,6 +20,6 @@ var (
 
 func newQueue() queue { return make(queue, runtime.GOMAXPROCS(0)) }
 
-func (q queue) enter() { q <- struct{}{} }
+func (q queue) waitForTurn() { q <- struct{}{} }
 
-func (q queue) leave() { <-q }
+func (q queue) endTurn() { <-q }

@@ -32,7 +32,7 @@ func TestAFullQueueHoldsUpOnlyItsOwnKindOfCall(t *testing.T) {
 			must(t, err)
 
 			for range cap(turns) {
-				turns.enter()
+				turns.waitForTurn()
 			}
 			answered := make(chan struct{})
 			go func() {
@@ -61,7 +61,7 @@ func TestAFullQueueHoldsUpOnlyItsOwnKindOfCall(t *testing.T) {
 			expect(t, after.users.Load(), nil, 1)
 
 			for range cap(turns) {
-				turns.leave()
+				turns.endTurn()
 			}
 			<-answered
 			expect(t, []int64{before.users.Load(), after.users.Load()}, nil, []int64{0, 0})
