@@ -13,23 +13,23 @@ type file struct {
 	contents func() ([]byte, error)
 }
 
-// startReading reads each file once, however often and by whatever paths it's named, since a pipe
-// has nothing left the second time. It reads them all at once, since a writer may fill its pipes in
-// any order.
-func startReading(paths []string) []file {
-	var files []file
-	for _, path := range paths {
-		next := file{path: path}
-		next.identity, _ = os.Stat(path)
-		if earlier := slices.IndexFunc(files, next.isSameAs); earlier >= 0 {
-			next.contents = files[earlier].contents
-		} else {
-			next.contents = sync.OnceValues(func() ([]byte, error) { return os.ReadFile(path) })
-			go next.contents()
-		}
-		files = append(files, next)
+// A reader reads each file once, however often and by whatever paths it's named, since a pipe has
+// nothing left the second time.
+type reader struct{ started []file }
+
+// start reads a file in the background. A command starts all of its files before it waits for any,
+// since a writer may fill its pipes in any order.
+func (r *reader) start(path string) file {
+	next := file{path: path}
+	next.identity, _ = os.Stat(path)
+	if earlier := slices.IndexFunc(r.started, next.isSameAs); earlier >= 0 {
+		next.contents = r.started[earlier].contents
+	} else {
+		next.contents = sync.OnceValues(func() ([]byte, error) { return os.ReadFile(path) })
+		go next.contents()
 	}
-	return files
+	r.started = append(r.started, next)
+	return next
 }
 
 func (f file) isSameAs(other file) bool {

@@ -27,29 +27,36 @@ func main() {
 	}
 }
 
+// run stops at the first catalog that has a mistake, so the order in which a command compiles two
+// decides which mistake is reported.
 func run(out io.Writer, args []string) error {
+	var files reader
 	switch {
 	case len(args) == 5 && args[0] == "why":
-		files := startReading(args[1:3])
-		return withCatalog(files[0], files[1], func(catalog *codesets.Catalog) error {
-			return why(out, catalog, args[3], args[4])
+		definitions, vocabulary, set, code := files.start(args[1]), files.start(args[2]), args[3], args[4]
+		return withCatalog(definitions, vocabulary, func(catalog *codesets.Catalog) error {
+			return why(out, catalog, set, code)
 		})
 	case len(args) == 4 && args[0] == "list":
-		files := startReading(args[1:3])
-		return withCatalog(files[0], files[1], func(catalog *codesets.Catalog) error {
-			return list(out, catalog, args[3])
+		definitions, vocabulary, set := files.start(args[1]), files.start(args[2]), args[3]
+		return withCatalog(definitions, vocabulary, func(catalog *codesets.Catalog) error {
+			return list(out, catalog, set)
 		})
 	case len(args) == 4 && args[0] == "compare":
-		files := startReading(args[1:4])
-		return withCatalog(files[0], files[2], func(after *codesets.Catalog) error {
-			return withCatalog(files[0], files[1], func(before *codesets.Catalog) error {
+		definitions := files.start(args[1])
+		oldVocabulary, newVocabulary := files.start(args[2]), files.start(args[3])
+		// This reports the newer catalog's mistake first.
+		return withCatalog(definitions, newVocabulary, func(after *codesets.Catalog) error {
+			return withCatalog(definitions, oldVocabulary, func(before *codesets.Catalog) error {
 				return compare(out, before, after)
 			})
 		})
 	case (len(args) == 5 || len(args) == 6) && args[0] == "causes":
-		files := startReading(args[1:5])
-		return withCatalog(files[0], files[1], func(before *codesets.Catalog) error {
-			return withCatalog(files[2], files[3], func(after *codesets.Catalog) error {
+		oldDefinitions, oldVocabulary := files.start(args[1]), files.start(args[2])
+		newDefinitions, newVocabulary := files.start(args[3]), files.start(args[4])
+		// This reports the older catalog's mistake first.
+		return withCatalog(oldDefinitions, oldVocabulary, func(before *codesets.Catalog) error {
+			return withCatalog(newDefinitions, newVocabulary, func(after *codesets.Catalog) error {
 				return causes(out, before, after, args[5:])
 			})
 		})
