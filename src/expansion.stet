@@ -37,9 +37,7 @@ pub spec fn Expansion.follows_replacements(self, vocabulary: Vocabulary) -> Bool
 
 // Extends the members that a set's rules chose with a verdict on each replaced code.
 pub fn expand(vocabulary: Vocabulary, chosen: [Size]) -> Expansion {
-  proved require every code in chosen {
-    vocabulary.is_active(code) or vocabulary.is_withdrawn(code)
-  }
+  proved require every code in chosen { vocabulary.is_final(code) }
 
   claim every code: Size {
     vocabulary.is_replaced(code) or result.members.has(code) == chosen.has(code)

@@ -104,8 +104,7 @@ fn is_kept_in(catalog: Catalog, sets: Walk, code: Size) -> Bool {
 
 spec fn is_ancestry(catalog: Catalog, ancestors: Walk) -> Bool {
   identical(ancestors.dag, catalog.vocabulary.parents)
-    and (catalog.vocabulary.is_active(ancestors.start)
-      or catalog.vocabulary.is_withdrawn(ancestors.start))
+    and catalog.vocabulary.is_final(ancestors.start)
 }
 
 // What one set's rules say about the active or withdrawn code that `ancestors` starts from.

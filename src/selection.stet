@@ -70,7 +70,7 @@ pub spec fn is_chosen(
   rules: [Rule],
   code: Size,
 ) -> Bool {
-  (vocabulary.is_active(code) or vocabulary.is_withdrawn(code))
+  vocabulary.is_final(code)
     and any_rule_selects(vocabulary, sets, rules, :include, code)
     and not any_rule_selects(vocabulary, sets, rules, :exclude, code)
 }

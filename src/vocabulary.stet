@@ -55,7 +55,7 @@ pub spec fn Vocabulary.is_replaced(self, code: Int) -> Bool {
 pub fn Vocabulary.is_final(self, code: Size) -> Bool {
   claim result == (@is_active(code) or @is_withdrawn(code))
 
-  @replacements.targets[code].is_empty()
+  code < @codes.size and @replacements.targets[code].is_empty()
 }
 
 pub fn Vocabulary.withdrawn_codes(self) -> BitSet {
@@ -85,8 +85,7 @@ pub fn Vocabulary.current_codes(self, code: Size) -> List<Size> {
 // The same, with the withdrawn codes too.
 pub fn Vocabulary.final_codes(self, code: Size) -> List<Size> {
   claim every last: Size {
-    result.has(last)
-      == ((@is_active(last) or @is_withdrawn(last)) and @replacements.reaches(code, last))
+    result.has(last) == (@is_final(last) and @replacements.reaches(code, last))
   }
 
   @replacements.walk(code).nodes.filter(found => @is_final(found))
