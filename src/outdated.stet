@@ -3,7 +3,7 @@
 
 import ./catalog { Catalog }
 import ./definitions { Definition, Rule }
-import ./selection { any_rule_selects, selects }
+import ./selection { any_rule_selects, roots_of, selects }
 import ./vocabulary { Vocabulary, is_ascending }
 
 // A rule that names a retired code. `current_codes` are the active codes that it applies to
@@ -208,11 +208,10 @@ fn report(catalog: Catalog, set: Size, rule: Rule) -> OutdatedRule? {
   if not vocabulary.codes[named].is_retired { return none }
   if rule.is_keep and vocabulary.is_final(named) { return none }
 
-  // A withdrawn code is no code's descendant.
-  excludes_withdrawn = rule.effect is :exclude and scope is not :descendants
-  codes = vocabulary.replacements.walk(named).nodes.filter(code => {
-    not vocabulary.codes[code].is_retired
-      or (excludes_withdrawn and catalog.kept_out[set].has(code))
+  // A withdrawn code has no descendants, so a rule on those overrules nothing there.
+  codes = roots_of(vocabulary, rule, named).filter(root => {
+    not vocabulary.codes[root].is_retired
+      or (scope is not :descendants and catalog.kept_out[set].has(root))
   })
 
   OutdatedRule {

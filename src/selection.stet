@@ -33,13 +33,12 @@ pub spec fn applies_to(vocabulary: Vocabulary, rule: Rule, root: Size) -> Bool {
 pub fn roots_of(vocabulary: Vocabulary, rule: Rule, named: Size) -> List<Size> {
   proved require rule.selector is :codes(_, code) and code == named
   claim every root: Size { result.has(root) == applies_to(vocabulary, rule, root) }
+  claim result.all_distinct(root => root)
 
-  if rule.effect is :exclude { return vocabulary.final_codes(named) }
-  if rule.is_keep and vocabulary.is_final(named) {
-    [named]
-  } else {
-    vocabulary.current_codes(named)
-  }
+  may_be_withdrawn = rule.effect is :exclude or (rule.is_keep and vocabulary.is_final(named))
+  var roots = vocabulary.final_codes(named)
+  if not may_be_withdrawn { roots.retain(root => not vocabulary.codes[root].is_retired) }
+  roots
 }
 
 // `sets` are the sets that a rule may use.

@@ -13,6 +13,9 @@ const release = """
   retired WARD
     replacement BEDSIDE
   retired GONE
+  retired SPLIT
+    replacement WARD
+    replacement GONE
   """
 
 fn chosen(rules: [Str]) -> List<Text> {
@@ -39,4 +42,18 @@ test "a rule that names a retired code applies to its replacements" {
   expect chosen(["include branch BLOOD", "exclude branch WARD"]) == ["BLOOD", "GLUCOSE"]
   expect chosen(["include code WARD"]) == ["BEDSIDE"]
   expect chosen(["include branch GONE"]) == []
+}
+
+fn roots(written: Str) -> List<Text> {
+  codes = read_vocabulary(release)
+  rule = read_definitions("set s\n{written}\ninclude code BLOOD", codes)[0].rules[0]
+  :codes(_, named) = rule.selector else panic("the rule names a code")
+  codes.sorted_ids(roots_of(codes, rule, named))
+}
+
+test "a rule applies to a withdrawn code only if it excludes it, or keeps it by name" {
+  expect roots("{each("include", "keep")} code SPLIT") == ["BEDSIDE"]
+  expect roots("exclude code SPLIT") == ["BEDSIDE", "GONE"]
+  expect roots("include code GONE") == []
+  expect roots("{each("exclude", "keep")} code GONE") == ["GONE"]
 }

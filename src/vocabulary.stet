@@ -74,20 +74,16 @@ pub spec fn Vocabulary.stands_for(self, current: Int, code: Int) -> Bool {
   @is_active(current) and @replacements.reaches(code, current)
 }
 
-// An active code itself, or the active codes that a retired one's replacements lead to.
-pub fn Vocabulary.current_codes(self, code: Size) -> List<Size> {
-  claim every current: Size { result.has(current) == @stands_for(current, code) }
-  claim result.all_distinct(current => current)
-
-  @replacements.walk(code).nodes.filter(found => not @codes[found].is_retired)
-}
-
-// The same, with the withdrawn codes too.
+// A final code itself, or the final codes that a replaced one leads to, nearest first.
 pub fn Vocabulary.final_codes(self, code: Size) -> List<Size> {
   claim every last: Size {
     result.has(last) == (@is_final(last) and @replacements.reaches(code, last))
   }
 
+  claim result.all_distinct(last => last)
+
+  // Most rules name a final code, and a walk would take most of their time.
+  if @is_final(code) { return [code] }
   @replacements.walk(code).nodes.filter(found => @is_final(found))
 }
 

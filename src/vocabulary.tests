@@ -1,5 +1,5 @@
 fn Vocabulary.parents_of(self, id: Str) -> List<Text> { @ids(@parents.targets[@numbers[id]]) }
-fn Vocabulary.current_ids(self, id: Str) -> List<Text> { @ids(@current_codes(@numbers[id])) }
+fn Vocabulary.final_ids(self, id: Str) -> List<Text> { @ids(@final_codes(@numbers[id])) }
 
 test "a code can have several parents, which may come later in the file" {
   vocabulary = read_vocabulary("""
@@ -19,7 +19,7 @@ test "a code can have several parents, which may come later in the file" {
   expect vocabulary.codes[vocabulary.numbers["WBC"]].name == "White cells # per liter"
 }
 
-test "replacements are followed until they reach active codes" {
+test "replacements are followed until they reach active or withdrawn codes" {
   vocabulary = read_vocabulary("""
     release 1
     retired OLDEST
@@ -34,9 +34,9 @@ test "replacements are followed until they reach active codes" {
     code B
     """)
 
-  expect vocabulary.current_ids("OLDEST") == ["A", "B"]
-  expect vocabulary.current_ids("GONE") == []
-  expect vocabulary.current_ids("A") == ["A"]
+  expect vocabulary.final_ids("OLDEST") == ["A", "GONE", "B"]
+  expect vocabulary.final_ids("GONE") == ["GONE"]
+  expect vocabulary.final_ids("A") == ["A"]
 }
 
 test "a file from a Windows editor is read" {
