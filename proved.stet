@@ -11,7 +11,7 @@ import ./src/definitions_format { RuleWords, WrittenSet, is_set_as_written, sets
 import ./src/expansion { disagreement_is_flagged }
 import ./src/keeping { is_kept_for, members_are_kept }
 import ./src/layout { rows, statements_in }
-import ./src/outdated { OutdatedRule, are_all_outdated, is_outdated, keeps_out }
+import ./src/outdated { OutdatedRule, are_all_outdated, is_outdated, overrules_withdrawn }
 import ./src/selection { any_rule_selects, applies_to, covers, is_chosen, selects }
 import ./src/vocabulary { ancestors_are_active }
 import ./src/vocabulary_format { WrittenCode, codes_in_file, is_at }
@@ -219,14 +219,14 @@ proof fn dead_exclusion_overrules_nothing(
   claim not (selects(vocabulary, earlier, rule, code)
     and any_rule_selects(vocabulary, earlier, definition.rules, :include, code))
 
-  // Its warning would name any active code that it applies to, and this code if it kept that out.
+  // Its warning would name any active code that it applies to, and this code if it overruled that.
   prove any warning in warnings {
     warning.reports(catalog, definition, rule) and warning.current_codes.is_empty()
   }
 
   prove every root, listed in vocabulary.codes {
     vocabulary.numbers.get(listed.id) == root
-      and not keeps_out(catalog, definition, rule, root)
+      and not overrules_withdrawn(catalog, definition, rule, root)
       and (vocabulary.is_withdrawn(root) or not applies_to(vocabulary, rule, root))
   }
 

@@ -19,7 +19,7 @@ pub type Catalog {
   // The sets that keep each code, so that no rule need be read to explain one that isn't kept.
   pub readonly keepers: Keepers,
   // The withdrawn codes that each set both includes and excludes, which its warnings name.
-  pub readonly kept_out: List<CodeSet>,
+  pub readonly overruled_withdrawn: List<CodeSet>,
 }
   claim @expansions.size == @definitions.size
   claim are_in_order(@definitions)
@@ -37,9 +37,9 @@ pub type Catalog {
   claim every set, expanded in @expansions {
     obeys(expanded, @definitions[set].rules, @vocabulary, @expansions[..set])
   }
-  claim @kept_out.size == @definitions.size
-  claim every set, codes in @kept_out {
-    are_kept_out(codes, @definitions[set].rules, @vocabulary, @expansions[..set])
+  claim @overruled_withdrawn.size == @definitions.size
+  claim every set, codes in @overruled_withdrawn {
+    are_overruled_withdrawn(codes, @definitions[set].rules, @vocabulary, @expansions[..set])
   }
 
 pub type Keepers = Map<Size, List<Size>>
@@ -99,7 +99,7 @@ pub spec fn obeys(
   }
 }
 
-spec fn are_kept_out(
+spec fn are_overruled_withdrawn(
   codes: CodeSet,
   rules: [Rule],
   vocabulary: Vocabulary,
@@ -117,36 +117,48 @@ pub fn Catalog.new(take vocabulary: Vocabulary, take definitions: List<Definitio
   claim identical(result.vocabulary, old vocabulary) and result.definitions == old definitions
 
   withdrawn = vocabulary.withdrawn_codes()
-  var expansions = List<Expansion>(), kept_out = List<CodeSet>(), set_numbers = Map<Text, Size>()
+  var expansions = List<Expansion>(), overruled_withdrawn = List<CodeSet>()
+  var set_numbers = Map<Text, Size>()
   for set, definition in definitions {
-    invariant expansions.size == set and kept_out.size == set
+    invariant expansions.size == set and overruled_withdrawn.size == set
 
-    (expansion, codes) = compile_set(definition.rules, vocabulary, withdrawn, expansions)
-    expansions.push(expansion)
-    kept_out.push(codes)
+    compiled = compile_set(definition.rules, vocabulary, withdrawn, expansions)
+    expansions.push(compiled.expansion)
+    overruled_withdrawn.push(compiled.overruled_withdrawn)
     set_numbers[definition.name] = set
   }
 
   used_sets = Dag(definitions.map(definition => definition.used_sets()))
   keepers = find_keepers(definitions)
-  Catalog { vocabulary, definitions, expansions, set_numbers, used_sets, keepers, kept_out }
+  Catalog {
+    vocabulary,
+    definitions,
+    expansions,
+    set_numbers,
+    used_sets,
+    keepers,
+    overruled_withdrawn,
+  }
 }
 
-// A set's verdicts, and the withdrawn codes that it keeps out.
+type CompiledSet { expansion: Expansion, overruled_withdrawn: CodeSet }
+
 fn compile_set(
   rules: [Rule],
   vocabulary: Vocabulary,
   withdrawn: BitSet,
   earlier: [Expansion],
-) -> (Expansion, CodeSet) {
+) -> CompiledSet {
   proved require every code: Size { withdrawn.has(code) == vocabulary.is_withdrawn(code) }
-  claim obeys(result.0, rules, vocabulary, earlier)
-  claim are_kept_out(result.1, rules, vocabulary, earlier)
+  claim obeys(result.expansion, rules, vocabulary, earlier)
+  claim are_overruled_withdrawn(result.overruled_withdrawn, rules, vocabulary, earlier)
 
-  (chosen, overruled) = choose(vocabulary, earlier, rules)
-  var kept_out = overruled
-  kept_out.retain_all(withdrawn)
-  (expand(vocabulary, chosen), CodeSet(kept_out, vocabulary.codes.size))
+  var choice = choose(vocabulary, earlier, rules)
+  choice.overruled.retain_all(withdrawn)
+  CompiledSet {
+    expansion: expand(vocabulary, choice.chosen),
+    overruled_withdrawn: CodeSet(choice.overruled, vocabulary.codes.size),
+  }
 }
 
 // What a question named that the catalog doesn't have.

@@ -1,5 +1,5 @@
-// Some of a release's codes, kept in whichever form is smaller. A catalog has two of these for each
-// set, and most sets have only a few of the codes.
+// Some of a release's codes, stored in whichever form is smaller. A catalog has several of these
+// for each set, and most sets have only a few of the codes.
 
 import bitset { BitSet }
 
@@ -11,7 +11,7 @@ const bits_per_item = 256
 pub fn CodeSet.new(take codes: BitSet, release_size: Size) -> CodeSet {
   claim every code: Size { result.has(code) == (old codes).has(code) }
 
-  // Most sets flag no code and keep none out, and this test is quicker than a count.
+  // Most of a catalog's are empty, and this test is quicker than a count.
   if codes.is_empty() { return :few(Set()) }
   if codes.count() <= release_size / bits_per_item {
     :few(Set.of(codes.list()))

@@ -17,7 +17,7 @@ pub spec fn is_outdated(vocabulary: Vocabulary, rule: Rule) -> Bool {
 }
 
 // Whether an exclusion selects a withdrawn code that another rule of its set would bring in.
-pub spec fn keeps_out(catalog: Catalog, set: Definition, rule: Rule, code: Size) -> Bool {
+pub spec fn overrules_withdrawn(catalog: Catalog, set: Definition, rule: Rule, code: Size) -> Bool {
   rule.effect is :exclude
     and catalog.vocabulary.is_withdrawn(code)
     and selects(catalog.vocabulary, catalog.expansions, rule, code)
@@ -36,7 +36,7 @@ pub spec fn OutdatedRule.reports(self, catalog: Catalog, set: Definition, rule: 
     and every id: Text {
       @current_codes.has(id)
         == (vocabulary.numbers.get(id) is some(code)
-          and (vocabulary.stands_for(code, named) or keeps_out(catalog, set, rule, code)))
+          and (vocabulary.stands_for(code, named) or overrules_withdrawn(catalog, set, rule, code)))
     }
 }
 
@@ -211,7 +211,7 @@ fn report(catalog: Catalog, set: Size, rule: Rule) -> OutdatedRule? {
   // A withdrawn code has no descendants, so a rule on those overrules nothing there.
   codes = roots_of(vocabulary, rule, named).filter(root => {
     not vocabulary.codes[root].is_retired
-      or (scope is not :descendants and catalog.kept_out[set].has(root))
+      or (scope is not :descendants and catalog.overruled_withdrawn[set].has(root))
   })
 
   OutdatedRule {

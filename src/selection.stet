@@ -84,22 +84,27 @@ pub spec fn is_overruled(
     and any_rule_selects(vocabulary, sets, rules, :exclude, code)
 }
 
-// The active and withdrawn codes that some rule includes and no rule excludes, and then the codes
-// that one rule includes and another excludes.
-pub fn choose(vocabulary: Vocabulary, sets: [Expansion], rules: [Rule]) -> (List<Size>, BitSet) {
+pub data Choice {
+  // The final codes that some rule includes and no rule excludes.
+  chosen: List<Size>,
+  // The codes that one rule includes and another excludes.
+  overruled: BitSet,
+}
+
+pub fn choose(vocabulary: Vocabulary, sets: [Expansion], rules: [Rule]) -> Choice {
   claim every code: Size {
-    result.0.has(code) == is_chosen(vocabulary, sets, rules, code)
+    result.chosen.has(code) == is_chosen(vocabulary, sets, rules, code)
   }
 
   claim every code: Size {
-    result.1.has(code) == is_overruled(vocabulary, sets, rules, code)
+    result.overruled.has(code) == is_overruled(vocabulary, sets, rules, code)
   }
 
   var chosen = select(vocabulary, sets, rules, :include)
   var overruled = select(vocabulary, sets, rules, :exclude)
   overruled.retain_all(chosen)
   chosen.remove_all(overruled)
-  (chosen.list().filter(code => vocabulary.is_final(code)), overruled)
+  Choice { chosen: chosen.list().filter(code => vocabulary.is_final(code)), overruled }
 }
 
 // The codes that the rules with one effect select.

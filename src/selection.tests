@@ -21,7 +21,7 @@ const release = """
 fn chosen(rules: [Str]) -> List<Text> {
   codes = read_vocabulary(release)
   definition = read_definitions("set s\n" + rules.join("\n"), codes)[0]
-  codes.ids(choose(codes, [], definition.rules).0).sorted()
+  codes.ids(choose(codes, [], definition.rules).chosen).sorted()
 }
 
 expect chosen(["include code BLOOD"]) == ["BLOOD"]
