@@ -9,7 +9,7 @@ import ./src/dag
 import ./src/definitions { Rule, Scope, Selector }
 import ./src/definitions_format { RuleWords, WrittenSet, is_set_as_written, sets_in }
 import ./src/expansion { disagreement_is_flagged }
-import ./src/keeping { is_kept_for, members_are_kept }
+import ./src/keeping { includes_a_keeper, members_are_kept }
 import ./src/layout { rows, statements_in }
 import ./src/outdated { OutdatedRule, are_all_outdated, is_outdated, overrules_withdrawn }
 import ./src/selection { any_rule_selects, applies_to, covers, is_chosen, selects }
@@ -293,7 +293,7 @@ pub proof fn withdrawn_code_needs_keeping(catalog: Catalog, set: Str, id: Str) {
   require catalog.vocabulary.numbers.has(id) and catalog.set_numbers.has(set)
   require catalog.vocabulary.is_withdrawn(catalog.vocabulary.numbers[id])
   claim catalog.verdict_on(set, id) == :not_member
-    or is_kept_for(catalog, catalog.set_numbers[set], catalog.vocabulary.numbers[id])
+    or includes_a_keeper(catalog, catalog.set_numbers[set], catalog.vocabulary.numbers[id])
 
   members_are_kept(catalog, catalog.set_numbers[set], catalog.vocabulary.numbers[id])
 }

@@ -231,7 +231,7 @@ var causes = [...]Cause{
 }
 
 var presences = [...]Presence{
-	C.codesets_Presence_kept:    Kept,
+	C.codesets_Presence_in_both: Kept,
 	C.codesets_Presence_added:   Added,
 	C.codesets_Presence_removed: Removed,
 }

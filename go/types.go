@@ -32,7 +32,7 @@ type Set struct {
 
 // A Listing has a set's codes, in order of ID.
 type Listing struct {
-	Members       []Code // These include retired codes whose replacements all belong, and kept ones.
+	Members       []Code // These include retired codes whose replacements all belong, and withdrawn ones that a keep rule brings in.
 	NeedsReview   []Code
 	OutdatedRules []OutdatedRule // Those that bear on the set, in order of line.
 }
@@ -96,7 +96,7 @@ type SetChanges struct {
 type Presence string
 
 const (
-	Kept    Presence = "kept"
+	Kept    Presence = "kept" // Both catalogs define the set. This has nothing to do with a keep rule.
 	Added   Presence = "added"
 	Removed Presence = "removed"
 )

@@ -11,7 +11,7 @@ import ./vocabulary { Code, is_ascending }
 pub data Change { code: Code, before: Verdict?, after: Verdict? }
 
 // Whether the set is defined in both catalogs, only the newer or only the older.
-pub type Presence = kept | added | removed
+pub type Presence = in_both | added | removed
 
 // Each list of changes is in order of id.
 pub data SetChanges {
@@ -163,7 +163,7 @@ fn compare_set(set: Str, older: Side, newer: Side, outdated: [List<OutdatedRule>
 table presence(was_defined: Bool, is_defined: Bool) -> Presence {
   false | _     => :added
   true  | false => :removed
-  true  | true  => :kept
+  true  | true  => :in_both
 }
 
 // One catalog, set against the other. Each code's number over there is looked up once, since doing

@@ -103,7 +103,7 @@ pub fn missing_replacement(side: Side, code: Size, replacement: Size) -> Differe
   if side.is_newer { :replacement_gained(link) } else { :replacement_lost(link) }
 }
 
-pub spec fn keeps_replacements(side: Side, code: Size) -> Bool {
+pub spec fn has_replacements_there(side: Side, code: Size) -> Bool {
   replacements = side.here.vocabulary.replacements
   code < replacements.targets.size and every next in replacements.targets[code] {
     has_link_there(side, side.there.vocabulary.replacements, code, next)
@@ -112,7 +112,7 @@ pub spec fn keeps_replacements(side: Side, code: Size) -> Bool {
 
 pub fn missing_replacements(side: Side, code: Size) -> List<Difference> {
   claim every difference in result { shows(side, difference) }
-  claim if result.is_empty() { keeps_replacements(side, code) }
+  claim if result.is_empty() { has_replacements_there(side, code) }
 
   side.here.vocabulary.replacements.targets[code].filter_map(
     replacement => missing_replacement(side, code, replacement)

@@ -74,12 +74,12 @@ test "a rule is matched by its three words, whatever its line or spacing" {
     """)
 
   rules = compared_rules(Side(before, after, is_newer: false), "s", :include)
-  expect rules.map(rule => said(rule.missing) else "kept") == [
-    "kept",
+  expect rules.map(rule => said(rule.missing) else "in both") == [
+    "in both",
     `set s lost the rule "include branch B"`,
     `set s lost the rule "include code C"`,
-    "kept",
+    "in both",
     `set s lost the rule "keep code A"`,
-    "kept",
+    "in both",
   ]
 }

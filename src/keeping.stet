@@ -4,7 +4,7 @@ import ./catalog { Catalog }
 import ./selection { any_rule_selects, selects }
 
 // Whether a set keeps a code, or a set that it includes does, directly or through others.
-pub spec fn is_kept_for(catalog: Catalog, set: Size, code: Size) -> Bool {
+pub spec fn includes_a_keeper(catalog: Catalog, set: Size, code: Size) -> Bool {
   decreases set
 
   definition = catalog.definitions.get(set) else return false
@@ -12,12 +12,12 @@ pub spec fn is_kept_for(catalog: Catalog, set: Size, code: Size) -> Bool {
     rule.effect is :include
       and rule.selector is :set(used)
       and used < set
-      and is_kept_for(catalog, used, code)
+      and includes_a_keeper(catalog, used, code)
   }
 }
 
-// The same, but by way of exclusions too.
-pub spec fn is_kept_within(catalog: Catalog, set: Size, code: Size) -> Bool {
+// Whether a set keeps a code, or a set that it includes or excludes does, at any remove.
+pub spec fn uses_a_keeper(catalog: Catalog, set: Size, code: Size) -> Bool {
   any holder, definition in catalog.definitions {
     catalog.used_sets.reaches(set, holder) and definition.keeps(code)
   }
@@ -30,7 +30,7 @@ pub proof fn members_are_kept(catalog: Catalog, set: Size, code: Size) {
   spec is_included = any_rule_selects(catalog.vocabulary, catalog.expansions, rules, :include, code)
   claim is_included or catalog.expansions[set].verdict(code) is :not_member
   claim if is_included {
-    is_kept_for(catalog, set, code) and is_kept_within(catalog, set, code)
+    includes_a_keeper(catalog, set, code) and uses_a_keeper(catalog, set, code)
   }
 
   decreases set

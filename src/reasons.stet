@@ -4,7 +4,7 @@ import ./catalog { Catalog }
 import ./dag { Walk }
 import ./definitions { Effect, Rule, Scope }
 import ./expansion { Verdict }
-import ./keeping { is_kept_within, members_are_kept }
+import ./keeping { uses_a_keeper, members_are_kept }
 import ./selection { any_rule_selects, roots_of, selects }
 import ./truth {
   are_complete, cites, cites_every_rule, cites_one, is_about, is_citation, is_explained_by_rules,
@@ -78,7 +78,7 @@ fn reasons_about(catalog: Catalog, sets: Walk, code: Size) -> List<Reason> {
     return [state(catalog, set, code, :replaced(replacements))]
   }
 
-  if vocabulary.codes[code].is_retired and not is_kept_in(catalog, sets, code) {
+  if vocabulary.codes[code].is_retired and not has_keeper_among(catalog, sets, code) {
     proof members_are_kept(catalog, set, code)
     return [state(catalog, set, code, :withdrawn)]
   }
@@ -95,9 +95,9 @@ fn reasons_about(catalog: Catalog, sets: Walk, code: Size) -> List<Reason> {
   reasons
 }
 
-fn is_kept_in(catalog: Catalog, sets: Walk, code: Size) -> Bool {
+fn has_keeper_among(catalog: Catalog, sets: Walk, code: Size) -> Bool {
   proved require identical(sets.dag, catalog.used_sets)
-  claim result == is_kept_within(catalog, sets.start, code)
+  claim result == uses_a_keeper(catalog, sets.start, code)
 
   catalog.keepers.get(code) is some(keepers) and keepers.any(set => sets.has(set))
 }

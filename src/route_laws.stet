@@ -38,9 +38,9 @@ pub spec fn routes_at(routes: Routes, code: Size) -> [Route] {
 
 // Whether some routes go on as `later` ones, which give a cause if those did, or if the way between
 // isn't in the other catalog.
-pub spec fn go_on_as(routes: [Route], later: [Route], is_kept: Bool) -> Bool {
+pub spec fn go_on_as(routes: [Route], later: [Route], is_intact: Bool) -> Bool {
   routes.is_empty()
-    or (not later.is_empty() and (give_a_cause(later) or (is_kept and not give_a_cause(routes))))
+    or (not later.is_empty() and (give_a_cause(later) or (is_intact and not give_a_cause(routes))))
 }
 
 pub spec fn is_selected(catalog: Catalog, set: Str, effect: Effect, id: Str) -> Bool {
@@ -105,8 +105,8 @@ pub spec fn takes_from_retired(
   code: Size,
   listed: [Route],
 ) -> Bool {
-  is_kept = has_link_there(side, side.there.vocabulary.replacements, retired, code)
-  routes.has(retired) and go_on_as(routes[retired], listed, is_kept)
+  is_intact = has_link_there(side, side.there.vocabulary.replacements, retired, code)
+  routes.has(retired) and go_on_as(routes[retired], listed, is_intact)
 }
 
 pub proof fn every_link_is_followed(side: Side, reached: Set<Size>, routes: Routes) {
@@ -157,10 +157,10 @@ pub spec fn takes_from_parent(
   code: Size,
   listed: [Route],
 ) -> Bool {
-  is_kept = has_link_there(side, side.there.vocabulary.parents, code, parent)
+  is_intact = has_link_there(side, side.there.vocabulary.parents, code, parent)
   routes.has(parent)
-    and go_on_as(routes[parent], listed, is_kept)
-    and go_on_as(routes_at(roots, parent), listed, is_kept)
+    and go_on_as(routes[parent], listed, is_intact)
+    and go_on_as(routes_at(roots, parent), listed, is_intact)
 }
 
 pub spec fn follow_parents(side: Side, roots: Routes, routes: Routes) -> Bool {

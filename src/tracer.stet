@@ -4,14 +4,14 @@ import ./catalog { Catalog }
 import ./cause_truth { is_real, is_ruled_in_both }
 import ./comparison { Side }
 import ./difference {
-  Difference, keeps_replacements, missing_replacement, missing_replacements, retirement,
+  Difference, has_replacements_there, missing_replacement, missing_replacements, retirement,
 }
 import ./route_laws { are_real, give_a_cause }
 import ./routes { Route, distinct, find_routes }
 import ./selection { select }
 
 // One change's causes can come from others: the same code's in a set that's used, or a
-// replacement's in the same set. So `traced` keeps them, by the set's and the code's numbers in the
+// replacement's in the same set. So `traced` holds them, by the set's and the code's numbers in the
 // newer catalog, and each is worked out once.
 pub type Tracer {
   pub readonly older: Side,
@@ -191,9 +191,9 @@ fn Tracer.replacement_causes(self, set: Str, code: Size) -> List<Difference> {
   distinct(causes)
 }
 
-// The replacements that a code kept, and whose verdicts in the set changed.
+// The replacements that a code has in both releases, and whose verdicts in the set changed.
 fn Tracer.changed_replacements(self, set: Str, code: Size) -> List<Text> {
-  claim if result.is_empty() and keeps_replacements(@newer, code) {
+  claim if result.is_empty() and has_replacements_there(@newer, code) {
     have_same_verdicts(
       set,
       @newer.here.vocabulary.replacements.targets[code],
@@ -230,7 +230,7 @@ proof fn same_replacements_agree(older: Side, newer: Side, set: Str, older_code:
   require before.vocabulary.is_replaced(older_code) or after.vocabulary.is_replaced(code)
   require newer.counterparts[code] == older_code
   require before.set_numbers.has(set) and after.set_numbers.has(set)
-  require keeps_replacements(older, older_code) and keeps_replacements(newer, code)
+  require has_replacements_there(older, older_code) and has_replacements_there(newer, code)
 
   spec was = before.expansions[before.set_numbers[set]]
   spec now = after.expansions[after.set_numbers[set]]

@@ -2,7 +2,7 @@
 
 import ./catalog { Catalog }
 import ./definitions { Effect, Rule }
-import ./keeping { is_kept_within }
+import ./keeping { uses_a_keeper }
 import ./reasons { Cause, Match, Reason }
 import ./selection { any_rule_selects, applies_to, covers, selects }
 import ./vocabulary { Vocabulary }
@@ -123,7 +123,7 @@ pub spec fn is_citation(catalog: Catalog, cause: Cause, rule: Rule, code: Size) 
 // Whether a code is active, or is withdrawn and kept by the set or by one that it uses.
 pub spec fn is_explained_by_rules(catalog: Catalog, set: Size, code: Size) -> Bool {
   catalog.vocabulary.is_active(code)
-    or (catalog.vocabulary.is_withdrawn(code) and is_kept_within(catalog, set, code))
+    or (catalog.vocabulary.is_withdrawn(code) and uses_a_keeper(catalog, set, code))
 }
 
 // Whether the reasons begin with a deciding one, and leave out no rule of the set that selects the
