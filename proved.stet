@@ -120,7 +120,7 @@ pub proof fn warnings_are_passed_on(catalog: Catalog, set: Size, rule: Rule, oth
 // Whether this is an exclusion of a retired code, and its warning says that it applies to nothing.
 pub spec fn is_called_dead(catalog: Catalog, rule: Rule, warnings: [OutdatedRule]) -> Bool {
   rule.effect is :exclude and is_outdated(catalog.vocabulary, rule) and every warning in warnings {
-    warning.line != rule.line or warning.current_codes.is_empty()
+    warning.line != rule.line or warning.affected_codes.is_empty()
   }
 }
 
@@ -221,7 +221,7 @@ proof fn dead_exclusion_overrules_nothing(
 
   // Its warning would name any active code that it applies to, and this code if it overruled that.
   prove any warning in warnings {
-    warning.reports(catalog, definition, rule) and warning.current_codes.is_empty()
+    warning.reports(catalog, definition, rule) and warning.affected_codes.is_empty()
   }
 
   prove every root, listed in vocabulary.codes {

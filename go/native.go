@@ -221,13 +221,13 @@ var verdicts = [...]Verdict{
 	C.codesets_Verdict_needs_review: NeedsReview,
 }
 
-var causes = [...]Cause{
-	C.codesets_Cause_included:     Included,
-	C.codesets_Cause_excluded:     Excluded,
-	C.codesets_Cause_overruled:    Overruled,
-	C.codesets_Cause_not_included: NotIncluded,
-	C.codesets_Cause_replaced:     Replaced,
-	C.codesets_Cause_withdrawn:    Withdrawn,
+var facts = [...]Cause{
+	C.codesets_Fact_included:     Included,
+	C.codesets_Fact_excluded:     Excluded,
+	C.codesets_Fact_overruled:    Overruled,
+	C.codesets_Fact_not_included: NotIncluded,
+	C.codesets_Fact_replaced:     Replaced,
+	C.codesets_Fact_withdrawn:    Withdrawn,
 }
 
 var presences = [...]Presence{
@@ -316,10 +316,10 @@ func goReason(raw C.codesets_Reason) Reason {
 	reason := Reason{
 		Set:   goString(raw.set),
 		Code:  goString(raw.code),
-		Cause: causes[raw.cause.kind],
+		Cause: facts[raw.fact.kind],
 		Text:  goString(raw.text),
 	}
-	switch details := unsafe.Pointer(&raw.cause.anon0); reason.Cause {
+	switch details := unsafe.Pointer(&raw.fact.anon0); reason.Cause {
 	case Included, Excluded, Overruled:
 		reason.Match = goMatch(*(*C.codesets_Match)(details))
 	case Replaced:
@@ -400,6 +400,6 @@ func goOutdatedRule(rule C.codesets_OutdatedRule) OutdatedRule {
 		Set:          goString(rule.set),
 		Line:         int(rule.line),
 		Rule:         goString(rule.rule),
-		CurrentCodes: goStrings(rule.current_codes),
+		CurrentCodes: goStrings(rule.affected_codes),
 	}
 }

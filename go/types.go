@@ -46,7 +46,8 @@ type Explanation struct {
 	OutdatedRules []OutdatedRule // Those that bear on the set, whatever the code, in order of line.
 }
 
-// A Cause is the kind of fact that a Reason states.
+// A Cause is the kind of fact that a Reason states. It has nothing to do with Causes, which gives
+// the cause of a change between two catalogs as a Difference.
 type Cause string
 
 const (
@@ -153,10 +154,13 @@ const (
 // its own set, and on each set that includes or excludes that one, directly or through others.
 // A rule that keeps a withdrawn code isn't outdated.
 type OutdatedRule struct {
-	Set          string // The set that holds the rule.
-	Line         int
-	Rule         string
-	CurrentCodes []string // The active codes that it applies to instead, and the withdrawn ones that it keeps out, in order.
+	Set  string // The set that holds the rule.
+	Line int
+	Rule string
+	// CurrentCodes are the codes that the rule now applies to, in order. They needn't all be active,
+	// since an exclusion also names each withdrawn code that it selects, if an include or a keep of
+	// the same set selects that code too.
+	CurrentCodes []string
 }
 
 // A File is one of Compile's two inputs.

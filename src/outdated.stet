@@ -6,9 +6,9 @@ import ./definitions { Definition, Rule }
 import ./selection { any_rule_selects, roots_of, selects }
 import ./vocabulary { Vocabulary, is_ascending }
 
-// A rule that names a retired code. `current_codes` are the active codes that it applies to
-// instead, and the withdrawn ones that it keeps out.
-pub data OutdatedRule { set: Text, line: Int, rule: Text, current_codes: List<Text> }
+// A rule that names a retired code. `affected_codes` are the active codes that it applies to
+// instead, and the withdrawn ones that it overrules.
+pub data OutdatedRule { set: Text, line: Int, rule: Text, affected_codes: List<Text> }
 
 pub spec fn is_outdated(vocabulary: Vocabulary, rule: Rule) -> Bool {
   rule.selector is :codes(_, named)
@@ -32,9 +32,9 @@ pub spec fn OutdatedRule.reports(self, catalog: Catalog, set: Definition, rule: 
     and @rule == rule.text
     and is_outdated(vocabulary, rule)
     and rule.selector is :codes(_, named)
-    and is_ascending(@current_codes)
+    and is_ascending(@affected_codes)
     and every id: Text {
-      @current_codes.has(id)
+      @affected_codes.has(id)
         == (vocabulary.numbers.get(id) is some(code)
           and (vocabulary.stands_for(code, named) or overrules_withdrawn(catalog, set, rule, code)))
     }
@@ -218,6 +218,6 @@ fn report(catalog: Catalog, set: Size, rule: Rule) -> OutdatedRule? {
     set: catalog.definitions[set].name,
     line: rule.line,
     rule: rule.text,
-    current_codes: vocabulary.sorted_ids(codes),
+    affected_codes: vocabulary.sorted_ids(codes),
   }
 }

@@ -8,7 +8,7 @@ import ./keeping { uses_a_keeper, members_are_kept }
 import ./selection { any_rule_selects, roots_of, selects }
 import ./truth {
   are_complete, cites, cites_every_rule, cites_one, is_about, is_citation, is_explained_by_rules,
-  is_root, is_true, is_true_cause, starts_with_decision,
+  is_root, is_true, is_true_fact, starts_with_decision,
 }
 
 // A rule that selects a code.
@@ -23,7 +23,7 @@ pub data Match {
 
 // `overruled` is an inclusion that lost to an exclusion, and `withdrawn` stands in for
 // `not_included` if the code is retired with no replacement.
-pub type Cause =
+pub type Fact =
   | included(Match)
   | excluded(Match)
   | overruled(Match)
@@ -32,7 +32,7 @@ pub type Cause =
   | withdrawn
 
 // One fact about a code and a set, with a sentence that states it.
-pub data Reason { set: Text, code: Text, cause: Cause, text: Text }
+pub data Reason { set: Text, code: Text, fact: Fact, text: Text }
 
 // The facts behind a verdict, beginning with one that decides it. They go on through the sets that
 // this one uses, and the code's replacements. It's a list, with each fact once, since a tree could
@@ -45,7 +45,7 @@ pub fn find_reasons(catalog: Catalog, set: Size, code: Size) -> List<Reason> {
   sets = catalog.used_sets.walk(set)
   codes = catalog.vocabulary.replacements.walk(code).nodes
   var reasons = List<Reason>()
-  for at, current in codes {
+  for at, successor in codes {
     invariant if at == 0 {
       reasons.is_empty()
     } else {
@@ -56,7 +56,7 @@ pub fn find_reasons(catalog: Catalog, set: Size, code: Size) -> List<Reason> {
       if is_explained_by_rules(catalog, set, done) { cites_every_rule(catalog, reasons, set, done) }
     }
 
-    reasons.append(reasons_about(catalog, sets, current))
+    reasons.append(reasons_about(catalog, sets, successor))
   }
 
   reasons
@@ -84,11 +84,12 @@ fn reasons_about(catalog: Catalog, sets: Walk, code: Size) -> List<Reason> {
   }
 
   ancestors = vocabulary.parents.walk(code)
-  var reasons = causes(catalog, set, ancestors).map(cause => state(catalog, set, code, cause))
+  var reasons =
+    facts_from_rules(catalog, set, ancestors).map(fact => state(catalog, set, code, fact))
   for used in sets.nodes[1..] {
-    for cause in causes(catalog, used, ancestors) {
+    for fact in facts_from_rules(catalog, used, ancestors) {
       // Most of the sets that a large set uses have nothing to do with any one code.
-      if cause is not :not_included | :withdrawn { reasons.push(state(catalog, used, code, cause)) }
+      if fact is not :not_included | :withdrawn { reasons.push(state(catalog, used, code, fact)) }
     }
   }
 
@@ -108,13 +109,13 @@ spec fn is_ancestry(catalog: Catalog, ancestors: Walk) -> Bool {
 }
 
 // What one set's rules say about the active or withdrawn code that `ancestors` starts from.
-fn causes(catalog: Catalog, set: Size, ancestors: Walk) -> List<Cause> {
+fn facts_from_rules(catalog: Catalog, set: Size, ancestors: Walk) -> List<Fact> {
   proved require is_ancestry(catalog, ancestors)
-  claim every cause in result { is_true_cause(catalog, cause, set, ancestors.start) }
+  claim every fact in result { is_true_fact(catalog, fact, set, ancestors.start) }
   claim result.first() is some(first) and first is not :overruled(_)
   claim every rule in catalog.definitions[set].rules {
     if selects(catalog.vocabulary, catalog.expansions, rule, ancestors.start) {
-      any cause in result { is_citation(catalog, cause, rule, ancestors.start) }
+      any fact in result { is_citation(catalog, fact, rule, ancestors.start) }
     }
   }
 
@@ -129,14 +130,14 @@ fn causes(catalog: Catalog, set: Size, ancestors: Walk) -> List<Cause> {
   prove catalog.expansions[set].verdict(code)
     == if is_included and not is_excluded { Verdict.member } else { Verdict.not_member }
 
-  excluded = exclusions.map(rule => Cause.excluded(rule))
+  excluded = exclusions.map(rule => Fact.excluded(rule))
   if inclusions.is_empty() {
     is_withdrawn = catalog.vocabulary.codes[ancestors.start].is_retired
-    return excluded + [if is_withdrawn { Cause.withdrawn } else { Cause.not_included }]
+    return excluded + [if is_withdrawn { Fact.withdrawn } else { Fact.not_included }]
   }
 
-  if exclusions.is_empty() { return inclusions.map(rule => Cause.included(rule)) }
-  excluded + inclusions.map(rule => Cause.overruled(rule))
+  if exclusions.is_empty() { return inclusions.map(rule => Fact.included(rule)) }
+  excluded + inclusions.map(rule => Fact.overruled(rule))
 }
 
 fn matches(catalog: Catalog, rules: [Rule], effect: Effect, ancestors: Walk) -> List<Match> {
@@ -187,12 +188,12 @@ fn is_in_scope(scope: Scope, root: Size, ancestors: Walk) -> Bool {
   }
 }
 
-fn state(catalog: Catalog, set: Size, code: Size, take cause: Cause) -> Reason {
-  claim is_about(catalog, result, set, code) and result.cause == old cause
+fn state(catalog: Catalog, set: Size, code: Size, take fact: Fact) -> Reason {
+  claim is_about(catalog, result, set, code) and result.fact == old fact
 
   name = catalog.definitions[set].name
   id = catalog.vocabulary.codes[code].id
-  text: Text = match cause {
+  text: Text = match fact {
     :included(rule) => "{id} is in {name} by {rule.citation()}"
     :excluded(rule) => "{id} is kept out of {name} by {rule.citation()}"
     :overruled(rule) => "{id} would otherwise be in {name} by {rule.citation()}"
@@ -207,7 +208,7 @@ fn state(catalog: Catalog, set: Size, code: Size, take cause: Cause) -> Reason {
     }
   }
 
-  Reason { set: name, code: id, cause, text }
+  Reason { set: name, code: id, fact, text }
 }
 
 fn Match.citation(self) -> Text {

@@ -3,15 +3,15 @@
 import ./catalog { Catalog }
 import ./definitions { Effect, Rule }
 import ./keeping { uses_a_keeper }
-import ./reasons { Cause, Match, Reason }
+import ./reasons { Fact, Match, Reason }
 import ./selection { any_rule_selects, applies_to, covers, selects }
 import ./vocabulary { Vocabulary }
 
-// Whether a reason names a real set and code, and its cause is true of them.
+// Whether a reason names a real set and code, and its fact is true of them.
 pub spec fn is_true(catalog: Catalog, reason: Reason) -> Bool {
   any set in 0..catalog.definitions.size {
     any code in 0..catalog.vocabulary.codes.size {
-      is_about(catalog, reason, set, code) and is_true_cause(catalog, reason.cause, set, code)
+      is_about(catalog, reason, set, code) and is_true_fact(catalog, reason.fact, set, code)
     }
   }
 }
@@ -21,21 +21,21 @@ pub spec fn is_about(catalog: Catalog, reason: Reason, set: Size, code: Size) ->
     and catalog.vocabulary.codes.get(code)?.id == reason.code
 }
 
-// Each cause also agrees with the set's verdict on the code.
-pub spec fn is_true_cause(catalog: Catalog, cause: Cause, set: Size, code: Size) -> Bool {
+// Each fact also agrees with the set's verdict on the code.
+pub spec fn is_true_fact(catalog: Catalog, fact: Fact, set: Size, code: Size) -> Bool {
   vocabulary = catalog.vocabulary
   if set >= catalog.definitions.size or code >= vocabulary.codes.size { return false }
   rules = catalog.definitions[set].rules
   verdict = catalog.expansions[set].verdict(code)
   replacements = vocabulary.replacements.targets[code]
-  vocabulary.is_replaced(code) == (cause is :replaced(_)) and match cause {
+  vocabulary.is_replaced(code) == (fact is :replaced(_)) and match fact {
     :included(cited) => verdict is :member and cites_one(catalog, cited, rules, :include, code)
     :excluded(cited) => verdict is :not_member and cites_one(catalog, cited, rules, :exclude, code)
     :overruled(cited) => verdict is :not_member
       and cites_one(catalog, cited, rules, :include, code)
       and any_rule_selects(vocabulary, catalog.expansions, rules, :exclude, code)
     :not_included | :withdrawn => verdict is :not_member
-      and vocabulary.is_withdrawn(code) == (cause is :withdrawn)
+      and vocabulary.is_withdrawn(code) == (fact is :withdrawn)
       and not any_rule_selects(vocabulary, catalog.expansions, rules, :include, code)
     :replaced(ids) => not ids.is_empty()
       and ids.size == replacements.size
@@ -100,7 +100,7 @@ pub spec fn starts_with_decision(
 ) -> Bool {
   reasons.first() is some(first)
     and is_about(catalog, first, set, code)
-    and first.cause is not :overruled(_)
+    and first.fact is not :overruled(_)
 }
 
 // Whether each of a set's rules that selects the code is cited.
@@ -108,15 +108,15 @@ pub spec fn cites_every_rule(catalog: Catalog, reasons: [Reason], set: Size, cod
   set < catalog.definitions.size and every rule in catalog.definitions[set].rules {
     if selects(catalog.vocabulary, catalog.expansions, rule, code) {
       any reason in reasons {
-        is_about(catalog, reason, set, code) and is_citation(catalog, reason.cause, rule, code)
+        is_about(catalog, reason, set, code) and is_citation(catalog, reason.fact, rule, code)
       }
     }
   }
 }
 
-pub spec fn is_citation(catalog: Catalog, cause: Cause, rule: Rule, code: Size) -> Bool {
-  cause is :included(cited) | :excluded(cited) | :overruled(cited)
-    and (cause is :excluded(_)) == (rule.effect is :exclude)
+pub spec fn is_citation(catalog: Catalog, fact: Fact, rule: Rule, code: Size) -> Bool {
+  fact is :included(cited) | :excluded(cited) | :overruled(cited)
+    and (fact is :excluded(_)) == (rule.effect is :exclude)
     and cites(catalog, cited, rule, code)
 }
 
@@ -129,10 +129,10 @@ pub spec fn is_explained_by_rules(catalog: Catalog, set: Size, code: Size) -> Bo
 // Whether the reasons begin with a deciding one, and leave out no rule of the set that selects the
 // code or one that replaces it, so long as that's active or kept.
 pub spec fn are_complete(catalog: Catalog, reasons: [Reason], set: Size, code: Size) -> Bool {
-  starts_with_decision(catalog, reasons, set, code) and every current: Size {
-    if catalog.vocabulary.replacements.reaches(code, current)
-        and is_explained_by_rules(catalog, set, current) {
-      cites_every_rule(catalog, reasons, set, current)
+  starts_with_decision(catalog, reasons, set, code) and every successor: Size {
+    if catalog.vocabulary.replacements.reaches(code, successor)
+        and is_explained_by_rules(catalog, set, successor) {
+      cites_every_rule(catalog, reasons, set, successor)
     }
   }
 }

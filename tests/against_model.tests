@@ -104,7 +104,7 @@ fn all_outdated(sample: Sample) -> List<OutdatedRule> {
       set: rule.set,
       line: sample.rule_lines()[at],
       rule: rule.text(),
-      current_codes: Set.of(named).keys().sorted(),
+      affected_codes: Set.of(named).keys().sorted(),
     })
   }
 
@@ -125,7 +125,7 @@ test "deleting the exclusions that apply to nothing changes no verdict" (seed: u
   hospital = sample.compiled()
   var rows = sample.definitions.text.split('\n').list()
   for entry in outdated_rules(hospital) {
-    if entry.rule.starts_with("exclude") and entry.current_codes.is_empty() {
+    if entry.rule.starts_with("exclude") and entry.affected_codes.is_empty() {
       rows[entry.line - 1] = ""
     }
   }
@@ -167,7 +167,7 @@ test "every reason is true, and no matching rule is left out" (seed: u64, scale:
         if not world.codes[last].is_retired or world.keeps(set, last) {
           expect_cited(world, given, set, last)
         } else {
-          expect given.filter(reason => reason.code == last).map(reason => reason.cause)
+          expect given.filter(reason => reason.code == last).map(reason => reason.fact)
             == [:withdrawn]
         }
       }
@@ -180,7 +180,7 @@ fn expect_cited(world: World, given: [Reason], set: Str, id: Str) {
     is_cited = given.any(reason => {
       reason.set == set
         and reason.code == id
-        and reason.cause is :included(cited) | :excluded(cited) | :overruled(cited)
+        and reason.fact is :included(cited) | :excluded(cited) | :overruled(cited)
         and cited.rule == rule.text()
     })
 
@@ -193,14 +193,14 @@ fn expect_true(sample: Sample, reason: Reason) {
   world = sample.world
   entry = world.codes[reason.code]
   verdict = world.verdict(reason.set, reason.code)
-  expect (entry.is_retired and not entry.links.is_empty()) == (reason.cause is :replaced(_))
-  match reason.cause {
+  expect (entry.is_retired and not entry.links.is_empty()) == (reason.fact is :replaced(_))
+  match reason.fact {
     :included(cited) | :excluded(cited) | :overruled(cited) => {
-      expect (verdict == :member) == (reason.cause is :included(_))
+      expect (verdict == :member) == (reason.fact is :included(_))
       expect_true_match(sample, reason, cited)
     }
     :not_included | :withdrawn => {
-      expect entry.is_retired == (reason.cause is :withdrawn)
+      expect entry.is_retired == (reason.fact is :withdrawn)
       expect world.rules.all(
         rule => rule.set != reason.set or rule.is_exclusion or not world.selects(rule, entry.id)
       )
@@ -213,7 +213,7 @@ fn expect_true_match(sample: Sample, reason: Reason, cited: Match) {
   world = sample.world
   rule = world.rules[sample.rule_lines().find(cited.line) else panic("no rule is on that line")]
   expect rule.set == reason.set and rule.text() == cited.rule
-  expect rule.is_exclusion == (reason.cause is :excluded(_)) and world.selects(rule, reason.code)
+  expect rule.is_exclusion == (reason.fact is :excluded(_)) and world.selects(rule, reason.code)
 
   path = cited.path
   expect path.is_empty() == (rule.kind is :set)
@@ -231,7 +231,7 @@ fn expect_true_match(sample: Sample, reason: Reason, cited: Match) {
 
 // What a reason should say, going by its data and the model's verdicts.
 fn sentence(world: World, reason: Reason) -> Text {
-  said: Text = match reason.cause {
+  said: Text = match reason.fact {
     :included(cited) => "is in {reason.set} by {citation(cited)}"
     :excluded(cited) => "is kept out of {reason.set} by {citation(cited)}"
     :overruled(cited) => "would otherwise be in {reason.set} by {citation(cited)}"

@@ -19,8 +19,8 @@ test "keeping a code that isn't withdrawn includes it, and needs no other rule" 
   hospital = compile(withdrawing_release, "set old\nkeep code GAS\nkeep code CBC\nkeep code IVY")
   expect listed(hospital, "old") == ["CBC", "FBC", "GAS"]
   expect outdated_rules(hospital) == [
-    OutdatedRule { set: "old", line: 3, rule: "keep code CBC", current_codes: ["FBC"] },
-    OutdatedRule { set: "old", line: 4, rule: "keep code IVY", current_codes: [] },
+    OutdatedRule { set: "old", line: 3, rule: "keep code CBC", affected_codes: ["FBC"] },
+    OutdatedRule { set: "old", line: 4, rule: "keep code IVY", affected_codes: [] },
   ]
 }
 
@@ -38,7 +38,7 @@ test "no other rule brings in a withdrawn code, and each is still outdated" {
   rule = each("include code BLEED", "include branch BLEED", "include code IVY", "keep code COAG")
   expect listed(with_lab(rule), "all") == ["GAS"]
   expect outdated_rules(with_lab("keep code BLEED\n{rule}"))
-    == [OutdatedRule { set: "lab", line: 4, rule, current_codes: [] }]
+    == [OutdatedRule { set: "lab", line: 4, rule, affected_codes: [] }]
 }
 
 test "an exclusion wins over keep, in the set that keeps the code or in one that includes it" {

@@ -17,12 +17,12 @@ test "a rule that names a retired code is reported, with what it now applies to"
     """)
 
   expect outdated_rules(hospital) == [
-    OutdatedRule { set: "outer", line: 3, rule: "exclude branch BLEED", current_codes: [] },
+    OutdatedRule { set: "outer", line: 3, rule: "exclude branch BLEED", affected_codes: [] },
     OutdatedRule {
       set: "inner",
       line: 5,
       rule: "include code LAC",
-      current_codes: ["LAC-LAB", "LAC-METER"],
+      affected_codes: ["LAC-LAB", "LAC-METER"],
     },
   ]
 }
@@ -63,14 +63,14 @@ const line_5 = OutdatedRule {
   set: "bedside",
   line: 5,
   rule: "include descendants BEDSIDE",
-  current_codes: ["METER"],
+  affected_codes: ["METER"],
 }
 
 const line_12 = OutdatedRule {
   set: "counts",
   line: 12,
   rule: "include code CBC",
-  current_codes: ["FBC"],
+  affected_codes: ["FBC"],
 }
 
 test "a code that an exclusion no longer keeps out is explained with a warning" {
@@ -98,7 +98,7 @@ test "the rules come in order of line, and not in the order that they're reached
     definitions + "\nset all\nexclude code CBC\ninclude set counts\ninclude set billable",
   )
 
-  line_14 = OutdatedRule { set: "all", line: 14, rule: "exclude code CBC", current_codes: ["FBC"] }
+  line_14 = OutdatedRule { set: "all", line: 14, rule: "exclude code CBC", affected_codes: ["FBC"] }
   listing = list_codes(hospital, "all")
   expect listing.members.map(code => code.id) == ["BEDSIDE", "METER"]
   expect listing.outdated_rules == [line_5, line_12, line_14]
@@ -143,7 +143,7 @@ fn targets(lab_rules: Str, all_rules: Str) -> List<Text> {
   hospital = compile(vocabulary, "set lab\n{lab_rules}\nset all\n{all_rules}")
   outdated_rules(hospital)
     .filter(entry => entry.set == "all")
-    .map(entry => { entry.current_codes.join(" ") })
+    .map(entry => { entry.affected_codes.join(" ") })
 }
 
 test "an exclusion's warning names the withdrawn codes that it keeps out" {
