@@ -163,8 +163,8 @@ pub fn compared_rules(side: Side, set: Str, effect: Effect) -> List<ComparedRule
   require side.here.set_numbers.has(set) and side.there.set_numbers.has(set)
   claim are_compared(result, side, set, effect)
 
-  others = Set.of(rules_of(side.there, set, effect).map(rule => (rule.selector, rule.is_keep)))
-  prove are_selectors_of(others, side.there, set, effect)
+  others = Set.of(rules_of(side.there, set, effect).map(rule => key_of(rule)))
+  prove are_keys_of(others, side.there, set, effect)
   rules_of(side.here, set, effect).map(rule => compare_rule(side, set, rule, others))
 }
 
@@ -176,35 +176,34 @@ spec fn is_compared(side: Side, set: Str, effect: Effect, rule: ComparedRule) ->
   }
 }
 
-spec fn are_selectors_of(
-  selectors: Set<(Selector, Bool)>,
-  catalog: Catalog,
-  set: Str,
-  effect: Effect,
-) -> Bool {
+// What makes two rules the same: their three words, in one catalog's numbers.
+data RuleKey { effect: Effect, is_keep: Bool, selector: Selector }
+
+fn key_of(rule: Rule) -> RuleKey {
+  RuleKey { effect: rule.effect, is_keep: rule.is_keep, selector: rule.selector }
+}
+
+spec fn are_keys_of(keys: Set<RuleKey>, catalog: Catalog, set: Str, effect: Effect) -> Bool {
   number = catalog.set_numbers.get(set) else return false
   rules = catalog.definitions[number].rules
   (every rule in rules {
-    if rule.effect == effect { selectors.has((rule.selector, rule.is_keep)) }
+    if rule.effect == effect { keys.has(key_of(rule)) }
   })
-    and every selector in selectors {
-      any rule in rules {
-        rule.effect == effect and (rule.selector, rule.is_keep) == selector
-      }
+    and every key in keys {
+      any rule in rules { rule.effect == effect and key_of(rule) == key }
     }
 }
 
-// `others` has the selector and `is_keep` of each rule with the same effect in the other side's
-// set.
-fn compare_rule(side: Side, set: Str, rule: Rule, others: Set<(Selector, Bool)>) -> ComparedRule {
+// `others` has each rule with the same effect in the other side's set.
+fn compare_rule(side: Side, set: Str, rule: Rule, others: Set<RuleKey>) -> ComparedRule {
   proved require side.here.set_numbers.get(set) is some(number)
     and side.here.definitions[number].rules.has(rule)
-  proved require are_selectors_of(others, side.there, set, rule.effect)
+  proved require are_keys_of(others, side.there, set, rule.effect)
   claim result.selector == rule.selector and result.is_keep == rule.is_keep
   claim is_compared(side, set, rule.effect, result)
 
   Rule { selector, is_keep, .. } = rule
-  if selector_there(side, selector) is some(other) and others.has((other, is_keep)) {
+  if key_there(side, rule) is some(key) and others.has(key) {
     return ComparedRule { selector, is_keep, missing: none }
   }
 
@@ -217,10 +216,12 @@ fn rules_of(catalog: Catalog, set: Str, effect: Effect) -> List<Rule> {
   catalog.definitions[catalog.set_numbers[set]].rules.filter(rule => rule.effect == effect)
 }
 
-// The same words, in the other catalog's numbers.
-fn selector_there(side: Side, selector: Selector) -> Selector? {
-  match selector {
+// A rule's key in the other catalog's numbers, or none if that lacks the code or set that it names.
+fn key_there(side: Side, rule: Rule) -> RuleKey? {
+  selector: Selector = match rule.selector {
     :codes(scope, named) => :codes(scope, try side.counterparts[named])
     :set(used) => :set(try side.there.set_numbers.get(side.here.definitions[used].name))
   }
+
+  RuleKey { ..key_of(rule), selector }
 }
