@@ -11,13 +11,14 @@ import ./src/comparison { SetChanges, compare_sets }
 import ./src/definitions { read_definitions }
 import ./src/definitions_format { are_definitions_in, is_valid_definitions }
 import ./src/expansion { Verdict }
+import ./src/list_helpers { is_ascending }
 import ./src/outdated {
   OutdatedRule, all_outdated, are_all_outdated, bear_on, is_outdated, outdated_for,
 }
 import ./src/reasons { Reason, find_reasons }
 import ./src/source { Mistake }
 import ./src/truth { are_complete, is_true }
-import ./src/vocabulary { Code, is_ascending, read_vocabulary }
+import ./src/vocabulary { Code, read_vocabulary }
 import ./src/vocabulary_format { ids_in, is_valid_vocabulary, is_vocabulary_in }
 
 // Compiles a file of set definitions against one release of a vocabulary.

@@ -3,8 +3,9 @@
 import ./catalog { Catalog }
 import ./cause_truth { is_change }
 import ./expansion { Verdict }
+import ./list_helpers { in_order, is_ascending }
 import ./outdated { OutdatedRule, bear_on, outdated_for_each }
-import ./vocabulary { Code, is_ascending }
+import ./vocabulary { Code }
 
 // `code` is from the newer release, unless that has dropped it. A verdict is none where the catalog
 // lacks the code or the set.
@@ -110,14 +111,6 @@ pub fn set_names(before: Catalog, after: Catalog) -> List<Text> {
   claim is_ascending(result)
 
   in_order(before.set_numbers.keys() + after.set_numbers.keys())
-}
-
-// Sorted, with no repeats.
-fn in_order(names: [Text]) -> List<Text> {
-  claim every name: Text { result.has(name) == names.has(name) }
-  claim is_ascending(result)
-
-  Set.of(names).keys().sorted()
 }
 
 // The codes that entered, left, were flagged or were cleared, once each and in order of id.

@@ -3,8 +3,9 @@
 
 import ./catalog { Catalog }
 import ./definitions { Definition, Rule }
+import ./list_helpers { is_ascending }
 import ./selection { any_rule_selects, roots_of, selects }
-import ./vocabulary { Vocabulary, is_ascending }
+import ./vocabulary { Vocabulary }
 
 // A rule that names a retired code. `affected_codes` are the active codes that it applies to
 // instead, and the withdrawn ones that it overrules.

@@ -7,6 +7,7 @@ import ./definitions { Effect, Scope }
 import ./difference {
   ComparedRule, Difference, compared_rules, missing_parent, missing_replacement, retirement, shows,
 }
+import ./list_helpers { distinct }
 import ./route_laws {
   account_for, are_all_real, are_real, are_real_rules, cover_sets, follows_retired, follow_parents,
   follow_replacements, follows_parents, go_on_as, routes_at, start_from, takes_from_parent,
@@ -218,11 +219,4 @@ fn through_sets(side: Side, rules: [ComparedRule], code: Size) -> List<Route> {
       Route.through_set(side.here.definitions[used].name)
     }
   })
-}
-
-pub fn distinct<T: Key + Copy>(items: [T]) -> List<T> {
-  claim every item in items { result.has(item) }
-  claim every item in result { items.has(item) }
-
-  Set.of(items).keys()
 }

@@ -6,8 +6,9 @@ import ./comparison { Side }
 import ./difference {
   Difference, has_replacements_there, missing_replacement, missing_replacements, retirement,
 }
+import ./list_helpers { distinct }
 import ./route_laws { are_real, give_a_cause }
-import ./routes { Route, distinct, find_routes }
+import ./routes { Route, find_routes }
 import ./selection { select }
 
 // One change's causes can come from others: the same code's in a set that's used, or a

@@ -3,6 +3,7 @@
 import bitset { BitSet }
 import ./dag { Dag }
 import ./layout { Section, Statement, rows, statements_in }
+import ./list_helpers { is_ascending }
 import ./outline { Node, Outline, are_positions, dependency_order, is_complete, positions_by_name }
 import ./source { Line, Mention, Mistake }
 import ./vocabulary_format {
@@ -107,11 +108,6 @@ pub spec fn Vocabulary.has_parent(self, id: Str, parent: Str) -> Bool {
   @numbers.get(id) is some(from)
     and @numbers.get(parent) is some(to)
     and @parents.has_link(from, to)
-}
-
-// Whether these are in order, with no repeats.
-pub spec fn is_ascending(names: [Text]) -> Bool {
-  every at in 1..names.size { names[at - 1] < names[at] }
 }
 
 pub fn Vocabulary.ids(self, codes: [Size]) -> List<Text> { codes.map(code => @codes[code].id) }
