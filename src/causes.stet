@@ -4,6 +4,7 @@ import ./catalog { Catalog }
 import ./cause_truth { are_in_order, are_true, is_change, is_real, is_true_change, lists }
 import ./comparison { Change, changes_in, set_names }
 import ./difference { Difference }
+import ./sides { Sides }
 import ./tracer { Tracer }
 
 pub data SetChange { set: Text, change: Change }
@@ -18,7 +19,7 @@ pub fn trace_all(before: Catalog, after: Catalog) -> List<CauseGroup> {
   }
 
   var tracer = Tracer(before, after)
-  changes = set_names(before, after).flat_map(set => set_changes(tracer, set))
+  changes = set_names(before, after).flat_map(set => set_changes(tracer.sides, set))
 
   var codes = List.filled(after.definitions.size, List<Size>())
   for changed in changes {
@@ -43,7 +44,7 @@ pub fn trace_one(before: Catalog, after: Catalog, name: Str) -> List<CauseGroup>
   }
 
   var tracer = Tracer(before, after)
-  changes = set_changes(tracer, name)
+  changes = set_changes(tracer.sides, name)
   if after.set_numbers.get(name) is some(set) and before.set_numbers.has(name) {
     codes = changes.filter_map(changed => after.vocabulary.numbers.get(changed.change.code.id))
 
@@ -56,9 +57,9 @@ pub fn trace_one(before: Catalog, after: Catalog, name: Str) -> List<CauseGroup>
   group(tracer, changes)
 }
 
-fn set_changes(tracer: Tracer, set: Str) -> List<SetChange> {
-  spec before = tracer.older.here
-  spec after = tracer.newer.here
+fn set_changes(sides: Sides, set: Str) -> List<SetChange> {
+  spec before = sides.older.here
+  spec after = sides.newer.here
   claim every changed in result {
     changed.set == set and is_true_change(changed, before, after)
   }
@@ -69,13 +70,13 @@ fn set_changes(tracer: Tracer, set: Str) -> List<SetChange> {
     }
   }
 
-  changes_in(set, tracer.older, tracer.newer).map(change => SetChange { set, change })
+  changes_in(set, sides).map(change => SetChange { set, change })
 }
 
 // The cause with the most changes comes first, and ties are in order of sentence.
 fn group(tracer: Tracer, changes: [SetChange]) -> List<CauseGroup> {
-  spec before = tracer.older.here
-  spec after = tracer.newer.here
+  spec before = tracer.sides.older.here
+  spec after = tracer.sides.newer.here
   proved require every changed in changes { is_true_change(changed, before, after) }
   claim are_true(result, before, after) and are_in_order(result)
   claim every changed in changes { lists(result, changed.set, changed.change.code.id) }

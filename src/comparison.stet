@@ -5,6 +5,7 @@ import ./cause_truth { is_change }
 import ./expansion { Verdict }
 import ./list_helpers { in_order, is_ascending }
 import ./outdated { OutdatedRule, bear_on, outdated_for_each }
+import ./sides { Side, Sides }
 import ./vocabulary { Code }
 
 // `code` is from the newer release, unless that has dropped it. A verdict is none where the catalog
@@ -96,10 +97,9 @@ pub fn compare_sets(before: Catalog, after: Catalog) -> List<SetChanges> {
 
   claim is_ascending(result.map(changes => changes.set))
 
-  older = Side(before, after, is_newer: false)
-  newer = Side(after, before, is_newer: true)
+  sides = Sides(before, after)
   outdated = outdated_for_each(after)
-  set_names(before, after).map(name => compare_set(name, older, newer, outdated))
+  set_names(before, after).map(name => compare_set(name, sides, outdated))
 }
 
 // The sets of either catalog, in order.
@@ -114,41 +114,40 @@ pub fn set_names(before: Catalog, after: Catalog) -> List<Text> {
 }
 
 // The codes that entered, left, were flagged or were cleared, once each and in order of id.
-pub fn changes_in(set: Str, older: Side, newer: Side) -> List<Change> {
-  proved require identical(older.here, newer.there) and identical(older.there, newer.here)
+pub fn changes_in(set: Str, sides: Sides) -> List<Change> {
+  spec before = sides.older.here
+  spec after = sides.newer.here
   claim every id: Text {
-    (any change in result { change.code.id == id }) == is_change(set, id, older.here, newer.here)
+    (any change in result { change.code.id == id }) == is_change(set, id, before, after)
   }
 
-  claim is_accurate(result, set, older.here, newer.here)
+  claim is_accurate(result, set, before, after)
 
-  ids = newer.only_here(set, :member)
-    + older.only_here(set, :member)
-    + newer.only_here(set, :needs_review)
-    + older.only_here(set, :needs_review)
-  describe(in_order(ids), set, older.here, newer.here)
+  ids = only_here(sides.newer, set, :member)
+    + only_here(sides.older, set, :member)
+    + only_here(sides.newer, set, :needs_review)
+    + only_here(sides.older, set, :needs_review)
+  describe(in_order(ids), set, sides.older.here, sides.newer.here)
 }
 
 // `outdated` has the rules that bear on each set of the newer catalog.
-fn compare_set(set: Str, older: Side, newer: Side, outdated: [List<OutdatedRule>]) -> SetChanges {
-  proved require older.here.set_numbers.has(set) or newer.here.set_numbers.has(set)
-  proved require outdated.size == newer.here.definitions.size
-  proved require every number, entries in outdated { bear_on(entries, newer.here, number) }
-  claim result.set == set and result.has_its_warnings(newer.here)
-  claim if identical(older.here, newer.there) and identical(older.there, newer.here) {
-    result.is_exact(older.here, newer.here)
-  }
+fn compare_set(set: Str, sides: Sides, outdated: [List<OutdatedRule>]) -> SetChanges {
+  proved require sides.older.here.set_numbers.has(set) or sides.newer.here.set_numbers.has(set)
+  proved require outdated.size == sides.newer.here.definitions.size
+  proved require every number, entries in outdated { bear_on(entries, sides.newer.here, number) }
+  claim result.set == set and result.has_its_warnings(sides.newer.here)
+  claim result.is_exact(sides.older.here, sides.newer.here)
 
-  before = older.here
-  after = newer.here
+  before = sides.older.here
+  after = sides.newer.here
   SetChanges {
     set,
     presence: presence(before.set_numbers.has(set), after.set_numbers.has(set)),
-    entered: describe(newer.only_here(set, :member), set, before, after),
-    left: describe(older.only_here(set, :member), set, before, after),
-    flagged: describe(newer.only_here(set, :needs_review), set, before, after),
-    cleared: describe(older.only_here(set, :needs_review), set, before, after),
-    retired: describe(newer.retired_only_here(set), set, before, after),
+    entered: describe(only_here(sides.newer, set, :member), set, before, after),
+    left: describe(only_here(sides.older, set, :member), set, before, after),
+    flagged: describe(only_here(sides.newer, set, :needs_review), set, before, after),
+    cleared: describe(only_here(sides.older, set, :needs_review), set, before, after),
+    retired: describe(retired_only_here(sides.newer, set), set, before, after),
     outdated_rules: if after.set_numbers.get(set) is some(number) { outdated[number] } else { [] },
   }
 }
@@ -159,71 +158,47 @@ table presence(was_defined: Bool, is_defined: Bool) -> Presence {
   true  | true  => :in_both
 }
 
-// One catalog, set against the other. Each code's number over there is looked up once, since doing
-// that for every member of every set would take most of a comparison's time.
-pub type Side {
-  pub readonly here: read Catalog,
-  pub readonly there: read Catalog,
-  pub readonly is_newer: Bool,
-  pub readonly counterparts: List<Size?>,
-}
-  claim @counterparts.size == @here.vocabulary.codes.size
-  claim every number, code in @here.vocabulary.codes {
-    @counterparts[number] == @there.vocabulary.numbers.get(code.id)
-  }
-
-pub fn Side.new(here: Catalog, there: Catalog, is_newer: Bool) -> Side {
-  counterparts: List<Size?> =
-    here.vocabulary.codes.map(code => there.vocabulary.numbers.get(code.id))
-  Side { here, there, is_newer, counterparts }
-}
-
-// `set` is a number in the other catalog, and `code` a number in this one.
-pub fn Side.verdict_there(self, set: Size?, code: Size) -> Verdict? {
-  @there.expansions[try set].verdict(try @counterparts[code])
-}
-
 // The ids that get this verdict here, and not there.
-fn Side.only_here(self, set: Str, verdict: Verdict) -> List<Text> {
+fn only_here(side: Side, set: Str, verdict: Verdict) -> List<Text> {
   require verdict is not :not_member
   claim every id: Text {
     result.has(id)
-      == (@here.verdict_on(set, id) == verdict and @there.verdict_on(set, id) != verdict)
+      == (side.here.verdict_on(set, id) == verdict and side.there.verdict_on(set, id) != verdict)
   }
 
   claim is_ascending(result)
 
-  number = @here.set_numbers.get(set) else return []
-  other_number: Size? = @there.set_numbers.get(set)
-  codes =
-    @here.codes_with(number, verdict).filter(code => @verdict_there(other_number, code) != verdict)
-  @here.vocabulary.sorted_ids(codes)
+  number = side.here.set_numbers.get(set) else return []
+  other_number: Size? = side.there.set_numbers.get(set)
+  codes = side.here.codes_with(number, verdict)
+    .filter(code => side.verdict_there(other_number, code) != verdict)
+  side.here.vocabulary.sorted_ids(codes)
 }
 
 // The ids that are members on both sides, and are retired here but active there.
-fn Side.retired_only_here(self, set: Str) -> List<Text> {
+fn retired_only_here(side: Side, set: Str) -> List<Text> {
   claim every id: Text {
-    result.has(id) == stays_though_retired(set, id, @there, @here)
+    result.has(id) == stays_though_retired(set, id, side.there, side.here)
   }
 
   claim is_ascending(result)
 
-  number = @here.set_numbers.get(set) else return []
-  other_number: Size? = @there.set_numbers.get(set)
-  codes = @here.codes_with(number, :member).filter(code => {
-    @here.vocabulary.codes[code].is_retired
-      and @verdict_there(other_number, code) == :member
-      and @counterparts[code] is some(other)
-      and not @there.vocabulary.codes[other].is_retired
+  number = side.here.set_numbers.get(set) else return []
+  other_number: Size? = side.there.set_numbers.get(set)
+  codes = side.here.codes_with(number, :member).filter(code => {
+    side.here.vocabulary.codes[code].is_retired
+      and side.verdict_there(other_number, code) == :member
+      and side.counterparts[code] is some(other)
+      and not side.there.vocabulary.codes[other].is_retired
   })
 
   prove every id: Text {
-    if stays_though_retired(set, id, @there, @here) {
-      @here.vocabulary.numbers.get(id) is some(code) and codes.has(code)
+    if stays_though_retired(set, id, side.there, side.here) {
+      side.here.vocabulary.numbers.get(id) is some(code) and codes.has(code)
     }
   }
 
-  @here.vocabulary.sorted_ids(codes)
+  side.here.vocabulary.sorted_ids(codes)
 }
 
 fn describe(ids: [Text], set: Str, before: Catalog, after: Catalog) -> List<Change> {

@@ -2,9 +2,9 @@
 
 import ./catalog { Catalog }
 import ./cause_truth { is_real }
-import ./comparison { Side }
 import ./dag { Dag }
 import ./definitions { Effect, Rule, Selector }
+import ./sides { Side }
 
 // `target` is the code's parent, or its replacement.
 pub data Link { code: Text, target: Text }

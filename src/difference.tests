@@ -1,4 +1,5 @@
 import ../codesets { compile }
+import ./sides { Sides }
 
 const older_codes = """
   release 1
@@ -30,7 +31,8 @@ fn said(difference: Difference?) -> Text? { difference.map(found => found.senten
 test "a link is missing if the other release lacks it, or either of its codes" {
   sets = "set s\ninclude code A"
   (before, after) = (compile(older_codes, sets), compile(newer_codes, sets))
-  (older, newer) = (Side(before, after, is_newer: false), Side(after, before, is_newer: true))
+  sides = Sides(before, after)
+  (older, newer) = (sides.older, sides.newer)
   (was, now) = (before.vocabulary.numbers, after.vocabulary.numbers)
   expect missing_parent(older, was["B"], was["A"]) is none
   expect said(missing_parent(older, was["C"], was["A"])) == "C lost the parent A"
@@ -43,10 +45,12 @@ test "a code was retired or reinstated only if both releases have it" {
   sets = "set s\ninclude code A"
   (before, after) = (compile(older_codes, sets), compile(newer_codes, sets))
   was = before.vocabulary.numbers
-  expect said(retirement(Side(before, after, is_newer: false), was["C"])) == "C was retired"
-  expect said(retirement(Side(before, after, is_newer: true), was["C"])) == "C was reinstated"
-  expect retirement(Side(before, after, is_newer: each(false, true)), was[each("A", "R", "GONE")])
-    is none
+  (forward, backward) = (Sides(before, after), Sides(after, before))
+  expect said(retirement(forward.older, was["C"])) == "C was retired"
+  expect said(retirement(backward.newer, was["C"])) == "C was reinstated"
+
+  code = was[each("A", "R", "GONE")]
+  expect retirement(forward.older, code) is none and retirement(backward.newer, code) is none
 }
 
 test "a rule is matched by its three words, whatever its line or spacing" {
@@ -73,7 +77,7 @@ test "a rule is matched by its three words, whatever its line or spacing" {
       keep code B
     """)
 
-  rules = compared_rules(Side(before, after, is_newer: false), "s", :include)
+  rules = compared_rules(Sides(before, after).older, "s", :include)
   expect rules.map(rule => said(rule.missing) else "in both") == [
     "in both",
     `set s lost the rule "include branch B"`,

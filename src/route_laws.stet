@@ -4,12 +4,12 @@
 
 import ./catalog { Catalog }
 import ./cause_truth { has_active, has_withdrawn, is_ruled_in_both }
-import ./comparison { Side }
 import ./dag { Dag }
 import ./definitions { Effect, Scope }
 import ./difference { ComparedRule, are_compared, has_link_there, shows }
 import ./routes { Route, Routes }
 import ./selection { any_rule_selects, covers }
+import ./sides { Side }
 import ./vocabulary { ancestors_are_active }
 
 pub spec fn are_real(side: Side, routes: [Route]) -> Bool {

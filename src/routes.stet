@@ -2,7 +2,6 @@
 // the other. Paths multiply where codes have several parents, so they aren't followed one by one.
 // Each code takes its routes from the codes above it, and those that end alike are merged.
 
-import ./comparison { Side }
 import ./definitions { Effect, Scope }
 import ./difference {
   ComparedRule, Difference, compared_rules, missing_parent, missing_replacement, retirement, shows,
@@ -13,6 +12,7 @@ import ./route_laws {
   follow_replacements, follows_parents, go_on_as, routes_at, start_from, takes_from_parent,
   takes_from_retired,
 }
+import ./sides { Side }
 
 // What the other catalog makes of a route from a code to a rule that selects it.
 pub type Route =

@@ -1,11 +1,11 @@
 import ../codesets { compile }
+import ./sides { Sides }
 
 // The routes of a code to the inclusions of the set s, in the newer of two catalogs.
 fn described(older: (Text, Text), newer: (Text, Text), id: Str) -> List<Text> {
   before = compile("release 1\n" + older.0, "set s\n" + older.1)
   after = compile("release 2\n" + newer.0, "set s\n" + newer.1)
-  side = Side(after, before, is_newer: true)
-  find_routes(side, "s", :include, [id])[id]
+  find_routes(Sides(before, after).newer, "s", :include, [id])[id]
     .map(route => match route {
       :intact => "intact"
       :missing_link(difference) | :missing_rule(difference) => difference.sentence()

@@ -2,7 +2,6 @@
 
 import ./catalog { Catalog }
 import ./cause_truth { is_real, is_ruled_in_both }
-import ./comparison { Side }
 import ./difference {
   Difference, has_replacements_there, missing_replacement, missing_replacements, retirement,
 }
@@ -10,18 +9,13 @@ import ./list_helpers { distinct }
 import ./route_laws { are_real, give_a_cause }
 import ./routes { Route, find_routes }
 import ./selection { select }
+import ./sides { Sides }
 
 // One change's causes can come from others: the same code's in a set that's used, or a
 // replacement's in the same set. So `traced` holds them, by the set's and the code's numbers in the
 // newer catalog, and each is worked out once.
-pub type Tracer {
-  pub readonly older: Side,
-  pub readonly newer: Side,
-  traced: Map<(Size, Size), List<Difference>>,
-}
-  claim identical(@older.here, @newer.there) and identical(@older.there, @newer.here)
-  claim @newer.is_newer and not @older.is_newer
-  claim every _, causes in @traced { are_causes(causes, @older.here, @newer.here) }
+pub type Tracer { pub readonly sides: Sides, traced: Map<(Size, Size), List<Difference>> }
+  claim every _, causes in @traced { are_causes(causes, @sides.older.here, @sides.newer.here) }
 
 // Whether there's at least one, and they're all real.
 pub spec fn are_causes(causes: [Difference], before: Catalog, after: Catalog) -> Bool {
@@ -29,20 +23,16 @@ pub spec fn are_causes(causes: [Difference], before: Catalog, after: Catalog) ->
 }
 
 pub fn Tracer.new(before: Catalog, after: Catalog) -> Tracer {
-  claim identical(result.older.here, before) and identical(result.newer.here, after)
+  claim identical(result.sides.older.here, before) and identical(result.sides.newer.here, after)
 
-  Tracer {
-    older: Side(before, after, is_newer: false),
-    newer: Side(after, before, is_newer: true),
-    traced: Map(),
-  }
+  Tracer { sides: Sides(before, after), traced: Map() }
 }
 
 // The causes of a change, once it's been traced.
 pub fn Tracer.causes_of(self, set: Str, id: Str) -> List<Difference> {
-  claim are_causes(result, @older.here, @newer.here)
+  claim are_causes(result, @sides.older.here, @sides.newer.here)
 
-  (before, after) = (@older.here, @newer.here)
+  (before, after) = (@sides.older.here, @sides.newer.here)
   match (before.set_numbers.has(set), after.set_numbers.has(set)) {
     (false, true) => return [:set_added(set)]
     (true, false) => return [:set_removed(set)]
@@ -56,23 +46,23 @@ pub fn Tracer.causes_of(self, set: Str, id: Str) -> List<Difference> {
   }
 
   code = after.vocabulary.numbers[id]
-  if retirement(@newer, code) is some(difference) { return [difference] }
+  if retirement(@sides.newer, code) is some(difference) { return [difference] }
   @traced.get((after.set_numbers[set], code)) else panic("a change is traced before it's needed")
 }
 
 // Traces those of these codes that changed in a set, and that are active in both releases or
 // retired in both. The sets that it uses must be traced first. The numbers are the newer catalog's.
 pub fn Tracer.trace(edit self, set: Size, codes: [Size]) {
-  after = @newer.here
+  after = @sides.newer.here
   name = after.definitions[set].name
-  older_set = @older.here.set_numbers.get(name) else return
+  older_set = @sides.older.here.set_numbers.get(name) else return
   changed = codes.filter(code => {
-    @newer.verdict_there(older_set, code) is some(was)
+    @sides.newer.verdict_there(older_set, code) is some(was)
       and was != after.expansions[set].verdict(code)
-      and retirement(@newer, code) is none
+      and retirement(@sides.newer, code) is none
   })
 
-  prove every code in changed { has_new_verdict(name, code, @older.here, after) }
+  prove every code in changed { has_new_verdict(name, code, @sides.older.here, after) }
   ruled = changed.filter(code => not @is_replaced_in_either(code))
   entered = ruled.filter(code => after.expansions[set].verdict(code) is :member)
   left = ruled.filter(code => after.expansions[set].verdict(code) is not :member)
@@ -85,8 +75,9 @@ pub fn Tracer.trace(edit self, set: Size, codes: [Size]) {
 }
 
 fn Tracer.is_replaced_in_either(self, code: Size) -> Bool {
-  not @newer.here.vocabulary.is_final(code)
-    or (@newer.counterparts[code] is some(other) and not @older.here.vocabulary.is_final(other))
+  not @sides.newer.here.vocabulary.is_final(code)
+    or (@sides.newer.counterparts[code] is some(other)
+      and not @sides.older.here.vocabulary.is_final(other))
 }
 
 // Whether both catalogs have the set and the code, and differ in the verdict but not in whether the
@@ -101,43 +92,33 @@ spec fn has_new_verdict(set: Str, code: Size, before: Catalog, after: Catalog) -
 
 fn Tracer.trace_by_rules(edit self, set: Str, codes: [Size], have_entered: Bool) {
   proved require every code in codes {
-    has_new_verdict(set, code, @older.here, @newer.here)
-      and is_ruled_in_both(
-        @newer.here.vocabulary.codes[code].id,
-        @older.here.vocabulary,
-        @newer.here.vocabulary,
-      )
-      and (@newer.here.verdict_on(set, @newer.here.vocabulary.codes[code].id) == :member)
-        == have_entered
+    is_moved_by_rules(@sides, set, @sides.newer.here.vocabulary.codes[code].id, have_entered)
   }
 
   if codes.is_empty() { return }
-  ids = @newer.here.vocabulary.ids(codes)
-  routes = if have_entered {
-    deciding_routes(@newer, @older, set, ids)
-  } else {
-    deciding_routes(@older, @newer, set, ids)
-  }
-
-  number = @newer.here.set_numbers[set]
+  ids = @sides.newer.here.vocabulary.ids(codes)
+  routes = deciding_routes(@sides, set, ids, have_entered)
+  number = @sides.newer.here.set_numbers[set]
   for at, code in codes { @traced[(number, code)] = @route_causes(routes[at], ids[at]) }
 }
 
-// Whether a code is active in both releases or withdrawn in both, and a member only on the inside.
-spec fn is_only_inside(set: Str, id: Str, inside: Catalog, outside: Catalog) -> Bool {
-  is_ruled_in_both(id, inside.vocabulary, outside.vocabulary)
-    and inside.verdict_on(set, id) == :member
-    and outside.verdict_on(set, id) is some(verdict)
-    and verdict is not :member
+// Whether a code is active in both releases or withdrawn in both, and has entered or left the set.
+spec fn is_moved_by_rules(sides: Sides, set: Str, id: Str, has_entered: Bool) -> Bool {
+  (before, after) = (sides.older.here, sides.newer.here)
+  is_ruled_in_both(id, before.vocabulary, after.vocabulary)
+    and before.verdict_on(set, id) is some(was)
+    and after.verdict_on(set, id) is some(now)
+    and (now is :member) == has_entered
+    and (was is :member) != has_entered
 }
 
-// The routes to the deciding rules of each of these codes.
-fn deciding_routes(inside: Side, outside: Side, set: Str, ids: [Text]) -> List<List<Route>> {
-  proved require identical(inside.here, outside.there) and identical(inside.there, outside.here)
-  proved require inside.is_newer != outside.is_newer
-  proved require every id in ids { is_only_inside(set, id, inside.here, outside.here) }
-  claim every routes in result { give_a_cause(routes) and are_real(inside, routes) }
+// The routes to the deciding rules of each of these codes, which have all entered or all left.
+fn deciding_routes(sides: Sides, set: Str, ids: [Text], have_entered: Bool) -> List<List<Route>> {
+  proved require every id in ids { is_moved_by_rules(sides, set, id, have_entered) }
+  claim every routes in result { give_a_cause(routes) and are_real(sides.newer, routes) }
 
+  inside = if have_entered { sides.newer } else { sides.older }
+  outside = if have_entered { sides.older } else { sides.newer }
   catalog = outside.here
   rules = catalog.definitions[catalog.set_numbers[set]].rules
   included = select(catalog.vocabulary, catalog.expansions, rules, :include)
@@ -153,8 +134,8 @@ fn deciding_routes(inside: Side, outside: Side, set: Str, ids: [Text]) -> List<L
 }
 
 fn Tracer.route_causes(self, routes: [Route], id: Str) -> List<Difference> {
-  proved require give_a_cause(routes) and are_real(@newer, routes)
-  claim are_causes(result, @older.here, @newer.here)
+  proved require give_a_cause(routes) and are_real(@sides.newer, routes)
+  claim are_causes(result, @sides.older.here, @sides.newer.here)
 
   distinct(routes.flat_map(route => match route {
     :intact => []
@@ -165,13 +146,13 @@ fn Tracer.route_causes(self, routes: [Route], id: Str) -> List<Difference> {
 
 // For a code that's retired in both releases, and has replacements in either.
 fn Tracer.replacement_causes(self, set: Str, code: Size) -> List<Difference> {
-  proved require has_new_verdict(set, code, @older.here, @newer.here)
-  proved require @newer.here.vocabulary.is_retired(code) and @is_replaced_in_either(code)
-  claim are_causes(result, @older.here, @newer.here)
+  proved require has_new_verdict(set, code, @sides.older.here, @sides.newer.here)
+  proved require @sides.newer.here.vocabulary.is_retired(code) and @is_replaced_in_either(code)
+  claim are_causes(result, @sides.older.here, @sides.newer.here)
 
-  (before, after) = (@older.here, @newer.here)
+  (before, after) = (@sides.older.here, @sides.newer.here)
   older_code = before.vocabulary.numbers[after.vocabulary.codes[code].id]
-  edits = missing_replacements(@older, older_code) + missing_replacements(@newer, code)
+  edits = missing_replacements(@sides.older, older_code) + missing_replacements(@sides.newer, code)
   changed = @changed_replacements(set, code)
 
   // With the same replacements, and the same verdict on each, the code's verdict would be the same.
@@ -179,7 +160,7 @@ fn Tracer.replacement_causes(self, set: Str, code: Size) -> List<Difference> {
     before.expansions[before.set_numbers[set]].verdict(older_code)
       == after.expansions[after.set_numbers[set]].verdict(code)
   } by {
-    same_replacements_agree(@older, @newer, set, older_code, code)
+    same_replacements_agree(@sides, set, older_code, code)
   }
 
   prove not (edits.is_empty() and changed.is_empty())
@@ -194,20 +175,20 @@ fn Tracer.replacement_causes(self, set: Str, code: Size) -> List<Difference> {
 
 // The replacements that a code has in both releases, and whose verdicts in the set changed.
 fn Tracer.changed_replacements(self, set: Str, code: Size) -> List<Text> {
-  claim if result.is_empty() and has_replacements_there(@newer, code) {
+  claim if result.is_empty() and has_replacements_there(@sides.newer, code) {
     have_same_verdicts(
       set,
-      @newer.here.vocabulary.replacements.targets[code],
-      @older.here,
-      @newer.here,
+      @sides.newer.here.vocabulary.replacements.targets[code],
+      @sides.older.here,
+      @sides.newer.here,
     )
   }
 
-  (before, after) = (@older.here, @newer.here)
+  (before, after) = (@sides.older.here, @sides.newer.here)
   replacements = after.vocabulary.replacements.targets[code]
   var changed = List<Text>()
   for replacement in replacements {
-    if missing_replacement(@newer, code, replacement) is not none { continue }
+    if missing_replacement(@sides.newer, code, replacement) is not none { continue }
     id = after.vocabulary.codes[replacement].id
     if before.look_up(set, id) != after.look_up(set, id) { changed.push(id) }
   }
@@ -222,11 +203,12 @@ spec fn have_same_verdicts(set: Str, codes: [Size], before: Catalog, after: Cata
   }
 }
 
-proof fn same_replacements_agree(older: Side, newer: Side, set: Str, older_code: Size, code: Size) {
+proof fn same_replacements_agree(sides: Sides, set: Str, older_code: Size, code: Size) {
+  spec older = sides.older
+  spec newer = sides.newer
   spec before = older.here
   spec after = newer.here
 
-  require identical(before, newer.there) and identical(after, older.there)
   require before.vocabulary.is_retired(older_code) and after.vocabulary.is_retired(code)
   require before.vocabulary.is_replaced(older_code) or after.vocabulary.is_replaced(code)
   require newer.counterparts[code] == older_code
