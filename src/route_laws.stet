@@ -5,9 +5,9 @@
 import ./catalog { Catalog }
 import ./cause_truth { has_active, has_withdrawn, is_ruled_in_both }
 import ./dag { Dag }
-import ./definitions { Effect, Scope }
+import ./definitions { Effect }
 import ./difference { ComparedRule, are_compared, has_link_there, shows }
-import ./routes { Route, Routes }
+import ./routes { Reach, Route, Routes }
 import ./selection { any_rule_selects, covers }
 import ./sides { Side }
 import ./vocabulary { ancestors_are_active }
@@ -41,6 +41,11 @@ pub spec fn routes_at(routes: Routes, code: Size) -> [Route] {
 pub spec fn go_on_as(routes: [Route], later: [Route], is_intact: Bool) -> Bool {
   routes.is_empty()
     or (not later.is_empty() and (give_a_cause(later) or (is_intact and not give_a_cause(routes))))
+}
+
+// The same, where there's no link between them that could be missing.
+pub spec fn carry_over(routes: [Route], later: [Route]) -> Bool {
+  go_on_as(routes, later, is_intact: true)
 }
 
 pub spec fn is_selected(catalog: Catalog, set: Str, effect: Effect, id: Str) -> Bool {
@@ -85,7 +90,7 @@ pub spec fn follow_replacements(side: Side, routes: Routes) -> Bool {
 }
 
 // The same for one replacement, whose routes are `listed`.
-pub spec fn follows_retired(
+pub spec fn takes_from_each_retired(
   side: Side,
   reached: Set<Size>,
   routes: Routes,
@@ -118,7 +123,9 @@ pub proof fn every_link_is_followed(side: Side, reached: Set<Size>, routes: Rout
       and every next in replacements.targets[code] { reached.has(next) }
   }
 
-  require every code, listed in routes { follows_retired(side, reached, routes, code, listed) }
+  require every code, listed in routes {
+    takes_from_each_retired(side, reached, routes, code, listed)
+  }
 
   claim follow_replacements(side, routes)
 }
@@ -136,7 +143,7 @@ pub spec fn cover_sets(routes: [Route], side: Side, rules: [ComparedRule], code:
 
 // Whether the routes of a code's parents go on to its own, which are `listed`. Those in `roots`
 // begin below the code.
-pub spec fn follows_parents(
+pub spec fn takes_from_each_parent(
   side: Side,
   roots: Routes,
   routes: Routes,
@@ -164,14 +171,14 @@ pub spec fn takes_from_parent(
 }
 
 pub spec fn follow_parents(side: Side, roots: Routes, routes: Routes) -> Bool {
-  every code, listed in routes { follows_parents(side, roots, routes, code, listed) }
+  every code, listed in routes { takes_from_each_parent(side, roots, routes, code, listed) }
 }
 
-// Whether each rule that names a code has a route there, unless it has this scope. The route gives
-// a cause if the rule is missing.
-pub spec fn start_from(routes: Routes, rules: [ComparedRule], except: Scope) -> Bool {
+// Whether each rule with this reach has a route at the code that it names. The route gives a cause
+// if the rule is missing.
+pub spec fn start_from(routes: Routes, rules: [ComparedRule], selecting: Reach) -> Bool {
   every rule in rules {
-    if rule.selector is :codes(scope, named) and scope != except {
+    if rule.selector is :codes(scope, named) and selecting.is_part_of(scope) {
       routes.has(named)
         and not routes[named].is_empty()
         and (rule.missing is none or give_a_cause(routes[named]))
@@ -229,8 +236,9 @@ proof fn rule_gives_a_cause_or_selects(
   root: Size,
   code: Size,
 ) {
-  require start_from(for_itself, rules, :descendants), follow_replacements(side, for_itself)
-  require start_from(for_descendants, rules, :code), follow_replacements(side, for_descendants)
+  require start_from(for_itself, rules, :root), follow_replacements(side, for_itself)
+  require start_from(for_descendants, rules, :descendants),
+    follow_replacements(side, for_descendants)
   require follow_parents(side, for_descendants, inherited), inherited.has(code)
   require rules.has(rule)
   claim if rule.selector is :codes(scope, named)
@@ -271,8 +279,9 @@ pub proof fn rules_are_accounted_for(
   code: Size,
 ) {
   require are_compared(rules, side, set, effect), cover_sets(by_sets, side, rules, code)
-  require start_from(for_itself, rules, :descendants), follow_replacements(side, for_itself)
-  require start_from(for_descendants, rules, :code), follow_replacements(side, for_descendants)
+  require start_from(for_itself, rules, :root), follow_replacements(side, for_itself)
+  require start_from(for_descendants, rules, :descendants),
+    follow_replacements(side, for_descendants)
   require follow_parents(side, for_descendants, inherited), inherited.has(code)
 
   require code < side.here.vocabulary.codes.size
@@ -328,8 +337,8 @@ pub proof fn withdrawn_code_is_accounted_for(
   code: Size,
 ) {
   require are_compared(rules, side, set, effect), cover_sets(by_sets, side, rules, code)
-  require start_from(for_itself, rules, :descendants), follow_replacements(side, for_itself)
-  require start_from(kept, rules.filter(rule => rule.is_keep), :descendants)
+  require start_from(for_itself, rules, :root), follow_replacements(side, for_itself)
+  require start_from(kept, rules.filter(rule => rule.is_keep), :root)
 
   require code < side.here.vocabulary.codes.size
 

@@ -8,9 +8,9 @@ import ./difference {
 }
 import ./list_helpers { distinct }
 import ./route_laws {
-  account_for, are_all_real, are_real, are_real_rules, cover_sets, follows_retired, follow_parents,
-  follow_replacements, follows_parents, go_on_as, routes_at, start_from, takes_from_parent,
-  takes_from_retired,
+  account_for, are_all_real, are_real, are_real_rules, carry_over, cover_sets, follow_parents,
+  follow_replacements, go_on_as, routes_at, start_from, takes_from_each_parent,
+  takes_from_each_retired, takes_from_parent, takes_from_retired,
 }
 import ./sides { Side }
 
@@ -27,8 +27,19 @@ pub type Route =
 // Some codes, each with its routes.
 pub type Routes = Map<Size, List<Route>>
 
-// The routes of each of these active or withdrawn codes, to the set's rules that have this effect.
-// A code that none of them selects has none.
+// A root is a code that a rule applies to. The rule selects the root, its descendants or both.
+pub type Reach = root | descendants
+
+pub fn Reach.is_part_of(self, scope: Scope) -> Bool {
+  match scope {
+    :code => self is :root
+    :descendants => self is :descendants
+    :branch => true
+  }
+}
+
+// The routes of each of these final codes, to the set's rules that have this effect. A code that
+// none of them selects has none.
 pub fn find_routes(side: Side, set: Str, effect: Effect, ids: [Text]) -> Map<Text, List<Route>> {
   require side.here.set_numbers.has(set) and side.there.set_numbers.has(set)
   require ids.all(id => side.here.vocabulary.numbers.has(id))
@@ -37,10 +48,10 @@ pub fn find_routes(side: Side, set: Str, effect: Effect, ids: [Text]) -> Map<Tex
 
   codes = ids.map(id => side.here.vocabulary.numbers[id])
   rules = compared_rules(side, set, effect)
-  for_itself = through_replacements(side, rules, except: :descendants)
-  for_descendants = through_replacements(side, rules, except: :code)
+  for_itself = through_replacements(side, rules, selecting: :root)
+  for_descendants = through_replacements(side, rules, selecting: :descendants)
   inherited = through_parents(side, for_descendants, codes)
-  kept = starts(side, rules.filter(rule => rule.is_keep), except: :descendants)
+  kept = starts(side, rules.filter(rule => rule.is_keep), selecting: :root)
   set_rules = rules.filter(rule => rule.selector is :set(_))
   var found = Map<Text, List<Route>>()
   for at, code in codes {
@@ -69,16 +80,16 @@ fn routes_of(routes: Routes, code: Size) -> List<Route> {
   routes.get(code) else []
 }
 
-// The codes that the rules name, leaving out the rules with one scope.
-fn starts(side: Side, rules: [ComparedRule], except: Scope) -> Routes {
-  claim start_from(result, rules, except)
+// The codes that are named by the rules with this reach.
+fn starts(side: Side, rules: [ComparedRule], selecting: Reach) -> Routes {
+  claim start_from(result, rules, selecting)
   claim if are_real_rules(side, rules) { are_all_real(side, result) }
 
   var routes = Routes()
   for at, rule in rules {
-    invariant start_from(routes, rules[..at], except)
+    invariant start_from(routes, rules[..at], selecting)
 
-    if rule.selector is :codes(scope, named) and scope != except {
+    if rule.selector is :codes(scope, named) and selecting.is_part_of(scope) {
       routes.get_or_insert(named, [])
         .push(if rule.missing is some(difference) { :missing_rule(difference) } else { :intact })
     }
@@ -89,13 +100,13 @@ fn starts(side: Side, rules: [ComparedRule], except: Scope) -> Routes {
 
 // The routes of the codes that the rules name, and of all that replace them. A replacement has a
 // lower number than the codes that it replaces.
-fn through_replacements(side: Side, rules: [ComparedRule], except: Scope) -> Routes {
+fn through_replacements(side: Side, rules: [ComparedRule], selecting: Reach) -> Routes {
   proved require are_real_rules(side, rules)
-  claim start_from(result, rules, except)
+  claim start_from(result, rules, selecting)
   claim are_all_real(side, result) and follow_replacements(side, result)
 
   replacements = side.here.vocabulary.replacements
-  named = starts(side, rules, except)
+  named = starts(side, rules, selecting)
   reached = replacements.reached_from(named.keys())
   codes = reached.keys().sorted().reversed()
   prove codes.all_distinct(code => code)
@@ -104,8 +115,8 @@ fn through_replacements(side: Side, rules: [ComparedRule], except: Scope) -> Rou
     invariant are_all_real(side, routes)
     invariant every other: Size { routes.has(other) == codes[..at].has(other) }
     invariant every done, listed in routes {
-      go_on_as(routes_at(named, done), listed, true)
-        and follows_retired(side, reached, routes, done, listed)
+      carry_over(routes_at(named, done), listed)
+        and takes_from_each_retired(side, reached, routes, done, listed)
     }
 
     routes[code] = from_retired(side, reached, routes, routes_of(named, code), code)
@@ -126,13 +137,13 @@ fn from_retired(
   code: Size,
 ) -> List<Route> {
   proved require are_all_real(side, routes) and are_real(side, own)
-  claim are_real(side, result) and go_on_as(own, result, true)
-  claim follows_retired(side, reached, routes, code, result)
+  claim are_real(side, result) and carry_over(own, result)
+  claim takes_from_each_retired(side, reached, routes, code, result)
 
   vocabulary = side.here.vocabulary
   var found = copy own
   for at, retired in vocabulary.replacements.sources[code] {
-    invariant are_real(side, found) and go_on_as(own, found, true)
+    invariant are_real(side, found) and carry_over(own, found)
     invariant every done in vocabulary.replacements.sources[code][..at] {
       not reached.has(done) or takes_from_retired(side, routes, done, code, found)
     }
@@ -166,7 +177,7 @@ fn through_parents(side: Side, roots: Routes, codes: [Size]) -> Routes {
 
 fn from_parents(side: Side, roots: Routes, routes: Routes, code: Size) -> List<Route> {
   proved require are_all_real(side, roots) and are_all_real(side, routes)
-  claim are_real(side, result) and follows_parents(side, roots, routes, code, result)
+  claim are_real(side, result) and takes_from_each_parent(side, roots, routes, code, result)
 
   parents = side.here.vocabulary.parents.targets[code]
   var found = List<Route>()
@@ -195,7 +206,7 @@ fn add_across(
   proved require are_real(side, routes) and are_real(side, found)
   proved require if missing is some(link) { shows(side, link) } else { true }
   claim are_real(side, found)
-  claim go_on_as(routes, found, missing is none) and go_on_as(old found, found, true)
+  claim go_on_as(routes, found, is_intact: missing is none) and carry_over(old found, found)
 
   link = missing else return found.extend(routes)
   cause = retirement(side, end) else link
