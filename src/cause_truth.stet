@@ -29,7 +29,7 @@ pub spec fn is_real(cause: Difference, before: Catalog, after: Catalog) -> Bool 
   }
 }
 
-pub spec fn has_active(vocabulary: Vocabulary, id: Str) -> Bool {
+spec fn has_active(vocabulary: Vocabulary, id: Str) -> Bool {
   vocabulary.numbers.get(id) is some(code) and vocabulary.is_active(code)
 }
 
@@ -37,7 +37,7 @@ spec fn has_retired(vocabulary: Vocabulary, id: Str) -> Bool {
   vocabulary.numbers.get(id) is some(code) and vocabulary.is_retired(code)
 }
 
-pub spec fn has_withdrawn(vocabulary: Vocabulary, id: Str) -> Bool {
+spec fn has_withdrawn(vocabulary: Vocabulary, id: Str) -> Bool {
   vocabulary.numbers.get(id) is some(code) and vocabulary.is_withdrawn(code)
 }
 

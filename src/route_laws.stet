@@ -3,14 +3,14 @@
 // code's routes are intact, the rule selects it in both.
 
 import ./catalog { Catalog }
-import ./cause_truth { has_active, has_withdrawn, is_ruled_in_both }
+import ./cause_truth { is_ruled_in_both }
 import ./dag { Dag }
 import ./definitions { Effect }
 import ./difference { ComparedRule, are_compared, has_link_there, shows }
 import ./routes { Reach, Route, Routes }
-import ./selection { any_rule_selects, covers }
+import ./selection { any_rule_selects, applies_to, covers }
 import ./sides { Side }
-import ./vocabulary { ancestors_are_active }
+import ./vocabulary { Vocabulary, ancestors_are_active }
 
 pub spec fn are_real(side: Side, routes: [Route]) -> Bool {
   every route in routes {
@@ -205,6 +205,59 @@ proof fn replacements_pass_routes_on(side: Side, routes: Routes, named: Size, ro
   }
 }
 
+// This is `applies_to` for a compared rule, whose code has the number `named` in this release.
+spec fn is_root_of(
+  vocabulary: Vocabulary,
+  rule: ComparedRule,
+  effect: Effect,
+  named: Size,
+  root: Size,
+) -> Bool {
+  vocabulary.is_final(root)
+    and vocabulary.replacements.reaches(named, root)
+    and (vocabulary.is_active(root) or effect is :exclude or (rule.is_keep and named == root))
+}
+
+spec fn selects_by_name(side: Side, rule: ComparedRule, effect: Effect, code: Size) -> Bool {
+  rule.selector is :codes(scope, named)
+    and scope is not :descendants
+    and is_root_of(side.here.vocabulary, rule, effect, named, code)
+}
+
+// Whether the other catalog has the rule, and its replacements lead from the rule's code to this.
+spec fn leads_there(side: Side, rule: ComparedRule, code: Size) -> Bool {
+  rule.missing is none
+    and rule.selector is :codes(_, named)
+    and (named == code or reaches_there(side, side.there.vocabulary.replacements, named, code))
+}
+
+// Whether the routes give a cause for each code that a rule selects by name on this side only.
+pub spec fn cover_names(routes: Routes, side: Side, rules: [ComparedRule], effect: Effect) -> Bool {
+  every rule in rules {
+    every code: Size {
+      if selects_by_name(side, rule, effect, code) {
+        give_a_cause(routes_at(routes, code)) or leads_there(side, rule, code)
+      }
+    }
+  }
+}
+
+// An exclusion follows every replacement, so the search finds all that it selects by name.
+pub proof fn replacements_cover_names(side: Side, rules: [ComparedRule], routes: Routes) {
+  require start_from(routes, rules, :root), follow_replacements(side, routes)
+  claim cover_names(routes, side, rules, :exclude)
+
+  prove every rule in rules {
+    every code: Size {
+      if selects_by_name(side, rule, :exclude, code) {
+        give_a_cause(routes_at(routes, code)) or leads_there(side, rule, code)
+      }
+    }
+  } by {
+    if rule.selector is :codes(_, named) { replacements_pass_routes_on(side, routes, named, code) }
+  }
+}
+
 proof fn parents_pass_routes_on(side: Side, roots: Routes, routes: Routes, root: Size, code: Size) {
   require follow_parents(side, roots, routes), routes.has(code)
   require code != root and side.here.vocabulary.parents.reaches(code, root)
@@ -225,143 +278,136 @@ proof fn parents_pass_routes_on(side: Side, roots: Routes, routes: Routes, root:
   }
 }
 
-// The three searches that find_routes makes, for a rule that selects the code by way of `root`.
-proof fn rule_gives_a_cause_or_selects(
+spec fn selects_below(side: Side, rule: ComparedRule, root: Size, code: Size) -> Bool {
+  rule.selector is :codes(scope, named)
+    and root != code
+    and side.here.vocabulary.stands_for(root, named)
+    and covers(side.here.vocabulary.parents, scope, root, code)
+}
+
+// Whether the other catalog has the rule, and it selects the code there by way of `root`.
+spec fn selects_there(
   side: Side,
+  rule: ComparedRule,
+  effect: Effect,
+  root: Size,
+  code: Size,
+) -> Bool {
+  there = side.there.vocabulary
+  rule.missing is none
+    and rule.selector is :codes(scope, named)
+    and max(named, max(root, code)) < side.counterparts.size
+    and side.counterparts[named] is some(other_named)
+    and side.counterparts[root] is some(other_root)
+    and side.counterparts[code] is some(other_code)
+    and is_root_of(there, rule, effect, other_named, other_root)
+    and covers(there.parents, scope, other_root, other_code)
+}
+
+proof fn shared_rule_selects_there(
+  side: Side,
+  set: Str,
+  effect: Effect,
   rules: [ComparedRule],
-  for_itself: Routes,
-  for_descendants: Routes,
-  inherited: Routes,
   rule: ComparedRule,
   root: Size,
   code: Size,
 ) {
-  require start_from(for_itself, rules, :root), follow_replacements(side, for_itself)
-  require start_from(for_descendants, rules, :descendants),
-    follow_replacements(side, for_descendants)
-  require follow_parents(side, for_descendants, inherited), inherited.has(code)
-  require rules.has(rule)
-  claim if rule.selector is :codes(scope, named)
-      and side.here.vocabulary.stands_for(root, named)
-      and covers(side.here.vocabulary.parents, scope, root, code)
-      and side.counterparts[code] is some(other_code)
-      and side.there.vocabulary.is_active(other_code) {
-    give_a_cause(routes_at(for_itself, code))
-      or give_a_cause(inherited[code])
-      or (rule.missing is none
-        and side.counterparts[named] is some(other_named)
-        and side.counterparts[root] is some(other_root)
-        and side.there.vocabulary.stands_for(other_root, other_named)
-        and covers(side.there.vocabulary.parents, scope, other_root, other_code))
-  }
+  require are_compared(rules, side, set, effect), rules.has(rule)
+  require code < side.here.vocabulary.codes.size, selects_there(side, rule, effect, root, code)
+  claim is_selected(side.there, set, effect, side.here.vocabulary.codes[code].id)
 
+  there = side.there
+  prove there.set_numbers.has(set)
   if rule.selector is :codes(scope, named)
-      and side.here.vocabulary.stands_for(root, named)
-      and covers(side.here.vocabulary.parents, scope, root, code) {
-    if root == code {
-      replacements_pass_routes_on(side, for_itself, named, root)
-    } else {
-      replacements_pass_routes_on(side, for_descendants, named, root)
-      parents_pass_routes_on(side, for_descendants, inherited, root, code)
+      and side.counterparts[named] is some(other_named)
+      and side.counterparts[root] is some(other_root) {
+    prove any other in there.definitions[there.set_numbers[set]].rules {
+      other.effect == effect
+        and other.selector == :codes(scope, other_named)
+        and applies_to(there.vocabulary, other, other_root)
     }
   }
 }
 
+// A rule that selects a code below `root` gives a cause, or selects it in the other catalog too.
+proof fn ancestor_is_accounted_for(
+  side: Side,
+  rules: [ComparedRule],
+  roots: Routes,
+  inherited: Routes,
+  rule: ComparedRule,
+  effect: Effect,
+  root: Size,
+  code: Size,
+) {
+  require start_from(roots, rules, :descendants), follow_replacements(side, roots)
+  require follow_parents(side, roots, inherited), inherited.has(code)
+  require rules.has(rule), selects_below(side, rule, root, code)
+  claim give_a_cause(inherited[code]) or selects_there(side, rule, effect, root, code)
+
+  if rule.selector is :codes(_, named) { replacements_pass_routes_on(side, roots, named, root) }
+  parents_pass_routes_on(side, roots, inherited, root, code)
+}
+
+// Between them, the three ways that find_routes searches miss no rule that selects the code.
 pub proof fn rules_are_accounted_for(
   side: Side,
   set: Str,
   effect: Effect,
   rules: [ComparedRule],
-  for_itself: Routes,
-  for_descendants: Routes,
+  by_name: Routes,
+  roots: Routes,
   inherited: Routes,
   by_sets: [Route],
   code: Size,
 ) {
-  require are_compared(rules, side, set, effect), cover_sets(by_sets, side, rules, code)
-  require start_from(for_itself, rules, :root), follow_replacements(side, for_itself)
-  require start_from(for_descendants, rules, :descendants),
-    follow_replacements(side, for_descendants)
-  require follow_parents(side, for_descendants, inherited), inherited.has(code)
+  require are_compared(rules, side, set, effect)
+  require cover_names(by_name, side, rules, effect), cover_sets(by_sets, side, rules, code)
+  require start_from(roots, rules, :descendants), follow_replacements(side, roots)
+  require follow_parents(side, roots, inherited), inherited.has(code)
 
   require code < side.here.vocabulary.codes.size
 
-  spec id = side.here.vocabulary.codes[code].id
-  claim if side.here.vocabulary.is_active(code)
-      and has_active(side.there.vocabulary, id)
-      and is_selected(side.here, set, effect, id) {
-    give_a_cause(routes_at(for_itself, code))
+  spec vocabulary = side.here.vocabulary
+  spec id = vocabulary.codes[code].id
+  spec is_ruled = is_ruled_in_both(id, vocabulary, side.there.vocabulary)
+  claim if is_ruled and is_selected(side.here, set, effect, id) {
+    give_a_cause(routes_at(by_name, code))
       or give_a_cause(inherited[code])
       or give_a_cause(by_sets)
       or is_selected(side.there, set, effect, id)
   }
 
-  vocabulary = side.here.vocabulary
+  prove every rule in rules {
+    if is_ruled and selects_by_name(side, rule, effect, code) and leads_there(side, rule, code) {
+      selects_there(side, rule, effect, code, code)
+    }
+  }
+
   prove every rule in rules {
     every root: Size {
-      if rule.selector is :codes(scope, named)
-          and vocabulary.stands_for(root, named)
-          and covers(vocabulary.parents, scope, root, code)
-          and has_active(side.there.vocabulary, id) {
-        give_a_cause(routes_at(for_itself, code))
-          or give_a_cause(inherited[code])
-          or is_selected(side.there, set, effect, id)
+      if selects_below(side, rule, root, code) {
+        give_a_cause(inherited[code]) or selects_there(side, rule, effect, root, code)
       }
     }
   } by {
-    rule_gives_a_cause_or_selects(
-      side, rules, for_itself, for_descendants, inherited, rule, root, code,
-    )
-  }
-
-  // An active code is covered only from an active root, so it doesn't matter which rules keep.
-  prove every root: Size {
-    if vocabulary.is_active(code) and vocabulary.parents.reaches(code, root) {
-      vocabulary.is_active(root)
-    }
-  } by {
-    ancestors_are_active(vocabulary, code, root)
-  }
-}
-
-// Like rules_are_accounted_for, for a code that's withdrawn in both releases, and so has no
-// parents.
-pub proof fn withdrawn_code_is_accounted_for(
-  side: Side,
-  set: Str,
-  effect: Effect,
-  rules: [ComparedRule],
-  for_itself: Routes,
-  kept: Routes,
-  by_sets: [Route],
-  code: Size,
-) {
-  require are_compared(rules, side, set, effect), cover_sets(by_sets, side, rules, code)
-  require start_from(for_itself, rules, :root), follow_replacements(side, for_itself)
-  require start_from(kept, rules.filter(rule => rule.is_keep), :root)
-
-  require code < side.here.vocabulary.codes.size
-
-  spec id = side.here.vocabulary.codes[code].id
-  spec by_name = routes_at(if effect is :include { kept } else { for_itself }, code)
-  spec is_withdrawn =
-    side.here.vocabulary.is_withdrawn(code) and has_withdrawn(side.there.vocabulary, id)
-  claim if is_withdrawn and is_selected(side.here, set, effect, id) {
-    give_a_cause(by_name) or give_a_cause(by_sets) or is_selected(side.there, set, effect, id)
+    ancestor_is_accounted_for(side, rules, roots, inherited, rule, effect, root, code)
   }
 
   prove every rule in rules {
-    if is_withdrawn
-        and rule.selector is :codes(scope, named)
-        and scope is not :descendants
-        and side.here.vocabulary.replacements.reaches(named, code)
-        and (effect is :exclude or (rule.is_keep and named == code)) {
-      give_a_cause(by_name) or is_selected(side.there, set, effect, id)
+    every root: Size {
+      if selects_there(side, rule, effect, root, code) { is_selected(side.there, set, effect, id) }
     }
   } by {
-    if rule.selector is :codes(_, named) {
-      replacements_pass_routes_on(side, for_itself, named, code)
-    }
+    shared_rule_selects_there(side, set, effect, rules, rule, root, code)
+  }
+
+  // A withdrawn root has nothing below it.
+  prove every root: Size {
+    if vocabulary.is_withdrawn(root) and vocabulary.parents.reaches(code, root) { code == root }
+  } by {
+    if vocabulary.is_active(code) { ancestors_are_active(vocabulary, code, root) }
   }
 }
 

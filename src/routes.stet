@@ -8,8 +8,8 @@ import ./difference {
 }
 import ./list_helpers { distinct }
 import ./route_laws {
-  account_for, are_all_real, are_real, are_real_rules, carry_over, cover_sets, follow_parents,
-  follow_replacements, go_on_as, routes_at, start_from, takes_from_each_parent,
+  account_for, are_all_real, are_real, are_real_rules, carry_over, cover_names, cover_sets,
+  follow_parents, follow_replacements, go_on_as, routes_at, start_from, takes_from_each_parent,
   takes_from_each_retired, takes_from_parent, takes_from_retired,
 }
 import ./sides { Side }
@@ -48,27 +48,22 @@ pub fn find_routes(side: Side, set: Str, effect: Effect, ids: [Text]) -> Map<Tex
 
   codes = ids.map(id => side.here.vocabulary.numbers[id])
   rules = compared_rules(side, set, effect)
-  for_itself = through_replacements(side, rules, selecting: :root)
-  for_descendants = through_replacements(side, rules, selecting: :descendants)
-  inherited = through_parents(side, for_descendants, codes)
-  kept = starts(side, rules.filter(rule => rule.is_keep), selecting: :root)
+
+  // A rule selects a code by its name or an older one, by an ancestor, or by a set that has it.
+  by_name = through_names(side, rules, effect)
+  roots = through_replacements(side, rules, selecting: :descendants)
+  inherited = through_parents(side, roots, codes)
   set_rules = rules.filter(rule => rule.selector is :set(_))
   var found = Map<Text, List<Route>>()
   for at, code in codes {
     invariant every id in ids[..at] { found.has(id) }
     invariant every id, routes in found { account_for(routes, side, set, effect, id) }
 
-    // No inclusion selects a withdrawn code by its name or an older one, unless it keeps it.
-    needs_keeping = effect is :include and side.here.vocabulary.codes[code].is_retired
-    by_name = if needs_keeping { routes_of(kept, code) } else { routes_of(for_itself, code) }
     by_sets = through_sets(side, set_rules, code)
     proof route_laws.rules_are_accounted_for(
-      side, set, effect, rules, for_itself, for_descendants, inherited, by_sets, code,
+      side, set, effect, rules, by_name, roots, inherited, by_sets, code,
     )
-    proof route_laws.withdrawn_code_is_accounted_for(
-      side, set, effect, rules, for_itself, kept, by_sets, code,
-    )
-    found[ids[at]] = by_name + inherited[code] + by_sets
+    found[ids[at]] = routes_of(by_name, code) + inherited[code] + by_sets
   }
 
   found
@@ -93,6 +88,38 @@ fn starts(side: Side, rules: [ComparedRule], selecting: Reach) -> Routes {
       routes.get_or_insert(named, [])
         .push(if rule.missing is some(difference) { :missing_rule(difference) } else { :intact })
     }
+  }
+
+  routes
+}
+
+// The routes of the final codes that the rules select as their roots.
+fn through_names(side: Side, rules: [ComparedRule], effect: Effect) -> Routes {
+  proved require are_real_rules(side, rules)
+  claim are_all_real(side, result) and cover_names(result, side, rules, effect)
+
+  followed = through_replacements(side, rules, selecting: :root)
+  proof route_laws.replacements_cover_names(side, rules, followed)
+  match effect {
+    :exclude => followed
+    :include => withdrawn_only_if_kept(side, rules, followed)
+  }
+}
+
+// An inclusion doesn't follow replacements to a withdrawn code, so the only routes of such a code
+// are to the rules that keep it.
+fn withdrawn_only_if_kept(side: Side, rules: [ComparedRule], take routes: Routes) -> Routes {
+  proved require are_real_rules(side, rules)
+  proved require are_all_real(side, routes) and cover_names(routes, side, rules, :exclude)
+  claim are_all_real(side, result) and cover_names(result, side, rules, :include)
+
+  vocabulary = side.here.vocabulary
+  kept = starts(side, rules.filter(rule => rule.is_keep), selecting: :root)
+  for code in routes.keys() {
+    invariant are_all_real(side, routes) and cover_names(routes, side, rules, :include)
+
+    is_withdrawn = vocabulary.codes[code].is_retired and vocabulary.is_final(code)
+    if is_withdrawn { routes[code] = routes_of(kept, code) }
   }
 
   routes

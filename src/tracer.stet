@@ -6,7 +6,7 @@ import ./difference {
   Difference, has_replacements_there, missing_replacement, missing_replacements, retirement,
 }
 import ./list_helpers { distinct }
-import ./route_laws { are_real, give_a_cause }
+import ./route_laws { are_real, give_a_cause, is_selected }
 import ./routes { Route, find_routes }
 import ./selection { select }
 import ./sides { Sides }
@@ -92,7 +92,8 @@ spec fn has_new_verdict(set: Str, code: Size, before: Catalog, after: Catalog) -
 
 fn Tracer.trace_by_rules(edit self, set: Str, codes: [Size], have_entered: Bool) {
   proved require every code in codes {
-    is_moved_by_rules(@sides, set, @sides.newer.here.vocabulary.codes[code].id, have_entered)
+    @sides.newer.here.vocabulary.codes.get(code) is some(entry)
+      and is_moved_by_rules(@sides, set, entry.id, have_entered)
   }
 
   if codes.is_empty() { return }
@@ -127,6 +128,12 @@ fn deciding_routes(sides: Sides, set: Str, ids: [Text], have_entered: Bool) -> L
   exclusions = find_routes(outside, set, :exclude, ids)
   inclusions = find_routes(inside, set, :include, not_included)
   ids.map(id => {
+    prove is_ruled_in_both(id, inside.here.vocabulary, inside.there.vocabulary)
+    prove is_ruled_in_both(id, outside.here.vocabulary, outside.there.vocabulary)
+    prove inside.here.verdict_on(set, id) == :member and outside.here.verdict_on(set, id) != :member
+    prove are_real(sides.newer, exclusions[id])
+    prove if inclusions.get(id) is some(routes) { are_real(sides.newer, routes) }
+    prove inclusions.has(id) or is_selected(outside.here, set, :include, id)
     proof route_laws.rules_decide(inside.here, set, id)
     proof route_laws.rules_decide(outside.here, set, id)
     if inclusions.get(id) is some(routes) { exclusions[id] + routes } else { exclusions[id] }
