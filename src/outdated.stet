@@ -41,40 +41,40 @@ pub spec fn OutdatedRule.reports(self, catalog: Catalog, set: Definition, rule: 
     }
 }
 
-// Whether these are just the outdated rules of all the sets, in order of line.
-pub spec fn are_all_outdated(entries: [OutdatedRule], catalog: Catalog) -> Bool {
-  (every set in catalog.definitions {
+// Whether these report all the outdated rules of the sets that `is_holder` picks, and no others.
+spec fn report_just(
+  entries: [OutdatedRule],
+  catalog: Catalog,
+  is_holder: fn(Size) -> Bool,
+) -> Bool {
+  (every holder, set in catalog.definitions {
     every rule in set.rules {
-      if is_outdated(catalog.vocabulary, rule) {
+      if is_holder(holder) and is_outdated(catalog.vocabulary, rule) {
         any entry in entries { entry.reports(catalog, set, rule) }
       }
     }
   })
-    and (every entry in entries {
-      any set in catalog.definitions {
-        any rule in set.rules { entry.reports(catalog, set, rule) }
+    and every entry in entries {
+      any holder, set in catalog.definitions {
+        is_holder(holder) and any rule in set.rules { entry.reports(catalog, set, rule) }
       }
-    })
-    and every at in 1..entries.size { entries[at - 1].line <= entries[at].line }
+    }
+}
+
+spec fn are_in_line_order(entries: [OutdatedRule]) -> Bool {
+  every at in 1..entries.size { entries[at - 1].line <= entries[at].line }
+}
+
+// Whether these are just the outdated rules of all the sets, in order of line.
+pub spec fn are_all_outdated(entries: [OutdatedRule], catalog: Catalog) -> Bool {
+  report_just(entries, catalog, _ => true) and are_in_line_order(entries)
 }
 
 // Whether these are just the outdated rules that bear on a set, in order of line. Those are its
 // own, and the ones of each set that it includes or excludes, at any remove.
 pub spec fn bear_on(entries: [OutdatedRule], catalog: Catalog, set: Size) -> Bool {
-  (every holder, definition in catalog.definitions {
-    every rule in definition.rules {
-      if catalog.used_sets.reaches(set, holder) and is_outdated(catalog.vocabulary, rule) {
-        any entry in entries { entry.reports(catalog, definition, rule) }
-      }
-    }
-  })
-    and (every entry in entries {
-      any holder, definition in catalog.definitions {
-        catalog.used_sets.reaches(set, holder)
-          and any rule in definition.rules { entry.reports(catalog, definition, rule) }
-      }
-    })
-    and every at in 1..entries.size { entries[at - 1].line <= entries[at].line }
+  report_just(entries, catalog, holder => catalog.used_sets.reaches(set, holder))
+    and are_in_line_order(entries)
 }
 
 // The outdated rules that bear on a set. It looks only at the sets that this one uses.
@@ -125,7 +125,7 @@ spec fn is_share_of(
     if is_reached(entry, catalog, set) { entries.has(entry) }
   })
     and (every entry in entries { outdated.has(entry) and is_reached(entry, catalog, set) })
-    and every at in 1..entries.size { entries[at - 1].line <= entries[at].line }
+    and are_in_line_order(entries)
 }
 
 spec fn is_reached(entry: OutdatedRule, catalog: Catalog, set: Size) -> Bool {
@@ -162,39 +162,14 @@ pub fn all_outdated(catalog: Catalog) -> List<OutdatedRule> {
 // The outdated rules that these sets hold, in order of line.
 fn outdated_among(catalog: Catalog, holders: [Size]) -> List<OutdatedRule> {
   proved require every holder in holders { holder < catalog.definitions.size }
-  claim every holder in holders {
-    every rule in catalog.definitions[holder].rules {
-      if is_outdated(catalog.vocabulary, rule) {
-        any entry in result { entry.reports(catalog, catalog.definitions[holder], rule) }
-      }
-    }
-  }
-
-  claim every entry in result {
-    any holder in holders {
-      any rule in catalog.definitions[holder].rules {
-        entry.reports(catalog, catalog.definitions[holder], rule)
-      }
-    }
-  }
-
-  claim every at in 1..result.size { result[at - 1].line <= result[at].line }
+  claim report_just(result, catalog, holder => holders.has(holder)) and are_in_line_order(result)
 
   holders.flat_map(holder => outdated_in(catalog, holder)).sorted_by(entry => entry.line)
 }
 
 fn outdated_in(catalog: Catalog, set: Size) -> List<OutdatedRule> {
   proved require set < catalog.definitions.size
-  spec definition = catalog.definitions[set]
-  claim every rule in definition.rules {
-    if is_outdated(catalog.vocabulary, rule) {
-      any entry in result { entry.reports(catalog, definition, rule) }
-    }
-  }
-
-  claim every entry in result {
-    any rule in definition.rules { entry.reports(catalog, definition, rule) }
-  }
+  claim report_just(result, catalog, holder => holder == set)
 
   catalog.definitions[set].rules.filter_map(rule => report(catalog, set, rule))
 }
