@@ -12,9 +12,7 @@ import ./src/definitions { read_definitions }
 import ./src/definitions_format { are_definitions_in, is_valid_definitions }
 import ./src/expansion { Verdict }
 import ./src/list_helpers { is_ascending }
-import ./src/outdated {
-  OutdatedRule, all_outdated, are_all_outdated, bear_on, is_outdated, outdated_for,
-}
+import ./src/outdated { OutdatedRule, all_outdated, are_all_outdated, bear_on, outdated_for }
 import ./src/reasons { Reason, find_reasons }
 import ./src/source { Mistake }
 import ./src/truth { are_complete, is_true }

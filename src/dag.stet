@@ -1,5 +1,5 @@
 // A directed graph with no cycles, which can be searched in both directions. It links codes to
-// their parents, and retired codes to their replacements.
+// their parents, retired codes to their replacements, and sets to the sets that they use.
 
 import bitset { BitSet }
 
