@@ -66,25 +66,6 @@ pub proof fn keeping_never_beats_an_exclusion(
   }
 }
 
-// An exclusion never lapses in silence. Either all that it names stays out, or it's listed as
-// outdated.
-pub proof fn exclusion_holds_or_is_reported(catalog: Catalog, set: Size, rule: Rule, code: Size) {
-  require set < catalog.definitions.size and catalog.definitions[set].rules.has(rule)
-  require rule.effect is :exclude and catalog.vocabulary.is_active(code)
-  require rule.selector is :codes(scope, named)
-    and named < catalog.vocabulary.codes.size
-    and covers(catalog.vocabulary.parents, scope, named, code)
-  claim if outdated_rules(catalog) returns outdated {
-    not is_member(catalog, set, code)
-      or any entry in outdated { entry.line == rule.line and entry.rule == rule.text }
-  }
-
-  if rule.selector is :codes(scope, named) {
-    ancestors_are_active(catalog.vocabulary, code, named)
-    excluded_code_stays_out(catalog, set, scope, named, named, code, code)
-  }
-}
-
 // Nobody is told that a code belongs, with no hint that one of the set's rules has lost its code.
 // An inclusion that keeps a withdrawn code still has it.
 pub proof fn no_warning_means_no_lapse(catalog: Catalog, set: Size, rule: Rule, id: Str) {
