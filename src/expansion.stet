@@ -51,6 +51,16 @@ pub fn expand(vocabulary: Vocabulary, chosen: [Size]) -> Expansion {
   leading = replacements.reaching(chosen)
   candidates = leading.list()
 
+  prove every code in chosen {
+    code < vocabulary.codes.size and not vocabulary.is_replaced(code)
+  }
+
+  prove every code: Size {
+    if vocabulary.is_replaced(code) {
+      every next in replacements.targets[code] { next < code }
+    }
+  }
+
   var members = BitSet.of(chosen)
   for at, code in candidates {
     invariant every other: Size {

@@ -64,6 +64,17 @@ pub fn Tracer.trace(edit self, set: Size, codes: [Size]) {
 
   prove every code in changed { has_new_verdict(name, code, @sides.older.here, after) }
   ruled = changed.filter(code => not @is_replaced_in_either(code))
+  prove every code in ruled {
+    is_moved_by_rules(
+      @sides,
+      name,
+      after.vocabulary.codes[code].id,
+      has_entered: after.expansions[set].verdict(code) is :member,
+    )
+  } by {
+    final_code_moves_by_rules(self, set, code)
+  }
+
   entered = ruled.filter(code => after.expansions[set].verdict(code) is :member)
   left = ruled.filter(code => after.expansions[set].verdict(code) is not :member)
   replaced = changed.filter(code => @is_replaced_in_either(code))
@@ -111,6 +122,22 @@ spec fn is_moved_by_rules(sides: Sides, set: Str, id: Str, has_entered: Bool) ->
     and after.verdict_on(set, id) is some(now)
     and (now is :member) == has_entered
     and (was is :member) != has_entered
+}
+
+// A final code is never flagged, so if its verdict changed, it has entered or left.
+proof fn final_code_moves_by_rules(tracer: Tracer, set: Size, code: Size) {
+  spec after = tracer.sides.newer.here
+
+  require set < after.definitions.size
+  require has_new_verdict(after.definitions[set].name, code, tracer.sides.older.here, after)
+  require not tracer.is_replaced_in_either(code)
+
+  claim is_moved_by_rules(
+    tracer.sides,
+    after.definitions[set].name,
+    after.vocabulary.codes[code].id,
+    has_entered: after.expansions[set].verdict(code) is :member,
+  )
 }
 
 // The routes to the deciding rules of each of these codes, which have all entered or all left.
