@@ -8,7 +8,7 @@ import ./dag { Dag }
 import ./definitions { Effect }
 import ./difference { ComparedRule, are_compared, has_link_there, shows }
 import ./routes { Reach, Route, Routes }
-import ./selection { any_rule_selects, applies_to, covers }
+import ./selection { any_rule_selects, covers }
 import ./sides { Side }
 import ./vocabulary { Vocabulary, ancestors_are_active }
 
@@ -317,17 +317,7 @@ proof fn shared_rule_selects_there(
   require code < side.here.vocabulary.codes.size, selects_there(side, rule, effect, root, code)
   claim is_selected(side.there, set, effect, side.here.vocabulary.codes[code].id)
 
-  there = side.there
-  prove there.set_numbers.has(set)
-  if rule.selector is :codes(scope, named)
-      and side.counterparts[named] is some(other_named)
-      and side.counterparts[root] is some(other_root) {
-    prove any other in there.definitions[there.set_numbers[set]].rules {
-      other.effect == effect
-        and other.selector == :codes(scope, other_named)
-        and applies_to(there.vocabulary, other, other_root)
-    }
-  }
+  prove side.there.set_numbers.has(set)
 }
 
 // A rule that selects a code below `root` gives a cause, or selects it in the other catalog too.

@@ -159,7 +159,6 @@ fn deciding_routes(sides: Sides, set: Str, ids: [Text], have_entered: Bool) -> L
     prove is_ruled_in_both(id, outside.here.vocabulary, outside.there.vocabulary)
     prove inside.here.verdict_on(set, id) == :member and outside.here.verdict_on(set, id) != :member
     prove are_real(sides.newer, exclusions[id])
-    prove if inclusions.get(id) is some(routes) { are_real(sides.newer, routes) }
     prove inclusions.has(id) or is_selected(outside.here, set, :include, id)
     proof route_laws.rules_decide(inside.here, set, id)
     proof route_laws.rules_decide(outside.here, set, id)
