@@ -51,16 +51,6 @@ pub fn expand(vocabulary: Vocabulary, chosen: [Size]) -> Expansion {
   leading = replacements.reaching(chosen)
   candidates = leading.list()
 
-  prove every code in chosen {
-    code < vocabulary.codes.size and not vocabulary.is_replaced(code)
-  }
-
-  prove every code: Size {
-    if vocabulary.is_replaced(code) {
-      every next in replacements.targets[code] { next < code }
-    }
-  }
-
   var members = BitSet.of(chosen)
   for at, code in candidates {
     invariant every other: Size {
@@ -77,6 +67,14 @@ pub fn expand(vocabulary: Vocabulary, chosen: [Size]) -> Expansion {
           == (leading.has(other)
             and (at == candidates.size or other < candidates[at])
             and every next in replacements.targets[other] { members.has(next) })
+      }
+    }
+
+    // No settled code has this one as a replacement, and no candidate lies before the next.
+    prove every other in 0..=code { not replacements.has_link(other, code) }
+    prove every other: Size {
+      if leading.has(other) and other > code {
+        at + 1 < candidates.size and candidates[at + 1] <= other
       }
     }
 
