@@ -185,7 +185,8 @@ fn report(catalog: Catalog, set: Size, rule: Rule) -> OutdatedRule? {
   if rule.is_keep and vocabulary.is_final(named) { return none }
 
   // A withdrawn code has no descendants, so a rule on those overrules nothing there.
-  codes = roots_of(vocabulary, rule, named).filter(root => {
+  var codes = roots_of(vocabulary, rule, named)
+  codes.retain(root => {
     not vocabulary.codes[root].is_retired
       or (scope is not :descendants and catalog.overruled_withdrawn[set].has(root))
   })
