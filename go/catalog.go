@@ -108,11 +108,14 @@ func askAboutSet[Result any](c *Catalog, set string, call func() (Result, error)
 	})
 }
 
-// askAboutCode does the same for a set and then a code.
+// askAboutCode does the same for a set and then a code. To go through askAboutSet would slow a check.
 func askAboutCode[Result any](c *Catalog, set, code string, call func() (Result, error)) (Result, error) {
-	return askAboutSet(c, set, func() (Result, error) {
+	return whileOpen(c, func() (Result, error) {
+		var nothing Result
+		if !utf8.ValidString(set) {
+			return nothing, unknown(ErrUnknownSet, set)
+		}
 		if !utf8.ValidString(code) {
-			var nothing Result
 			return nothing, unknown(ErrUnknownCode, code)
 		}
 		return call()

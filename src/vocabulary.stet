@@ -85,7 +85,9 @@ pub fn Vocabulary.final_codes(self, code: Size) -> List<Size> {
 
   // Most rules name a final code, and a walk would take most of their time.
   if @is_final(code) { return [code] }
-  @replacements.walk(code).nodes.filter(found => @is_final(found))
+  var reached = copy @replacements.walk(code).nodes
+  reached.retain(found => @is_final(found))
+  reached
 }
 
 pub proof fn ancestors_are_active(vocabulary: Vocabulary, code: Size, ancestor: Size) {
