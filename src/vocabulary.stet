@@ -5,7 +5,7 @@ import ./dag { Dag }
 import ./layout { Section, Statement, rows, statements_in }
 import ./list_helpers { is_ascending }
 import ./outline { Node, Outline, are_positions, dependency_order, is_complete, positions_by_name }
-import ./source { Line, Mention, Mistake }
+import ./source { Line, Mistake }
 import ./vocabulary_format {
   WrittenCode, are_code_sections, are_named, code_in, codes_in, has_just, has_no_retired_parent,
   is_as_written, is_pair, is_valid_vocabulary, is_vocabulary_in, mistakes_in_codes_remain,

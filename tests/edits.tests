@@ -2,7 +2,7 @@
 // drawn apart share so little that a path seldom gets past its first link.
 
 import random { Rng }
-import ./model { Entry, Kind, Rule, World, one_of }
+import ./model { Kind, Rule, World, one_of }
 
 pub fn with_edits(world: World, edit rng: Rng) -> World {
   var edited = copy world
